@@ -1,0 +1,14 @@
+import server/scenarios { anonymous }
+import ./scenes { new_user, admin, with_server }
+
+with scenarios
+
+test "only the admin hands out tokens, and a new token ends the last one" {
+  with_server(() => {
+    clerk = new_user("cleo", "clerk")
+    expect anonymous().post("/accounts/2/token", "").status() == 401
+    expect clerk.post("/accounts/2/token", "").status() == 403
+    expect admin().post("/accounts/2/token", "").status() == 201
+    expect clerk.post("/accounts/2/token", "").status() == 401
+  })
+}

@@ -1,0 +1,35 @@
+// What the server's tests share. They run the real server beside an empty database, on a simulated
+// network and a clock that starts just after 09:00 UTC on 2027-03-01.
+import json
+import keys { FakeKeys }
+import server/db { Schema }
+import server/scenarios { Reply, TestClient, as_user }
+import server/test_db
+import ./database
+import ./main
+
+const admin_token: Str = "the admin's token for tests"
+
+pub fn with_server(scene: fn()) {
+  // The test database accepts any client, so its password is empty.
+  secrets = [("DATABASE_URL", "".bytes), ("ADMIN_TOKEN", admin_token.bytes)]
+  with Keys, KeyChecks = FakeKeys.with_keys(secrets) {
+    test_db.run(main.main, database.Migrations.steps, scene)
+  }
+}
+
+fn with_token(name: Str, token: Str) -> TestClient {
+  as_user(name).with_header("authorization", "Bearer {token}")
+}
+
+pub fn admin() -> TestClient { with_token("admin", admin_token) }
+
+pub fn new_user(name: Str, role: Str) -> TestClient {
+  body = json.object().put("name", name).put("role", role).finish()
+  id = admin().post("/accounts", body).int_at("id")
+  with_token(name, admin().post("/accounts/{id}/token", "").text_at("token"))
+}
+
+pub fn post_truck(client: TestClient, name: Str, capacity_kg: Int) -> Reply {
+  client.post("/trucks", json.object().put("name", name).put("capacity_kg", capacity_kg).finish())
+}

@@ -1,0 +1,13 @@
+import server/scenarios
+import ./scenes { new_user, admin, post_truck, with_server }
+
+with scenarios
+
+test "the admin adds trucks, each with its own name" {
+  with_server(() => {
+    expect post_truck(admin(), "T1", 3000).body == `{"id":1,"name":"T1","capacity_kg":3000}`
+    expect post_truck(admin(), "T1", 2000).text_at("code") == "name_taken"
+    expect post_truck(admin(), "T2", 0).status() == 400
+    expect post_truck(new_user("dan", "dispatcher"), "T2", 3000).status() == 403
+  })
+}
