@@ -1,13 +1,15 @@
 // Who is calling, and which rows they may reach. A statement takes each table from one of these
 // functions. Everyone who's signed in works for the same city, and may read all but the accounts.
 
+import error
 import json { Json }
 import keys
 import sql { Row }
 import server/auth
-import server/http { Staff }
+import server/http { SignedIn, Staff }
 import server/row_ids
 import server/tables
+import server/verbs { NoDatabase }
 
 // ## Callers
 
@@ -37,6 +39,21 @@ pub fn sign_in(request: http.SignInRequest, admin_token: keys.Key) -> auth.SignI
   })
 }
 
+// The roles are different jobs, so a higher rank doesn't include a lower one.
+fn require_role(caller: SignedIn<Text>, role: Role) {
+  if caller.role != Int(role) { fail error.forbidden("That's another role's job.") }
+}
+
+pub check Dispatcher {}
+
+pub Dispatcher is verbs.Caller<Text> {
+  checks = ["dispatcher"]
+  fn admit(take by: SignedIn<Text>, _given: (), edit _tx: NoDatabase) -> Dispatcher {
+    require_role(by, :dispatcher)
+    Dispatcher {}
+  }
+}
+
 // ## Tables
 
 pub type Accounts {}
@@ -55,3 +72,14 @@ pub Trucks is row_ids.Table {
 }
 
 pub fn trucks_for_admin(_: Staff<Text>) -> sql.Writable<Trucks, sql.Everyone> { Trucks.rows() }
+
+pub type Holes {}
+Holes is tables.Shared { name = "hole" }
+
+pub Holes is row_ids.Table {
+  Key = Int
+  fn column() -> row_ids.Column { Holes.whole().ids_in("id") }
+}
+
+pub fn holes() -> sql.Rows<Holes> { Holes.rows().read_only() }
+pub fn Dispatcher.holes(self) -> sql.Writable<Holes, sql.Everyone> { Holes.rows() }

@@ -32,5 +32,22 @@ pub Migrations is db.Schema {
           capacity_kg bigint not null check (capacity_kg > 0))
         """,
     ),
+    db.step(
+      "create_hole",
+      """
+        create table hole (
+          id bigserial primary key,
+          address text not null,
+          lat double precision not null,
+          lon double precision not null,
+          length_cm bigint not null,
+          width_cm bigint not null,
+          depth_cm bigint not null,
+          reported_kg bigint not null check (reported_kg > 0),
+          reported_at timestamptz not null,
+          status text not null default 'open' check (status in ('open', 'patched', 'withdrawn')));
+        create index hole_by_status on hole (status, id)
+        """,
+    ),
   ]
 }

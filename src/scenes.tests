@@ -33,3 +33,14 @@ pub fn new_user(name: Str, role: Str) -> TestClient {
 pub fn post_truck(client: TestClient, name: Str, capacity_kg: Int) -> Reply {
   client.post("/trucks", json.object().put("name", name).put("capacity_kg", capacity_kg).finish())
 }
+
+// The tests' city is one road that runs north from 45° N, 7° E.
+pub fn latitude(km_north: Int) -> F64 { 45.0 + F64(km_north) / 111.2 }
+
+// `reported_kg` is a multiple of 3, which is what each centimeter of this trench takes.
+pub fn report(client: TestClient, reported_kg: Int, km_north: Int = 0) -> Reply {
+  place = json.object().put("lat", latitude(km_north)).put("lon", 7)
+  size = json.object().put("length_cm", reported_kg / 3).put("width_cm", 125).put("depth_cm", 10)
+  body = json.object().put("address", "North Road").object("place", place).object("size", size)
+  client.post("/holes", body.finish())
+}

@@ -1,0 +1,74 @@
+// The holes that dispatchers enter.
+import error
+import json { Json }
+import sql { Row }
+import server/db { Page, Tx }
+import server/http { Created, SignedIn }
+import server/owned
+import server/row
+import server/row_ids { Id }
+import server/verbs { Verbs }
+import ./access { Dispatcher, Holes }
+import ./needs { ReportedKg, RoughSize }
+import ./travel { Place }
+
+pub fn add_routes(edit router: http.Router<Text>) {
+  router.change("POST /holes", report_hole)
+  router.read("GET /holes", list_holes)
+  router.query("GET /holes/:id", show_hole)
+  router.change("POST /holes/:id/withdraw", withdraw_hole)
+}
+
+pub type Status = open | patched | withdrawn
+pub Status is Json
+pub Status is Row
+
+pub data Hole is Json, Row {
+  id: Id<Holes>,
+  address: Text,
+  place: Place,
+  size: RoughSize,
+  reported_kg: ReportedKg,
+  reported_at: Moment,
+  status: Status,
+}
+
+pub fn find(edit tx: Tx, id: Int) -> Hole { error.found(tx.find<Hole>(access.holes(), id)) }
+
+type Address = Text where 1 <= it.char_count() <= 200
+data NewHole is Json { address: Address, place: Place, size: RoughSize }
+
+fn report_hole(dispatcher: Dispatcher, edit tx: Tx, new: NewHole) -> Created<Hole> {
+  NewHole { address, place, size } = new
+  Created(row.required(tx.execute_one<Hole>("""
+    insert into {dispatcher.holes()}
+      (address, lat, lon, length_cm, width_cm, depth_cm, reported_kg, reported_at)
+    values ({address}, {place.lat}, {place.lon}, {size.length_cm}, {size.width_cm}, {size.depth_cm},
+      {size.reported_kg()}, {Clock.now()})
+    returning *
+    """)))
+}
+
+data Filter is http.Query { status: Status? = none }
+
+fn list_holes(_: SignedIn<Text>, filter: Filter, paging: owned.Wanted<100>) -> Page<Hole> {
+  var rows = access.holes()
+  if filter.status is some(status) { rows = rows.where("status = {status}") }
+  db.page<Hole>(rows, "id", paging.page())
+}
+
+fn show_hole(_: SignedIn<Text>, edit tx: Tx, id: Int) -> Hole { find(edit tx, id) }
+
+// For a report that's a duplicate or a mistake.
+fn withdraw_hole(dispatcher: Dispatcher, edit tx: Tx, id: Int) -> Hole {
+  if find(edit tx, id).status == :patched { fail already_patched() }
+  row.required(
+    tx.execute_one<Hole>(
+      "update {dispatcher.holes()} set status = 'withdrawn' where id = {id} returning *"
+    )
+  )
+}
+
+pub fn already_patched() -> error.Error {
+  error.conflict("That hole is already patched.", code: "already_patched")
+}

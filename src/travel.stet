@@ -1,0 +1,8 @@
+// Places in the city.
+import json { Json }
+import sql { Row }
+
+pub type Latitude = F64 where -90.0 <= it <= 90.0
+pub type Longitude = F64 where -180.0 <= it <= 180.0
+
+pub data Place is Json, Row { lat: Latitude, lon: Longitude }
