@@ -54,6 +54,16 @@ pub Dispatcher is verbs.Caller<Text> {
   }
 }
 
+pub check Clerk {}
+
+pub Clerk is verbs.Caller<Text> {
+  checks = ["clerk"]
+  fn admit(take by: SignedIn<Text>, _given: (), edit _tx: NoDatabase) -> Clerk {
+    require_role(by, :clerk)
+    Clerk {}
+  }
+}
+
 // ## Tables
 
 pub type Accounts {}
@@ -71,6 +81,7 @@ pub Trucks is row_ids.Table {
   fn column() -> row_ids.Column { Trucks.whole().ids_in("id") }
 }
 
+pub fn trucks() -> sql.Rows<Trucks> { Trucks.rows().read_only() }
 pub fn trucks_for_admin(_: Staff<Text>) -> sql.Writable<Trucks, sql.Everyone> { Trucks.rows() }
 
 pub type Holes {}
@@ -83,3 +94,19 @@ pub Holes is row_ids.Table {
 
 pub fn holes() -> sql.Rows<Holes> { Holes.rows().read_only() }
 pub fn Dispatcher.holes(self) -> sql.Writable<Holes, sql.Everyone> { Holes.rows() }
+
+pub type Loads {}
+Loads is tables.Shared { name = "load" }
+
+pub fn loads() -> sql.Rows<Loads> { Loads.rows().read_only() }
+pub fn Clerk.loads(self) -> sql.Writable<Loads, sql.Everyone> { Loads.rows() }
+
+pub type Lots {}
+
+Lots is tables.Shared {
+  name = "lot"
+  fixed = ["truck_id", "load_id"]
+}
+
+pub fn lots() -> sql.Rows<Lots> { Lots.rows().read_only() }
+pub fn Clerk.lots(self) -> sql.Writable<Lots, sql.Everyone> { Lots.rows() }

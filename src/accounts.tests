@@ -1,7 +1,9 @@
+import keys
 import server/scenarios { anonymous }
 import ./scenes { new_user, admin, with_server }
 
 with scenarios
+with Keys, keys.KeyChecks = scenes.secrets()
 
 test "only the admin hands out tokens, and a new token ends the last one" {
   with_server(() => {

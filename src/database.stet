@@ -1,5 +1,6 @@
 // The tables, and the rules that the database keeps about them.
 import server/db
+import server/db_rules
 import server/idempotency_sql
 
 pub type Migrations {}
@@ -49,5 +50,28 @@ pub Migrations is db.Schema {
         create index hole_by_status on hole (status, id)
         """,
     ),
+    // A lot is the part of a load that's aboard a truck. It has no expiry but its load's.
+    db.step(
+      "create_load",
+      """
+        create table load (
+          id bigserial primary key,
+          truck_id bigint not null references truck,
+          kg bigint not null check (kg > 0),
+          mix_c bigint not null,
+          air_c bigint not null,
+          loaded_at timestamptz not null,
+          expires_at timestamptz not null);
+        create index load_by_truck on load (truck_id);
+        create table lot (
+          truck_id bigint not null references truck,
+          load_id bigint not null references load,
+          kg bigint not null check (kg >= 0),
+          primary key (load_id, truck_id));
+        create index lot_aboard on lot (truck_id) where kg > 0
+        """,
+    ),
+    db_rules.on_update("load_is_final", "load", "false"),
+    db_rules.on_delete("load_is_kept", "load", "false"),
   ]
 }

@@ -1,7 +1,9 @@
+import keys
 import server/scenarios { anonymous }
 import ./scenes { new_user, report, with_server }
 
 with scenarios
+with Keys, keys.KeyChecks = scenes.secrets()
 
 test "a dispatcher enters a hole, and anyone who's signed in can see it" {
   with_server(() => {

@@ -12,12 +12,14 @@ import ./access { Role }
 import ./accounts
 import ./database
 import ./holes
+import ./loads
 import ./trucks
 
 fn add_routes(edit router: http.Router<Text>) {
   accounts.add_routes(edit router)
   trucks.add_routes(edit router)
   holes.add_routes(edit router)
+  loads.add_routes(edit router)
   router.health("/healthz", () => true)
 }
 

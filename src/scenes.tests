@@ -10,13 +10,12 @@ import ./main
 
 const admin_token: Str = "the admin's token for tests"
 
-pub fn with_server(scene: fn()) {
-  // The test database accepts any client, so its password is empty.
-  secrets = [("DATABASE_URL", "".bytes), ("ADMIN_TOKEN", admin_token.bytes)]
-  with Keys, KeyChecks = FakeKeys.with_keys(secrets) {
-    test_db.run(main.main, database.Migrations.steps, scene)
-  }
+// The test database accepts any client, so its password is empty.
+pub fn secrets() -> FakeKeys {
+  FakeKeys.with_keys([("DATABASE_URL", "".bytes), ("ADMIN_TOKEN", admin_token.bytes)])
 }
+
+pub fn with_server(scene: fn()) { test_db.run(main.main, database.Migrations.steps, scene) }
 
 fn with_token(name: Str, token: Str) -> TestClient {
   as_user(name).with_header("authorization", "Bearer {token}")
@@ -32,6 +31,21 @@ pub fn new_user(name: Str, role: Str) -> TestClient {
 
 pub fn post_truck(client: TestClient, name: Str, capacity_kg: Int) -> Reply {
   client.post("/trucks", json.object().put("name", name).put("capacity_kg", capacity_kg).finish())
+}
+
+pub fn add_truck(name: Str, capacity_kg: Int = 3000) -> Int {
+  post_truck(admin(), name, capacity_kg).int_at("id")
+}
+
+// At these temperatures, a load lasts 170 minutes.
+pub fn load(client: TestClient, truck: Int, kg: Int) -> Reply {
+  body = json.object().put("kg", kg).put("mix_c", 160).put("air_c", 10)
+  client.post("/trucks/{truck}/loads", body.finish())
+}
+
+pub fn usable_and_cold(truck: Int) -> (Int, Int) {
+  shown = admin().get("/trucks/{truck}")
+  (shown.int_at("usable_kg"), shown.int_at("cold_kg"))
 }
 
 // The tests' city is one road that runs north from 45° N, 7° E.

@@ -1,7 +1,9 @@
+import keys
 import server/scenarios
 import ./scenes { new_user, admin, post_truck, with_server }
 
 with scenarios
+with Keys, keys.KeyChecks = scenes.secrets()
 
 test "the admin adds trucks, each with its own name" {
   with_server(() => {
@@ -9,5 +11,6 @@ test "the admin adds trucks, each with its own name" {
     expect post_truck(admin(), "T1", 2000).text_at("code") == "name_taken"
     expect post_truck(admin(), "T2", 0).status() == 400
     expect post_truck(new_user("dan", "dispatcher"), "T2", 3000).status() == 403
+    expect admin().get("/trucks").int_at("items.size") == 1
   })
 }

@@ -1,0 +1,26 @@
+// 420 × ln(150 / 100) is 170.3.
+expect life(mix_c: 160, air_c: 10) == 170m
+expect life(mix_c: 111, air_c: -50) == 2m
+expect life(mix_c: 200, air_c: 60) == 432m
+
+test "cooler mix or colder air never makes a load last longer" {
+  for mix_c in 112..=200 {
+    for air_c in -49..=60 {
+      expect life(mix_c - 1, air_c) <= life(mix_c, air_c)
+      expect life(mix_c, air_c - 1) <= life(mix_c, air_c)
+    }
+  }
+}
+
+fn minute(n: Int) -> Moment { Moment.epoch() + 1m * n }
+
+fn lot(load_id: Int, kg: Kg, expires: Int) -> Lot {
+  Lot { load_id, kg, expires_at: minute(expires) }
+}
+
+test "a lot is cold from the moment that it expires" {
+  lots = [lot(1, kg: 100, expires: 60), lot(2, kg: 500, expires: 120)]
+  expect usable_kg(lots, minute(60) - 1us) == 600
+  expect usable_kg(lots, minute(60)) == 500
+  expect usable_kg(lots, minute(120)) == 0
+}
