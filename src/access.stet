@@ -6,6 +6,7 @@ import json { Json }
 import keys
 import sql { Row }
 import server/auth
+import server/db { Tx }
 import server/http { SignedIn, Staff }
 import server/row_ids
 import server/tables
@@ -64,6 +65,25 @@ pub Clerk is verbs.Caller<Text> {
   }
 }
 
+// The crew of the truck that's in the path.
+pub check Crew { pub readonly truck: Int }
+
+data OfTruck { truck: Int }
+
+pub Crew is verbs.Caller<Text> {
+  checks = ["crew of the truck"]
+  fn admit(take by: SignedIn<Text>, given: OfTruck, edit tx: Tx) -> Crew {
+    require_role(by, :crew)
+    id = by.id.to_int() else panic("sign_in gives each caller their account's id")
+    if tx.one<Int>("select id from {Accounts.rows()} where id = {id} and truck_id = {given.truck}")
+        is none {
+      fail error.forbidden("That's another crew's truck.")
+    }
+
+    Crew { truck: given.truck }
+  }
+}
+
 // ## Tables
 
 pub type Accounts {}
@@ -110,3 +130,14 @@ Lots is tables.Shared {
 
 pub fn lots() -> sql.Rows<Lots> { Lots.rows().read_only() }
 pub fn Clerk.lots(self) -> sql.Writable<Lots, sql.Everyone> { Lots.rows() }
+
+pub fn Crew.lots(self) -> sql.Writable<Lots, sql.Everyone> {
+  Lots.rows().where("truck_id = {@truck}")
+}
+
+pub type Movements {}
+Movements is tables.Shared { name = "movement" }
+
+pub fn Crew.movements(self) -> sql.Writable<Movements, sql.Everyone> {
+  Movements.rows().restrict_to("truck_id = {@truck}")
+}

@@ -1,4 +1,5 @@
 // The admin adds accounts, and hands out their tokens.
+import error
 import json { Json }
 import sql { Row }
 import server/auth
@@ -7,6 +8,7 @@ import server/http { Created, Staff }
 import server/row
 import server/verbs { Verbs }
 import ./access { Role }
+import ./trucks
 
 pub fn add_routes(edit router: http.Router<Text>) {
   router.change("POST /accounts", add_account)
@@ -17,12 +19,22 @@ pub fn add_routes(edit router: http.Router<Text>) {
 
 type Name = Text where 1 <= it.char_count() <= 100
 
-data NewAccount is Json { name: Name, role: Role }
+// A crew's account belongs to one truck.
+data NewAccount is Json { name: Name, role: Role, truck_id: Int? }
 data Added is Json, Row { id: Int }
 
 fn add_account(admin: Staff<Text>, edit tx: Tx, new: NewAccount) -> Created<Added> {
+  if (new.role == :crew) != (new.truck_id is not none) {
+    fail error.with_field(
+      error.bad_request("A crew has a truck, and nobody else does."),
+      "truck_id",
+    )
+  }
+
+  if new.truck_id is some(truck) { _ = trucks.find(edit tx, truck) }
   Created(row.required(tx.execute_one<Added>("""
-    insert into {access.accounts_for_admin(admin)} (name, role) values ({new.name}, {new.role})
+    insert into {access.accounts_for_admin(admin)} (name, role, truck_id)
+    values ({new.name}, {new.role}, {new.truck_id})
     returning *
     """)))
 }

@@ -14,3 +14,13 @@ test "only the admin hands out tokens, and a new token ends the last one" {
     expect clerk.post("/accounts/2/token", "").status() == 401
   })
 }
+
+test "a crew's account needs a truck, and no other has one" {
+  with_server(() => {
+    _ = scenes.add_truck("T1")
+    expect admin().post("/accounts", `{"name":"a","role":"crew"}`).status() == 400
+    expect admin().post("/accounts", `{"name":"a","role":"clerk","truck_id":1}`).status() == 400
+    expect admin().post("/accounts", `{"name":"a","role":"crew","truck_id":2}`).status() == 404
+    expect admin().post("/accounts", `{"name":"a","role":"crew","truck_id":1}`).status() == 201
+  })
+}

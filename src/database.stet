@@ -73,5 +73,53 @@ pub Migrations is db.Schema {
     ),
     db_rules.on_update("load_is_final", "load", "false"),
     db_rules.on_delete("load_is_kept", "load", "false"),
+    db.step(
+      "give_crews_trucks",
+      """
+        alter table account
+          add truck_id bigint references truck,
+          add constraint crew_has_truck check ((role = 'crew') = (truck_id is not null))
+        """,
+    ),
+    // A movement is some of one load leaving one truck.
+    db.step(
+      "create_movement",
+      """
+        create table movement (
+          id bigserial primary key,
+          load_id bigint not null,
+          truck_id bigint not null,
+          fate text not null check (fate in ('laid', 'handed_over', 'discarded')),
+          kg bigint not null check (kg > 0),
+          recorded_at timestamptz not null,
+          hole_id bigint references hole,
+          to_truck_id bigint check (to_truck_id <> truck_id),
+          check ((fate = 'laid') = (hole_id is not null)),
+          check ((fate = 'handed_over') = (to_truck_id is not null)),
+          foreign key (load_id, truck_id) references lot (load_id, truck_id),
+          foreign key (load_id, to_truck_id) references lot (load_id, truck_id));
+        create index movement_by_load on movement (load_id, truck_id)
+        """,
+    ),
+    db_rules.on_update("movement_is_final", "movement", "false"),
+    db_rules.on_delete("movement_is_kept", "movement", "false"),
+    // Across the city, a handover changes nothing.
+    db_rules.always(
+      "load_adds_up",
+      "load",
+      """
+        kg = (select coalesce(sum(kg), 0) from lot where load_id = load.id)
+          + (select coalesce(sum(kg), 0) from movement where load_id = load.id and fate <> 'handed_over')
+        """,
+    ),
+    db_rules.always(
+      "lot_adds_up",
+      "lot",
+      """
+        kg = (select coalesce(sum(kg), 0) from load where id = lot.load_id and truck_id = lot.truck_id)
+          + (select coalesce(sum(kg), 0) from movement where load_id = lot.load_id and to_truck_id = lot.truck_id)
+          - (select coalesce(sum(kg), 0) from movement where load_id = lot.load_id and truck_id = lot.truck_id)
+        """,
+    ),
   ]
 }

@@ -25,3 +25,38 @@ test "the database refuses to give a load more time" {
     )
   })
 }
+
+test "the database refuses to make or lose a kilogram" {
+  with_server(() => {
+    (crew, _) = (scenes.new_crew("T1"), add_truck("T2"))
+    _ = load(new_user("cleo", "clerk"), crew.truck, kg: 500)
+    _ = crew.discard(100)
+
+    expect is_refused("update lot set kg = kg + 1", by: "adds_up")
+    expect is_refused("update lot set kg = kg - 1", by: "adds_up")
+    expect is_refused("insert into lot (truck_id, load_id, kg) values (2, 1, 5)", by: "adds_up")
+    expect is_refused(
+      "update movement set recorded_at = now() - interval '1h'",
+      by: "movement_is_final",
+    )
+    expect is_refused("delete from movement", by: "movement_is_kept")
+
+    // A load that isn't on any truck.
+    expect is_refused(
+      """
+        insert into load (truck_id, kg, mix_c, air_c, loaded_at, expires_at)
+        values (1, 5, 160, 10, now(), now())
+        """,
+      by: "load_adds_up",
+    )
+
+    // Mix that changes trucks with no handover.
+    expect is_refused(
+      """
+        with less as (update lot set kg = kg - 5)
+        insert into lot (truck_id, load_id, kg) values (2, 1, 5)
+        """,
+      by: "lot_adds_up",
+    )
+  })
+}

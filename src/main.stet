@@ -13,6 +13,7 @@ import ./accounts
 import ./database
 import ./holes
 import ./loads
+import ./movements
 import ./trucks
 
 fn add_routes(edit router: http.Router<Text>) {
@@ -20,6 +21,7 @@ fn add_routes(edit router: http.Router<Text>) {
   trucks.add_routes(edit router)
   holes.add_routes(edit router)
   loads.add_routes(edit router)
+  movements.add_routes(edit router)
   router.health("/healthz", () => true)
 }
 

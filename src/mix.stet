@@ -49,3 +49,41 @@ pub proof fn fresh_load_revives_nothing(older: [Lot], fresh: Lot, at: Moment) {
   claim hot_kg(older + [fresh], at) <= hot_kg(older, at) + fresh.kg
   claim if older.all(lot => lot.expires_at <= at) { hot_kg(older + [fresh], at) <= fresh.kg }
 }
+
+// ## Taking mix off
+
+// Returns how much to take from which lots, oldest first, or none if they don't have enough.
+pub fn draw(lots: [Lot], kg: Kg) -> List<Lot>? {
+  claim (result is none) == (lots.sum(lot => Int(lot.kg)) < kg)
+  claim if result is some(parts) { parts.sum(part => Int(part.kg)) == kg }
+  claim if result is some(parts) {
+    every part in parts {
+      any lot in lots { is_part_of(part, lot) }
+    }
+  }
+
+  draw_in_order(lots.sorted_by(lot => lot.expires_at), kg)
+}
+
+spec fn is_part_of(part: Lot, lot: Lot) -> Bool {
+  part.load_id == lot.load_id and part.expires_at == lot.expires_at and part.kg <= lot.kg
+}
+
+fn draw_in_order(lots: [Lot], kg: Kg) -> List<Lot>? {
+  claim (result is none) == (lots.sum(lot => Int(lot.kg)) < kg)
+  claim if result is some(parts) { parts.sum(part => Int(part.kg)) == kg }
+  claim if result is some(parts) {
+    parts.size <= lots.size and every i in 0..parts.size { is_part_of(parts[i], lots[i]) }
+  }
+
+  var parts = List<Lot>(), wanted = kg
+  for at, lot in lots {
+    invariant parts == lots[..at] and wanted == kg - parts.sum(part => Int(part.kg))
+
+    if lot.kg >= wanted { return parts + [Lot { ..lot, kg: wanted }] }
+    parts.push(lot)
+    wanted -= lot.kg
+  }
+
+  none
+}

@@ -24,3 +24,11 @@ test "a lot is cold from the moment that it expires" {
   expect usable_kg(lots, minute(60)) == 500
   expect usable_kg(lots, minute(120)) == 0
 }
+
+test "mix is drawn oldest first, in whatever order the lots are given" {
+  lots = [lot(2, kg: 500, expires: 120), lot(1, kg: 100, expires: 60)]
+  expect draw(lots, 100) == [lot(1, kg: 100, expires: 60)]
+  expect draw(lots, 130) == [lot(1, kg: 100, expires: 60), lot(2, kg: 30, expires: 120)]
+  expect draw(lots, 601) is none
+  expect draw([], 1) is none
+}

@@ -23,10 +23,13 @@ fn with_token(name: Str, token: Str) -> TestClient {
 
 pub fn admin() -> TestClient { with_token("admin", admin_token) }
 
-pub fn new_user(name: Str, role: Str) -> TestClient {
-  body = json.object().put("name", name).put("role", role).finish()
-  id = admin().post("/accounts", body).int_at("id")
+fn sign_up(name: Str, account: Str) -> TestClient {
+  id = admin().post("/accounts", account).int_at("id")
   with_token(name, admin().post("/accounts/{id}/token", "").text_at("token"))
+}
+
+pub fn new_user(name: Str, role: Str) -> TestClient {
+  sign_up(name, json.object().put("name", name).put("role", role).finish())
 }
 
 pub fn post_truck(client: TestClient, name: Str, capacity_kg: Int) -> Reply {
@@ -57,4 +60,21 @@ pub fn report(client: TestClient, reported_kg: Int, km_north: Int = 0) -> Reply 
   size = json.object().put("length_cm", reported_kg / 3).put("width_cm", 125).put("depth_cm", 10)
   body = json.object().put("address", "North Road").object("place", place).object("size", size)
   client.post("/holes", body.finish())
+}
+
+pub data TestCrew { client: TestClient, truck: Int }
+
+// Adds a truck, and an account for its crew.
+pub fn new_crew(name: Str, capacity_kg: Int = 3000) -> TestCrew {
+  truck = add_truck(name, capacity_kg)
+  account = json.object().put("name", name).put("role", "crew").put("truck_id", truck)
+  TestCrew { client: sign_up(name, account.finish()), truck }
+}
+
+pub fn TestCrew.post(self, path: Str, body: Str) -> Reply {
+  @client.post("/trucks/{@truck}/{path}", body)
+}
+
+pub fn TestCrew.discard(self, kg: Int) -> Reply {
+  @post("discards", json.object().put("kg", kg).finish())
 }
