@@ -135,6 +135,11 @@ pub fn Crew.lots(self) -> sql.Writable<Lots, sql.Everyone> {
   Lots.rows().where("truck_id = {@truck}")
 }
 
+// For a handover, which adds to another truck's lots.
+pub fn Crew.lots_of(self, receiver: Int) -> sql.Writable<Lots, sql.Everyone> {
+  Lots.rows().where("truck_id = {receiver}")
+}
+
 pub type Movements {}
 Movements is tables.Shared { name = "movement" }
 

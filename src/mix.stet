@@ -52,9 +52,15 @@ pub proof fn fresh_load_revives_nothing(older: [Lot], fresh: Lot, at: Moment) {
 
 // ## Taking mix off
 
-// Returns how much to take from which lots, oldest first, or none if they don't have enough.
-pub fn draw(lots: [Lot], kg: Kg) -> List<Lot>? {
-  claim (result is none) == (lots.sum(lot => Int(lot.kg)) < kg)
+pub type Fate = laid | handed_over | discarded
+pub Fate is Json
+pub Fate is Row
+
+// Returns how much to take from which lots, or none if they don't have enough. The oldest goes
+// first, but only hot mix is handed over.
+pub fn draw(lots: [Lot], kg: Kg, fate: Fate, now: Moment) -> List<Lot>? {
+  claim (result is none)
+    == (kg > if fate == :handed_over { hot_kg(lots, now) } else { lots.sum(lot => Int(lot.kg)) })
   claim if result is some(parts) { parts.sum(part => Int(part.kg)) == kg }
   claim if result is some(parts) {
     every part in parts {
@@ -62,7 +68,16 @@ pub fn draw(lots: [Lot], kg: Kg) -> List<Lot>? {
     }
   }
 
-  draw_in_order(lots.sorted_by(lot => lot.expires_at), kg)
+  claim if result is some(parts) and fate == :handed_over {
+    every part in parts { part.expires_at > now }
+  }
+
+  oldest_first = lots.sorted_by(lot => lot.expires_at)
+  if fate == :handed_over {
+    return draw_in_order(oldest_first.filter(lot => lot.is_hot(now)), kg)
+  }
+
+  draw_in_order(oldest_first, kg)
 }
 
 spec fn is_part_of(part: Lot, lot: Lot) -> Bool {

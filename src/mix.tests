@@ -27,8 +27,9 @@ test "a lot is cold from the moment that it expires" {
 
 test "mix is drawn oldest first, in whatever order the lots are given" {
   lots = [lot(2, kg: 500, expires: 120), lot(1, kg: 100, expires: 60)]
-  expect draw(lots, 100) == [lot(1, kg: 100, expires: 60)]
-  expect draw(lots, 130) == [lot(1, kg: 100, expires: 60), lot(2, kg: 30, expires: 120)]
-  expect draw(lots, 601) is none
-  expect draw([], 1) is none
+  expect draw(lots, 100, :discarded, minute(0)) == [lot(1, kg: 100, expires: 60)]
+  expect draw(lots, 130, :discarded, minute(90))
+    == [lot(1, kg: 100, expires: 60), lot(2, kg: 30, expires: 120)]
+  expect draw(lots, 601, :discarded, minute(0)) is none
+  expect draw([], 1, :discarded, minute(0)) is none
 }

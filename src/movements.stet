@@ -5,25 +5,44 @@ import server/db { Tx }
 import server/http { Created }
 import server/verbs { Verbs }
 import ./access { Crew }
-import ./mix { Kg, Lot }
+import ./mix { Fate, Kg, Lot }
 import ./trucks
 
 pub fn add_routes(edit router: http.Router<Text>) {
   router.change("POST /trucks/:truck/discards", discard)
+  router.change("POST /trucks/:truck/handovers", hand_over)
+}
+
+pub type Destination = truck(Int) | dump
+
+fn Destination.fate(self) -> Fate {
+  match self {
+    :truck(_) => :handed_over
+    :dump => :discarded
+  }
 }
 
 // Returns how much came from each load. A crew that knows which load it used may name it.
-fn move(crew: Crew, edit tx: Tx, kg: Kg, load_id: Int?, now: Moment) -> List<Lot> {
+fn move(crew: Crew, edit tx: Tx, kg: Kg, load_id: Int?, to: Destination, now: Moment) -> List<Lot> {
   lots =
     trucks.lots_aboard(edit tx, crew.truck).filter(lot => load_id is none or load_id == lot.load_id)
-  parts = mix.draw(lots, kg)
-    else fail error.conflict("The truck doesn't have that much.", code: "not_enough_mix")
+  parts = mix.draw(lots, kg, to.fate(), now)
+    else fail error.conflict("The truck doesn't have enough mix for that.", code: "not_enough_mix")
 
+  to_truck: Int? = if to is :truck(id) { id } else { none }
   for part in parts {
     tx.must_change("update {crew.lots()} set kg = kg - {part.kg} where load_id = {part.load_id}")
+    if to_truck is some(receiver) {
+      tx.execute("""
+        insert into {crew.lots_of(receiver)} (truck_id, load_id, kg)
+        values ({receiver}, {part.load_id}, {part.kg})
+        on conflict (load_id, truck_id) do update set kg = lot.kg + excluded.kg
+        """)
+    }
+
     tx.execute("""
-      insert into {crew.movements()} (load_id, truck_id, fate, kg, recorded_at)
-      values ({part.load_id}, {crew.truck}, 'discarded', {part.kg}, {now})
+      insert into {crew.movements()} (load_id, truck_id, fate, kg, recorded_at, to_truck_id)
+      values ({part.load_id}, {crew.truck}, {to.fate()}, {part.kg}, {now}, {to_truck})
       """)
   }
 
@@ -34,5 +53,18 @@ data Moved is Json { parts: List<Lot> }
 data NewDiscard is Json { kg: Kg, load_id: Int? }
 
 fn discard(crew: Crew, edit tx: Tx, new: NewDiscard) -> Created<Moved> {
-  Created(Moved { parts: move(crew, edit tx, new.kg, new.load_id, Clock.now()) })
+  Created(Moved { parts: move(crew, edit tx, new.kg, new.load_id, :dump, Clock.now()) })
+}
+
+data NewHandover is Json { to_truck_id: Int, kg: Kg, load_id: Int? }
+
+fn hand_over(crew: Crew, edit tx: Tx, new: NewHandover) -> Created<Moved> {
+  if new.to_truck_id == crew.truck {
+    fail error.with_field(error.bad_request("It has to be another truck."), "to_truck_id")
+  }
+
+  trucks.require_room(edit tx, new.to_truck_id, new.kg)
+  Created(Moved {
+    parts: move(crew, edit tx, new.kg, new.load_id, :truck(new.to_truck_id), Clock.now()),
+  })
 }

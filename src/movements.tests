@@ -51,3 +51,63 @@ test "two discards at once can't take the same mix" {
     expect usable_and_cold(crew.truck) == (40, 0)
   })
 }
+
+test "mix that's handed over, or handed back, expires when it always would have" {
+  with_server(() => {
+    (clerk, ann, bo) = (new_user("cleo", "clerk"), new_crew("T1"), new_crew("T2"))
+    _ = load(clerk, ann.truck, kg: 500)
+    wait(160m)
+    _ = load(clerk, bo.truck, kg: 1000)
+
+    expect ann.hand_over(bo.truck, kg: 300).status() == 201
+    expect bo.hand_over(ann.truck, kg: 100).int_at("parts.0.load_id") == 1
+    expect usable_and_cold(ann.truck) == (300, 0) and usable_and_cold(bo.truck) == (1200, 0)
+    wait(10m)
+    expect usable_and_cold(ann.truck) == (0, 300) and usable_and_cold(bo.truck) == (1000, 200)
+  })
+}
+
+test "a handover is of hot mix, to another truck that has room" {
+  with_server(() => {
+    (clerk, ann, bo) = (new_user("cleo", "clerk"), new_crew("T1"), new_crew("T2", capacity_kg: 300))
+    _ = load(clerk, ann.truck, kg: 500)
+    expect ann.hand_over(ann.truck, kg: 10).status() == 400
+    expect ann.hand_over(99, kg: 10).status() == 404
+    expect ann.hand_over(bo.truck, kg: 301).text_at("code") == "no_room"
+
+    wait(3h)
+    _ = load(clerk, ann.truck, kg: 50)
+    expect ann.hand_over(bo.truck, kg: 51).text_at("code") == "not_enough_mix"
+    expect ann.hand_over(bo.truck, kg: 50).status() == 201
+    expect usable_and_cold(ann.truck) == (0, 500) and usable_and_cold(bo.truck) == (50, 0)
+  })
+}
+
+test "a load and a handover at once can't overfill a truck" {
+  with_server(() => {
+    (clerk, ann, bo) = (new_user("cleo", "clerk"), new_crew("T1"), new_crew("T2", capacity_kg: 300))
+    _ = load(clerk, ann.truck, kg: 500)
+    statuses = tasks.map_index(2, i => {
+      (if i == 0 {
+        load(clerk, bo.truck, kg: 200)
+      } else {
+        ann.hand_over(bo.truck, kg: 200)
+      }).status()
+    })
+
+    expect statuses.sorted() == [201, 409] and usable_and_cold(bo.truck) == (200, 0)
+  })
+}
+
+test "a handover happens once and as a whole, whatever fails" {
+  set_time_limit(5m)
+  with_server(() => {
+    (ann, bo) = (new_crew("T1"), new_crew("T2"))
+    _ = load(new_user("cleo", "clerk"), ann.truck, kg: 500)
+    keyed = scenes.TestCrew { ..ann, client: ann.client.with_header("idempotency-key", "k") }
+    _ = simulate(() => keyed.hand_over(bo.truck, kg: 200))
+
+    expect keyed.hand_over(bo.truck, kg: 200).status() == 201
+    expect usable_and_cold(ann.truck) == (300, 0) and usable_and_cold(bo.truck) == (200, 0)
+  })
+}

@@ -78,3 +78,7 @@ pub fn TestCrew.post(self, path: Str, body: Str) -> Reply {
 pub fn TestCrew.discard(self, kg: Int) -> Reply {
   @post("discards", json.object().put("kg", kg).finish())
 }
+
+pub fn TestCrew.hand_over(self, to: Int, kg: Int) -> Reply {
+  @post("handovers", json.object().put("to_truck_id", to).put("kg", kg).finish())
+}
