@@ -114,6 +114,7 @@ pub Holes is row_ids.Table {
 
 pub fn holes() -> sql.Rows<Holes> { Holes.rows().read_only() }
 pub fn Dispatcher.holes(self) -> sql.Writable<Holes, sql.Everyone> { Holes.rows() }
+pub fn Crew.holes(self) -> sql.Writable<Holes, sql.Everyone> { Holes.rows() }
 
 pub type Loads {}
 Loads is tables.Shared { name = "load" }

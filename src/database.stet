@@ -121,5 +121,20 @@ pub Migrations is db.Schema {
           - (select coalesce(sum(kg), 0) from movement where load_id = lot.load_id and truck_id = lot.truck_id)
         """,
     ),
+    db.step(
+      "record_patches",
+      """
+        alter table hole
+          add laid_kg bigint not null default 0,
+          add patched_at timestamptz,
+          add check ((status = 'patched') = (patched_at is not null));
+        create index movement_by_hole on movement (hole_id)
+        """,
+    ),
+    db_rules.always(
+      "hole_adds_up",
+      "hole",
+      "laid_kg = (select coalesce(sum(kg), 0) from movement where hole_id = hole.id)",
+    ),
   ]
 }

@@ -60,3 +60,10 @@ test "the database refuses to make or lose a kilogram" {
     )
   })
 }
+
+test "the database refuses mix in a hole that came off no truck" {
+  scenes.with_city(city => {
+    _ = city.add_hole(reported_kg: 60)
+    expect is_refused("update hole set laid_kg = 5", by: "hole_adds_up")
+  })
+}

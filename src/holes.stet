@@ -31,6 +31,8 @@ pub data Hole is Json, Row {
   reported_kg: ReportedKg,
   reported_at: Moment,
   status: Status,
+  laid_kg: Int,
+  patched_at: Moment?,
 }
 
 pub fn find(edit tx: Tx, id: Int) -> Hole { error.found(tx.find<Hole>(access.holes(), id)) }

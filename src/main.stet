@@ -14,6 +14,7 @@ import ./database
 import ./holes
 import ./loads
 import ./movements
+import ./patches
 import ./trucks
 
 fn add_routes(edit router: http.Router<Text>) {
@@ -22,6 +23,7 @@ fn add_routes(edit router: http.Router<Text>) {
   holes.add_routes(edit router)
   loads.add_routes(edit router)
   movements.add_routes(edit router)
+  patches.add_routes(edit router)
   router.health("/healthz", () => true)
 }
 

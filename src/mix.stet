@@ -57,7 +57,7 @@ pub Fate is Json
 pub Fate is Row
 
 // Returns how much to take from which lots, or none if they don't have enough. The oldest goes
-// first, but only hot mix is handed over.
+// first, but only hot mix is handed over, and cold mix is only laid when there's no other.
 pub fn draw(lots: [Lot], kg: Kg, fate: Fate, now: Moment) -> List<Lot>? {
   claim (result is none)
     == (kg > if fate == :handed_over { hot_kg(lots, now) } else { lots.sum(lot => Int(lot.kg)) })
@@ -72,12 +72,13 @@ pub fn draw(lots: [Lot], kg: Kg, fate: Fate, now: Moment) -> List<Lot>? {
     every part in parts { part.expires_at > now }
   }
 
-  oldest_first = lots.sorted_by(lot => lot.expires_at)
-  if fate == :handed_over {
-    return draw_in_order(oldest_first.filter(lot => lot.is_hot(now)), kg)
+  in_order = match fate {
+    :laid => lots.sorted_by(lot => (not lot.is_hot(now), lot.expires_at))
+    :handed_over => lots.filter(lot => lot.is_hot(now)).sorted_by(lot => lot.expires_at)
+    :discarded => lots.sorted_by(lot => lot.expires_at)
   }
 
-  draw_in_order(oldest_first, kg)
+  draw_in_order(in_order, kg)
 }
 
 spec fn is_part_of(part: Lot, lot: Lot) -> Bool {

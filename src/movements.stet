@@ -13,22 +13,31 @@ pub fn add_routes(edit router: http.Router<Text>) {
   router.change("POST /trucks/:truck/handovers", hand_over)
 }
 
-pub type Destination = truck(Int) | dump
+pub type Destination = hole(Int) | truck(Int) | dump
 
 fn Destination.fate(self) -> Fate {
   match self {
+    :hole(_) => :laid
     :truck(_) => :handed_over
     :dump => :discarded
   }
 }
 
 // Returns how much came from each load. A crew that knows which load it used may name it.
-fn move(crew: Crew, edit tx: Tx, kg: Kg, load_id: Int?, to: Destination, now: Moment) -> List<Lot> {
+pub fn move(
+  crew: Crew,
+  edit tx: Tx,
+  kg: Kg,
+  load_id: Int?,
+  to: Destination,
+  now: Moment,
+) -> List<Lot> {
   lots =
     trucks.lots_aboard(edit tx, crew.truck).filter(lot => load_id is none or load_id == lot.load_id)
   parts = mix.draw(lots, kg, to.fate(), now)
     else fail error.conflict("The truck doesn't have enough mix for that.", code: "not_enough_mix")
 
+  hole: Int? = if to is :hole(id) { id } else { none }
   to_truck: Int? = if to is :truck(id) { id } else { none }
   for part in parts {
     tx.must_change("update {crew.lots()} set kg = kg - {part.kg} where load_id = {part.load_id}")
@@ -41,8 +50,8 @@ fn move(crew: Crew, edit tx: Tx, kg: Kg, load_id: Int?, to: Destination, now: Mo
     }
 
     tx.execute("""
-      insert into {crew.movements()} (load_id, truck_id, fate, kg, recorded_at, to_truck_id)
-      values ({part.load_id}, {crew.truck}, {to.fate()}, {part.kg}, {now}, {to_truck})
+      insert into {crew.movements()} (load_id, truck_id, fate, kg, recorded_at, hole_id, to_truck_id)
+      values ({part.load_id}, {crew.truck}, {to.fate()}, {part.kg}, {now}, {hole}, {to_truck})
       """)
   }
 

@@ -82,3 +82,25 @@ pub fn TestCrew.discard(self, kg: Int) -> Reply {
 pub fn TestCrew.hand_over(self, to: Int, kg: Int) -> Reply {
   @post("handovers", json.object().put("to_truck_id", to).put("kg", kg).finish())
 }
+
+pub fn TestCrew.patch(self, hole: Int, kg: Int, is_finished: Bool = true) -> Reply {
+  body = json.object().put("hole_id", hole).put("kg", kg).put("is_finished", is_finished)
+  @post("patches", body.finish())
+}
+
+// One of each role, and one truck of 3,000 kg.
+pub data City { clerk: TestClient, dispatcher: TestClient, crew: TestCrew }
+
+pub fn with_city(scene: fn(City)) {
+  with_server(() => scene(City {
+    clerk: new_user("cleo", "clerk"),
+    dispatcher: new_user("dan", "dispatcher"),
+    crew: new_crew("T1"),
+  }))
+}
+
+pub fn City.load(self, kg: Int) { expect load(@clerk, @crew.truck, kg).status() == 201 }
+
+pub fn City.add_hole(self, reported_kg: Int, km_north: Int = 0) -> Int {
+  report(@dispatcher, reported_kg, km_north).int_at("id")
+}

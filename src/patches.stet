@@ -1,0 +1,34 @@
+// The patches that crews record.
+import json { Json }
+import server/db { Tx }
+import server/http { Created }
+import server/verbs { Verbs }
+import ./access { Crew }
+import ./holes
+import ./mix { Kg, Lot }
+import ./movements
+
+pub fn add_routes(edit router: http.Router<Text>) {
+  router.change("POST /trucks/:truck/patches", record_patch)
+}
+
+// A crew that ran out of mix sends `is_finished: false`, and the hole stays open.
+data NewPatch is Json { hole_id: Int, kg: Kg, load_id: Int?, is_finished: Bool = true }
+data Patch is Json { parts: List<Lot>, cold_kg: Int }
+
+// The mix is already in the road, so this is recorded even if some was cold or the report has been
+// withdrawn. Refusing it would leave the truck with mix that it doesn't have.
+fn record_patch(crew: Crew, edit tx: Tx, new: NewPatch) -> Created<Patch> {
+  if holes.find(edit tx, new.hole_id).status == :patched { fail holes.already_patched() }
+
+  now = Clock.now()
+  parts = movements.move(crew, edit tx, new.kg, new.load_id, :hole(new.hole_id), now)
+  tx.must_change("update {crew.holes()} set laid_kg = laid_kg + {new.kg} where id = {new.hole_id}")
+  if new.is_finished {
+    tx.must_change(
+      "update {crew.holes()} set status = 'patched', patched_at = {now} where id = {new.hole_id}"
+    )
+  }
+
+  Created(Patch { cold_kg: new.kg - mix.usable_kg(parts, now), parts })
+}
