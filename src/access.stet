@@ -144,6 +144,8 @@ pub fn Crew.lots_of(self, receiver: Int) -> sql.Writable<Lots, sql.Everyone> {
 pub type Movements {}
 Movements is tables.Shared { name = "movement" }
 
+pub fn movements() -> sql.Rows<Movements> { Movements.rows().read_only() }
+
 pub fn Crew.movements(self) -> sql.Writable<Movements, sql.Everyone> {
   Movements.rows().restrict_to("truck_id = {@truck}")
 }

@@ -136,5 +136,12 @@ pub Migrations is db.Schema {
       "hole",
       "laid_kg = (select coalesce(sum(kg), 0) from movement where hole_id = hole.id)",
     ),
+    db.step(
+      "index_balances",
+      """
+        create index movement_by_truck on movement (truck_id, fate);
+        create index movement_by_receiver on movement (to_truck_id)
+        """,
+    ),
   ]
 }

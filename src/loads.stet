@@ -16,7 +16,7 @@ pub fn add_routes(edit router: http.Router<Text>) {
   router.read("GET /loads", list_loads)
 }
 
-data Load is Json, Row {
+pub data Load is Json, Row {
   id: Int,
   truck_id: Int,
   kg: Kg,

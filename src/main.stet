@@ -10,6 +10,7 @@ import server/db { Db, Tx }
 import server/http
 import ./access { Role }
 import ./accounts
+import ./balances
 import ./database
 import ./holes
 import ./loads
@@ -24,6 +25,7 @@ fn add_routes(edit router: http.Router<Text>) {
   loads.add_routes(edit router)
   movements.add_routes(edit router)
   patches.add_routes(edit router)
+  balances.add_routes(edit router)
   router.health("/healthz", () => true)
 }
 
