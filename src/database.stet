@@ -143,5 +143,9 @@ pub Migrations is db.Schema {
         create index movement_by_receiver on movement (to_truck_id)
         """,
     ),
+    db.step(
+      "index_patched_holes",
+      "create index hole_by_patch on hole (patched_at, id) where status = 'patched'",
+    ),
   ]
 }

@@ -12,6 +12,7 @@ import ./access { Role }
 import ./accounts
 import ./balances
 import ./database
+import ./estimates
 import ./holes
 import ./loads
 import ./movements
@@ -26,6 +27,7 @@ fn add_routes(edit router: http.Router<Text>) {
   movements.add_routes(edit router)
   patches.add_routes(edit router)
   balances.add_routes(edit router)
+  estimates.add_routes(edit router)
   router.health("/healthz", () => true)
 }
 

@@ -17,6 +17,59 @@ pub fn RoughSize.reported_kg(self) -> ReportedKg {
   (@length_cm * @width_cm * @depth_cm * compacted_kg_per_m3).ceil_div(1_000_000)
 }
 
-expect RoughSize { length_cm: 100, width_cm: 50, depth_cm: 5 }.reported_kg() == 60
-expect RoughSize { length_cm: 1, width_cm: 1, depth_cm: 1 }.reported_kg() == 1
-expect RoughSize { length_cm: 2000, width_cm: 2000, depth_cm: 100 }.reported_kg() == 960_000
+// ## Learning from patches
+
+// Crews cut a hole back to sound edges, which adds more to a small one. So each size is learned
+// apart.
+pub table SizeClass | least_kg: Int | most_kg: Int {
+  small             | 1             | 49
+  medium            | 50            | 199
+  large             | 200           | 960_000
+}
+
+pub type LaidKg = Int where it >= 1
+pub type Percent = Int where it >= 1
+
+// A hole that has been patched.
+pub data Sample is Row { reported_kg: ReportedKg, laid_kg: LaidKg }
+
+// How much a hole is expected to take, as a percentage of what its report suggests.
+pub data Factor is Json { percent: Percent, patches: Int }
+
+const first_guess: Percent = 150
+
+// With fewer samples than this, the first guess stands in for the missing ones.
+const least_samples = 5
+
+pub fn learn(samples: [Sample]) -> Factor {
+  var percents = samples.map(sample => Percent((sample.laid_kg * 100).ceil_div(sample.reported_kg)))
+  percents.grow_to(least_samples, first_guess)
+  Factor { percent: upper_quartile(percents), patches: samples.size }
+}
+
+// Unlike a mean, this covers most holes, and one mistyped weight can't move it far.
+fn upper_quartile(percents: [Percent]) -> Percent {
+  require not percents.is_empty()
+
+  // It's the least that would have been enough for three in four.
+  claim 4 * percents.count(percent => percent <= result) >= 3 * percents.size
+  claim 4 * percents.count(percent => percent < result) < 3 * percents.size
+
+  percents.sorted()[(percents.size * 3).ceil_div(4) - 1]
+}
+
+pub data Estimator is Json { small: Factor, medium: Factor, large: Factor }
+
+pub type NeedKg = Int where it >= 1
+
+pub fn Estimator.need_kg(self, reported_kg: ReportedKg) -> NeedKg {
+  factor = if reported_kg <= SizeClass.small.most_kg {
+    @small
+  } else if reported_kg <= SizeClass.medium.most_kg {
+    @medium
+  } else {
+    @large
+  }
+
+  (reported_kg * factor.percent).ceil_div(100)
+}

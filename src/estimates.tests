@@ -1,0 +1,36 @@
+import keys
+import server/scenarios
+import ./scenes { admin, with_city }
+
+with scenarios
+with Keys, keys.KeyChecks = scenes.secrets()
+
+fn percents() -> List<Int> {
+  shown = admin().get("/estimates")
+  ["small", "medium", "large"].map(class => shown.int_at("{class}.percent"))
+}
+
+test "finished patches teach the service about holes of their size" {
+  with_city(city => {
+    city.load(3000)
+    holes = [city.add_hole(reported_kg: 30), city.add_hole(reported_kg: 30)]
+    for hole in holes { _ = city.crew.patch(hole, kg: 60, is_finished: false) }
+    expect percents() == [150, 150, 150]
+
+    for hole in holes { _ = city.crew.patch(hole, kg: 30) }
+    expect percents() == [300, 150, 150]
+  })
+}
+
+test "only the last 50 patches count" {
+  with_city(city => {
+    city.load(3000)
+    for _ in 0..20 { _ = city.crew.patch(city.add_hole(reported_kg: 3), kg: 12) }
+    for _ in 0..37 { _ = city.crew.patch(city.add_hole(reported_kg: 3), kg: 6) }
+    expect percents()[0] == 400
+
+    // That leaves 12 of the larger ones among the last 50, which is under a quarter.
+    _ = city.crew.patch(city.add_hole(reported_kg: 3), kg: 6)
+    expect percents()[0] == 200 and admin().get("/estimates").int_at("small.patches") == 50
+  })
+}
