@@ -147,5 +147,21 @@ pub Migrations is db.Schema {
       "index_patched_holes",
       "create index hole_by_patch on hole (patched_at, id) where status = 'patched'",
     ),
+    db.step(
+      "give_trucks_stops",
+      """
+        alter table hole
+          add truck_id bigint references truck,
+          add stop_number bigint,
+          add unique (truck_id, stop_number),
+          add check ((truck_id is null) = (stop_number is null)),
+          add constraint stop_is_open check (truck_id is null or status = 'open')
+        """,
+    ),
+    db_rules.on_update(
+      "stop_is_not_taken_over",
+      "hole",
+      "old.truck_id is null or new.truck_id is null or old.truck_id = new.truck_id",
+    ),
   ]
 }

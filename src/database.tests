@@ -67,3 +67,11 @@ test "the database refuses mix in a hole that came off no truck" {
     expect is_refused("update hole set laid_kg = 5", by: "hole_adds_up")
   })
 }
+
+test "the database refuses to send a second truck to a hole" {
+  scenes.with_city(city => {
+    _ = add_truck("T2")
+    _ = scenes.assign(city.dispatcher, city.crew.truck, city.add_hole(reported_kg: 60))
+    expect is_refused("update hole set truck_id = 2", by: "stop_is_not_taken_over")
+  })
+}

@@ -31,6 +31,7 @@ pub data Hole is Json, Row {
   reported_kg: ReportedKg,
   reported_at: Moment,
   status: Status,
+  truck_id: Int?,  // The truck that has it as a stop.
   laid_kg: Int,
   patched_at: Moment?,
 }
@@ -64,11 +65,10 @@ fn show_hole(_: SignedIn<Text>, edit tx: Tx, id: Int) -> Hole { find(edit tx, id
 // For a report that's a duplicate or a mistake.
 fn withdraw_hole(dispatcher: Dispatcher, edit tx: Tx, id: Int) -> Hole {
   if find(edit tx, id).status == :patched { fail already_patched() }
-  row.required(
-    tx.execute_one<Hole>(
-      "update {dispatcher.holes()} set status = 'withdrawn' where id = {id} returning *"
-    )
-  )
+  row.required(tx.execute_one<Hole>("""
+    update {dispatcher.holes()} set status = 'withdrawn', truck_id = null, stop_number = null
+    where id = {id} returning *
+    """))
 }
 
 pub fn already_patched() -> error.Error {

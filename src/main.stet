@@ -17,6 +17,7 @@ import ./holes
 import ./loads
 import ./movements
 import ./patches
+import ./stops
 import ./trucks
 
 fn add_routes(edit router: http.Router<Text>) {
@@ -28,6 +29,7 @@ fn add_routes(edit router: http.Router<Text>) {
   patches.add_routes(edit router)
   balances.add_routes(edit router)
   estimates.add_routes(edit router)
+  stops.add_routes(edit router)
   router.health("/healthz", () => true)
 }
 

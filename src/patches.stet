@@ -16,8 +16,8 @@ pub fn add_routes(edit router: http.Router<Text>) {
 data NewPatch is Json { hole_id: Int, kg: Kg, load_id: Int?, is_finished: Bool = true }
 data Patch is Json { parts: List<Lot>, cold_kg: Int }
 
-// The mix is already in the road, so this is recorded even if some was cold or the report has been
-// withdrawn. Refusing it would leave the truck with mix that it doesn't have.
+// The mix is already in the road, so this is recorded even if some was cold, or the hole was
+// withdrawn or another truck's. Refusing it would leave the truck with mix that it doesn't have.
 fn record_patch(crew: Crew, edit tx: Tx, new: NewPatch) -> Created<Patch> {
   if holes.find(edit tx, new.hole_id).status == :patched { fail holes.already_patched() }
 
@@ -25,9 +25,11 @@ fn record_patch(crew: Crew, edit tx: Tx, new: NewPatch) -> Created<Patch> {
   parts = movements.move(crew, edit tx, new.kg, new.load_id, :hole(new.hole_id), now)
   tx.must_change("update {crew.holes()} set laid_kg = laid_kg + {new.kg} where id = {new.hole_id}")
   if new.is_finished {
-    tx.must_change(
-      "update {crew.holes()} set status = 'patched', patched_at = {now} where id = {new.hole_id}"
-    )
+    tx.must_change("""
+      update {crew.holes()}
+      set status = 'patched', patched_at = {now}, truck_id = null, stop_number = null
+      where id = {new.hole_id}
+      """)
   }
 
   Created(Patch { cold_kg: new.kg - mix.usable_kg(parts, now), parts })

@@ -104,3 +104,16 @@ pub fn City.load(self, kg: Int) { expect load(@clerk, @crew.truck, kg).status() 
 pub fn City.add_hole(self, reported_kg: Int, km_north: Int = 0) -> Int {
   report(@dispatcher, reported_kg, km_north).int_at("id")
 }
+
+pub fn assign(client: TestClient, truck: Int, hole: Int) -> Reply {
+  client.post("/trucks/{truck}/stops", json.object().put("hole_id", hole).finish())
+}
+
+// One field of each item in a reply's list.
+pub fn ints_in(reply: Reply, list: Str, field: Str) -> List<Int> {
+  List.filled_by(reply.int_at("{list}.size"), i => reply.int_at("{list}.{i}.{field}"))
+}
+
+pub fn stop_ids(truck: Int) -> List<Int> {
+  ints_in(admin().get("/trucks/{truck}/stops"), "stops", "id")
+}

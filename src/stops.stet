@@ -1,0 +1,78 @@
+// Each truck's stops: the open holes that its crew is to patch, in order.
+import error
+import json { Json }
+import sql
+import server/db { Tx }
+import server/http { Created, SignedIn }
+import server/row
+import server/verbs { Verbs }
+import ./access { Crew, Dispatcher, Holes }
+import ./holes { Hole }
+import ./trucks
+
+pub fn add_routes(edit router: http.Router<Text>) {
+  router.query("GET /trucks/:truck/stops", list_stops)
+  router.change("POST /trucks/:truck/stops", assign_stop)
+  router.change("DELETE /trucks/:truck/stops/:hole", unassign_stop)
+  router.change("POST /trucks/:truck/stops/:hole/give-up", give_up_stop)
+}
+
+pub fn of_truck(edit tx: Tx, truck: Int) -> List<Hole> {
+  tx.all<Hole>("select * from {access.holes()} where truck_id = {truck} order by stop_number")
+}
+
+// Makes a hole the truck's last stop, if it's open and no truck has it.
+pub fn append(
+  edit tx: Tx,
+  rows: sql.Writable<Holes, sql.Everyone>,
+  truck: Int,
+  hole: Hole,
+) -> Hole {
+  if hole.status != :open {
+    fail error.conflict("That hole isn't open.", code: "not_open")
+  }
+
+  if hole.truck_id is not none {
+    fail error.conflict("A truck already has that hole.", code: "taken")
+  }
+
+  stop_number = row.required(
+    tx.one<Int>(
+      "select coalesce(max(stop_number), 0) + 1 from {access.holes()} where truck_id = {truck}"
+    )
+  )
+  row.required(tx.execute_one<Hole>("""
+    update {rows} set truck_id = {truck}, stop_number = {stop_number} where id = {hole.id}
+    returning *
+    """))
+}
+
+fn remove(edit tx: Tx, rows: sql.Writable<Holes, sql.Everyone>, truck: Int, hole: Int) {
+  tx.must_change(
+    "update {rows} set truck_id = null, stop_number = null where id = {hole} and truck_id = {truck}"
+  )
+}
+
+data Stops is Json { stops: List<Hole> }
+
+fn list_stops(_: SignedIn<Text>, edit tx: Tx, truck: Int) -> Stops {
+  _ = trucks.find(edit tx, truck)
+  Stops { stops: of_truck(edit tx, truck) }
+}
+
+data NewStop is Json { hole_id: Int }
+
+// A dispatcher plans before the truck is loaded, so this doesn't ask whether it has the mix.
+fn assign_stop(dispatcher: Dispatcher, edit tx: Tx, truck: Int, new: NewStop) -> Created<Hole> {
+  _ = trucks.find(edit tx, truck)
+  hole = holes.find(edit tx, new.hole_id)
+  Created(append(edit tx, dispatcher.holes(), truck, hole))
+}
+
+fn unassign_stop(dispatcher: Dispatcher, edit tx: Tx, truck: Int, hole: Int) {
+  remove(edit tx, dispatcher.holes(), truck, hole)
+}
+
+fn give_up_stop(crew: Crew, edit tx: Tx, hole: Int) {
+  remove(edit tx, crew.holes(), crew.truck, hole)
+}
