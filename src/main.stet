@@ -17,6 +17,7 @@ import ./holes
 import ./loads
 import ./movements
 import ./patches
+import ./planning
 import ./stops
 import ./trucks
 
@@ -30,6 +31,7 @@ fn add_routes(edit router: http.Router<Text>) {
   balances.add_routes(edit router)
   estimates.add_routes(edit router)
   stops.add_routes(edit router)
+  planning.add_routes(edit router)
   router.health("/healthz", () => true)
 }
 

@@ -75,6 +75,10 @@ pub fn TestCrew.post(self, path: Str, body: Str) -> Reply {
   @client.post("/trucks/{@truck}/{path}", body)
 }
 
+pub fn TestCrew.get_at(self, path: Str, km_north: Int) -> Reply {
+  @client.get("/trucks/{@truck}/{path}?lat={latitude(km_north)}&lon=7")
+}
+
 pub fn TestCrew.discard(self, kg: Int) -> Reply {
   @post("discards", json.object().put("kg", kg).finish())
 }

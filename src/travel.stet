@@ -1,4 +1,4 @@
-// Places in the city.
+// Places in the city, and how long it takes to drive between them.
 import json { Json }
 import sql { Row }
 
@@ -6,3 +6,22 @@ pub type Latitude = F64 where -90.0 <= it <= 90.0
 pub type Longitude = F64 where -180.0 <= it <= 180.0
 
 pub data Place is Json, Row { lat: Latitude, lon: Longitude }
+
+const earth_radius_m = 6_371_000.0
+
+pub type Meters = Int where 0 <= it <= 20_100_000
+
+// In a straight line, by the haversine formula, rounded up.
+pub fn distance(from: Place, to: Place) -> Meters {
+  haversine = half_sine_squared(to.lat - from.lat)
+    + from.lat.to_radians().cos() * to.lat.to_radians().cos() * half_sine_squared(to.lon - from.lon)
+
+  // Rounding can take it just past 1 for two opposite points.
+  meters = 2.0 * earth_radius_m * min(haversine, 1.0).sqrt().asin()
+  meters.ceil().to_int(0, 20_100_000) else panic("no two places are further apart than that")
+}
+
+fn half_sine_squared(degrees: F64) -> F64 { (degrees.to_radians() / 2.0).sin().powi(2) }
+
+// 18 km/h as the crow flies, which is about 25 km/h along streets.
+pub fn drive_time(distance: Meters) -> Duration { 200ms * distance }

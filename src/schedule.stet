@@ -1,0 +1,84 @@
+// When a truck would finish each of its stops, and which of them its mix will last for.
+import json { Json }
+import ./mix { Lot, hot_kg }
+import ./needs { NeedKg }
+import ./travel { Meters, Place }
+
+pub data Job { hole_id: Int, place: Place, need_kg: NeedKg }
+
+// `distance_m` is from the visit before, in a straight line.
+pub data Visit is Json { hole_id: Int, need_kg: NeedKg, distance_m: Meters, finishes_at: Moment }
+
+// Setting out cones and cutting the edges, and then 20 kg a minute.
+fn work_time(kg: NeedKg) -> Duration { 10m + 3s * kg }
+
+// Whether the mix lasts. What's laid at a visit has to be hot when that visit ends, and so does all
+// that's kept for the later ones.
+pub spec fn lasts(lots: [Lot], visits: [Visit]) -> Bool {
+  every i in 0..visits.size {
+    needed_from(visits, i) <= hot_kg(lots, visits[i].finishes_at)
+  }
+}
+
+pub spec fn needed_from(visits: [Visit], i: Int) -> Int {
+  visits[i..].sum(visit => Int(visit.need_kg))
+}
+
+pub type Schedule {
+  pub readonly lots: List<Lot>,
+  pub readonly visits: List<Visit> = [],
+  // The holes that the mix won't last for. The truck doesn't drive to them.
+  pub readonly skipped: List<Int> = [],
+  // Where and when the last visit ends, and the most hot mix that can be left by then.
+  pub readonly place: Place,
+  pub readonly free_at: Moment,
+  pub readonly spare_kg: Int,
+}
+  claim 0 <= @spare_kg <= hot_kg(@lots, @free_at)
+  claim every i in 0..@visits.size {
+    needed_from(@visits, i) + @spare_kg <= hot_kg(@lots, @visits[i].finishes_at)
+  }
+  // None of the spare mix is overlooked.
+  claim @spare_kg == hot_kg(@lots, @free_at) or any i in 0..@visits.size {
+    needed_from(@visits, i) + @spare_kg == hot_kg(@lots, @visits[i].finishes_at)
+  }
+
+pub fn Schedule.new(lots: [Lot], from: Place, start: Moment, jobs: [Job]) -> Schedule {
+  claim result.lots == lots and lasts(lots, result.visits)
+  claim result.visits.size + result.skipped.size == jobs.size
+
+  var schedule = Schedule {
+    lots: copy lots,
+    place: from,
+    free_at: start,
+    spare_kg: mix.usable_kg(lots, start),
+  }
+
+  for job in jobs { schedule.add(job) }
+  schedule
+}
+
+// The visit that the truck would make if it went to this job next.
+fn Schedule.visit_to(self, job: Job) -> Visit {
+  distance_m = travel.distance(@place, job.place)
+  finishes_at = @free_at + travel.drive_time(distance_m) + work_time(job.need_kg)
+  Visit { hole_id: job.hole_id, need_kg: job.need_kg, distance_m, finishes_at }
+}
+
+// What would be spare after that visit, or none if the mix wouldn't last.
+fn Schedule.spare_after(self, visit: Visit) -> Int? {
+  spare_kg = min(@spare_kg, mix.usable_kg(@lots, visit.finishes_at)) - visit.need_kg
+  if spare_kg < 0 { none } else { spare_kg }
+}
+
+fn Schedule.add(edit self, job: Job) {
+  claim @lots == old @lots
+  claim @visits.size + @skipped.size == (old @visits).size + (old @skipped).size + 1
+
+  visit = @visit_to(job)
+  spare_kg = @spare_after(visit) else return @skipped.push(job.hole_id)
+  @visits.push(visit)
+  @place = job.place
+  @free_at = visit.finishes_at
+  @spare_kg = spare_kg
+}

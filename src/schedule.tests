@@ -1,0 +1,37 @@
+const depot = Place { lat: 45.0, lon: 7.0 }
+
+fn minute(n: Int) -> Moment { Moment.epoch() + 1m * n }
+
+fn lot(kg: mix.Kg, expires: Int) -> Lot { Lot { load_id: 1, kg, expires_at: minute(expires) } }
+
+// It's at the depot, so 100 kg takes 15 minutes.
+fn job(hole_id: Int, need_kg: NeedKg) -> Job { Job { hole_id, place: depot, need_kg } }
+
+fn plan(lots: [Lot], jobs: [Job]) -> Schedule { Schedule(lots, depot, minute(0), jobs) }
+
+test "a visit takes its drive and its work" {
+  north = Job { hole_id: 1, place: Place { lat: 45.01, lon: 7.0 }, need_kg: 100 }
+  planned = plan([lot(500, expires: 170)], [north, job(2, 200)])
+  drive = 222_400ms  // 1,112 m at 18 km/h
+  expect planned.visits.map(visit => visit.finishes_at)
+    == [minute(15) + drive, minute(35) + drive * 2]
+  expect planned.spare_kg == 200
+}
+
+test "a stop is skipped if it's a kilogram short, or would end as the mix expires" {
+  expect plan([lot(100, expires: 16)], [job(1, 100)]).skipped == []
+  expect plan([lot(99, expires: 16)], [job(1, 100)]).skipped == [1]
+  expect plan([lot(100, expires: 15)], [job(1, 100)]).skipped == [1]
+  expect plan([], [job(1, 1)]).skipped == [1]
+}
+
+test "a skipped stop takes no time and no mix from the next" {
+  planned = plan([lot(100, expires: 16)], [job(1, 101), job(2, 100)])
+  expect planned.skipped == [1] and planned.visits[0].finishes_at == minute(15)
+}
+
+test "old mix serves the early stops, and isn't counted on for the later ones" {
+  planned =
+    plan([lot(100, expires: 170), lot(300, expires: 20)], [job(1, 100), job(2, 100), job(3, 20)])
+  expect planned.skipped == [3] and planned.spare_kg == 0
+}
