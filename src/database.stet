@@ -163,5 +163,9 @@ pub Migrations is db.Schema {
       "hole",
       "old.truck_id is null or new.truck_id is null or old.truck_id = new.truck_id",
     ),
+    db.step(
+      "index_free_holes",
+      "create index hole_free on hole (lat) where status = 'open' and truck_id is null",
+    ),
   ]
 }

@@ -1,4 +1,5 @@
 import keys
+import tasks
 import server/scenarios { wait }
 import ./scenes { assign, ints_in, with_city }
 
@@ -28,5 +29,76 @@ test "a schedule needs a truck and its position" {
     for query in ["lat=45", "lat=91&lon=7", "lat=NaN&lon=7"] {
       expect city.dispatcher.get("/trucks/1/schedule?{query}").status() == 400
     }
+  })
+}
+
+// Until it has learned better, the service expects a hole to take 150% of its report.
+test "a crew is offered the free holes nearby that it has the mix for, nearest first" {
+  with_city(city => {
+    (far, near) = (city.add_hole(60, km_north: -5), city.add_hole(60, km_north: 1))
+    (_too_far, _too_large) = (city.add_hole(60, km_north: 6), city.add_hole(63))
+    _ = assign(city.dispatcher, scenes.add_truck("T2"), city.add_hole(60))
+    _ = city.dispatcher.post("/holes/{city.add_hole(60)}/withdraw", "")
+    expect city.crew.offered() == []
+
+    city.load(90)
+    expect city.crew.offered() == [near, far]
+    expect [3, 4, 5, 6].map(hole => city.crew.accept(hole).text_at("code"))
+      == ["not_offered", "not_offered", "taken", "not_open"]
+  })
+}
+
+test "offers are for what's left after the truck's stops, and near the last of them" {
+  with_city(city => {
+    _ = assign(city.dispatcher, city.crew.truck, city.add_hole(120, km_north: 8))
+    (_near_start, _too_large) = (city.add_hole(60), city.add_hole(90, km_north: 9))
+    (first, second) = (city.add_hole(60, km_north: 9), city.add_hole(60, km_north: 10))
+    city.load(300)
+    expect city.crew.offered() == [first, second]
+
+    expect city.crew.accept(second).status() == 201
+    expect scenes.stop_ids(city.crew.truck) == [1, second] and city.crew.offered() == []
+  })
+}
+
+test "an offer lapses once the work can't be finished in time, even if a little fresh mix is added" {
+  with_city(city => {
+    hole = city.add_hole(60, km_north: 3)  // 10 minutes' drive and 14.5 minutes' work
+    city.load(500)
+    wait(145m)
+    expect city.crew.offered() == [hole]
+
+    wait(1m)
+    city.load(89)
+    expect city.crew.offered() == [] and city.crew.accept(hole).text_at("code") == "not_offered"
+    city.load(1)
+    expect city.crew.accept(hole).status() == 201
+  })
+}
+
+test "offers go by what holes have really taken" {
+  with_city(city => {
+    city.load(460)
+    for _ in 0..2 { _ = city.crew.patch(city.add_hole(60), kg: 180) }
+    _ = city.add_hole(60)
+    expect city.crew.offered() == []
+    city.load(80)
+    expect city.crew.get_at("offers", km_north: 0).int_at("offers.0.need_kg") == 180
+  })
+}
+
+test "when two crews accept a hole at once, one gets it" {
+  with_city(city => {
+    (crews, hole) = ([copy city.crew, scenes.new_crew("T2")], city.add_hole(60))
+    for crew in crews { _ = scenes.load(city.clerk, crew.truck, kg: 500) }
+    expect tasks.map_index(2, i => crews[i].accept(hole).status()).sorted() == [201, 409]
+  })
+}
+
+test "a crew that accepts two holes at once can't promise the same mix twice" {
+  with_city(city => {
+    both = [city.add_hole(60), city.add_hole(60)]
+    city.load(179)
+    expect tasks.map_index(2, i => city.crew.accept(both[i]).status()).sorted() == [201, 409]
   })
 }

@@ -121,3 +121,11 @@ pub fn ints_in(reply: Reply, list: Str, field: Str) -> List<Int> {
 pub fn stop_ids(truck: Int) -> List<Int> {
   ints_in(admin().get("/trucks/{truck}/stops"), "stops", "id")
 }
+
+pub fn TestCrew.offered(self, km_north: Int = 0) -> List<Int> {
+  ints_in(@get_at("offers", km_north), "offers", "hole_id")
+}
+
+pub fn TestCrew.accept(self, hole: Int, km_north: Int = 0) -> Reply {
+  @post("offers/{hole}/accept", json.object().put("lat", latitude(km_north)).put("lon", 7).finish())
+}

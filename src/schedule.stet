@@ -82,3 +82,44 @@ fn Schedule.add(edit self, job: Job) {
   @free_at = visit.finishes_at
   @spare_kg = spare_kg
 }
+
+// ## Offers
+
+pub const nearby_m = 5000
+
+// An extra hole comes after the truck's other visits, so it never delays one or takes its mix.
+pub fn Schedule.offer(self, job: Job) -> Visit? {
+  // A nearby hole is offered exactly if the mix lasts for it as well as for the other visits.
+  claim (result is not none)
+    == (travel.distance(@place, job.place) <= 5000 and lasts(@lots, @visits + [@visit_to(job)]))
+  claim if result is some(offer) { offer == @visit_to(job) and is_safe(self, offer, job) }
+
+  visit = @visit_to(job)
+  if visit.distance_m <= nearby_m and @spare_after(visit) is not none { visit } else { none }
+}
+
+// What would hurt a crew that takes an offer: to run out, to find the mix cold, or to have been
+// given too little time.
+spec fn is_safe(schedule: Schedule, offer: Visit, job: Job) -> Bool {
+  offer.hole_id == job.hole_id
+    and needed_from(schedule.visits, 0) + job.need_kg <= schedule.lots.sum(lot => Int(lot.kg))
+    and job.need_kg <= hot_kg(schedule.lots, offer.finishes_at)
+    and offer.finishes_at
+      >= schedule.free_at
+        + 200ms * travel.distance(schedule.place, job.place)
+        + (10m + 3s * job.need_kg)
+}
+
+const most_offers = 20
+
+// Nearest first. They're alternatives, so taking one may rule out the others.
+pub fn Schedule.offers(self, jobs: [Job]) -> List<Visit> {
+  claim every offer in result {
+    any job in jobs { @offer(job) == offer }
+  }
+
+  var offers = jobs.filter_map(job => @offer(job))
+  offers.sort_by(offer => (offer.distance_m, offer.hole_id))
+  offers.truncate(most_offers)
+  offers
+}

@@ -35,3 +35,9 @@ test "old mix serves the early stops, and isn't counted on for the later ones" {
     plan([lot(100, expires: 170), lot(300, expires: 20)], [job(1, 100), job(2, 100), job(3, 20)])
   expect planned.skipped == [3] and planned.spare_kg == 0
 }
+
+test "the 20 nearest holes are offered, and a tie goes to the one that was reported first" {
+  jobs = List.filled_by(30, i => job(30 - i, 10))
+  offers = plan([lot(500, expires: 170)], []).offers(jobs)
+  expect offers.map(offer => offer.hole_id) == List.filled_by(20, i => i + 1)
+}

@@ -21,13 +21,7 @@ pub fn of_truck(edit tx: Tx, truck: Int) -> List<Hole> {
   tx.all<Hole>("select * from {access.holes()} where truck_id = {truck} order by stop_number")
 }
 
-// Makes a hole the truck's last stop, if it's open and no truck has it.
-pub fn append(
-  edit tx: Tx,
-  rows: sql.Writable<Holes, sql.Everyone>,
-  truck: Int,
-  hole: Hole,
-) -> Hole {
+pub fn require_free(hole: Hole) {
   if hole.status != :open {
     fail error.conflict("That hole isn't open.", code: "not_open")
   }
@@ -35,7 +29,16 @@ pub fn append(
   if hole.truck_id is not none {
     fail error.conflict("A truck already has that hole.", code: "taken")
   }
+}
 
+// Makes a hole the truck's last stop.
+pub fn append(
+  edit tx: Tx,
+  rows: sql.Writable<Holes, sql.Everyone>,
+  truck: Int,
+  hole: Hole,
+) -> Hole {
+  require_free(hole)
   stop_number = row.required(
     tx.one<Int>(
       "select coalesce(max(stop_number), 0) + 1 from {access.holes()} where truck_id = {truck}"

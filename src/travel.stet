@@ -25,3 +25,6 @@ fn half_sine_squared(degrees: F64) -> F64 { (degrees.to_radians() / 2.0).sin().p
 
 // 18 km/h as the crow flies, which is about 25 km/h along streets.
 pub fn drive_time(distance: Meters) -> Duration { 200ms * distance }
+
+// Two places that are within `distance` of each other differ by less than this in latitude.
+pub fn degrees_spanning(distance: Meters) -> F64 { F64(distance + 1) / 111_000.0 }
