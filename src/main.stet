@@ -17,8 +17,9 @@ import ./holes
 import ./loads
 import ./movements
 import ./patches
-import ./planning
+import ./planning { Plant }
 import ./stops
+import ./travel { Place }
 import ./trucks
 
 fn add_routes(edit router: http.Router<Text>) {
@@ -35,6 +36,14 @@ fn add_routes(edit router: http.Router<Text>) {
   router.health("/healthz", () => true)
 }
 
+fn plant_from_settings() -> Plant {
+  lat = settings.float("PLANT_LAT", min: -90.0, max: 90.0)
+    else fail config.invalid("PLANT_LAT", "it isn't set")
+  lon = settings.float("PLANT_LON", min: -180.0, max: 180.0)
+    else fail config.invalid("PLANT_LON", "it isn't set")
+  Plant { place: Place { lat, lon } }
+}
+
 // HOSTS lists the names that the server answers to, and DATABASE_URL names the database.
 pub fn main() {
   system.private_file_modes()  // so that this machine's other users can't read what it saves
@@ -45,6 +54,7 @@ pub fn main() {
     fail config.invalid("ADMIN_TOKEN", "it's under 16 bytes, so it could be guessed")
   }
 
+  plant = plant_from_settings()
   http_config = http.Config { max_body: 65_536, staff_role: Int(Role.admin) }
 
   // Check the settings first, since a migration can't be undone.
@@ -59,7 +69,7 @@ pub fn main() {
   // connections. Each has its own copy of anything that's created inside this call
   // (`stet doc SERVICE.cores`).
   cores.each(config.core_count(port), _ => {
-    with Db = opened {
+    with Db = opened, settings.Given = settings.give(plant) {
       http.serve(
         host,
         port,

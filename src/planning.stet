@@ -1,6 +1,8 @@
-// Looking ahead for a truck. The rules are in schedule.stet, and this gives them the stored facts.
+// Looking ahead for a truck. This gives the stored facts to the rules in schedule.stet and
+// sizing.stet.
 import error
 import json { Json }
+import settings
 import sql { Row }
 import server/db { Tx }
 import server/http { Created, SignedIn }
@@ -8,8 +10,10 @@ import server/verbs { Verbs }
 import ./access { Crew }
 import ./estimates
 import ./holes { Hole }
+import ./mix { AirCelsius, MixCelsius }
 import ./needs { Estimator, ReportedKg }
 import ./schedule { Job, Schedule, Visit }
+import ./sizing { Departure }
 import ./stops
 import ./travel { Place }
 import ./trucks
@@ -18,15 +22,20 @@ pub fn add_routes(edit router: http.Router<Text>) {
   router.query("GET /trucks/:truck/schedule", show_schedule)
   router.query("GET /trucks/:truck/offers", list_offers)
   router.change("POST /trucks/:truck/offers/:hole/accept", accept_offer)
+  router.query("GET /trucks/:truck/load-size", show_load_size)
 }
 
 fn job_for(hole: Hole, estimator: Estimator) -> Job {
   Job { hole_id: hole.id.value, place: hole.place, need_kg: estimator.need_kg(hole.reported_kg) }
 }
 
+fn jobs_of(edit tx: Tx, truck: Int, estimator: Estimator) -> List<Job> {
+  stops.of_truck(edit tx, truck).map(hole => job_for(hole, estimator))
+}
+
 // The truck's stops, if it sets out from `here` now.
 fn schedule_from(edit tx: Tx, truck: Int, here: Place, estimator: Estimator) -> Schedule {
-  jobs = stops.of_truck(edit tx, truck).map(hole => job_for(hole, estimator))
+  jobs = jobs_of(edit tx, truck, estimator)
   Schedule(trucks.lots_aboard(edit tx, truck), here, Clock.now(), jobs)
 }
 
@@ -88,4 +97,44 @@ fn accept_offer(crew: Crew, edit tx: Tx, hole: Int, here: Place) -> Created<Visi
     )
   _ = stops.append(edit tx, crew.holes(), crew.truck, wanted)
   Created(visit)
+}
+
+pub data Plant { place: Place }
+
+// `leaves_at` is for planning ahead. The truck is taken to leave as it's loaded.
+data Loading is http.Query { mix_c: MixCelsius, air_c: AirCelsius, leaves_at: Moment? = none }
+
+data LoadSizeView is Json {
+  load_kg: Int,
+  discard_first_kg: Int,
+  expires_at: Moment,
+  visits: List<Visit>,
+  skipped_hole_ids: List<Int>,
+}
+
+fn show_load_size(_: SignedIn<Text>, edit tx: Tx, truck: Int, loading: Loading) -> LoadSizeView {
+  now = Clock.now()
+  leaves_at = loading.leaves_at else now
+  if not (now <= leaves_at <= now + 7 * 24h) {
+    fail error.with_field(error.bad_request("It has to be in the next 7 days."), "leaves_at")
+  }
+
+  capacity_kg = trucks.find(edit tx, truck).capacity_kg
+  estimator = estimates.current(edit tx)
+  jobs = jobs_of(edit tx, truck, estimator)
+  expires_at = leaves_at + mix.life(loading.mix_c, loading.air_c)
+  departure = Departure {
+    plant: settings.Given<Plant>.get().place,
+    leaves_at,
+    fresh_expires_at: expires_at,
+  }
+
+  sized = sizing.size_load(trucks.lots_aboard(edit tx, truck), capacity_kg, departure, jobs)
+  LoadSizeView {
+    load_kg: sized.load_kg,
+    discard_first_kg: sized.discard_first_kg,
+    expires_at,
+    visits: sized.visits,
+    skipped_hole_ids: sized.skipped,
+  }
 }

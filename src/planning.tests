@@ -102,3 +102,34 @@ test "a crew that accepts two holes at once can't promise the same mix twice" {
     expect tasks.map_index(2, i => city.crew.accept(both[i]).status()).sorted() == [201, 409]
   })
 }
+
+test "the morning's load covers the stops that can be reached from the plant" {
+  with_city(city => {
+    truck = city.crew.truck
+    for km_north in [2, 60, 4] {
+      _ = assign(city.dispatcher, truck, city.add_hole(120, km_north))
+    }
+
+    sized = city.clerk.get("/trucks/{truck}/load-size?mix_c=160&air_c=10")
+    expect sized.int_at("load_kg") == 360 and sized.json_at("skipped_hole_ids") == "[2]"
+
+    city.load(360)
+    loaded = city.crew.get_at("schedule", km_north: 0)
+    expect ints_in(loaded, "visits", "hole_id") == [1, 3] and loaded.int_at("spare_kg") == 0
+  })
+}
+
+test "tomorrow's load doesn't count on today's mix" {
+  with_city(city => {
+    _ = assign(city.dispatcher, city.crew.truck, city.add_hole(120))
+    city.load(100)
+    path = "/trucks/{city.crew.truck}/load-size?mix_c=160&air_c=10"
+    expect city.clerk.get(path).int_at("load_kg") == 80
+
+    tomorrow = city.clerk.get("{path}&leaves_at=2027-03-02T06:00:00Z")
+    expect tomorrow.int_at("load_kg") == 180 and tomorrow.int_at("discard_first_kg") == 100
+    for time in ["2027-03-01T06:00:00Z", "9999-12-31T23:59:59Z"] {
+      expect city.clerk.get("{path}&leaves_at={time}").text_at("field") == "leaves_at"
+    }
+  })
+}

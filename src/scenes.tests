@@ -15,7 +15,14 @@ pub fn secrets() -> FakeKeys {
   FakeKeys.with_keys([("DATABASE_URL", "".bytes), ("ADMIN_TOKEN", admin_token.bytes)])
 }
 
-pub fn with_server(scene: fn()) { test_db.run(main.main, database.Migrations.steps, scene) }
+pub fn with_server(scene: fn()) {
+  test_db.run(
+    main.main,
+    database.Migrations.steps,
+    settings: ["PLANT_LAT=45", "PLANT_LON=7"],
+    scene,
+  )
+}
 
 fn with_token(name: Str, token: Str) -> TestClient {
   as_user(name).with_header("authorization", "Bearer {token}")
@@ -51,7 +58,7 @@ pub fn usable_and_cold(truck: Int) -> (Int, Int) {
   (shown.int_at("usable_kg"), shown.int_at("cold_kg"))
 }
 
-// The tests' city is one road that runs north from 45° N, 7° E.
+// The tests' city is one road that runs north from the plant, at 45° N, 7° E.
 pub fn latitude(km_north: Int) -> F64 { 45.0 + F64(km_north) / 111.2 }
 
 // `reported_kg` is a multiple of 3, which is what each centimeter of this trench takes.

@@ -1,0 +1,70 @@
+// How much fresh mix a truck should take from the plant.
+import ./mix { Kg, Lot, hot_kg }
+import ./schedule { Job, Schedule, Visit, needed_from }
+import ./travel { Place }
+
+pub data Departure { plant: Place, leaves_at: Moment, fresh_expires_at: Moment }
+
+pub data LoadSize {
+  load_kg: Int,
+  discard_first_kg: Int,  // The cold mix, whose room the load may need.
+  visits: List<Visit>,
+  skipped: List<Int>,
+}
+
+// Finds the stops that a full truck could patch before its mix cools, and the least load that's
+// enough for those.
+pub fn size_load(aboard: [Lot], capacity_kg: Kg, departure: Departure, jobs: [Job]) -> LoadSize {
+  claim is_enough(result.load_kg, aboard, departure.fresh_expires_at, result.visits)
+  claim result.load_kg == 0
+    or not is_enough(result.load_kg - 1, aboard, departure.fresh_expires_at, result.visits)
+  claim result.load_kg == 0
+    or 0 < result.load_kg <= capacity_kg - hot_kg(aboard, departure.leaves_at)
+
+  usable_kg = mix.usable_kg(aboard, departure.leaves_at)
+  var full = copy aboard
+  if Kg.of(capacity_kg - usable_kg) is some(room) {
+    full.push(Lot { load_id: not_loaded_yet, kg: room, expires_at: departure.fresh_expires_at })
+  }
+
+  planned = Schedule(full, departure.plant, departure.leaves_at, jobs)
+  LoadSize {
+    load_kg: shortfall(aboard, planned.visits),
+    discard_first_kg: mix.total_kg(aboard) - usable_kg,
+    visits: planned.visits,
+    skipped: planned.skipped,
+  }
+}
+
+const not_loaded_yet = 0
+
+spec fn is_enough(load_kg: Int, aboard: [Lot], expires_at: Moment, visits: [Visit]) -> Bool {
+  every i in 0..visits.size {
+    needed_from(visits, i)
+      <= hot_kg(aboard, visits[i].finishes_at)
+        + if expires_at > visits[i].finishes_at { load_kg } else { 0 }
+  }
+}
+
+// The most by which the hot mix falls short of what's still to be laid, at any visit.
+fn shortfall(aboard: [Lot], visits: [Visit]) -> Int {
+  claim result >= 0
+  claim every i in 0..visits.size { short_at(aboard, visits, i) <= result }
+  claim result == 0 or any i in 0..visits.size { short_at(aboard, visits, i) == result }
+
+  var most = 0, needed = 0
+  for at, visit in reverse visits {
+    invariant most >= 0 and needed == needed_from(visits, at)
+    invariant every i in at..visits.size { short_at(aboard, visits, i) <= most }
+    invariant most == 0 or any i in at..visits.size { short_at(aboard, visits, i) == most }
+
+    needed += visit.need_kg
+    most = max(most, needed - mix.usable_kg(aboard, visit.finishes_at))
+  }
+
+  most
+}
+
+spec fn short_at(aboard: [Lot], visits: [Visit], i: Int) -> Int {
+  needed_from(visits, i) - hot_kg(aboard, visits[i].finishes_at)
+}

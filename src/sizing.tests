@@ -1,0 +1,32 @@
+const plant = Place { lat: 45.0, lon: 7.0 }
+
+fn minute(n: Int) -> Moment { Moment.epoch() + 1m * n }
+
+fn lot(kg: Kg, expires: Int) -> Lot { Lot { load_id: 1, kg, expires_at: minute(expires) } }
+
+// Each stop is 100 kg at the plant's gate, so they end at minutes 15, 30, 45 and 60. Fresh mix
+// lasts for the first three.
+fn size(aboard: [Lot], capacity_kg: Kg, stops: Size) -> (Int, List<Int>) {
+  departure = Departure { plant, leaves_at: minute(0), fresh_expires_at: minute(50) }
+  jobs = List.filled_by(stops, i => Job { hole_id: i + 1, place: plant, need_kg: 100 })
+  sized = size_load(aboard, capacity_kg, departure, jobs)
+  (sized.load_kg, sized.skipped)
+}
+
+test "a load is for the stops that fit the truck and can be reached in time" {
+  expect size([], capacity_kg: 1000, stops: 0) == (0, [])
+  expect size([], capacity_kg: 1000, stops: 3) == (300, [])
+  expect size([], capacity_kg: 1000, stops: 4) == (300, [4])
+  expect size([], capacity_kg: 299, stops: 3) == (200, [3])
+}
+
+test "mix that's aboard makes the load smaller, but only while it's hot" {
+  expect size([lot(250, expires: 50)], capacity_kg: 1000, stops: 3) == (50, [])
+  expect size([lot(250, expires: 20)], capacity_kg: 1000, stops: 3) == (200, [])
+  expect size([lot(1000, expires: 0)], capacity_kg: 1000, stops: 3) == (300, [])
+  expect size([lot(1000, expires: 20)], capacity_kg: 1000, stops: 3) == (0, [2, 3])
+}
+
+test "mix that's aboard and outlasts the fresh load is kept for the last stop" {
+  expect size([lot(150, expires: 90)], capacity_kg: 1000, stops: 4) == (250, [])
+}
