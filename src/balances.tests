@@ -1,16 +1,9 @@
 import keys
 import server/scenarios
-import ./scenes { admin, new_crew, with_city }
+import ./scenes { admin, balance, new_crew, with_city }
 
 with scenarios
 with Keys, keys.KeyChecks = scenes.secrets()
-
-fn balance(path: Str) -> List<Int> {
-  shown = admin().get(path)
-  ["loaded", "received", "laid", "handed_over", "discarded", "aboard"].map(
-    name => shown.int_at("{name}_kg")
-  )
-}
 
 test "a load can be followed from the plant, and every kilogram is accounted for" {
   with_city(city => {

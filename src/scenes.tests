@@ -136,3 +136,10 @@ pub fn TestCrew.offered(self, km_north: Int = 0) -> List<Int> {
 pub fn TestCrew.accept(self, hole: Int, km_north: Int = 0) -> Reply {
   @post("offers/{hole}/accept", json.object().put("lat", latitude(km_north)).put("lon", 7).finish())
 }
+
+pub fn balance(path: Str) -> List<Int> {
+  shown = admin().get(path)
+  ["loaded", "received", "laid", "handed_over", "discarded", "aboard"].map(
+    name => shown.int_at("{name}_kg")
+  )
+}

@@ -30,3 +30,21 @@ test "mix that's aboard makes the load smaller, but only while it's hot" {
 test "mix that's aboard and outlasts the fresh load is kept for the last stop" {
   expect size([lot(150, expires: 90)], capacity_kg: 1000, stops: 4) == (250, [])
 }
+
+type Tens = Int where 1 <= it <= 12
+type Few<T> = List<T> where it.size <= 6
+
+test "a truck that takes the load can make just the visits that it was sized for" (
+  held: Few<(Tens, Tens)>,
+  needs: Few<Tens>,
+  capacity: Tens,
+  fresh_life: Tens,
+) {
+  var lots = held.map(((kg, life)) => lot(kg * 10, expires: (life - 1) * 10))
+  jobs = needs.map(kg => Job { hole_id: kg, place: plant, need_kg: kg * 20 })
+  departure = Departure { plant, leaves_at: minute(0), fresh_expires_at: minute(fresh_life * 10) }
+  sized = size_load(lots, capacity * 100, departure, jobs)
+
+  if Kg.of(sized.load_kg) is some(kg) { lots.push(lot(kg, expires: fresh_life * 10)) }
+  expect Schedule(lots, plant, minute(0), jobs).visits == sized.visits
+}
