@@ -24,3 +24,11 @@ test "a crew's account needs a truck, and no other has one" {
     expect admin().post("/accounts", `{"name":"a","role":"crew","truck_id":1}`).status() == 201
   })
 }
+
+test "the admin can find an account, as to end a lost token" {
+  with_server(() => {
+    _ = scenes.new_crew("T1")
+    expect admin().get("/accounts").json_at("items.1")
+      == `{"id":2,"name":"T1","role":"crew","truck_id":1}`
+  })
+}
