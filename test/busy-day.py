@@ -1,0 +1,115 @@
+#!/usr/bin/env python3
+"""Runs two copies of the built server on one database, through a large city's busy day."""
+import json
+import os
+import subprocess
+import time
+import urllib.error
+import urllib.request
+from concurrent.futures import ThreadPoolExecutor
+
+ADMIN = "the admin's token for this script"
+PORTS = [int(os.environ["PORT"]) + n for n in range(2)]
+PLANT = {"lat": 45.0, "lon": 7.0}
+HERE = "lat=45&lon=7"
+HOLES, CREWS, LOAD_KG, PATCH_KG = 5000, 12, 600, 90
+
+direct = urllib.request.build_opener(urllib.request.ProxyHandler({}))
+
+
+def call(token, path, body=None, copy=0, allowed=(200, 201)):
+    request = urllib.request.Request(
+        f"http://127.0.0.1:{PORTS[copy % 2]}{path}",
+        data=None if body is None else json.dumps(body).encode(),
+        headers={"authorization": f"Bearer {token}", "content-type": "application/json"},
+    )
+    try:
+        reply = direct.open(request, timeout=60)
+    except urllib.error.HTTPError as refusal:
+        reply = refusal
+    text = reply.read()
+    assert reply.status in allowed, (path, reply.status, text)
+    return json.loads(text)
+
+
+def wait_until_up(port):
+    for _ in range(600):
+        try:
+            return direct.open(f"http://127.0.0.1:{port}/healthz", timeout=5).close()
+        except OSError:
+            time.sleep(0.1)
+    raise SystemExit("the server didn't start")
+
+
+def sign_up(role, **more):
+    account = call(ADMIN, "/accounts", {"name": role, "role": role, **more})
+    return call(ADMIN, f"/accounts/{account['id']}/token", {})["token"]
+
+
+def report(dispatcher, n, size):
+    place = {"lat": 45 + n % 100 / 5000, "lon": 7 + n // 100 / 5000}
+    return call(dispatcher, "/holes", {"address": "x" * 200, "place": place, "size": size}, n)["id"]
+
+
+def work_until_empty(clerk, n):
+    """Every crew starts at the plant, so they all go after the same holes."""
+    truck = call(ADMIN, "/trucks", {"name": f"T{n}", "capacity_kg": 3000})["id"]
+    crew, path = sign_up("crew", truck_id=truck), f"/trucks/{truck}"
+    call(clerk, f"{path}/loads", {"kg": LOAD_KG, "mix_c": 160, "air_c": 10}, n)
+
+    patched = []
+    while offers := call(crew, f"{path}/offers?{HERE}", copy=n)["offers"]:
+        hole = offers[0]["hole_id"]
+        answer = call(crew, f"{path}/offers/{hole}/accept", PLANT, n, allowed=(201, 409))
+        if "code" in answer:
+            assert answer["code"] in ("taken", "not_open"), answer
+            continue
+        call(crew, f"{path}/patches", {"hole_id": hole, "kg": PATCH_KG}, n + 1)
+        patched.append(hole)
+
+    call(crew, f"{path}/discards", {"kg": LOAD_KG % PATCH_KG}, n)
+    return patched
+
+
+def busy_day(clerk, dispatcher):
+    size = {"length_cm": 100, "width_cm": 50, "depth_cm": 5}
+    with ThreadPoolExecutor(CREWS) as pool:
+        list(pool.map(lambda n: report(dispatcher, n, size), range(HOLES)))
+        patched = sum(pool.map(lambda n: work_until_empty(clerk, n), range(CREWS)), [])
+
+    assert len(set(patched)) == len(patched) == CREWS * (LOAD_KG // PATCH_KG)
+    assert call(ADMIN, "/balance") == {
+        "loaded_kg": CREWS * LOAD_KG,
+        "received_kg": 0,
+        "laid_kg": len(patched) * PATCH_KG,
+        "handed_over_kg": 0,
+        "discarded_kg": CREWS * (LOAD_KG % PATCH_KG),
+        "aboard_kg": 0,
+    }
+
+
+def largest_numbers(clerk, dispatcher):
+    truck = call(ADMIN, "/trucks", {"name": "x" * 100, "capacity_kg": 100_000})["id"]
+    crew, path = sign_up("crew", truck_id=truck), f"/trucks/{truck}"
+    hole = report(dispatcher, 0, {"length_cm": 2000, "width_cm": 2000, "depth_cm": 100})
+    call(dispatcher, f"{path}/stops", {"hole_id": hole})
+    assert call(clerk, f"{path}/load-size?mix_c=200&air_c=60")["skipped_hole_ids"] == [hole]
+
+    for _ in range(100):
+        call(clerk, f"{path}/loads", {"kg": 1000, "mix_c": 200, "air_c": 60})
+    assert len(call(crew, f"{path}/offers?{HERE}")["offers"]) == 20
+    assert len(call(crew, f"{path}/patches", {"hole_id": hole, "kg": 100_000})["parts"]) == 100
+
+
+settings = {**os.environ, "ADMIN_TOKEN": ADMIN, "PLANT_LAT": "45", "PLANT_LON": "7"}
+servers = [subprocess.Popen([os.environ["PROGRAM"]], env={**settings, "PORT": str(p)}) for p in PORTS]
+try:
+    for port in PORTS:
+        wait_until_up(port)
+    staff = sign_up("clerk"), sign_up("dispatcher")
+    busy_day(*staff)
+    largest_numbers(*staff)
+finally:
+    for server in servers:
+        server.terminate()
+        server.wait()
