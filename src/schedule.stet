@@ -24,8 +24,14 @@ pub spec fn needed_from(visits: [Visit], i: Int) -> Int {
   visits[i..].sum(visit => Int(visit.need_kg))
 }
 
+// When the first `count` visits are over.
+spec fn end_of(start: Moment, visits: [Visit], count: Int) -> Moment {
+  if 0 < count <= visits.size { visits[count - 1].finishes_at } else { start }
+}
+
 pub type Schedule {
   pub readonly lots: List<Lot>,
+  start: Moment,
   pub readonly visits: List<Visit> = [],
   // The holes that the mix won't last for. The truck doesn't drive to them.
   pub readonly skipped: List<Int> = [],
@@ -34,6 +40,13 @@ pub type Schedule {
   pub readonly free_at: Moment,
   pub readonly spare_kg: Int,
 }
+  // Each visit begins when the one before it ends, and has time for its drive and its work.
+  claim @free_at == end_of(@start, @visits, @visits.size)
+  claim every i, visit in @visits {
+    visit.finishes_at
+      == end_of(@start, @visits, i) + 200ms * visit.distance_m + (10m + 3s * visit.need_kg)
+  }
+  // The mix lasts, with `spare_kg` over.
   claim 0 <= @spare_kg <= hot_kg(@lots, @free_at)
   claim every i in 0..@visits.size {
     needed_from(@visits, i) + @spare_kg <= hot_kg(@lots, @visits[i].finishes_at)
@@ -44,11 +57,12 @@ pub type Schedule {
   }
 
 pub fn Schedule.new(lots: [Lot], from: Place, start: Moment, jobs: [Job]) -> Schedule {
-  claim result.lots == lots and lasts(lots, result.visits)
+  claim result.lots == lots and result.start == start and lasts(lots, result.visits)
   claim result.visits.size + result.skipped.size == jobs.size
 
   var schedule = Schedule {
     lots: copy lots,
+    start,
     place: from,
     free_at: start,
     spare_kg: mix.usable_kg(lots, start),
@@ -72,7 +86,11 @@ fn Schedule.spare_after(self, visit: Visit) -> Int? {
 }
 
 fn Schedule.add(edit self, job: Job) {
-  claim @lots == old @lots
+  claim @lots == old @lots and @start == old @start
+
+  // A stop is skipped only if the mix wouldn't last for it.
+  claim (@visits == old @visits + [(old self).visit_to(job)])
+    == lasts(@lots, old @visits + [(old self).visit_to(job)])
   claim @visits.size + @skipped.size == (old @visits).size + (old @skipped).size + 1
 
   visit = @visit_to(job)
