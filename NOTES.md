@@ -8,13 +8,15 @@ SPEC.md is a brief, so these were decided here. The owner should confirm them.
   really mingle in the bed, all of the mix should take the oldest load's expiry.
 - **What is a "leftover"?** It's taken to be mix that a crew discards or hands to another truck.
   What's aboard is always derived from the records, and is never entered.
+- **Should mix be kept for a stop that it won't last for?** It isn't. Such a stop stays on the truck's
+  list and is shown as skipped, and the mix is offered for other holes.
 - **How fast does mix cool, and how fast do crews drive and work?** The spec gives no numbers. The
   ones used are plausible, but weren't measured on this city's trucks.
 - **How is a wrong entry corrected?** It isn't: loads and what became of them are final. A load that
   was entered too large can only be written off as a discard.
 
 ## Rules that must always hold
-1. We're only offered a hole if we have enough mix for it, after the stops that we already have.
+1. We're only offered a hole if we have enough mix for it, on top of what our scheduled stops need.
 2. We're only offered a hole if we can get there and finish before that mix expires.
 3. Old mix never gets more time, whether a fresh load is added or it's handed to another truck.
 4. Kilograms loaded equal those laid, handed over, discarded and still aboard. No truck gives up mix
@@ -22,3 +24,22 @@ SPEC.md is a brief, so these were decided here. The owner should confirm them.
 5. Two crews are never sent to the same hole.
 6. Only the clerk records loads, only dispatchers enter holes, and only a truck's own crew says what
    became of its mix.
+
+## Other rules
+- Mix is cold from the very moment that it expires, so work has to end before that.
+- A load cools at the same rate on any truck, however little of it is left.
+- A patch counts against the mix that's hot when it's recorded, and then against cold mix. It's
+  recorded even if the hole was withdrawn or is another truck's stop. A patched hole takes no more.
+- A hole with an unfinished patch is expected to need its whole estimate again. Once it's finished,
+  the service learns from the total.
+- A discard takes the oldest mix first. A handover takes the oldest hot mix, and the other crew
+  isn't asked. Either may take mix that the truck's own stops needed, and those are then skipped.
+- Cold mix takes up room until it's discarded. A load or a handover that doesn't fit is refused.
+- A hole is small under 50 reported kg, medium under 200, and otherwise large. Until a size has five
+  patches, 150% stands in for each missing one.
+- An offer isn't reserved, and the offers in one reply are alternatives. A tie in distance goes to
+  the hole that was entered first.
+- Stops are visited in the order that they were added. They stay until they're patched, withdrawn,
+  removed or given up, even overnight. A hole has to leave one truck's list before it joins another's.
+- A load's size is the sum of estimates that each cover three holes in four, with no further margin.
+- A withdrawn hole can't be reopened, so enter it again.

@@ -1,3 +1,102 @@
 # Asphalt While It's Hot
 
-An HTTP service on Postgres that follows cooling asphalt from the plant into potholes.
+An HTTP service on Postgres that follows cooling asphalt from the plant into potholes. It learns how
+much reported holes really take, sizes each truck's load, and offers crews nearby holes for the mix
+that they'd otherwise throw away. NOTES.md has its rules, and the questions that are still open.
+
+## Running it
+Build it with `stet build`. It needs a database on Postgres 14 or later, and creates its own tables.
+
+    export ADMIN_TOKEN=$(openssl rand -hex 16) PLANT_LAT=45.07 PLANT_LON=7.68
+    export DATABASE_URL=postgres://asphalt@localhost/asphalt
+    tmp/main &
+
+It listens on 127.0.0.1:8080, unless you set `HOST` or `PORT`. `HOSTS` lists the names that it answers
+to. Here is a short day, which needs curl:
+
+    call() { curl -s "127.0.0.1:8080$2" -H "Authorization: Bearer $1" ${3:+--json "$3"}; echo; }
+    token() { call $ADMIN_TOKEN /accounts/$1/token '{}' | cut -d'"' -f4; }
+
+    call $ADMIN_TOKEN /trucks '{"name": "T1", "capacity_kg": 3000}'
+    call $ADMIN_TOKEN /accounts '{"name": "Cleo", "role": "clerk"}'
+    call $ADMIN_TOKEN /accounts '{"name": "Dan", "role": "dispatcher"}'
+    call $ADMIN_TOKEN /accounts '{"name": "T1 crew", "role": "crew", "truck_id": 1}'
+    CLERK=$(token 2) DISPATCHER=$(token 3) CREW=$(token 4)
+
+    call $DISPATCHER /holes '{"address": "1 Mill Road", "place": {"lat": 45.08, "lon": 7.68},
+      "size": {"length_cm": 200, "width_cm": 100, "depth_cm": 5}}'
+    call $DISPATCHER /holes '{"address": "9 Mill Road", "place": {"lat": 45.081, "lon": 7.68},
+      "size": {"length_cm": 60, "width_cm": 50, "depth_cm": 5}}'
+    call $DISPATCHER /trucks/1/stops '{"hole_id": 1}'
+
+    call $CLERK '/trucks/1/load-size?mix_c=160&air_c=10'   # 360 kg
+    call $CLERK /trucks/1/loads '{"kg": 360, "mix_c": 160, "air_c": 10}'
+
+    call $CREW /trucks/1/patches '{"hole_id": 1, "kg": 290}'
+    call $CREW '/trucks/1/offers?lat=45.08&lon=7.68'       # hole 2, for 54 of the 70 kg left
+    call $CREW /trucks/1/offers/2/accept '{"lat": 45.08, "lon": 7.68}'
+    call $CREW /trucks/1/patches '{"hole_id": 2, "kg": 60}'
+    call $CREW /trucks/1/discards '{"kg": 10}'
+    call $CREW /balance
+
+## Routes
+Weights are whole kilograms, times are RFC 3339, and `?` marks a field that may be left out.
+
+| Who | Route | What it takes or gives |
+|-|-|-|
+| Admin | `POST /trucks` | `name`, `capacity_kg` |
+| | `POST /accounts`, `GET /accounts` | `name`, `role` (`clerk`, `dispatcher`, `crew` or `admin`), and a crew's `truck_id` |
+| | `POST /accounts/:id/token` | Gives a new token, and ends the last one |
+| Clerk | `POST /trucks/:truck/loads` | `kg`, `mix_c`, `air_c`, `loaded_at?` (in the last 24 hours) |
+| Dispatcher | `POST /holes` | `address`, `place`, `size` (up to 20 m a side and 1 m deep) |
+| | `POST /holes/:id/withdraw` | For a duplicate or a mistake |
+| | `POST /trucks/:truck/stops` | `hole_id`, which becomes the truck's last stop |
+| | `DELETE /trucks/:truck/stops/:hole` | Frees the hole |
+| The truck's crew | `POST /trucks/:truck/patches` | `hole_id`, `kg`, `load_id?`, `is_finished?` |
+| | `POST /trucks/:truck/handovers` | `to_truck_id`, `kg`, `load_id?` |
+| | `POST /trucks/:truck/discards` | `kg`, `load_id?` |
+| | `POST /trucks/:truck/offers/:hole/accept` | The truck's `lat` and `lon`. The hole becomes its last stop, if it can still be offered |
+| | `POST /trucks/:truck/stops/:hole/give-up` | Frees the hole |
+| Anyone signed in | `GET /trucks/:truck` | Its usable and cold mix, and when each load expires |
+| | `GET /trucks/:truck/load-size?mix_c=&air_c=` | The load for its stops, now or at `leaves_at?` (in the next 7 days) |
+| | `GET /trucks/:truck/schedule?lat=&lon=` | When it would finish each stop, and which it has to skip |
+| | `GET /trucks/:truck/offers?lat=&lon=` | Up to 20 extra holes within 5 km of where its schedule ends, nearest first |
+| | `GET /trucks/:truck/stops`, `GET /holes/:id` | Holes, with their addresses |
+| | `GET /balance`, `GET /trucks/:truck/balance` | Loaded + received = laid + handed over + discarded + aboard |
+| | `GET /loads/:id` | Where each kilogram of a load went |
+| | `GET /estimates` | What has been learned for each size of hole |
+| | `GET /trucks`, `GET /loads`, `GET /holes` | Pages, by `limit?` and `after?`. Holes can be filtered by `status?` |
+
+Send an `Idempotency-Key` header with a write, so that a retry isn't recorded twice. A refusal has an
+`error`, and a 409 has a `code` such as `not_enough_mix`, `no_room`, `taken` or `not_offered`.
+`GET /healthz` needs no token.
+
+## How it estimates
+- **Life.** Mix cools toward the air's temperature with a time constant of 7 hours, and expires at
+  110 °C. A load at 160 °C on a 10 °C day lasts 170 minutes (src/mix.stet).
+- **Need.** A report's volume is weighed at 2,400 kg/m³. That's multiplied by a factor that would have
+  been enough for three in four of the last 50 patched holes of its size, and which starts at 150%
+  (src/needs.stet).
+- **Time.** A truck covers 18 km/h as the crow flies (src/travel.stet), and a patch takes 10 minutes
+  plus a minute for each 20 kg (src/schedule.stet).
+
+## What's proved, checked and tested
+**Proved,** of the calculations, for whatever mix, holes and estimates they're given:
+- A hole is offered only if the mix that's still hot when its work ends is enough for it, with
+  every scheduled stop served too, and with time allowed for each drive and patch. No nearby hole is
+  ruled out, and no stop is skipped, unless it fails that test.
+- A load's size is the least that's enough for the stops that it lists, and fits the truck once the
+  cold mix is gone. Which stops it lists is only tested.
+- Usable mix is just what hasn't expired, and a fresh load adds no more to it than its own weight.
+- What's taken off a truck adds up to the weight that was recorded, and keeps its loads' expiries.
+  Only hot mix is handed over.
+
+**Checked by the database before each commit:** every load, and each truck's share of it, adds up and
+is never negative. A load and its expiry never change, nor does a record of what became of it. A hole
+is the stop of at most one truck.
+
+**Only tested:** reading the right rows for those calculations and saving their results, which mix
+goes first, cooling, distances, the learned estimates, the choice of the 20 nearest offers, trucks'
+capacities, and who may do what. The tests compare the server with a model that follows each kilogram,
+race crews against each other, lose replies and crash the server. Whether the estimates suit real
+roads hasn't been tested at all.

@@ -1,5 +1,14 @@
 // A service that follows hot asphalt from the plant into potholes. Any number of copies can share
-// the database. database.stet has the tables, and access.stet says who may do what.
+// the database. database.stet has the tables, and access.stet says who may do what. mix, needs,
+// travel, schedule and sizing are the pure rules, and the other modules have the routes.
+//
+// What keeps each rule in NOTES.md:
+// 1, 2. An offer has the mix and the time. Only `Schedule.offer` makes one, and its claims say so.
+// 3. Old mix gets no more time. An expiry is stored only on its load, which `load_is_final` guards.
+// 4. The kilograms add up. The database's `…_adds_up` rules check that before each commit.
+// 5. A hole has one crew. It has one truck_id, which `stop_is_not_taken_over` guards.
+// 6. Each role does its own job. A table can only be written through a caller in access.stet, and
+//    access.tests tries each route as each role.
 
 import cores
 import keys
