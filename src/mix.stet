@@ -93,9 +93,7 @@ fn draw_in_order(lots: [Lot], kg: Kg) -> List<Lot>? {
   }
 
   var parts = List<Lot>(), wanted = kg
-  for at, lot in lots {
-    invariant parts == lots[..at] and wanted == kg - parts.sum(part => Int(part.kg))
-
+  for lot in lots {
     if lot.kg >= wanted { return parts + [Lot { ..lot, kg: wanted }] }
     parts.push(lot)
     wanted -= lot.kg

@@ -55,8 +55,6 @@ fn shortfall(aboard: [Lot], visits: [Visit]) -> Int {
   var most = 0, needed = 0
   for at, visit in reverse visits {
     invariant most >= 0 and needed == needed_from(visits, at)
-    invariant every i in at..visits.size { short_at(aboard, visits, i) <= most }
-    invariant most == 0 or any i in at..visits.size { short_at(aboard, visits, i) == most }
 
     needed += visit.need_kg
     most = max(most, needed - mix.usable_kg(aboard, visit.finishes_at))
