@@ -29,6 +29,29 @@ spec fn end_of(start: Moment, visits: [Visit], count: Int) -> Moment {
   if 0 < count <= visits.size { visits[count - 1].finishes_at } else { start }
 }
 
+// The visit of a truck that sets out for a job from this place, at this time.
+spec fn visit_from(place: Place, leaves_at: Moment, job: Job) -> Visit {
+  distance_m = travel.distance(place, job.place)
+  finishes_at = leaves_at + 200ms * distance_m + (10m + 3s * job.need_kg)
+  Visit { hole_id: job.hole_id, need_kg: job.need_kg, distance_m, finishes_at }
+}
+
+pub spec data Itinerary { visits: List<Visit>, skipped: List<Int>, place: Place, free_at: Moment }
+
+// What a schedule should be. The truck takes the jobs in order, and sets out for each from the last
+// one that it went to, or else from where it is. It goes exactly if the mix would last.
+pub spec fn itinerary(lots: [Lot], from: Place, start: Moment, jobs: [Job]) -> Itinerary {
+  job = jobs.last() else return Itinerary { visits: [], skipped: [], place: from, free_at: start }
+  so_far = itinerary(lots, from, start, jobs[..jobs.size - 1])
+  visit = visit_from(so_far.place, so_far.free_at, job)
+  visits = so_far.visits + [visit]
+  if lasts(lots, visits) {
+    Itinerary { ..so_far, visits, place: job.place, free_at: visit.finishes_at }
+  } else {
+    Itinerary { ..so_far, skipped: so_far.skipped + [job.hole_id] }
+  }
+}
+
 pub type Schedule {
   pub readonly lots: List<Lot>,
   start: Moment,
@@ -56,9 +79,23 @@ pub type Schedule {
     needed_from(@visits, i) + @spare_kg == hot_kg(@lots, @visits[i].finishes_at)
   }
 
+spec fn Schedule.follows(self, wanted: Itinerary) -> Bool {
+  @visits == wanted.visits
+    and @skipped == wanted.skipped
+    and identical(@place, wanted.place)
+    and @free_at == wanted.free_at
+}
+
 pub fn Schedule.new(lots: [Lot], from: Place, start: Moment, jobs: [Job]) -> Schedule {
   claim result.lots == lots and result.start == start and lasts(lots, result.visits)
+  claim result.follows(itinerary(lots, from, start, jobs))
+
+  // No stop is forgotten, and none is made up.
   claim result.visits.size + result.skipped.size == jobs.size
+  claim every job in jobs {
+    result.skipped.has(job.hole_id)
+      or result.visits.any(visit => visit.hole_id == job.hole_id and visit.need_kg == job.need_kg)
+  }
 
   var schedule = Schedule {
     lots: copy lots,
@@ -68,7 +105,12 @@ pub fn Schedule.new(lots: [Lot], from: Place, start: Moment, jobs: [Job]) -> Sch
     spare_kg: mix.usable_kg(lots, start),
   }
 
-  for job in jobs { schedule.add(job) }
+  for at, job in jobs {
+    invariant schedule.follows(itinerary(lots, from, start, jobs[..at]))
+
+    schedule.add(job)
+  }
+
   schedule
 }
 
@@ -89,8 +131,8 @@ fn Schedule.add(edit self, job: Job) {
   claim @lots == old @lots and @start == old @start
 
   // A stop is skipped only if the mix wouldn't last for it.
-  claim (@visits == old @visits + [(old self).visit_to(job)])
-    == lasts(@lots, old @visits + [(old self).visit_to(job)])
+  spec with_job = old @visits + [visit_from(old @place, old @free_at, job)]
+  claim (@visits == with_job) == lasts(@lots, with_job)
   claim @visits.size + @skipped.size == (old @visits).size + (old @skipped).size + 1
 
   visit = @visit_to(job)
@@ -108,9 +150,9 @@ pub const nearby_m = 5000
 // An extra hole comes after the truck's other visits, so it never delays one or takes its mix.
 pub fn Schedule.offer(self, job: Job) -> Visit? {
   // A nearby hole is offered exactly if the mix lasts for it as well as for the other visits.
-  claim (result is not none)
-    == (travel.distance(@place, job.place) <= 5000 and lasts(@lots, @visits + [@visit_to(job)]))
-  claim if result is some(offer) { offer == @visit_to(job) and is_safe(self, offer, job) }
+  spec extra = visit_from(@place, @free_at, job)
+  claim (result is not none) == (extra.distance_m <= 5000 and lasts(@lots, @visits + [extra]))
+  claim if result is some(offer) { offer == extra and is_safe(self, offer, job) }
 
   visit = @visit_to(job)
   if visit.distance_m <= nearby_m and @spare_after(visit) is not none { visit } else { none }
