@@ -178,8 +178,28 @@ pub fn Schedule.offers(self, jobs: [Job]) -> List<Visit> {
     any job in jobs { @offer(job) == offer }
   }
 
+  // No hole is listed twice, unless it's given twice.
+  claim every offer in result {
+    result.count_of(offer) <= jobs.count(job => @offer(job) == offer)
+  }
+
+  // A hole that could be offered is left out only for 20 that come before it.
+  claim result.size <= 20
+  claim every job in jobs {
+    if @offer(job) is some(offer) and not result.has(offer) {
+      result.size == 20 and every listed in result { is_in_order(listed, offer) }
+    }
+  }
+
+  claim every i in 1..result.size { is_in_order(result[i - 1], result[i]) }
+
   var offers = jobs.filter_map(job => @offer(job))
   offers.sort_by(offer => (offer.distance_m, offer.hole_id))
   offers.truncate(most_offers)
   offers
+}
+
+spec fn is_in_order(first: Visit, second: Visit) -> Bool {
+  first.distance_m < second.distance_m
+    or (first.distance_m == second.distance_m and first.hole_id <= second.hole_id)
 }

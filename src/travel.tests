@@ -16,3 +16,14 @@ expect between(51.5074, -0.1278, 48.8566, 2.3522) / 1000 == 343
 test "any two places have a distance, which is the same both ways" (a: Place, b: Place) {
   expect distance(a, b) == distance(b, a)
 }
+
+// Offers are only looked for in this band, so a hole that's outside it mustn't be nearby.
+test "a place at the edge of a distance's band of latitude is further off than that" {
+  for meters in [0, 1, 5000, 100_000] {
+    for degrees in -89..=89 {
+      lat = F64(degrees)
+      expect between(lat, 7.0, lat + degrees_spanning(meters), 7.0) > meters
+      expect between(lat, 7.0, lat - degrees_spanning(meters), 7.0) > meters
+    }
+  }
+}
