@@ -52,6 +52,23 @@ pub spec fn itinerary(lots: [Lot], from: Place, start: Moment, jobs: [Job]) -> I
   }
 }
 
+// A truck with less mix has the same itinerary, as long as that mix lasts for it.
+pub proof fn spare_mix_changes_nothing(
+  more: [Lot],
+  less: [Lot],
+  from: Place,
+  start: Moment,
+  jobs: [Job],
+) {
+  require every at: Moment { hot_kg(less, at) <= hot_kg(more, at) }
+  require lasts(less, itinerary(more, from, start, jobs).visits)
+  claim identical(itinerary(less, from, start, jobs), itinerary(more, from, start, jobs))
+
+  if not jobs.is_empty() {
+    spare_mix_changes_nothing(more, less, from, start, jobs[..jobs.size - 1])
+  }
+}
+
 pub type Schedule {
   pub readonly lots: List<Lot>,
   start: Moment,

@@ -1,6 +1,6 @@
 // How much fresh mix a truck should take from the plant.
 import ./mix { Kg, Lot, hot_kg }
-import ./schedule { Job, Schedule, Visit, needed_from }
+import ./schedule { Job, Schedule, Visit, itinerary, needed_from }
 import ./travel { Place }
 
 pub data Departure { plant: Place, leaves_at: Moment, fresh_expires_at: Moment }
@@ -15,11 +15,19 @@ pub data LoadSize {
 // Finds the stops that a full truck could patch before its mix cools, and the least load that's
 // enough for those.
 pub fn size_load(aboard: [Lot], capacity_kg: Kg, departure: Departure, jobs: [Job]) -> LoadSize {
+  // The stops are just those that the truck would make if it were filled up.
+  spec room_kg = capacity_kg - hot_kg(aboard, departure.leaves_at)
+  claim result.has_stops_of(with_load(aboard, room_kg, departure), departure, jobs)
+
+  // A truck that takes only this load makes the same ones, at the same times.
+  claim result.has_stops_of(with_load(aboard, result.load_kg, departure), departure, jobs)
+
   claim is_enough(result.load_kg, aboard, departure.fresh_expires_at, result.visits)
   claim result.load_kg == 0
     or not is_enough(result.load_kg - 1, aboard, departure.fresh_expires_at, result.visits)
-  claim result.load_kg == 0
-    or 0 < result.load_kg <= capacity_kg - hot_kg(aboard, departure.leaves_at)
+  claim result.load_kg == 0 or 0 < result.load_kg <= room_kg
+  claim result.discard_first_kg
+    == aboard.sum(lot => if lot.expires_at <= departure.leaves_at { Int(lot.kg) } else { 0 })
 
   usable_kg = mix.usable_kg(aboard, departure.leaves_at)
   var full = copy aboard
@@ -28,8 +36,17 @@ pub fn size_load(aboard: [Lot], capacity_kg: Kg, departure: Departure, jobs: [Jo
   }
 
   planned = Schedule(full, departure.plant, departure.leaves_at, jobs)
+  load_kg = shortfall(aboard, planned.visits)
+  proof schedule.spare_mix_changes_nothing(
+    full,
+    with_load(aboard, load_kg, departure),
+    departure.plant,
+    departure.leaves_at,
+    jobs,
+  )
+
   LoadSize {
-    load_kg: shortfall(aboard, planned.visits),
+    load_kg,
     discard_first_kg: mix.total_kg(aboard) - usable_kg,
     visits: planned.visits,
     skipped: planned.skipped,
@@ -37,6 +54,17 @@ pub fn size_load(aboard: [Lot], capacity_kg: Kg, departure: Departure, jobs: [Jo
 }
 
 const not_loaded_yet = 0
+
+spec fn with_load(aboard: [Lot], kg: Int, departure: Departure) -> [Lot] {
+  if not (1 <= kg <= mix.max_kg) { return aboard }
+  aboard + [Lot { load_id: not_loaded_yet, kg, expires_at: departure.fresh_expires_at }]
+}
+
+// Whether it visits and skips the stops that a truck would, if it left the plant with these lots.
+spec fn LoadSize.has_stops_of(self, lots: [Lot], departure: Departure, jobs: [Job]) -> Bool {
+  wanted = itinerary(lots, departure.plant, departure.leaves_at, jobs)
+  @visits == wanted.visits and @skipped == wanted.skipped
+}
 
 spec fn is_enough(load_kg: Int, aboard: [Lot], expires_at: Moment, visits: [Visit]) -> Bool {
   every i in 0..visits.size {
