@@ -44,10 +44,24 @@ pub spec fn hot_kg(lots: [Lot], at: Moment) -> Int {
   lots.sum(lot => if lot.expires_at > at { Int(lot.kg) } else { 0 })
 }
 
-// Whenever you look, a fresh load has added no more usable mix than its own weight.
-pub proof fn fresh_load_revives_nothing(older: [Lot], fresh: Lot, at: Moment) {
-  claim hot_kg(older + [fresh], at) <= hot_kg(older, at) + fresh.kg
-  claim if older.all(lot => lot.expires_at <= at) { hot_kg(older + [fresh], at) <= fresh.kg }
+pub spec fn are_cold(lots: [Lot], at: Moment) -> Bool {
+  every lot in lots { lot.expires_at <= at }
+}
+
+// A fresh load adds just its own weight to the usable mix, and only until it expires.
+pub proof fn fresh_load_revives_nothing(older: [Lot], fresh: Lot, lots: [Lot], at: Moment) {
+  require is_permutation(lots, older + [fresh])
+
+  claim usable_kg(lots, at)
+    == usable_kg(older, at) + if at < fresh.expires_at { Int(fresh.kg) } else { 0 }
+  claim if are_cold(older, at) { usable_kg(lots, at) <= fresh.kg }
+
+  // Nor can cold mix be handed over along with it.
+  claim every kg: Kg {
+    if are_cold(older, at) and draw(lots, kg, :handed_over, at) is some(parts) {
+      kg <= fresh.kg and every part in parts { part.load_id == fresh.load_id }
+    }
+  }
 }
 
 // ## Taking mix off

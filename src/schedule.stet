@@ -220,3 +220,36 @@ spec fn is_in_order(first: Visit, second: Visit) -> Bool {
   first.distance_m < second.distance_m
     or (first.distance_m == second.distance_m and first.hole_id <= second.hole_id)
 }
+
+// ## Fresh loads
+
+// Once the older mix has expired, a truck's visits and offers count on the fresh load alone.
+pub proof fn fresh_load_buys_old_mix_no_time(
+  older: [Lot],
+  fresh: Lot,
+  planned: Schedule,
+  job: Job,
+) {
+  require is_permutation(planned.lots, older + [fresh])
+
+  claim every i, visit in planned.visits {
+    if mix.are_cold(older, visit.finishes_at) {
+      needed_from(planned.visits, i) <= fresh.kg and visit.finishes_at < fresh.expires_at
+    }
+  }
+
+  claim if planned.offer(job) is some(offer) and mix.are_cold(older, offer.finishes_at) {
+    job.need_kg <= fresh.kg and offer.finishes_at < fresh.expires_at
+  }
+
+  prove every at: Moment {
+    if mix.are_cold(older, at) { hot_kg(planned.lots, at) == hot_kg([fresh], at) }
+  } by {
+    only_fresh_is_hot(older, fresh, planned.lots, at)
+  }
+}
+
+proof fn only_fresh_is_hot(older: [Lot], fresh: Lot, lots: [Lot], at: Moment) {
+  require is_permutation(lots, older + [fresh]), mix.are_cold(older, at)
+  claim hot_kg(lots, at) == hot_kg([fresh], at)
+}
