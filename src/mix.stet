@@ -86,13 +86,45 @@ pub fn draw(lots: [Lot], kg: Kg, fate: Fate, now: Moment) -> List<Lot>? {
     every part in parts { part.expires_at > now }
   }
 
+  // Of the mix that expires by any given time, it takes all that it can before it takes any other.
+  claim if result is some(parts) {
+    every by_time: Moment {
+      due_kg(parts, fate, now, by_time) == min(kg, due_kg(lots, fate, now, by_time))
+    }
+  }
+
   in_order = match fate {
     :laid => lots.sorted_by(lot => (not lot.is_hot(now), lot.expires_at))
     :handed_over => lots.filter(lot => lot.is_hot(now)).sorted_by(lot => lot.expires_at)
     :discarded => lots.sorted_by(lot => lot.expires_at)
   }
 
-  draw_in_order(in_order, kg)
+  drawn = draw_in_order(in_order, kg)
+  if drawn is some(parts) {
+    prove every by_time: Moment {
+      due_kg(parts, fate, now, by_time) == min(kg, due_kg(lots, fate, now, by_time))
+    } by {
+      prove due_kg(in_order, fate, now, by_time) == due_kg(lots, fate, now, by_time)
+      due_mix_goes_first(in_order, parts, fate, now, by_time)
+    }
+  }
+
+  drawn
+}
+
+// Whether it's among the mix that goes first, up to that time. Only a discard begins with cold mix.
+spec fn is_due(lot: Lot, fate: Fate, now: Moment, by_time: Moment) -> Bool {
+  lot.expires_at <= by_time and (fate == :discarded or lot.expires_at > now)
+}
+
+spec fn due_kg(lots: [Lot], fate: Fate, now: Moment, by_time: Moment) -> Int {
+  lots.sum(lot => if is_due(lot, fate, now, by_time) { Int(lot.kg) } else { 0 })
+}
+
+spec fn is_front_of(parts: [Lot], lots: [Lot]) -> Bool {
+  parts.size <= lots.size and every i in 0..parts.size {
+    is_part_of(parts[i], lots[i]) and (i == parts.size - 1 or parts[i].kg == lots[i].kg)
+  }
 }
 
 spec fn is_part_of(part: Lot, lot: Lot) -> Bool {
@@ -102,9 +134,7 @@ spec fn is_part_of(part: Lot, lot: Lot) -> Bool {
 fn draw_in_order(lots: [Lot], kg: Kg) -> List<Lot>? {
   claim (result is none) == (lots.sum(lot => Int(lot.kg)) < kg)
   claim if result is some(parts) { parts.sum(part => Int(part.kg)) == kg }
-  claim if result is some(parts) {
-    parts.size <= lots.size and every i in 0..parts.size { is_part_of(parts[i], lots[i]) }
-  }
+  claim if result is some(parts) { is_front_of(parts, lots) }
 
   var parts = List<Lot>(), wanted = kg
   for lot in lots {
@@ -114,4 +144,49 @@ fn draw_in_order(lots: [Lot], kg: Kg) -> List<Lot>? {
   }
 
   none
+}
+
+// A patch takes cold mix only when there's no other. And the mix that it leaves for any later time
+// is all that it could have left.
+pub proof fn patch_spares_the_freshest(lots: [Lot], kg: Kg, now: Moment, later: Moment) {
+  require now <= later
+
+  claim if draw(lots, kg, :laid, now) is some(parts) {
+    hot_kg(parts, now) == min(kg, hot_kg(lots, now))
+      and hot_kg(lots, later) - hot_kg(parts, later)
+        == min(hot_kg(lots, later), hot_kg(lots, now) - hot_kg(parts, now))
+  }
+
+  if draw(lots, kg, :laid, now) is some(parts) {
+    end_of_time = Moment.checked_from_micros(1 << 59) else now
+    due_mix_cools(lots, now, later)
+    due_mix_cools(parts, now, later)
+    due_mix_cools(lots, now, end_of_time)
+    due_mix_cools(parts, now, end_of_time)
+    prove hot_kg(lots, end_of_time) == 0 and hot_kg(parts, end_of_time) == 0
+  }
+}
+
+// ## Lemmas
+
+// It requires that the lots which are due come before those which aren't.
+proof fn due_mix_goes_first(lots: [Lot], parts: [Lot], fate: Fate, now: Moment, by_time: Moment) {
+  require is_front_of(parts, lots)
+  require every j in 0..lots.size {
+    every i in 0..j {
+      is_due(lots[i], fate, now, by_time) or not is_due(lots[j], fate, now, by_time)
+    }
+  }
+
+  claim due_kg(parts, fate, now, by_time)
+    == min(parts.sum(part => Int(part.kg)), due_kg(lots, fate, now, by_time))
+
+  if not parts.is_empty() {
+    due_mix_goes_first(lots[1..], parts[1..], fate, now, by_time)
+  }
+}
+
+proof fn due_mix_cools(lots: [Lot], now: Moment, later: Moment) {
+  require now <= later
+  claim due_kg(lots, :laid, now, later) == hot_kg(lots, now) - hot_kg(lots, later)
 }

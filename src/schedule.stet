@@ -221,6 +221,23 @@ spec fn is_in_order(first: Visit, second: Visit) -> Bool {
     or (first.distance_m == second.distance_m and first.hole_id <= second.hole_id)
 }
 
+// ## Keeping to a schedule
+
+// What it means that the mix lasts: if the first patch is recorded as it ends and takes its
+// estimate, none of it is cold, and what's left lasts for the other visits.
+pub proof fn patch_leaves_enough(lots: [Lot], visits: [Visit], kg: mix.Kg, i: Int) {
+  require lasts(lots, visits), 0 <= i < visits.size, kg == visits[0].need_kg
+  require visits[0].finishes_at <= visits[i].finishes_at
+
+  spec now = visits[0].finishes_at
+  spec later = visits[i].finishes_at
+  claim mix.draw(lots, kg, :laid, now) is some(parts)
+    and hot_kg(parts, now) == kg
+    and (i == 0 or needed_from(visits, i) <= hot_kg(lots, later) - hot_kg(parts, later))
+
+  mix.patch_spares_the_freshest(lots, kg, now, later)
+}
+
 // ## Fresh loads
 
 // Once the older mix has expired, a truck's visits and offers count on the fresh load alone.
