@@ -3,7 +3,8 @@
 // travel, schedule and sizing are the pure rules, and the other modules have the routes.
 //
 // What keeps each rule in NOTES.md:
-// 1, 2. An offer has the mix and the time. Only `Schedule.offer` makes one, and its claims say so.
+// 1, 2. An offer has the mix and the time. `Schedule.offer`'s claims say so, and those in
+//    planning.stet say that the routes offer nothing else.
 // 3. Old mix gets no more time. An expiry is stored only on its load, which `load_is_final` guards.
 // 4. The kilograms add up. The database's `…_adds_up` rules check that before each commit.
 // 5. A hole has one crew. It has one truck_id, which `stop_is_not_taken_over` guards.
@@ -30,6 +31,9 @@ import ./planning { Plant }
 import ./stops
 import ./travel { Place }
 import ./trucks
+
+// A hole becomes a stop only if a dispatcher assigns it, or a crew accepts it as an offer.
+claim never uses stops.append except [stops.assign_stop, planning.accept_offer]
 
 fn add_routes(edit router: http.Router<Text>) {
   accounts.add_routes(edit router)

@@ -35,8 +35,25 @@ fn jobs_of(edit tx: Tx, truck: Int, estimator: Estimator) -> List<Job> {
 
 // The truck's stops, if it sets out from `here` now.
 fn schedule_from(edit tx: Tx, truck: Int, here: Place, estimator: Estimator) -> Schedule {
+  claim if succeeds {
+    last trucks.lots_aboard(_, carrier) returned lots
+      and carrier == truck
+      and last jobs_of(_, owner, _) returned jobs
+      and owner == truck
+      and last Clock.now() returned now
+      and result.lots == lots
+      and result.follows(schedule.itinerary(lots, here, now, jobs))
+  }
+
   jobs = jobs_of(edit tx, truck, estimator)
   Schedule(trucks.lots_aboard(edit tx, truck), here, Clock.now(), jobs)
+}
+
+spec fn is_schedule_from(planned: Schedule, truck: Int, here: Place) -> Bool {
+  last schedule_from(_, asked, from, _) returned made
+    and asked == truck
+    and identical(from, here)
+    and identical(made, planned)
 }
 
 data ScheduleView is Json { visits: List<Visit>, skipped_hole_ids: List<Int>, spare_kg: Int }
@@ -76,6 +93,12 @@ fn free_jobs_around(edit tx: Tx, place: Place, estimator: Estimator) -> List<Job
 data Offers is Json { spare_kg: Int, offers: List<Visit> }
 
 fn list_offers(_: SignedIn<Text>, edit tx: Tx, truck: Int, here: Position) -> Offers {
+  claim if succeeds {
+    last Schedule.offers(planned, _) returned offers
+      and result.offers == offers
+      and is_schedule_from(planned, truck, Place { lat: here.lat, lon: here.lon })
+  }
+
   _ = trucks.find(edit tx, truck)
   estimator = estimates.current(edit tx)
   planned = schedule_from(edit tx, truck, here.place(), estimator)
@@ -86,6 +109,15 @@ fn list_offers(_: SignedIn<Text>, edit tx: Tx, truck: Int, here: Position) -> Of
 // An offer isn't stored or reserved. The mix has cooled since it was shown, so it's judged again.
 fn accept_offer(crew: Crew, edit tx: Tx, hole: Int, here: Place) -> Created<Visit> {
   claim if succeeds { Schedule.offer returned some(_) }
+
+  // The stop that's added is a hole that was just offered, by this truck's schedule from here.
+  claim before stops.append(_, _, truck, added) {
+    truck == crew.truck
+      and last Schedule.offer(planned, job) returned some(_)
+      and is_schedule_from(planned, truck, here)
+      and job.hole_id == added.id.value
+      and identical(job.place, added.place)
+  }
 
   wanted = holes.find(edit tx, hole)
   stops.require_free(wanted)

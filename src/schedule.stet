@@ -96,7 +96,7 @@ pub type Schedule {
     needed_from(@visits, i) + @spare_kg == hot_kg(@lots, @visits[i].finishes_at)
   }
 
-spec fn Schedule.follows(self, wanted: Itinerary) -> Bool {
+pub spec fn Schedule.follows(self, wanted: Itinerary) -> Bool {
   @visits == wanted.visits
     and @skipped == wanted.skipped
     and identical(@place, wanted.place)
