@@ -24,12 +24,14 @@ SPEC.md is a brief, so these were decided here. The owner should confirm them.
 5. Two crews are never sent to the same hole.
 6. Only the clerk records loads, only dispatchers enter holes, and only a truck's own crew says what
    became of its mix.
+7. A truck never carries more than its capacity, counting cold mix.
+8. A patched hole never changes, so it takes no more mix. A withdrawn one is never reopened.
 
 ## Other rules
 - Mix is cold from the very moment that it expires, so work has to end before that.
 - A load cools at the same rate on any truck, however little of it is left.
 - A patch counts against the mix that's hot when it's recorded, and then against cold mix. It's
-  recorded even if the hole was withdrawn or is another truck's stop. A patched hole takes no more.
+  recorded even if the hole was withdrawn or is another truck's stop.
 - A hole with an unfinished patch is expected to need its whole estimate again. Once it's finished,
   the service learns from the total.
 - A discard takes the oldest mix first. A handover takes the oldest hot mix, and the other crew
@@ -42,4 +44,4 @@ SPEC.md is a brief, so these were decided here. The owner should confirm them.
 - Stops are visited in the order that they were added. They stay until they're patched, withdrawn,
   removed or given up, even overnight. A hole has to leave one truck's list before it joins another's.
 - A load's size is the sum of estimates that each cover three holes in four, with no further margin.
-- A withdrawn hole can't be reopened, so enter it again.
+- A hole that was withdrawn by mistake has to be entered again.

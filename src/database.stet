@@ -167,5 +167,17 @@ pub Migrations is db.Schema {
       "index_free_holes",
       "create index hole_free on hole (lat) where status = 'open' and truck_id is null",
     ),
+    // Cold mix takes up room too. `kg > 0` lets it use the index, and not read the emptied lots.
+    db_rules.always(
+      "truck_has_room",
+      "truck",
+      "capacity_kg >= (select coalesce(sum(kg), 0) from lot where truck_id = truck.id and kg > 0)",
+    ),
+    db_rules.on_update("patched_hole_is_final", "hole", "old.status <> 'patched'"),
+    db_rules.on_update(
+      "hole_is_not_reopened",
+      "hole",
+      "old.status = 'open' or new.status <> 'open'",
+    ),
   ]
 }

@@ -41,6 +41,16 @@ test "the database refuses to make or lose a kilogram" {
     )
     expect is_refused("delete from movement", by: "movement_is_kept")
 
+    // A discard of more than the truck has, which would add up.
+    expect is_refused(
+      """
+        with less as (update lot set kg = kg - 401)
+        insert into movement (load_id, truck_id, fate, kg, recorded_at)
+        values (1, 1, 'discarded', 401, now())
+        """,
+      by: "lot_kg_check",
+    )
+
     // A load that isn't on any truck.
     expect is_refused(
       """
@@ -73,5 +83,68 @@ test "the database refuses to send a second truck to a hole" {
     _ = add_truck("T2")
     _ = scenes.assign(city.dispatcher, city.crew.truck, city.add_hole(reported_kg: 60))
     expect is_refused("update hole set truck_id = 2", by: "stop_is_not_taken_over")
+  })
+}
+
+test "the database refuses to put more on a truck than it holds, even if some is cold" {
+  scenes.with_city(city => {
+    other = scenes.new_crew("T2")
+    city.load(3000)
+    scenarios.wait(3h)
+    _ = load(city.clerk, other.truck, kg: 500)
+
+    expect is_refused("update truck set capacity_kg = 2999 where id = 1", by: "truck_has_room")
+
+    // A load and a handover that each add up.
+    expect is_refused(
+      """
+        with added as (
+          insert into load (truck_id, kg, mix_c, air_c, loaded_at, expires_at)
+          values (1, 1, 160, 10, now(), now()) returning id)
+        insert into lot (truck_id, load_id, kg) select 1, id, 1 from added
+        """,
+      by: "truck_has_room",
+    )
+    expect is_refused(
+      """
+        with less as (update lot set kg = kg - 1 where truck_id = 2),
+          more as (insert into lot (truck_id, load_id, kg) values (1, 2, 1))
+        insert into movement (load_id, truck_id, fate, kg, recorded_at, to_truck_id)
+        values (2, 2, 'handed_over', 1, now(), 1)
+        """,
+      by: "truck_has_room",
+    )
+  })
+}
+
+test "the database keeps a patched hole as it is" {
+  scenes.with_city(city => {
+    city.load(500)
+    expect city.crew.patch(city.add_hole(reported_kg: 60), kg: 90).status() == 201
+
+    expect is_refused(
+      "update hole set status = 'withdrawn', patched_at = null",
+      by: "patched_hole_is_final",
+    )
+    expect is_refused("update hole set reported_kg = 90", by: "patched_hole_is_final")
+    expect is_refused("delete from hole", by: "movement_hole_id_fkey")
+
+    // A second patch that adds up.
+    expect is_refused(
+      """
+        with less as (update lot set kg = kg - 5), more as (update hole set laid_kg = laid_kg + 5)
+        insert into movement (load_id, truck_id, fate, kg, recorded_at, hole_id)
+        values (1, 1, 'laid', 5, now(), 1)
+        """,
+      by: "patched_hole_is_final",
+    )
+  })
+}
+
+test "the database refuses to reopen a withdrawn hole, or to make it a stop" {
+  scenes.with_city(city => {
+    _ = city.dispatcher.post("/holes/{city.add_hole(reported_kg: 60)}/withdraw", "")
+    expect is_refused("update hole set status = 'open'", by: "hole_is_not_reopened")
+    expect is_refused("update hole set truck_id = 1, stop_number = 1", by: "stop_is_open")
   })
 }

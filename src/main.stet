@@ -10,6 +10,9 @@
 // 5. A hole has one crew. It has one truck_id, which `stop_is_not_taken_over` guards.
 // 6. Each role does its own job. A table can only be written through a caller in access.stet, and
 //    access.tests tries each route as each role.
+// 7. A truck isn't overfilled. Handlers refuse that by `require_room`, and `truck_has_room` guards
+//    it.
+// 8. A closed hole stays closed. `patched_hole_is_final` and `hole_is_not_reopened` guard that.
 
 import cores
 import keys
