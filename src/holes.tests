@@ -24,6 +24,7 @@ test "a hole needs a place on Earth and a size" {
     dispatcher = new_user("dan", "dispatcher")
     expect report(dispatcher, reported_kg: 0).text_at("field") == "size.length_cm"
     expect report(dispatcher, reported_kg: 60, km_north: 6000).text_at("field") == "place.lat"
+    expect report(dispatcher, reported_kg: 60, km_east: 15_000).text_at("field") == "place.lon"
   })
 }
 

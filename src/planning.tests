@@ -133,3 +133,34 @@ test "tomorrow's load doesn't count on today's mix" {
     }
   })
 }
+
+// The plant, the truck and each hole differ in both latitude and longitude.
+test "each drive is measured from the plant, the truck or the stop before it" {
+  with_city(city => {
+    crew = city.crew
+    for (km_north, km_east) in [(3, 4), (-2, 16)] {
+      _ = assign(city.dispatcher, crew.truck, city.add_hole(60, km_north, km_east))
+    }
+
+    extra = city.add_hole(60, km_north: 1, km_east: 14)
+    sized = city.clerk.get("/trucks/{crew.truck}/load-size?mix_c=160&air_c=10")
+    expect ints_in(sized, "visits", "distance_m") == [5000, 12_999]
+
+    city.load(500)
+    planned = crew.get_at("schedule", km_north: -5, km_east: -2)
+    expect ints_in(planned, "visits", "distance_m") == [10_001, 12_999]
+    offered = crew.get_at("offers", km_north: -5, km_east: -2)
+    expect ints_in(offered, "offers", "distance_m") == [3606]
+    expect crew.accept(extra, km_north: -5, km_east: -2).int_at("distance_m") == 3606
+  })
+}
+
+test "a hole to the east or the west is offered only to a truck that's within 5 km of it" {
+  with_city(city => {
+    (west, east) = (city.add_hole(60, km_east: -3), city.add_hole(60, km_east: 8))
+    city.load(500)
+    expect city.crew.offered(km_east: 2) == [west] and city.crew.offered(km_east: 3) == [east]
+    expect city.crew.accept(east, km_east: 2).text_at("code") == "not_offered"
+    expect city.crew.accept(east, km_east: 3).int_at("distance_m") == 5000
+  })
+}

@@ -58,14 +58,15 @@ pub fn usable_and_cold(truck: Int) -> (Int, Int) {
   (shown.int_at("usable_kg"), shown.int_at("cold_kg"))
 }
 
-// The tests' city is one road that runs north from the plant, at 45° N, 7° E.
+// The tests' city is a grid of kilometers around the plant, which is at 45° N, 7° E.
 pub fn latitude(km_north: Int) -> F64 { 45.0 + F64(km_north) / 111.2 }
+pub fn longitude(km_east: Int) -> F64 { 7.0 + F64(km_east) / 78.63 }
 
 // `reported_kg` is a multiple of 3, which is what each centimeter of this trench takes.
-pub fn report(client: TestClient, reported_kg: Int, km_north: Int = 0) -> Reply {
-  place = json.object().put("lat", latitude(km_north)).put("lon", 7)
+pub fn report(client: TestClient, reported_kg: Int, km_north: Int = 0, km_east: Int = 0) -> Reply {
+  place = json.object().put("lat", latitude(km_north)).put("lon", longitude(km_east))
   size = json.object().put("length_cm", reported_kg / 3).put("width_cm", 125).put("depth_cm", 10)
-  body = json.object().put("address", "North Road").object("place", place).object("size", size)
+  body = json.object().put("address", "Mill Road").object("place", place).object("size", size)
   client.post("/holes", body.finish())
 }
 
@@ -82,8 +83,8 @@ pub fn TestCrew.post(self, path: Str, body: Str) -> Reply {
   @client.post("/trucks/{@truck}/{path}", body)
 }
 
-pub fn TestCrew.get_at(self, path: Str, km_north: Int) -> Reply {
-  @client.get("/trucks/{@truck}/{path}?lat={latitude(km_north)}&lon=7")
+pub fn TestCrew.get_at(self, path: Str, km_north: Int, km_east: Int = 0) -> Reply {
+  @client.get("/trucks/{@truck}/{path}?lat={latitude(km_north)}&lon={longitude(km_east)}")
 }
 
 pub fn TestCrew.discard(self, kg: Int) -> Reply {
@@ -112,8 +113,8 @@ pub fn with_city(scene: fn(City)) {
 
 pub fn City.load(self, kg: Int) { expect load(@clerk, @crew.truck, kg).status() == 201 }
 
-pub fn City.add_hole(self, reported_kg: Int, km_north: Int = 0) -> Int {
-  report(@dispatcher, reported_kg, km_north).int_at("id")
+pub fn City.add_hole(self, reported_kg: Int, km_north: Int = 0, km_east: Int = 0) -> Int {
+  report(@dispatcher, reported_kg, km_north, km_east).int_at("id")
 }
 
 pub fn assign(client: TestClient, truck: Int, hole: Int) -> Reply {
@@ -129,12 +130,13 @@ pub fn stop_ids(truck: Int) -> List<Int> {
   ints_in(admin().get("/trucks/{truck}/stops"), "stops", "id")
 }
 
-pub fn TestCrew.offered(self, km_north: Int = 0) -> List<Int> {
-  ints_in(@get_at("offers", km_north), "offers", "hole_id")
+pub fn TestCrew.offered(self, km_north: Int = 0, km_east: Int = 0) -> List<Int> {
+  ints_in(@get_at("offers", km_north, km_east), "offers", "hole_id")
 }
 
-pub fn TestCrew.accept(self, hole: Int, km_north: Int = 0) -> Reply {
-  @post("offers/{hole}/accept", json.object().put("lat", latitude(km_north)).put("lon", 7).finish())
+pub fn TestCrew.accept(self, hole: Int, km_north: Int = 0, km_east: Int = 0) -> Reply {
+  here = json.object().put("lat", latitude(km_north)).put("lon", longitude(km_east))
+  @post("offers/{hole}/accept", here.finish())
 }
 
 pub fn balance(path: Str) -> List<Int> {
