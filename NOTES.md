@@ -34,6 +34,7 @@ SPEC.md is a brief, so these were decided here. The owner should confirm them.
   recorded even if the hole was withdrawn or is another truck's stop.
 - A hole with an unfinished patch is expected to need its whole estimate again. Once it's finished,
   the service learns from the total.
+- The oldest mix is that which expires first. In a tie, it's the load that was recorded first.
 - A discard takes the oldest mix first. A handover takes the oldest hot mix, and the other crew
   isn't asked. Either may take mix that the truck's own stops needed, and those are then skipped.
 - Cold mix takes up room until it's discarded. A load or a handover that doesn't fit is refused.

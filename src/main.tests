@@ -1,16 +1,62 @@
 // The whole server against a plain model, which follows each kilogram by itself and calls none of
 // the server's code.
+import json
 import keys
-import server/scenarios { Reply, kill, start, wait }
+import time
+import server/scenarios { Reply, checkpoint, kill, move_clock, start }
 import ./scenes { City, TestCrew, admin, ints_in, new_crew, with_city }
 
 with scenarios
 with Keys, keys.KeyChecks = scenes.secrets()
 
-// The second at which it expires.
-type Kilogram = Int
+// ## The city
+
+data Spot { north: Int, east: Int }  // In kilometers from the plant.
+data Site { spot: Spot, reported_kg: Int }
+
+const plant = Spot { north: 0, east: 0 }
+const capacity_kg = 600
+
+// The holes, whose ids count from 1. Some are at the ends of a size, and two are in one place.
+const sites: List<Site> = [
+  Site { spot: plant, reported_kg: 60 },
+  Site { spot: Spot { north: 1, east: -1 }, reported_kg: 48 },
+  Site { spot: Spot { north: 1, east: -1 }, reported_kg: 51 },
+  Site { spot: Spot { north: 0, east: 3 }, reported_kg: 201 },
+  Site { spot: Spot { north: 5, east: 0 }, reported_kg: 60 },
+  Site { spot: Spot { north: 2, east: 4 }, reported_kg: 30 },
+  Site { spot: Spot { north: -2, east: 7 }, reported_kg: 198 },
+  Site { spot: Spot { north: 4, east: 3 }, reported_kg: 240 },
+  Site { spot: Spot { north: -4, east: 11 }, reported_kg: 60 },
+]
+
+// Where it is on a globe whose radius is 1.
+fn Spot.on_globe(self) -> (F64, F64, F64) {
+  (lat, lon) = (scenes.latitude(@north).to_radians(), scenes.longitude(@east).to_radians())
+  (lat.cos() * lon.cos(), lat.cos() * lon.sin(), lat.sin())
+}
+
+fn Spot.meters_to(self, other: Spot) -> Int {
+  (a, b) = (@on_globe(), other.on_globe())
+  chord = ((a.0 - b.0).powi(2) + (a.1 - b.1).powi(2) + (a.2 - b.2).powi(2)).sqrt()
+  (6_371_000.0 * 2.0 * (chord / 2.0).asin()).ceil().to_int() else panic("it's a small city")
+}
+
+// What the plant loads. A later load often expires before an earlier one.
+table Batch | mix_c: Int | air_c: Int | lasts_minutes: Int | minutes_late: Int {
+  usual     | 160        | 10         | 170                | 0
+  cool      | 130        | 10         | 76                 | 0
+  wintry    | 120        | -10        | 33                 | 0
+  summery   | 200        | 30         | 316                | 0
+  late      | 160        | 10         | 170                | 120
+}
+
+// ## The model
+
+data Kilogram { expires_at: Moment, load: Int }
 
 data ModelTruck {
+  spot: Spot,
   aboard: List<Kilogram> = [],
   stops: List<Int> = [],
   loaded: Int = 0,
@@ -20,126 +66,269 @@ data ModelTruck {
   discarded: Int = 0,
 }
 
-// Every hole is reported as 60 kg. Their ids count from 1.
-const hole_km: List<Int> = [0, 1, 3, 5, 8, 12]
-const capacity_kg = 600
+type HoleStatus = open | patched | withdrawn
+data ModelHole { site: Site, status: HoleStatus = :open, laid: Int = 0 }
 
-data Model { now: Int = 0, trucks: List<ModelTruck>, patched: Map<Int, Int> = Map() }
+data Model { now: Moment, trucks: List<ModelTruck>, holes: List<ModelHole>, loads: Int = 0 }
 
-// The least that would have filled three in four of the patched holes, with 90 kg standing in until
-// there are five.
-fn Model.need(self) -> Int {
-  var took = @patched.values()
-  while took.size < 5 { took.push(90) }
-  took.filter(kg => 4 * took.count(other => other <= kg) >= 3 * took.size).min()
+fn size_of(kg: Int) -> Str {
+  if kg < 50 { "small" } else if kg < 200 { "medium" } else { "large" }
+}
+
+// The least percentage that would have filled three in four of the patched holes of a size, with
+// 150 standing in until there are five.
+fn Model.percent(self, size: Str) -> Int {
+  var took = @holes
+    .filter(hole => hole.status == :patched and size_of(hole.site.reported_kg) == size)
+    .map(hole => (hole.laid * 100).ceil_div(hole.site.reported_kg))
+  while took.size < 5 { took.push(150) }
+  took.filter(percent => 4 * took.count(other => other <= percent) >= 3 * took.size).min()
     else panic("the largest fills all")
 }
 
-fn Model.is_free(self, hole: Int) -> Bool {
-  not @patched.has(hole) and not @trucks.any(truck => truck.stops.has(hole))
+fn Model.need(self, hole: Int) -> Int {
+  reported = @holes[hole - 1].site.reported_kg
+  (reported * @percent(size_of(reported))).ceil_div(100)
 }
 
-// Takes off up to `kg` of the kilograms that expire after `at`, oldest first.
-fn take_off(edit aboard: List<Kilogram>, kg: Int, at: Int) -> List<Kilogram> {
-  aboard.sort()
-  first = aboard.count(expiry => expiry <= at)
-  last = min(first + kg, aboard.size)
-  taken = copy aboard[first..last]
-  aboard.remove_range(first, last)
+// Why the hole can't become a stop.
+fn Model.refusal_of(self, hole: Int) -> Str? {
+  if @holes[hole - 1].status != :open { return "not_open" }
+  if @trucks.any(truck => truck.stops.has(hole)) { "taken" } else { none }
+}
+
+fn Model.drop_stop(edit self, hole: Int) {
+  for edit truck in @trucks { truck.stops.retain(stop => stop != hole) }
+}
+
+fn hot_count(aboard: [Kilogram], at: Moment) -> Int { aboard.count(each => each.expires_at > at) }
+
+// Takes off up to `kg` of the kilograms that suit, oldest first.
+fn take_off(edit aboard: List<Kilogram>, kg: Int, suits: fn(Kilogram) -> Bool) -> List<Kilogram> {
+  var taken = List<Kilogram>(), left = List<Kilogram>()
+  for each in aboard.sorted_by(one => (one.expires_at, one.load)) {
+    if taken.size < kg and suits(each) { taken.push(each) } else { left.push(each) }
+  }
+
+  aboard = left
   taken
 }
 
-data Drive { aboard: List<Kilogram>, km: Int, time: Int }
+fn Kilogram.is_from(self, named: LoadId?) -> Bool { named is none or named == @load }
 
-// Goes to a hole and fills it, unless there wouldn't be enough hot mix.
-fn Drive.fill(edit self, hole: Int, kg: Int) -> Bool {
-  done = @time + (hole_km[hole - 1] - @km).abs() * 200 + 600 + kg * 3
-  if @aboard.count(expiry => expiry > done) < kg { return false }
-  _ = take_off(edit @aboard, kg, done)
-  @km = hole_km[hole - 1]
-  @time = done
-  true
+// ## Looking ahead
+
+data Call { hole: Int, kg: Int, meters: Int, done: Moment }
+
+data Drive {
+  aboard: List<Kilogram>,
+  spot: Spot,
+  time: Moment,
+  calls: List<Call> = [],
+  skipped: List<Int> = [],
 }
 
-fn Model.offers(self, truck: Int) -> List<Int> {
-  var drive = Drive { aboard: @trucks[truck].aboard, km: 0, time: @now }
-  for stop in @trucks[truck].stops { _ = drive.fill(stop, @need()) }
+// The call that the truck would make at this hole next, unless there wouldn't be enough hot mix.
+fn Model.next_call(self, drive: Drive, hole: Int) -> Call? {
+  (kg, meters) = (@need(hole), drive.spot.meters_to(@holes[hole - 1].site.spot))
+  done = drive.time + 1h * meters / 18_000 + 10m + 1m * kg / 20
+  if hot_count(drive.aboard, done) < kg { none } else { Call { hole, kg, meters, done } }
+}
 
-  var offers = List<Int>()
-  for hole in 1..=hole_km.size {
-    var attempt = copy drive
-    is_near = (hole_km[hole - 1] - drive.km).abs() <= 5
-    if @is_free(hole) and is_near and attempt.fill(hole, @need()) { offers.push(hole) }
+fn Model.drive(self, t: Int, from: Spot, aboard: [Kilogram]) -> Drive {
+  var drive = Drive { aboard: copy aboard, spot: from, time: @now }
+  for hole in @trucks[t].stops {
+    if @next_call(drive, hole) is some(call) {
+      _ = take_off(edit drive.aboard, call.kg, each => each.expires_at > call.done)
+      drive.spot = @holes[hole - 1].site.spot
+      drive.time = call.done
+      drive.calls.push(call)
+    } else {
+      drive.skipped.push(hole)
+    }
   }
 
-  offers.sorted_by(hole => (hole_km[hole - 1] - drive.km).abs())
+  drive
 }
 
+fn Model.schedule(self, t: Int) -> Drive { @drive(t, @trucks[t].spot, @trucks[t].aboard) }
+
+fn Model.offers(self, t: Int) -> List<Call> {
+  drive = @schedule(t)
+  List
+    .filled_by(sites.size, i => i + 1)
+    .filter(hole => @refusal_of(hole) is none)
+    .filter_map(hole => @next_call(drive, hole))
+    .filter(call => call.meters <= 5000)
+    .sorted_by(call => call.meters)
+}
+
+fn Model.fresh(self, batch: Batch, kg: Int) -> List<Kilogram> {
+  expires_at = @now + 1m * (batch.lasts_minutes - batch.minutes_late)
+  List.filled(kg, Kilogram { expires_at, load: @loads + 1 })
+}
+
+// ## Acting on both
+
 type Which = Int where 0 <= it <= 1
-type HoleId = Int where 1 <= it <= 6
+type HoleId = Int where 1 <= it <= 9
+type LoadId = Int where 1 <= it <= 5
 type Thirties = Int where 1 <= it <= 8  // Of kilograms.
 type Tens = Int where 1 <= it <= 10     // Of minutes.
 
 type Action =
-  | load(Which, Thirties)
-  | patch(Which, HoleId, Thirties)
-  | hand_over(Which, Thirties)
-  | discard(Which, Thirties)
+  | load(Which, Thirties, Batch)
+  | patch(Which, HoleId, Thirties, LoadId?)
+  | patch_part(Which, HoleId, Thirties, LoadId?)
+  | hand_over(Which, Thirties, LoadId?)
+  | discard(Which, Thirties, LoadId?)
   | assign(Which, HoleId)
   | accept(Which, HoleId)
+  | unassign(Which, HoleId)
+  | give_up(Which, HoleId)
+  | withdraw(HoleId)
+  | drive_to(Which, HoleId)
   | pass(Tens)
   | crash
 
-type Actions = List<Action> where it.size <= 16
+// Requests take a little time, and the model's take none. So the server's clock is set before each.
+// All of the model's times are multiples of 200 ms, which is longer than a request takes.
+fn Model.set_clock(self) { move_clock(@now - Moment.from_ms(checkpoint().at)) }
 
-// Expects the server to agree with the model on whether something is allowed, and returns that.
-fn agreed(reply: Reply, is_allowed: Bool) -> Bool {
-  expect reply.status() == if is_allowed { 201 } else { 409 }
-  is_allowed
+// Expects the server to refuse something just when the model does, and returns whether it's done.
+fn agreed(reply: Reply, refusal: Str?, done_status: Int = 201) -> Bool {
+  if refusal is some(code) {
+    expect reply.status() == 409 and reply.text_at("code") == code
+  } else {
+    expect reply.status() == done_status
+  }
+
+  refusal is none
+}
+
+fn Model.lacks_room(self, t: Int, kg: Int) -> Str? {
+  if @trucks[t].aboard.size + kg > capacity_kg { "no_room" } else { none }
+}
+
+fn Model.lacks_mix(self, t: Int, kg: Int, suits: fn(Kilogram) -> Bool) -> Str? {
+  if @trucks[t].aboard.count(suits) < kg { "not_enough_mix" } else { none }
+}
+
+fn Model.is_patched(self, hole: Int) -> Str? {
+  if @holes[hole - 1].status == :patched { "already_patched" } else { none }
+}
+
+data Entry is json.Json {
+  kg: Int,
+  load_id: LoadId?,
+  hole_id: Int? = none,
+  is_finished: Bool? = none,
+  to_truck_id: Int? = none,
+}
+
+fn Model.load(edit self, city: City, t: Int, crew: TestCrew, kg: Int, batch: Batch) {
+  body = json.object()
+    .put("kg", kg)
+    .put("mix_c", batch.mix_c)
+    .put("air_c", batch.air_c)
+    .put("loaded_at", @now - 1m * batch.minutes_late)
+  reply = city.clerk.post("/trucks/{crew.truck}/loads", body.finish())
+  if not agreed(reply, @lacks_room(t, kg)) { return }
+
+  @trucks[t].aboard.extend(@fresh(batch, kg))
+  @trucks[t].loaded += kg
+  @loads += 1
+}
+
+fn Model.patch(
+  edit self,
+  t: Int,
+  crew: TestCrew,
+  hole: Int,
+  kg: Int,
+  named: LoadId?,
+  is_finished: Bool,
+) {
+  reply =
+    crew.post("patches", json.encode(Entry { kg, load_id: named, hole_id: hole, is_finished }))
+  refusal = @is_patched(hole) else @lacks_mix(t, kg, each => each.is_from(named))
+  if not agreed(reply, refusal) { return }
+
+  now = @now
+  hot = take_off(edit @trucks[t].aboard, kg, each => each.is_from(named) and each.expires_at > now)
+  cold = take_off(edit @trucks[t].aboard, kg - hot.size, each => each.is_from(named))
+  expect reply.int_at("cold_kg") == cold.size
+
+  @trucks[t].laid += kg
+  @holes[hole - 1].laid += kg
+  if is_finished {
+    @holes[hole - 1].status = :patched
+    @drop_stop(hole)
+  }
+}
+
+fn Model.hand_over(edit self, t: Int, crews: [TestCrew], kg: Int, named: LoadId?) {
+  entry = Entry { kg, load_id: named, to_truck_id: crews[1 - t].truck }
+  now = @now
+  refusal = @lacks_room(1 - t, kg)
+    else @lacks_mix(t, kg, each => each.is_from(named) and each.expires_at > now)
+  if not agreed(crews[t].post("handovers", json.encode(entry)), refusal) { return }
+
+  moved =
+    take_off(edit @trucks[t].aboard, kg, each => each.is_from(named) and each.expires_at > now)
+  @trucks[1 - t].aboard.extend(moved)
+  @trucks[t].handed_over += kg
+  @trucks[1 - t].received += kg
+}
+
+fn Model.discard(edit self, t: Int, crew: TestCrew, kg: Int, named: LoadId?) {
+  reply = crew.post("discards", json.encode(Entry { kg, load_id: named }))
+  if not agreed(reply, @lacks_mix(t, kg, each => each.is_from(named))) { return }
+
+  _ = take_off(edit @trucks[t].aboard, kg, each => each.is_from(named))
+  @trucks[t].discarded += kg
+}
+
+fn Model.accept(edit self, t: Int, crew: TestCrew, hole: Int) {
+  reply = crew.accept(hole, @trucks[t].spot.north, @trucks[t].spot.east)
+  offer = @offers(t).filter(call => call.hole == hole)
+  not_offered: Str? = if offer.is_empty() { "not_offered" } else { none }
+  if not agreed(reply, @refusal_of(hole) else not_offered) { return }
+
+  expect [call_at(reply, "")] == offer
+  @trucks[t].stops.push(hole)
+}
+
+fn Model.free_stop(edit self, t: Int, hole: Int, reply: Reply) {
+  expect reply.status() == if @trucks[t].stops.has(hole) { 204 } else { 404 }
+  @trucks[t].stops.retain(stop => stop != hole)
 }
 
 fn Model.act(edit self, action: Action, city: City, crews: [TestCrew]) {
+  @set_clock()
   match action {
-    :load(t, n) => {
-      reply = scenes.load(city.clerk, crews[t].truck, n * 30)
-      if not agreed(reply, @trucks[t].aboard.size + n * 30 <= capacity_kg) { return }
-      @trucks[t].aboard.grow_by(n * 30, @now + 170 * 60)
-      @trucks[t].loaded += n * 30
+    :load(t, n, batch) => @load(city, t, crews[t], n * 30, batch)
+    :patch(t, hole, n, named) => @patch(t, crews[t], hole, n * 30, named, is_finished: true)
+    :patch_part(t, hole, n, named) => @patch(t, crews[t], hole, n * 30, named, is_finished: false)
+    :hand_over(t, n, named) => @hand_over(t, crews, n * 30, named)
+    :discard(t, n, named) => @discard(t, crews[t], n * 30, named)
+    :assign(t, hole) => {
+      reply = scenes.assign(city.dispatcher, crews[t].truck, hole)
+      if agreed(reply, @refusal_of(hole)) { @trucks[t].stops.push(hole) }
     }
-    :patch(t, hole, n) => {
-      is_allowed = not @patched.has(hole) and n * 30 <= @trucks[t].aboard.size
-      if not agreed(crews[t].patch(hole, n * 30), is_allowed) { return }
-      hot = take_off(edit @trucks[t].aboard, n * 30, @now)
-      _ = take_off(edit @trucks[t].aboard, n * 30 - hot.size, 0)
-      @trucks[t].laid += n * 30
-      @patched[hole] = n * 30
-      for edit truck in @trucks { truck.stops.retain(stop => stop != hole) }
+    :accept(t, hole) => @accept(t, crews[t], hole)
+    :unassign(t, hole) => {
+      @free_stop(t, hole, city.dispatcher.delete("/trucks/{crews[t].truck}/stops/{hole}"))
     }
-    :hand_over(t, n) => {
-      is_allowed = n * 30 <= @trucks[t].aboard.count(expiry => expiry > @now)
-        and @trucks[1 - t].aboard.size + n * 30 <= capacity_kg
-      if not agreed(crews[t].hand_over(crews[1 - t].truck, n * 30), is_allowed) { return }
-      moved = take_off(edit @trucks[t].aboard, n * 30, @now)
-      @trucks[1 - t].aboard.extend(moved)
-      @trucks[t].handed_over += n * 30
-      @trucks[1 - t].received += n * 30
+    :give_up(t, hole) => @free_stop(t, hole, crews[t].post("stops/{hole}/give-up", ""))
+    :withdraw(hole) => {
+      reply = city.dispatcher.post("/holes/{hole}/withdraw", "")
+      if not agreed(reply, @is_patched(hole), done_status: 200) { return }
+      @holes[hole - 1].status = :withdrawn
+      @drop_stop(hole)
     }
-    :discard(t, n) => if agreed(crews[t].discard(n * 30), n * 30 <= @trucks[t].aboard.size) {
-      @trucks[t].discarded += take_off(edit @trucks[t].aboard, n * 30, 0).size
-    }
-    :assign(t, hole) => if agreed(
-      scenes.assign(city.dispatcher, crews[t].truck, hole),
-      @is_free(hole),
-    ) {
-      @trucks[t].stops.push(hole)
-    }
-    :accept(t, hole) => if agreed(crews[t].accept(hole), @offers(t).has(hole)) {
-      @trucks[t].stops.push(hole)
-    }
-    :pass(n) => {
-      wait(10m * n)
-      @now += 600 * n
-    }
+    :drive_to(t, hole) => @trucks[t].spot = sites[hole - 1].spot
+    :pass(n) => @now += 10m * n
     :crash => {
       kill()
       start([])
@@ -147,11 +336,51 @@ fn Model.act(edit self, action: Action, city: City, crews: [TestCrew]) {
   }
 }
 
-fn Model.compare(self, t: Int, crew: TestCrew) {
+// ## Comparing them
+
+fn moment_at(reply: Reply, path: Str) -> Moment {
+  time.parse(reply.text_at(path)) else panic("that isn't a time")
+}
+
+fn call_at(reply: Reply, prefix: Str) -> Call {
+  Call {
+    hole: reply.int_at("{prefix}hole_id"),
+    kg: reply.int_at("{prefix}need_kg"),
+    meters: reply.int_at("{prefix}distance_m"),
+    done: moment_at(reply, "{prefix}finishes_at").round_down(200ms),
+  }
+}
+
+fn calls_in(reply: Reply, list: Str) -> List<Call> {
+  List.filled_by(reply.int_at("{list}.size"), i => call_at(reply, "{list}.{i}."))
+}
+
+fn expect_drive(reply: Reply, drive: Drive) {
+  expect calls_in(reply, "visits") == drive.calls
+  expect reply.json_at("skipped_hole_ids") == json.encode(drive.skipped)
+}
+
+fn Model.compare_mix(self, t: Int, crew: TestCrew) {
   truck = @trucks[t]
-  usable = truck.aboard.count(expiry => expiry > @now)
-  expect scenes.usable_and_cold(crew.truck) == (usable, truck.aboard.size - usable)
-  expect crew.offered() == @offers(t)
+  @set_clock()
+  shown = admin().get("/trucks/{crew.truck}")
+  usable = hot_count(truck.aboard, @now)
+  expect (shown.int_at("usable_kg"), shown.int_at("cold_kg"))
+    == (usable, truck.aboard.size - usable)
+
+  in_order = truck.aboard.sorted_by(each => (each.expires_at, each.load))
+  expect List.filled_by(
+    shown.int_at("lots.size"),
+    i => (
+      shown.int_at("lots.{i}.load_id"),
+      shown.int_at("lots.{i}.kg"),
+      moment_at(shown, "lots.{i}.expires_at"),
+    ),
+  )
+    == in_order
+      .chunks_by(each => each.load)
+      .map(lot => (lot[0].load, Int(lot.size), lot[0].expires_at))
+
   expect scenes.balance("/trucks/{crew.truck}/balance") == [
     truck.loaded,
     truck.received,
@@ -162,21 +391,137 @@ fn Model.compare(self, t: Int, crew: TestCrew) {
   ]
 }
 
-// Each run begins with mix that has 70 minutes left on one truck and 170 on the other, so that a
-// few actions can reach an expiry.
-const opening: List<Action> = [:load(0, 8), :pass(10), :load(1, 6)]
+fn Model.compare_plans(self, t: Int, crew: TestCrew) {
+  (here, drive) = (@trucks[t].spot, @schedule(t))
+  expect scenes.stop_ids(crew.truck) == @trucks[t].stops
+
+  @set_clock()
+  planned = crew.get_at("schedule", here.north, here.east)
+  expect_drive(planned, drive)
+  expect planned.int_at("spare_kg") == hot_count(drive.aboard, drive.time)
+
+  @set_clock()
+  offered = crew.get_at("offers", here.north, here.east)
+  expect calls_in(offered, "offers") == @offers(t)
+  expect offered.int_at("spare_kg") == hot_count(drive.aboard, drive.time)
+}
+
+// The load is for the stops that a full truck would make, and a kilogram less wouldn't do.
+fn Model.compare_load_size(self, t: Int, crew: TestCrew, batch: Batch) {
+  @set_clock()
+  sized = admin().get("/trucks/{crew.truck}/load-size?mix_c={batch.mix_c}&air_c={batch.air_c}")
+  hot = @trucks[t].aboard.filter(each => each.expires_at > @now)
+  full = @drive(t, plant, hot + @fresh(batch, capacity_kg - hot.size))
+  expect_drive(sized, full)
+  expect sized.int_at("discard_first_kg") == @trucks[t].aboard.size - hot.size
+
+  kg = sized.int_at("load_kg")
+  expect @drive(t, plant, hot + @fresh(batch, kg)).calls == full.calls
+  expect kg == 0 or @drive(t, plant, hot + @fresh(batch, kg - 1)).calls != full.calls
+}
+
+fn Model.compare_holes(self) {
+  shown = admin().get("/holes")
+  expect ints_in(shown, "items", "laid_kg") == @holes.map(hole => hole.laid)
+  for i, hole in @holes { expect shown.text_at("items.{i}.status") == hole.status.name }
+
+  learned = admin().get("/estimates")
+  for size in ["small", "medium", "large"] {
+    expect learned.int_at("{size}.percent") == @percent(size)
+  }
+}
+
+// Each run begins with stops on both trucks, and with loads that have 70, 33 and 170 minutes left,
+// so that a few actions can reach an expiry.
+const opening: List<Action> = [
+  :load(0, 8, :usual),
+  :pass(10),
+  :load(0, 3, :wintry),
+  :load(1, 6, :usual),
+  :assign(0, 2),
+  :assign(0, 5),
+  :assign(1, 4),
+  :assign(1, 1),
+]
+
+fn play(actions: [Action]) {
+  with_city(city => {
+    crews = [new_crew("A", capacity_kg), new_crew("B", capacity_kg)]
+    for site in sites {
+      _ = city.add_hole(site.reported_kg, site.spot.north, site.spot.east)
+    }
+
+    var model = Model {
+      now: Clock.now().round_up(1m),
+      trucks: [
+        ModelTruck { spot: Spot { north: -1, east: 2 } },
+        ModelTruck { spot: Spot { north: 2, east: 1 } },
+      ],
+      holes: sites.map(site => ModelHole { site }),
+    }
+
+    for action in opening { model.act(action, city, crews) }
+    for step, action in actions {
+      model.act(action, city, crews)
+      model.compare_holes()
+      for t, crew in crews {
+        model.compare_mix(t, crew)
+        model.compare_plans(t, crew)
+        model.compare_load_size(t, crew, if (step + t) % 2 == 0 { :usual } else { :wintry })
+      }
+    }
+  })
+}
+
+type Actions = List<Action> where it.size <= 16
 
 test "the server agrees with a model that follows each kilogram" (actions: Actions) {
   set_time_limit(5m)
-  with_city(city => {
-    crews = [new_crew("A", capacity_kg), new_crew("B", capacity_kg)]
-    for km in hole_km { _ = city.add_hole(60, km) }
+  play(actions)
+}
 
-    var model = Model { trucks: [ModelTruck {}, ModelTruck {}] }
-    for action in opening { model.act(action, city, crews) }
-    for action in actions {
-      model.act(action, city, crews)
-      for t, crew in crews { model.compare(t, crew) }
-    }
-  })
+// Generated runs are too short to learn much, so this one takes every kind of action, and patches
+// all five holes of one size.
+test "the server agrees with the model through a long day" {
+  set_time_limit(2m)
+  play([
+    :patch_part(0, 2, 1, 1),
+    :hand_over(0, 3, none),
+    :load(1, 4, :late),
+    :accept(1, 3),
+    :drive_to(0, 2),
+    :patch(0, 2, 2, none),
+    :accept(0, 6),
+    :pass(4),
+    :patch(1, 1, 2, 3),
+    :give_up(1, 5),
+    :give_up(0, 5),
+    :hand_over(1, 2, 2),
+    :hand_over(1, 2, 3),
+    :withdraw(4),
+    :withdraw(1),
+    :assign(0, 4),
+    :patch_part(1, 4, 1, none),
+    :crash,
+    :load(0, 8, :summery),
+    :load(0, 8, :cool),
+    :discard(0, 2, 5),
+    :assign(0, 8),
+    :assign(0, 7),
+    :assign(1, 9),
+    :pass(3),
+    :patch(0, 3, 1, none),
+    :patch(1, 5, 2, none),
+    :patch(0, 6, 4, none),
+    :unassign(0, 8),
+    :load(1, 8, :cool),
+    :patch(1, 7, 8, none),
+    :drive_to(1, 7),
+    :patch(1, 4, 6, none),
+    :patch(0, 9, 3, none),
+    :patch(0, 9, 1, none),
+    :pass(10),
+    :discard(0, 3, none),
+    :discard(1, 8, none),
+  ])
 }
