@@ -1,6 +1,6 @@
 import keys
 import server/scenarios
-import ./scenes { admin, balance, new_crew, with_city }
+import ./scenes { admin, balance, ints_in, new_crew, with_city }
 
 with scenarios
 with Keys, keys.KeyChecks = scenes.secrets()
@@ -24,5 +24,17 @@ test "a load can be followed from the plant, and every kilogram is accounted for
     expect history.json_at("aboard") == `[{"truck_id":1,"kg":510}]`
     expect admin().get("/loads/2").status() == 404
       and admin().get("/trucks/3/balance").status() == 404
+  })
+}
+
+test "a load's history has only its own share of a patch that took from two" {
+  with_city(city => {
+    city.load(100)
+    city.load(200)
+    _ = city.crew.patch(city.add_hole(reported_kg: 90), kg: 130)
+
+    (first, second) = (admin().get("/loads/1"), admin().get("/loads/2"))
+    expect ints_in(first, "movements", "kg") == [100] and ints_in(first, "aboard", "kg") == []
+    expect ints_in(second, "movements", "kg") == [30] and ints_in(second, "aboard", "kg") == [170]
   })
 }

@@ -34,3 +34,15 @@ test "only the last 50 patches count" {
     expect percents()[0] == 200 and admin().get("/estimates").int_at("small.patches") == 50
   })
 }
+
+test "a patch counts from when it's made, however old the report is" {
+  with_city(city => {
+    city.load(3000)
+    reported_first = List.filled_by(13, _ => city.add_hole(reported_kg: 3))
+    for _ in 0..38 { _ = city.crew.patch(city.add_hole(reported_kg: 3), kg: 6) }
+
+    // All 13 are among the last 50, which is over a quarter.
+    for hole in reported_first { _ = city.crew.patch(hole, kg: 12) }
+    expect percents()[0] == 400
+  })
+}

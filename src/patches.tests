@@ -75,3 +75,25 @@ test "a patch that's sent twice at once is recorded once" {
     expect usable_and_cold(city.crew.truck) == (410, 0)
   })
 }
+
+test "a hole that's patched, withdrawn and assigned at once ends up patched, and nobody's stop" {
+  set_time_limit(5m)
+  with_city(city => {
+    (other, hole) = (scenes.add_truck("T2"), city.add_hole(reported_kg: 60))
+    city.load(500)
+    (patched, withdrawn, assigned) = simulate(
+      only: [],
+      () => tasks.all(
+        () => city.crew.patch(hole, kg: 90),
+        () => city.dispatcher.post("/holes/{hole}/withdraw", ""),
+        () => scenes.assign(city.dispatcher, other, hole),
+      ),
+    )
+
+    expect patched.status() == 201
+    expect withdrawn.status() == 200 or withdrawn.text_at("code") == "already_patched"
+    expect assigned.status() == 201 or assigned.text_at("code") == "not_open"
+    expect city.dispatcher.get("/holes/{hole}").text_at("status") == "patched"
+    expect scenes.stop_ids(other) == [] and usable_and_cold(city.crew.truck) == (410, 0)
+  })
+}

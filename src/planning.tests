@@ -1,6 +1,6 @@
 import keys
 import tasks
-import server/scenarios { wait }
+import server/scenarios { kill, start, wait }
 import ./scenes { assign, ints_in, with_city }
 
 with scenarios
@@ -119,6 +119,31 @@ test "the morning's load covers the stops that can be reached from the plant" {
   })
 }
 
+test "a load is sized for no more than the truck holds" {
+  with_city(city => {
+    (fits, short) =
+      (scenes.add_truck("T2", capacity_kg: 180), scenes.add_truck("T3", capacity_kg: 179))
+    for truck in [fits, fits, short, short] {
+      _ = assign(city.dispatcher, truck, city.add_hole(60))
+    }
+
+    expect [fits, short].map(truck => {
+      sized = city.clerk.get("/trucks/{truck}/load-size?mix_c=160&air_c=10")
+      (sized.int_at("load_kg"), sized.int_at("skipped_hole_ids.size"))
+    }) == [(180, 0), (90, 1)]
+  })
+}
+
+test "a load is sized from wherever the settings put the plant" {
+  with_city(city => {
+    _ = assign(city.dispatcher, city.crew.truck, city.add_hole(60))
+    kill()
+    start(["PLANT_LAT={scenes.latitude(3)}", "PLANT_LON={scenes.longitude(4)}"])
+    sized = city.clerk.get("/trucks/{city.crew.truck}/load-size?mix_c=160&air_c=10")
+    expect sized.int_at("visits.0.distance_m") == 5000
+  })
+}
+
 test "tomorrow's load doesn't count on today's mix" {
   with_city(city => {
     _ = assign(city.dispatcher, city.crew.truck, city.add_hole(120))
@@ -128,6 +153,8 @@ test "tomorrow's load doesn't count on today's mix" {
 
     tomorrow = city.clerk.get("{path}&leaves_at=2027-03-02T06:00:00Z")
     expect tomorrow.int_at("load_kg") == 180 and tomorrow.int_at("discard_first_kg") == 100
+    expect tomorrow.text_at("expires_at") == "2027-03-02T08:50:00.000Z"
+    expect tomorrow.text_at("visits.0.finishes_at") == "2027-03-02T06:19:00.000Z"
     for time in ["2027-03-01T06:00:00Z", "9999-12-31T23:59:59Z"] {
       expect city.clerk.get("{path}&leaves_at={time}").text_at("field") == "leaves_at"
     }
