@@ -225,17 +225,18 @@ spec fn is_in_order(first: Visit, second: Visit) -> Bool {
 
 // What it means that the mix lasts: if the first patch is recorded as it ends and takes its
 // estimate, none of it is cold, and what's left lasts for the other visits.
-pub proof fn patch_leaves_enough(lots: [Lot], visits: [Visit], kg: mix.Kg, i: Int) {
-  require lasts(lots, visits), 0 <= i < visits.size, kg == visits[0].need_kg
-  require visits[0].finishes_at <= visits[i].finishes_at
+pub proof fn patch_leaves_enough(planned: Schedule, kg: mix.Kg, i: Int) {
+  require 0 <= i < planned.visits.size, kg == planned.visits[0].need_kg
 
-  spec now = visits[0].finishes_at
-  spec later = visits[i].finishes_at
-  claim mix.draw(lots, kg, :laid, now) is some(parts)
+  spec now = planned.visits[0].finishes_at
+  spec later = planned.visits[i].finishes_at
+  claim mix.draw(planned.lots, kg, :laid, now) is some(parts)
     and hot_kg(parts, now) == kg
-    and (i == 0 or needed_from(visits, i) <= hot_kg(lots, later) - hot_kg(parts, later))
+    and (i == 0
+      or needed_from(planned.visits, i) <= hot_kg(planned.lots, later) - hot_kg(parts, later))
 
-  mix.patch_spares_the_freshest(lots, kg, now, later)
+  prove every j in 0..planned.visits.size { now <= planned.visits[j].finishes_at }
+  mix.patch_spares_the_freshest(planned.lots, kg, now, later)
 }
 
 // ## Fresh loads
