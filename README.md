@@ -81,22 +81,41 @@ Send an `Idempotency-Key` header with a write, so that a retry isn't recorded tw
   plus a minute for each 20 kg (src/schedule.stet).
 
 ## What's proved, checked and tested
-**Proved,** of the calculations, for whatever mix, holes and estimates they're given:
-- A hole is offered only if the mix that's still hot when its work ends is enough for it, with
-  every scheduled stop served too, and with time allowed for each drive and patch. No nearby hole is
-  ruled out, and no stop is skipped, unless it fails that test.
-- A load's size is the least that's enough for the stops that it lists, and fits the truck once the
-  cold mix is gone. Which stops it lists is only tested.
-- Usable mix is just what hasn't expired, and a fresh load adds no more to it than its own weight.
+**Proved,** of the calculations, for whatever mix, holes, estimates and distances they're given:
+- A schedule takes the stops in order. The first drive begins where the truck is, each later one
+  begins at the last stop that was visited, and time is allowed for each drive and patch. A stop is
+  skipped exactly if the mix wouldn't last for it and for the visits before it.
+- A hole can be offered exactly if it's within 5 km of where the schedule ends, and the mix that's
+  still hot when its work ends is enough for it, with every scheduled visit served too. The list has
+  the 20 nearest of those holes, in order, or all of them if there are fewer.
+- If a schedule's first patch takes its estimate and is recorded when it was due to end, none of it
+  is cold, and it leaves enough hot mix for each later visit.
+- A load is sized for just the stops that the truck would make if it were filled up. It's the least
+  that's enough for those, a truck that takes it makes the same stops, and it fits once the cold mix
+  is gone.
+- Usable mix is just what hasn't expired, and a fresh load adds only its own weight to it. Once the
+  older mix has expired, no visit, offer or handover has more than that load to draw on.
 - What's taken off a truck adds up to the weight that was recorded, and keeps its loads' expiries.
-  Only hot mix is handed over.
+  It's refused only if there isn't enough. The mix that expires first goes first, but only hot mix
+  is handed over, and cold mix is laid only when there's no other.
+
+**Proved of the routes:** the offers that are listed, and the hole that a crew accepts, have passed
+that calculation, for the position in the request, the clock's time, and the mix and stops that were
+read for that truck.
+
+**Where the proofs stop.** They take a load's life, a hole's need and the distance between two places
+as given, and they don't see what a SQL statement reads or writes. They're about calls that return,
+so they don't rule out a panic, which would fail that request.
 
 **Checked by the database before each commit:** every load, and each truck's share of it, adds up and
-is never negative. A load and its expiry never change, nor does a record of what became of it. A hole
-is the stop of at most one truck.
+is never negative. What a hole took is what came off trucks for it. A load and its expiry never
+change, nor does a record of what became of it. No truck carries more than its capacity. A hole is
+the stop of at most one truck, and only while it's open. A patched hole never changes, and a
+withdrawn one is never reopened.
 
-**Only tested:** reading the right rows for those calculations and saving their results, which mix
-goes first, cooling, distances, the learned estimates, the choice of the 20 nearest offers, trucks'
-capacities, and who may do what. The tests compare the server with a model that follows each kilogram,
-race crews against each other, lose replies and crash the server. Whether the estimates suit real
-roads hasn't been tested at all.
+**Only tested:** reading the right rows for those calculations and saving their results, the replies
+that show a truck, a schedule, a load's size or a balance, cooling, distances, the learned estimates,
+and who may do what. The tests compare the server with a model that follows each kilogram, on every
+kind of entry that a clerk or a crew makes, and on each schedule, offer and load size. They also race
+crews against each other, lose replies and crash the server. Whether the estimates suit real roads
+hasn't been tested at all.
