@@ -104,7 +104,6 @@ pub fn draw(lots: [Lot], kg: Kg, fate: Fate, now: Moment) -> List<Lot>? {
     prove every by_time: Moment {
       due_kg(parts, fate, now, by_time) == min(kg, due_kg(lots, fate, now, by_time))
     } by {
-      prove due_kg(in_order, fate, now, by_time) == due_kg(lots, fate, now, by_time)
       due_mix_goes_first(in_order, parts, fate, now, by_time)
     }
   }
@@ -158,12 +157,12 @@ pub proof fn patch_spares_the_freshest(lots: [Lot], kg: Kg, now: Moment, later: 
   }
 
   if draw(lots, kg, :laid, now) is some(parts) {
+    // By the last Moment that there is, all of the mix that's now hot is due.
     end_of_time = Moment.checked_from_micros(1 << 59) else now
     due_mix_cools(lots, now, later)
     due_mix_cools(parts, now, later)
     due_mix_cools(lots, now, end_of_time)
     due_mix_cools(parts, now, end_of_time)
-    prove hot_kg(lots, end_of_time) == 0 and hot_kg(parts, end_of_time) == 0
   }
 }
 

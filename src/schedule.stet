@@ -235,7 +235,6 @@ pub proof fn patch_leaves_enough(planned: Schedule, kg: mix.Kg, i: Int) {
     and (i == 0
       or needed_from(planned.visits, i) <= hot_kg(planned.lots, later) - hot_kg(parts, later))
 
-  prove every j in 0..planned.visits.size { now <= planned.visits[j].finishes_at }
   mix.patch_spares_the_freshest(planned.lots, kg, now, later)
 }
 
@@ -262,12 +261,5 @@ pub proof fn fresh_load_buys_old_mix_no_time(
 
   prove every at: Moment {
     if mix.are_cold(older, at) { hot_kg(planned.lots, at) == hot_kg([fresh], at) }
-  } by {
-    only_fresh_is_hot(older, fresh, planned.lots, at)
   }
-}
-
-proof fn only_fresh_is_hot(older: [Lot], fresh: Lot, lots: [Lot], at: Moment) {
-  require is_permutation(lots, older + [fresh]), mix.are_cold(older, at)
-  claim hot_kg(lots, at) == hot_kg([fresh], at)
 }
