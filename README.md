@@ -96,8 +96,8 @@ Send an `Idempotency-Key` header with a write, so that a retry isn't recorded tw
 - Usable mix is just what hasn't expired, and a fresh load adds only its own weight to it. Once the
   older mix has expired, no visit, offer or handover has more than that load to draw on.
 - What's taken off a truck adds up to the weight that was recorded, and keeps its loads' expiries.
-  It's refused only if there isn't enough. The mix that expires first goes first, but only hot mix
-  is handed over, and cold mix is laid only when there's no other.
+  A truck is found to lack the mix only if it does. The mix that expires first goes first, but only
+  hot mix is handed over, and cold mix is laid only when there's no other.
 
 **Proved of the routes:** the offers that are listed, and the hole that a crew accepts, have passed
 that calculation, for the position in the request, the clock's time, and the mix and stops that were
