@@ -32,3 +32,11 @@ test "the admin can find an account, as to end a lost token" {
       == `{"id":2,"name":"T1","role":"crew","truck_id":1}`
   })
 }
+
+// Its token is the setting ADMIN_TOKEN, which no request can end.
+test "the first admin isn't given a new token" {
+  with_server(() => {
+    reply = admin().post("/accounts/1/token", "")
+    expect reply.status() == 409 and reply.text_at("code") == "token_is_setting"
+  })
+}
