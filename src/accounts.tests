@@ -1,6 +1,6 @@
 import keys
-import server/scenarios { anonymous }
-import ./scenes { new_user, admin, with_server }
+import server/scenarios { anonymous, kill, start }
+import ./scenes { new_user, admin, with_server, with_token }
 
 with scenarios
 with Keys, keys.KeyChecks = scenes.secrets()
@@ -38,5 +38,46 @@ test "the first admin isn't given a new token" {
   with_server(() => {
     reply = admin().post("/accounts/1/token", "")
     expect reply.status() == 409 and reply.text_at("code") == "token_is_setting"
+  })
+}
+
+// The first admin, a second admin, a clerk and a dispatcher.
+type AccountId = Int where 1 <= it <= 4
+type Renewal = by_request(AccountId) | by_setting
+type Renewals = List<Renewal> where it.size <= 5
+
+test "an account is signed in by the last token that it was given, and by no earlier one" (
+  renewals: Renewals,
+) {
+  set_time_limit(2m)
+  with_server(() => {
+    // Each account's tokens, oldest first.
+    var given: List<List<Text>> = [[copy scenes.admin_token]]
+    for role in ["admin", "clerk", "dispatcher"] {
+      id = admin().post("/accounts", `{"name":"a","role":"` + role + `"}`).int_at("id")
+      given.push([admin().post("/accounts/{id}/token", "").text_at("token")])
+    }
+
+    var setting: Text = scenes.admin_token
+    for renewal in renewals {
+      match renewal {
+        :by_request(id) => {
+          reply = with_token("admin", setting).post("/accounts/{id}/token", "")
+          if reply.status() != 409 or id != 1 { given[id - 1].push(reply.text_at("token")) }
+        }
+        :by_setting => {
+          setting += " again"
+          given[0].push(setting)
+          kill()
+          Keys.put("ADMIN_TOKEN", setting.bytes)
+          start([])
+        }
+      }
+
+      for tokens in given {
+        expect tokens.map(token => with_token("holder", token).get("/trucks").status())
+          == List.filled(tokens.size - 1, 401) + [200]
+      }
+    }
   })
 }
