@@ -46,7 +46,7 @@ Weights are whole kilograms, times are RFC 3339, and `?` marks a field that may 
 |-|-|-|
 | Admin | `POST /trucks` | `name`, `capacity_kg` |
 | | `POST /accounts`, `GET /accounts` | `name`, `role` (`clerk`, `dispatcher`, `crew` or `admin`), and a crew's `truck_id` |
-| | `POST /accounts/:id/token` | Gives a new token, and ends the last one |
+| | `POST /accounts/:id/token` | Gives a new token, and ends the last one. Account 1's is `ADMIN_TOKEN`, so change that instead |
 | Clerk | `POST /trucks/:truck/loads` | `kg`, `mix_c`, `air_c`, `loaded_at?` (in the last 24 hours) |
 | Dispatcher | `POST /holes` | `address`, `place`, `size` (up to 20 m a side and 1 m deep) |
 | | `POST /holes/:id/withdraw` | For a duplicate or a mistake |

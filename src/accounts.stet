@@ -49,6 +49,13 @@ fn list_accounts(admin: Staff<Text>, paging: owned.Wanted<100>) -> Page<Account>
 
 // The account's last token stops working. `must_change` fails with 404 if no row matches.
 fn replace_token(admin: Staff<Text>, edit tx: Tx, id: Int) -> http.Response {
+  if id == access.first_admin {
+    fail error.conflict(
+      "To end that account's token, change ADMIN_TOKEN.",
+      code: "token_is_setting",
+    )
+  }
+
   token = auth.new_token()
   tx.must_change(
     "update {access.accounts_for_admin(admin)} set token_hash = {token.hash} where id = {id}"

@@ -179,5 +179,13 @@ pub Migrations is db.Schema {
       "hole",
       "old.status = 'open' or new.status <> 'open'",
     ),
+    // The first admin signs in by ADMIN_TOKEN, and a stored token would outlast a change of that.
+    db.step(
+      "end_first_admins_stored_token",
+      """
+        update account set token_hash = null where id = 1;
+        alter table account add constraint first_admin_has_no_token check (id <> 1 or token_hash is null)
+        """,
+    ).ignorable(),
   ]
 }

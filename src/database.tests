@@ -3,6 +3,7 @@ import keys
 import sql
 import server/scenarios
 import server/test_db
+import ./main
 import ./scenes { add_truck, load, new_user, with_server }
 
 with scenarios
@@ -147,4 +148,27 @@ test "the database refuses to reopen a withdrawn hole, or to make it a stop" {
     expect is_refused("update hole set status = 'open'", by: "hole_is_not_reopened")
     expect is_refused("update hole set truck_id = 1, stop_number = 1", by: "stop_is_open")
   })
+}
+
+test "the database refuses to store a token for the first admin" {
+  with_server(() => {
+    expect is_refused("update account set token_hash = sha256('t')", by: "first_admin_has_no_token")
+  })
+}
+
+test "an upgrade ends a token that was stored for the first admin, and no other" {
+  test_db.run(
+    main.main,
+    Migrations.steps[..24],  // Those before end_first_admins_stored_token.
+    settings: ["PLANT_LAT=45", "PLANT_LON=7"],
+    inserts: [
+      "update account set token_hash = sha256('the first admin''s')",
+      "insert into account (name, role, token_hash) values ('Cleo', 'clerk', sha256('the clerk''s'))",
+    ],
+    () => {
+      expect scenes.with_token("thief", "the first admin's").get("/trucks").status() == 401
+      expect scenes.with_token("cleo", "the clerk's").get("/trucks").status() == 200
+      expect scenes.admin().get("/accounts").status() == 200
+    },
+  )
 }
