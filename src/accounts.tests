@@ -1,4 +1,5 @@
 import keys
+import tasks
 import server/scenarios { anonymous, kill, start }
 import ./scenes { new_user, admin, with_server, with_token }
 
@@ -79,5 +80,21 @@ test "an account is signed in by the last token that it was given, and by no ear
           == List.filled(tokens.size - 1, 401) + [200]
       }
     }
+  })
+}
+
+test "a thief can't undo the end of a token by a request that began before it" {
+  with_server(() => {
+    thief = new_user("stolen", "admin").with_slow_body(2s)
+    (held, renewed) = tasks.all(
+      () => thief.post("/accounts/2/token", "\{        \}"),
+      () => {
+        scenarios.wait(1s)
+        admin().post("/accounts/2/token", "")
+      },
+    )
+
+    expect held.status() == 401
+    expect with_token("owner", renewed.text_at("token")).get("/accounts").status() == 200
   })
 }
