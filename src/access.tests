@@ -1,8 +1,9 @@
 import keys
+import tasks
 import server/access_test { Customer }
 import server/request_search
 import server/scenarios { anonymous, served_routes }
-import ./scenes { admin, new_crew, new_user, with_city, with_server }
+import ./scenes { admin, new_crew, new_user, with_city, with_new_token, with_server }
 
 with scenarios
 with Keys, keys.KeyChecks = scenes.secrets()
@@ -28,6 +29,10 @@ fn allowed(method: Str, path: Str) -> List<Text> {
   }
 }
 
+fn path_for(pattern: Str) -> Text {
+  pattern.replace(":truck", "1").replace(":hole", "1").replace(":id", "1")
+}
+
 test "each route lets in just the roles whose job it is" {
   with_city(city => {
     callers = [
@@ -41,7 +46,7 @@ test "each route lets in just the roles whose job it is" {
 
     expect served_routes().size > 20
     for (method, pattern) in served_routes() {
-      path = pattern.replace(":truck", "1").replace(":hole", "1").replace(":id", "1")
+      path = path_for(pattern)
       var let_in = List<Text>()
       for (name, client) in callers {
         if client.call(method, path, "").status() is not (401 | 403) { let_in.push(name) }
@@ -49,6 +54,32 @@ test "each route lets in just the roles whose job it is" {
 
       expect (pattern, let_in) == (pattern, allowed(method, pattern))
     }
+  })
+}
+
+test "each route that writes refuses a token that ends while the request is on its way" {
+  with_city(_ => {
+    _ = new_user("ada", "admin")
+    accounts = Map.of_pairs([("clerk", 2), ("dispatcher", 3), ("crew", 4), ("admin", 5)])
+
+    var let_in = List<Text>()
+    for (method, pattern) in served_routes().filter(route => route.0 != "GET") {
+      for role in allowed(method, pattern) {
+        account = accounts.get(role) else panic("only those roles may write")
+        slow = with_new_token(role, account).with_slow_body(2s)
+        (reply, _) = tasks.all(
+          () => slow.call(method, path_for(pattern), "\{        \}"),
+          () => {
+            scenarios.wait(1s)
+            with_new_token(role, account)
+          },
+        )
+
+        if reply.status() != 401 { let_in.push("{method} {pattern}") }
+      }
+    }
+
+    expect let_in == []
   })
 }
 

@@ -30,9 +30,13 @@ pub fn with_token(name: Str, token: Str) -> TestClient {
 
 pub fn admin() -> TestClient { with_token("admin", admin_token) }
 
+// The account's last token ends.
+pub fn with_new_token(name: Str, account: Int) -> TestClient {
+  with_token(name, admin().post("/accounts/{account}/token", "").text_at("token"))
+}
+
 fn sign_up(name: Str, account: Str) -> TestClient {
-  id = admin().post("/accounts", account).int_at("id")
-  with_token(name, admin().post("/accounts/{id}/token", "").text_at("token"))
+  with_new_token(name, admin().post("/accounts", account).int_at("id"))
 }
 
 pub fn new_user(name: Str, role: Str) -> TestClient {
