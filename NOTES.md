@@ -26,6 +26,8 @@ SPEC.md is a brief, so these were decided here. The owner should confirm them.
    became of its mix.
 7. A truck never carries more than its capacity, counting cold mix.
 8. A patched hole never changes, so it takes no more mix. A withdrawn one is never reopened.
+9. An account has one token at a time. Once that's been ended it changes nothing, even by a request
+   that had already begun.
 
 ## Other rules
 - Mix is cold from the very moment that it expires, so work has to end before that.
@@ -46,3 +48,4 @@ SPEC.md is a brief, so these were decided here. The owner should confirm them.
   removed or given up, even overnight. A hole has to leave one truck's list before it joins another's.
 - A load's size is the sum of estimates that each cover three holes in four, with no further margin.
 - A hole that was withdrawn by mistake has to be entered again.
+- Changing `ADMIN_TOKEN` ends only that token. The accounts that were added with it keep theirs.

@@ -10,7 +10,7 @@ import server/db { Tx }
 import server/http { SignedIn, Staff }
 import server/row_ids
 import server/tables
-import server/verbs { NoDatabase }
+import server/verbs
 
 // ## Callers
 
@@ -22,45 +22,77 @@ pub Role is Row
 // The first migration adds this account. Its only token is the setting ADMIN_TOKEN.
 pub const first_admin = 1
 
+// Who signed in, and by which stored token. The first admin has none.
+pub type Identity { account: Int, token_hash: [u8; 32]? }
+
+// The library keeps idempotency keys under this, so it stays the same when the token changes.
+fn Identity.name(self) -> Text { "{@account}" }
+
 data TokenOwner is Row { id: Int, role: Role }
 
 // The first admin's token is a setting. Every other is stored, as its hash.
-pub fn sign_in(request: http.SignInRequest, admin_token: keys.Key) -> auth.SignIn<Text> {
+pub fn sign_in(request: http.SignInRequest, admin_token: keys.Key) -> auth.SignIn<Identity> {
   proof = auth.verify_key("ADMIN_TOKEN", request.bearer(), admin_token) catch e {
     return auth.key_unavailable(e)
   }
 
   if proof is not none {
-    return auth.by_proof_lookup(proof, _ => :found("{first_admin}", Int(Role.admin)))
+    identity = Identity { account: first_admin, token_hash: none }
+    return auth.by_proof_lookup_with_id(
+      proof,
+      _ => :found(identity, Int(Role.admin)),
+      who => who.name(),
+    )
   }
 
-  auth.by_hash(request.bearer(), hash => {
-    owner = Accounts.whole().find_by_token<TokenOwner>("token_hash", hash) else return :unknown
-    :found("{owner.id}", Int(owner.role))
-  })
+  auth.by_hash_with_id(request.bearer(), hash => find_owner(hash), who => who.name())
 }
 
-// The roles are different jobs, so a higher rank doesn't include a lower one.
-fn require_role(caller: SignedIn<Text>, role: Role) {
-  if caller.role != Int(role) { fail error.forbidden("That's another role's job.") }
+fn find_owner(hash: [u8; 32]) -> auth.LookupResult<Identity> {
+  owner = Accounts.whole().find_by_token<TokenOwner>("token_hash", hash) else return :unknown
+  :found(Identity { account: owner.id, token_hash: hash }, Int(owner.role))
+}
+
+data Duties is Row { role: Role, truck_id: Int? }
+
+// The token may have ended since `sign_in` saw it, so it's looked up again in the transaction. The
+// roles are different jobs, so a higher rank doesn't include a lower one.
+fn require_role(edit tx: Tx, caller: Identity, role: Role) -> Duties {
+  account = tx.one<Duties>("""
+    select role, truck_id from {Accounts.rows()}
+    where id = {caller.account} and token_hash is not distinct from {caller.token_hash}
+    """)
+    else fail error.new(401, "That token has ended.")
+  if account.role != role { fail error.forbidden("That's another role's job.") }
+  account
+}
+
+pub check Admin {}
+
+pub Admin is verbs.Caller<Identity> {
+  checks = ["admin"]
+  fn admit(take by: Staff<Identity>, _given: (), edit tx: Tx) -> Admin {
+    _ = require_role(edit tx, by.id, :admin)
+    Admin {}
+  }
 }
 
 pub check Dispatcher {}
 
-pub Dispatcher is verbs.Caller<Text> {
+pub Dispatcher is verbs.Caller<Identity> {
   checks = ["dispatcher"]
-  fn admit(take by: SignedIn<Text>, _given: (), edit _tx: NoDatabase) -> Dispatcher {
-    require_role(by, :dispatcher)
+  fn admit(take by: SignedIn<Identity>, _given: (), edit tx: Tx) -> Dispatcher {
+    _ = require_role(edit tx, by.id, :dispatcher)
     Dispatcher {}
   }
 }
 
 pub check Clerk {}
 
-pub Clerk is verbs.Caller<Text> {
+pub Clerk is verbs.Caller<Identity> {
   checks = ["clerk"]
-  fn admit(take by: SignedIn<Text>, _given: (), edit _tx: NoDatabase) -> Clerk {
-    require_role(by, :clerk)
+  fn admit(take by: SignedIn<Identity>, _given: (), edit tx: Tx) -> Clerk {
+    _ = require_role(edit tx, by.id, :clerk)
     Clerk {}
   }
 }
@@ -70,13 +102,10 @@ pub check Crew { pub readonly truck: Int }
 
 data OfTruck { truck: Int }
 
-pub Crew is verbs.Caller<Text> {
+pub Crew is verbs.Caller<Identity> {
   checks = ["crew of the truck"]
-  fn admit(take by: SignedIn<Text>, given: OfTruck, edit tx: Tx) -> Crew {
-    require_role(by, :crew)
-    id = by.id.to_int() else panic("sign_in gives each caller their account's id")
-    if tx.one<Int>("select id from {Accounts.rows()} where id = {id} and truck_id = {given.truck}")
-        is none {
+  fn admit(take by: SignedIn<Identity>, given: OfTruck, edit tx: Tx) -> Crew {
+    if require_role(edit tx, by.id, :crew).truck_id != given.truck {
       fail error.forbidden("That's another crew's truck.")
     }
 
@@ -89,9 +118,7 @@ pub Crew is verbs.Caller<Text> {
 pub type Accounts {}
 Accounts is tables.Shared { name = "account" }
 
-pub fn accounts_for_admin(_: Staff<Text>) -> sql.Writable<Accounts, sql.Everyone> {
-  Accounts.rows()
-}
+pub fn Admin.accounts(self) -> sql.Writable<Accounts, sql.Everyone> { Accounts.rows() }
 
 pub type Trucks {}
 Trucks is tables.Shared { name = "truck" }
@@ -102,7 +129,7 @@ pub Trucks is row_ids.Table {
 }
 
 pub fn trucks() -> sql.Rows<Trucks> { Trucks.rows().read_only() }
-pub fn trucks_for_admin(_: Staff<Text>) -> sql.Writable<Trucks, sql.Everyone> { Trucks.rows() }
+pub fn Admin.trucks(self) -> sql.Writable<Trucks, sql.Everyone> { Trucks.rows() }
 
 pub type Holes {}
 Holes is tables.Shared { name = "hole" }

@@ -4,16 +4,16 @@ import json { Json }
 import sql { Row }
 import server/auth
 import server/db { Page, Tx }
-import server/http { Created, Staff }
+import server/http { Created }
 import server/owned
 import server/row
 import server/verbs { Verbs }
-import ./access { Role }
+import ./access { Admin, Identity, Role }
 import ./trucks
 
-pub fn add_routes(edit router: http.Router<Text>) {
+pub fn add_routes(edit router: http.Router<Identity>) {
   router.change("POST /accounts", add_account)
-  router.read("GET /accounts", list_accounts)
+  router.query("GET /accounts", list_accounts)
 
   // A token is never stored, so a retry can't be sent the same one. It gets a new one.
   router.change("POST /accounts/:id/token", replace_token, key: :ignored)
@@ -25,7 +25,7 @@ type Name = Text where 1 <= it.char_count() <= 100
 data NewAccount is Json { name: Name, role: Role, truck_id: Int? }
 data Added is Json, Row { id: Int }
 
-fn add_account(admin: Staff<Text>, edit tx: Tx, new: NewAccount) -> Created<Added> {
+fn add_account(admin: Admin, edit tx: Tx, new: NewAccount) -> Created<Added> {
   if (new.role == :crew) != (new.truck_id is not none) {
     fail error.with_field(
       error.bad_request("A crew has a truck, and nobody else does."),
@@ -35,7 +35,7 @@ fn add_account(admin: Staff<Text>, edit tx: Tx, new: NewAccount) -> Created<Adde
 
   if new.truck_id is some(truck) { _ = trucks.find(edit tx, truck) }
   Created(row.required(tx.execute_one<Added>("""
-    insert into {access.accounts_for_admin(admin)} (name, role, truck_id)
+    insert into {admin.accounts()} (name, role, truck_id)
     values ({new.name}, {new.role}, {new.truck_id})
     returning *
     """)))
@@ -43,12 +43,12 @@ fn add_account(admin: Staff<Text>, edit tx: Tx, new: NewAccount) -> Created<Adde
 
 data Account is Json, Row { id: Int, name: Text, role: Role, truck_id: Int? }
 
-fn list_accounts(admin: Staff<Text>, paging: owned.Wanted<100>) -> Page<Account> {
-  db.page<Account>(access.accounts_for_admin(admin), "id", paging.page())
+fn list_accounts(admin: Admin, edit tx: Tx, paging: owned.Wanted<100>) -> Page<Account> {
+  tx.page<Account>(admin.accounts(), "id", paging.page())
 }
 
 // The account's last token stops working. `must_change` fails with 404 if no row matches.
-fn replace_token(admin: Staff<Text>, edit tx: Tx, id: Int) -> http.Response {
+fn replace_token(admin: Admin, edit tx: Tx, id: Int) -> http.Response {
   if id == access.first_admin {
     fail error.conflict(
       "To end that account's token, change ADMIN_TOKEN.",
@@ -57,8 +57,6 @@ fn replace_token(admin: Staff<Text>, edit tx: Tx, id: Int) -> http.Response {
   }
 
   token = auth.new_token()
-  tx.must_change(
-    "update {access.accounts_for_admin(admin)} set token_hash = {token.hash} where id = {id}"
-  )
+  tx.must_change("update {admin.accounts()} set token_hash = {token.hash} where id = {id}")
   http.json_with_token(201, "token", token)
 }

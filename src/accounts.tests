@@ -98,3 +98,14 @@ test "a thief can't undo the end of a token by a request that began before it" {
     expect with_token("owner", renewed.text_at("token")).get("/accounts").status() == 200
   })
 }
+
+test "a write that's retried with the account's new token is still recorded once" {
+  with_server(() => {
+    (clerk, truck) = (new_user("cleo", "clerk"), scenes.add_truck("T1"))
+    first = scenes.load(clerk.with_header("idempotency-key", "k"), truck, kg: 500)
+    renewed = scenes.with_new_token("cleo", account: 2)
+    expect scenes.load(renewed.with_header("idempotency-key", "k"), truck, kg: 500).body
+      == first.body
+    expect scenes.usable_and_cold(truck) == (500, 0)
+  })
+}

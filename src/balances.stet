@@ -6,12 +6,12 @@ import server/db { Tx }
 import server/http { SignedIn }
 import server/row
 import server/verbs { Verbs }
-import ./access { Loads, Lots, Movements }
+import ./access { Identity, Loads, Lots, Movements }
 import ./loads { Load }
 import ./mix { Fate, Kg }
 import ./trucks
 
-pub fn add_routes(edit router: http.Router<Text>) {
+pub fn add_routes(edit router: http.Router<Identity>) {
   router.query("GET /balance", city_balance)
   router.query("GET /trucks/:truck/balance", truck_balance)
   router.query("GET /loads/:id", follow_load)
@@ -53,11 +53,11 @@ fn moved_kg(edit tx: Tx, movements: sql.Rows<Movements>, fate: Fate) -> Int {
   )
 }
 
-fn city_balance(_: SignedIn<Text>, edit tx: Tx) -> Balance {
+fn city_balance(_: SignedIn<Identity>, edit tx: Tx) -> Balance {
   add_up(edit tx, access.loads(), access.movements(), access.movements(), access.lots())
 }
 
-fn truck_balance(_: SignedIn<Text>, edit tx: Tx, truck: Int) -> Balance {
+fn truck_balance(_: SignedIn<Identity>, edit tx: Tx, truck: Int) -> Balance {
   _ = trucks.find(edit tx, truck)
   add_up(
     edit tx,
@@ -80,7 +80,7 @@ data Movement is Json, Row {
 data Aboard is Json, Row { truck_id: Int, kg: Kg }
 data LoadHistory is Json { load: Load, movements: List<Movement>, aboard: List<Aboard> }
 
-fn follow_load(_: SignedIn<Text>, edit tx: Tx, id: Int) -> LoadHistory {
+fn follow_load(_: SignedIn<Identity>, edit tx: Tx, id: Int) -> LoadHistory {
   LoadHistory {
     load: error.found(tx.find<Load>(access.loads(), id)),
     movements: tx.all<Movement>(

@@ -3,11 +3,11 @@
 import server/db { Tx }
 import server/http { SignedIn }
 import server/verbs { Verbs }
-import ./access
+import ./access { Identity }
 import ./needs { Estimator, Factor, Sample, SizeClass }
 
-pub fn add_routes(edit router: http.Router<Text>) {
-  router.query("GET /estimates", (_: SignedIn<Text>, edit tx: Tx) => current(edit tx))
+pub fn add_routes(edit router: http.Router<Identity>) {
+  router.query("GET /estimates", (_: SignedIn<Identity>, edit tx: Tx) => current(edit tx))
 }
 
 // Reporters and roads change, so older patches are left out.

@@ -8,11 +8,11 @@ import server/owned
 import server/row
 import server/row_ids { Id }
 import server/verbs { Verbs }
-import ./access { Dispatcher, Holes }
+import ./access { Dispatcher, Holes, Identity }
 import ./needs { ReportedKg, RoughSize }
 import ./travel { Place }
 
-pub fn add_routes(edit router: http.Router<Text>) {
+pub fn add_routes(edit router: http.Router<Identity>) {
   router.change("POST /holes", report_hole)
   router.read("GET /holes", list_holes)
   router.query("GET /holes/:id", show_hole)
@@ -54,13 +54,13 @@ fn report_hole(dispatcher: Dispatcher, edit tx: Tx, new: NewHole) -> Created<Hol
 
 data Filter is http.Query { status: Status? = none }
 
-fn list_holes(_: SignedIn<Text>, filter: Filter, paging: owned.Wanted<100>) -> Page<Hole> {
+fn list_holes(_: SignedIn<Identity>, filter: Filter, paging: owned.Wanted<100>) -> Page<Hole> {
   var rows = access.holes()
   if filter.status is some(status) { rows = rows.where("status = {status}") }
   db.page<Hole>(rows, "id", paging.page())
 }
 
-fn show_hole(_: SignedIn<Text>, edit tx: Tx, id: Int) -> Hole { find(edit tx, id) }
+fn show_hole(_: SignedIn<Identity>, edit tx: Tx, id: Int) -> Hole { find(edit tx, id) }
 
 // For a report that's a duplicate or a mistake.
 fn withdraw_hole(dispatcher: Dispatcher, edit tx: Tx, id: Int) -> Hole {

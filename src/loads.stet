@@ -7,11 +7,11 @@ import server/http { Created, SignedIn }
 import server/owned
 import server/row
 import server/verbs { Verbs }
-import ./access { Clerk }
+import ./access { Clerk, Identity }
 import ./mix { AirCelsius, Kg, MixCelsius }
 import ./trucks
 
-pub fn add_routes(edit router: http.Router<Text>) {
+pub fn add_routes(edit router: http.Router<Identity>) {
   router.change("POST /trucks/:truck/loads", record_load)
   router.read("GET /loads", list_loads)
 }
@@ -49,6 +49,6 @@ fn record_load(clerk: Clerk, edit tx: Tx, truck: Int, new: NewLoad) -> Created<L
   Created(load)
 }
 
-fn list_loads(_: SignedIn<Text>, paging: owned.Wanted<100>) -> Page<Load> {
+fn list_loads(_: SignedIn<Identity>, paging: owned.Wanted<100>) -> Page<Load> {
   db.page<Load>(access.loads(), "id desc", paging.page())
 }

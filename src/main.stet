@@ -13,6 +13,9 @@
 // 7. A truck isn't overfilled. Handlers refuse that by `require_room`, and `truck_has_room` guards
 //    it.
 // 8. A closed hole stays closed. `patched_hole_is_final` and `hole_is_not_reopened` guard that.
+// 9. An ended token changes nothing. Each caller that may write checks its token again in the
+//    transaction, by `require_role`, and access.tests tries that on each route.
+//    `first_admin_has_no_token` keeps account 1 from having two.
 
 import cores
 import keys
@@ -21,7 +24,7 @@ import system
 import server/config
 import server/db { Db, Tx }
 import server/http
-import ./access { Role }
+import ./access { Identity, Role }
 import ./accounts
 import ./balances
 import ./database
@@ -38,7 +41,7 @@ import ./trucks
 // A hole becomes a stop only if a dispatcher assigns it, or a crew accepts it as an offer.
 claim never uses stops.append except [stops.assign_stop, planning.accept_offer]
 
-fn add_routes(edit router: http.Router<Text>) {
+fn add_routes(edit router: http.Router<Identity>) {
   accounts.add_routes(edit router)
   trucks.add_routes(edit router)
   holes.add_routes(edit router)

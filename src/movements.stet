@@ -4,11 +4,11 @@ import json { Json }
 import server/db { Tx }
 import server/http { Created }
 import server/verbs { Verbs }
-import ./access { Crew }
+import ./access { Crew, Identity }
 import ./mix { Fate, Kg, Lot }
 import ./trucks
 
-pub fn add_routes(edit router: http.Router<Text>) {
+pub fn add_routes(edit router: http.Router<Identity>) {
   router.change("POST /trucks/:truck/discards", discard)
   router.change("POST /trucks/:truck/handovers", hand_over)
 }

@@ -3,12 +3,12 @@ import json { Json }
 import server/db { Tx }
 import server/http { Created }
 import server/verbs { Verbs }
-import ./access { Crew }
+import ./access { Crew, Identity }
 import ./holes
 import ./mix { Kg, Lot }
 import ./movements
 
-pub fn add_routes(edit router: http.Router<Text>) {
+pub fn add_routes(edit router: http.Router<Identity>) {
   router.change("POST /trucks/:truck/patches", record_patch)
 }
 

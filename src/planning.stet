@@ -7,7 +7,7 @@ import sql { Row }
 import server/db { Tx }
 import server/http { Created, SignedIn }
 import server/verbs { Verbs }
-import ./access { Crew }
+import ./access { Crew, Identity }
 import ./estimates
 import ./holes { Hole }
 import ./mix { AirCelsius, MixCelsius }
@@ -18,7 +18,7 @@ import ./stops
 import ./travel { Place }
 import ./trucks
 
-pub fn add_routes(edit router: http.Router<Text>) {
+pub fn add_routes(edit router: http.Router<Identity>) {
   router.query("GET /trucks/:truck/schedule", show_schedule)
   router.query("GET /trucks/:truck/offers", list_offers)
   router.change("POST /trucks/:truck/offers/:hole/accept", accept_offer)
@@ -58,7 +58,7 @@ spec fn is_schedule_from(planned: Schedule, truck: Int, here: Place) -> Bool {
 
 data ScheduleView is Json { visits: List<Visit>, skipped_hole_ids: List<Int>, spare_kg: Int }
 
-fn show_schedule(_: SignedIn<Text>, edit tx: Tx, truck: Int, here: Position) -> ScheduleView {
+fn show_schedule(_: SignedIn<Identity>, edit tx: Tx, truck: Int, here: Position) -> ScheduleView {
   _ = trucks.find(edit tx, truck)
   estimator = estimates.current(edit tx)
   planned = schedule_from(edit tx, truck, here.place(), estimator)
@@ -92,7 +92,7 @@ fn free_jobs_around(edit tx: Tx, place: Place, estimator: Estimator) -> List<Job
 
 data Offers is Json { spare_kg: Int, offers: List<Visit> }
 
-fn list_offers(_: SignedIn<Text>, edit tx: Tx, truck: Int, here: Position) -> Offers {
+fn list_offers(_: SignedIn<Identity>, edit tx: Tx, truck: Int, here: Position) -> Offers {
   claim if succeeds {
     last Schedule.offers(planned, _) returned offers
       and result.offers == offers
@@ -144,7 +144,12 @@ data LoadSizeView is Json {
   skipped_hole_ids: List<Int>,
 }
 
-fn show_load_size(_: SignedIn<Text>, edit tx: Tx, truck: Int, loading: Loading) -> LoadSizeView {
+fn show_load_size(
+  _: SignedIn<Identity>,
+  edit tx: Tx,
+  truck: Int,
+  loading: Loading,
+) -> LoadSizeView {
   now = Clock.now()
   leaves_at = loading.leaves_at else now
   if not (now <= leaves_at <= now + 7 * 24h) {

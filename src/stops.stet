@@ -6,11 +6,11 @@ import server/db { Tx }
 import server/http { Created, SignedIn }
 import server/row
 import server/verbs { Verbs }
-import ./access { Crew, Dispatcher, Holes }
+import ./access { Crew, Dispatcher, Holes, Identity }
 import ./holes { Hole }
 import ./trucks
 
-pub fn add_routes(edit router: http.Router<Text>) {
+pub fn add_routes(edit router: http.Router<Identity>) {
   router.query("GET /trucks/:truck/stops", list_stops)
   router.change("POST /trucks/:truck/stops", assign_stop)
   router.change("DELETE /trucks/:truck/stops/:hole", unassign_stop)
@@ -58,7 +58,7 @@ fn remove(edit tx: Tx, rows: sql.Writable<Holes, sql.Everyone>, truck: Int, hole
 
 data Stops is Json { stops: List<Hole> }
 
-fn list_stops(_: SignedIn<Text>, edit tx: Tx, truck: Int) -> Stops {
+fn list_stops(_: SignedIn<Identity>, edit tx: Tx, truck: Int) -> Stops {
   _ = trucks.find(edit tx, truck)
   Stops { stops: of_truck(edit tx, truck) }
 }

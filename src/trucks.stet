@@ -3,14 +3,14 @@ import error
 import json { Json }
 import sql { Row }
 import server/db { Page, Tx }
-import server/http { Created, SignedIn, Staff }
+import server/http { Created, SignedIn }
 import server/owned
 import server/row_ids { Id }
 import server/verbs { Verbs }
-import ./access { Trucks }
+import ./access { Admin, Identity, Trucks }
 import ./mix { Kg, Lot }
 
-pub fn add_routes(edit router: http.Router<Text>) {
+pub fn add_routes(edit router: http.Router<Identity>) {
   router.change("POST /trucks", add_truck)
   router.read("GET /trucks", list_trucks)
   router.query("GET /trucks/:truck", show_truck)
@@ -21,16 +21,16 @@ type Name = Text where 1 <= it.char_count() <= 100
 data NewTruck is Json { name: Name, capacity_kg: Kg }
 pub data Truck is Json, Row { id: Id<Trucks>, name: Text, capacity_kg: Kg }
 
-fn add_truck(admin: Staff<Text>, edit tx: Tx, new: NewTruck) -> Created<Truck> {
+fn add_truck(admin: Admin, edit tx: Tx, new: NewTruck) -> Created<Truck> {
   added = tx.execute_one<Truck>("""
-    insert into {access.trucks_for_admin(admin)} (name, capacity_kg)
+    insert into {admin.trucks()} (name, capacity_kg)
     values ({new.name}, {new.capacity_kg})
     on conflict (name) do nothing returning *
     """)
   Created(added else fail error.conflict("Another truck has that name.", code: "name_taken"))
 }
 
-fn list_trucks(_: SignedIn<Text>, paging: owned.Wanted<100>) -> Page<Truck> {
+fn list_trucks(_: SignedIn<Identity>, paging: owned.Wanted<100>) -> Page<Truck> {
   db.page<Truck>(access.trucks(), "id", paging.page())
 }
 
@@ -57,7 +57,7 @@ pub fn require_room(edit tx: Tx, truck: Int, kg: Kg) {
 
 data TruckView is Json { truck: Truck, usable_kg: Int, cold_kg: Int, lots: List<Lot> }
 
-fn show_truck(_: SignedIn<Text>, edit tx: Tx, truck: Int) -> TruckView {
+fn show_truck(_: SignedIn<Identity>, edit tx: Tx, truck: Int) -> TruckView {
   lots = lots_aboard(edit tx, truck)
   usable_kg = mix.usable_kg(lots, Clock.now())
   TruckView {
