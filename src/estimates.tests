@@ -46,3 +46,13 @@ test "a patch counts from when it's made, however old the report is" {
     expect percents()[0] == 400
   })
 }
+
+test "a hole that's withdrawn half filled teaches nothing" {
+  with_city(city => {
+    city.load(3000)
+    hole = city.add_hole(reported_kg: 30)
+    expect city.crew.patch(hole, kg: 10, is_finished: false).status() == 201
+    expect city.dispatcher.post("/holes/{hole}/withdraw", "").status() == 200
+    expect admin().get("/estimates").int_at("small.patches") == 0
+  })
+}

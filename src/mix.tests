@@ -33,3 +33,9 @@ test "mix is drawn oldest first, in whatever order the lots are given" {
   expect draw(lots, 601, :discarded, minute(0)) is none
   expect draw([], 1, :discarded, minute(0)) is none
 }
+
+test "a patch that runs out of hot mix takes the oldest of the cold" {
+  lots = [lot(2, kg: 100, expires: 60), lot(3, kg: 10, expires: 120), lot(1, kg: 100, expires: 30)]
+  expect draw(lots, 130, :laid, minute(90))
+    == [lot(3, kg: 10, expires: 120), lot(1, kg: 100, expires: 30), lot(2, kg: 20, expires: 60)]
+}
