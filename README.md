@@ -86,8 +86,9 @@ Send an `Idempotency-Key` header with a write, so that a retry isn't recorded tw
   begins at the last stop that was visited, and time is allowed for each drive and patch. A stop is
   skipped exactly if the mix wouldn't last for it and for the visits before it.
 - A hole can be offered exactly if it's within 5 km of where the schedule ends, and the mix that's
-  still hot when its work ends is enough for it, with every scheduled visit served too. The list has
-  the 20 nearest of those holes, in order, or all of them if there are fewer.
+  still hot when its work ends is enough for it, with every scheduled visit served too. No mix is
+  kept for a skipped stop. The list has the 20 nearest of those holes, in order, or all of them if
+  there are fewer.
 - If a schedule's first patch takes its estimate and is recorded when it was due to end, none of it
   is cold, and it leaves enough hot mix for each later visit.
 - A load is sized for just the stops that the truck would make if it were filled up. It's the least
@@ -96,26 +97,30 @@ Send an `Idempotency-Key` header with a write, so that a retry isn't recorded tw
 - Usable mix is just what hasn't expired, and a fresh load adds only its own weight to it. Once the
   older mix has expired, no visit, offer or handover has more than that load to draw on.
 - What's taken off a truck adds up to the weight that was recorded, and keeps its loads' expiries.
-  A truck is found to lack the mix only if it does. The mix that expires first goes first, but only
-  hot mix is handed over, and cold mix is laid only when there's no other.
+  A truck is found to lack the mix only if it does. A discard takes the mix that expires first. A
+  patch or a handover takes the hot mix that expires first. Cold mix is never handed over, and is
+  laid only when there's no other.
 
 **Proved of the routes:** the offers that are listed, and the hole that a crew accepts, have passed
 that calculation, for the position in the request, the clock's time, and the mix and stops that were
 read for that truck.
 
 **Where the proofs stop.** They take a load's life, a hole's need and the distance between two places
-as given, and they don't see what a SQL statement reads or writes. They're about calls that return,
-so they don't rule out a panic, which would fail that request.
+as given, and they don't see what a SQL statement reads or writes. So it's only tested that the
+routes judge a hole by its learned estimate, and look at all of the free holes and no others. If a
+crew names a load, the calculation is given just that load, so it may lay cold mix while it has hot,
+or use up what a later stop needed. The proofs are about calls that return, so they don't rule out
+a panic, which would fail that request.
 
 **Checked by the database before each commit:** every load, and each truck's share of it, adds up and
 is never negative. What a hole took is what came off trucks for it. A load and its expiry never
 change, nor does a record of what became of it. No truck carries more than its capacity. A hole is
 the stop of at most one truck, and only while it's open. A patched hole never changes, and a
-withdrawn one is never reopened.
+withdrawn one is never reopened. Account 1 has no token but `ADMIN_TOKEN`.
 
 **Only tested:** reading the right rows for those calculations and saving their results, the replies
 that show a truck, a schedule, a load's size or a balance, cooling, distances, the learned estimates,
-and who may do what. The tests compare the server with a model that follows each kilogram, on every
-kind of entry that a clerk or a crew makes, and on each schedule, offer and load size. They also race
-crews against each other, lose replies and crash the server. Whether the estimates suit real roads
-hasn't been tested at all.
+who may do what, and that an ended token changes nothing. The tests compare the server with a model
+that follows each kilogram, on every kind of entry that a clerk or a crew makes, and on each
+schedule, offer and load size. They also race crews against each other, lose replies and crash the
+server. Whether the estimates suit real roads hasn't been tested at all.

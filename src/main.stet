@@ -38,7 +38,8 @@ import ./stops
 import ./travel { Place }
 import ./trucks
 
-// A hole becomes a stop only if a dispatcher assigns it, or a crew accepts it as an offer.
+// A stop is appended only if a dispatcher assigns it, or a crew accepts it as an offer. This can't
+// see a statement that sets a hole's truck_id by itself.
 claim never uses stops.append except [stops.assign_stop, planning.accept_offer]
 
 fn add_routes(edit router: http.Router<Identity>) {
