@@ -5,15 +5,40 @@ SPEC.md is a brief, so these were decided here. The owner should confirm them.
 
 - **Can a crew keep two loads apart on one truck?** The service assumes so. Each load keeps its own
   expiry, and the hot load that expires first is used first, unless the crew names another. If loads
-  really mingle in the bed, all of the mix should take the oldest load's expiry.
+  really mingle in the bed, all of the mix should take the oldest load's expiry. As it is, a crew that
+  lays the fresh mix on top and doesn't name it has its old mix shown with the fresh load's expiry.
 - **What is a "leftover"?** It's taken to be mix that a crew discards or hands to another truck.
   What's aboard is always derived from the records, and is never entered.
 - **Should mix be kept for a stop that it won't last for?** It isn't. Such a stop stays on the truck's
-  list and is shown as skipped, and the mix is offered for other holes.
+  list and is shown as skipped, and the mix is offered for other holes. A truck with 296 kg for a
+  297 kg stop is offered other holes, and if it then gets 1 kg more, the hole that it accepted is the
+  one that's skipped. It could be offered nothing until it gives up its skipped stops.
+- **Should a crew say when it begins a patch?** It doesn't, so a schedule allows the whole time again.
+  A crew that's 10 minutes into a 25-minute patch, with 18 minutes of heat left, sees that stop
+  skipped, and is offered another hole for the mix that it's laying.
+- **What does a half-filled hole still need?** Its whole estimate again. With 800 of 900 kg laid and
+  100 kg aboard, it's skipped, the 100 kg is offered elsewhere, and another 800 kg is sized for it.
+  Taking off what was laid would waste less, but leaves too little for a hole that's over its estimate.
+- **Should a hole be split over several loads?** It isn't. One that needs more than a truck holds, or
+  than can be laid before a load cools (about 3,200 kg), is always skipped, and no load is sized for it.
+- **Should a load's size count on discarding mix that's nearly cold?** It doesn't. A truck that's full
+  of mix with five minutes left is sized 0 kg, with every stop skipped, until that mix expires or is
+  discarded.
+- **What if a crew records a patch before the clerk has entered its load?** It's refused, unless the
+  truck has other mix on record, and then it counts against that for good. With 200 kg of yesterday's
+  mix on record, a 150 kg patch and then a late 500 kg load, the truck is offered a 450 kg hole, though
+  it has 350 kg that's hot. Such a patch could be refused unless it names the cold load.
+- **What if a crew has laid mix in a hole that another then records as patched?** Its own patch is
+  refused, by rule 8, so it's offered holes for that mix until it writes it off as a discard. The
+  patch could be added to the hole's total instead.
+- **Should a withdrawn report teach the service?** It does, if a crew finishes a patch on it. That
+  suits a duplicate, but not a mistyped size. Among a size's first seven patches, two 3 kg reports that
+  took 300 kg make the service expect 100 times each report.
 - **How fast does mix cool, and how fast do crews drive and work?** The spec gives no numbers. The
   ones used are plausible, but weren't measured on this city's trucks.
 - **How is a wrong entry corrected?** It isn't: loads and what became of them are final. A load that
-  was entered too large can only be written off as a discard.
+  was entered too large can only be written off as a discard. A discard that was entered too large
+  can't be undone, and patches with that mix are then refused.
 
 ## Rules that must always hold
 1. We're only offered a hole if we have enough mix for it, on top of what our scheduled stops need.
@@ -34,8 +59,7 @@ SPEC.md is a brief, so these were decided here. The owner should confirm them.
 - A load cools at the same rate on any truck, however little of it is left.
 - A patch counts against the mix that's hot when it's recorded, and then against cold mix. It's
   recorded even if the hole was withdrawn or is another truck's stop.
-- A hole with an unfinished patch is expected to need its whole estimate again. Once it's finished,
-  the service learns from the total.
+- Once a hole with an unfinished patch is finished, the service learns from the total.
 - The oldest mix is that which expires first. In a tie, it's the load that was recorded first.
 - A discard takes the oldest mix first. A handover takes the oldest hot mix, and the other crew
   isn't asked. Either may take mix that the truck's own stops needed, and those are then skipped.
