@@ -1,3 +1,4 @@
+import json
 import keys
 import tasks
 import server/scenarios { wait }
@@ -32,6 +33,44 @@ test "a patch counts against hot mix first, and says how much was cold" {
     expect usable_and_cold(city.crew.truck) == (20, 100)
     expect city.crew.patch(city.add_hole(reported_kg: 60), kg: 50).int_at("cold_kg") == 30
     expect usable_and_cold(city.crew.truck) == (0, 70)
+  })
+}
+
+test "a patch that's recorded before its load is refused, and can be sent again after it" {
+  with_city(city => {
+    (crew, hole) = (city.crew, city.add_hole(reported_kg: 96))
+    _needs_450 = city.add_hole(reported_kg: 300)
+    _ = city.load_cold(200)
+    before = (city.dispatcher.get("/holes/{hole}").body, scenes.balance("/balance"))
+
+    refused = crew.patch(hole, kg: 150)
+    expect refused.status() == 409 and refused.text_at("code") == "cold_mix"
+    expect refused.contains("load_id") and refused.contains("once the clerk has entered")
+    expect (city.dispatcher.get("/holes/{hole}").body, scenes.balance("/balance")) == before
+
+    city.load(500)
+    recorded = crew.patch(hole, kg: 150)
+    expect recorded.status() == 201 and recorded.int_at("cold_kg") == 0
+    expect usable_and_cold(crew.truck) == (350, 200) and crew.offered() == []
+  })
+}
+
+test "a crew that laid both hot and cold mix records them apart, and names the cold load" {
+  with_city(city => {
+    (crew, hole) = (city.crew, city.add_hole(reported_kg: 96))
+    cold = city.load_cold(200)
+    city.load(100)
+    expect [301, 300, 101].map(kg => crew.patch(hole, kg).text_at("code"))
+      == ["not_enough_mix", "cold_mix", "cold_mix"]
+
+    share = json.object().put("hole_id", hole).put("kg", 50).put("is_finished", false)
+    named = crew.post("patches", share.put("load_id", cold).finish())
+    expect named.status() == 201 and named.int_at("cold_kg") == 50
+    rest = crew.patch(hole, kg: 100)
+    expect rest.status() == 201 and rest.int_at("cold_kg") == 0
+
+    expect city.dispatcher.get("/holes/{hole}").int_at("laid_kg") == 150
+    expect usable_and_cold(crew.truck) == (0, 150)
   })
 }
 

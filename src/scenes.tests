@@ -117,6 +117,16 @@ pub fn with_city(scene: fn(City)) {
 
 pub fn City.load(self, kg: Int) { expect load(@clerk, @crew.truck, kg).status() == 201 }
 
+// Adds a load from 20 hours ago, and returns its id.
+pub fn City.load_cold(self, kg: Int) -> Int {
+  body = json.object()
+    .put("kg", kg)
+    .put("mix_c", 160)
+    .put("air_c", 10)
+    .put("loaded_at", Clock.now() - 20h)
+  @clerk.post("/trucks/{@crew.truck}/loads", body.finish()).int_at("id")
+}
+
 pub fn City.add_hole(self, reported_kg: Int, km_north: Int = 0, km_east: Int = 0) -> Int {
   report(@dispatcher, reported_kg, km_north, km_east).int_at("id")
 }
