@@ -251,13 +251,23 @@ fn Model.patch(
 ) {
   reply =
     crew.post("patches", json.encode(Entry { kg, load_id: named, hole_id: hole, is_finished }))
-  refusal = @is_patched(hole) else @lacks_mix(t, kg, each => each.is_from(named))
+  now = @now
+  cold_mix: Str? = if named is none and hot_count(@trucks[t].aboard, now) < kg {
+    "cold_mix"
+  } else {
+    none
+  }
+
+  refusal = @is_patched(hole) else @lacks_mix(t, kg, each => each.is_from(named)) else cold_mix
   if not agreed(reply, refusal) { return }
 
-  now = @now
-  hot = take_off(edit @trucks[t].aboard, kg, each => each.is_from(named) and each.expires_at > now)
-  cold = take_off(edit @trucks[t].aboard, kg - hot.size, each => each.is_from(named))
-  expect reply.int_at("cold_kg") == cold.size
+  laid = take_off(edit @trucks[t].aboard, kg, each => if named is none {
+    each.expires_at > now
+  } else {
+    each.is_from(named)
+  })
+
+  expect reply.int_at("cold_kg") == kg - hot_count(laid, now)
 
   @trucks[t].laid += kg
   @holes[hole - 1].laid += kg
@@ -518,6 +528,8 @@ test "the server agrees with the model through a long day" {
     :patch(1, 7, 8, none),
     :drive_to(1, 7),
     :patch(1, 4, 6, none),
+    :patch_part(1, 4, 3, 2),
+    :patch(1, 4, 3, 4),
     :patch(0, 9, 3, none),
     :patch(0, 9, 1, none),
     :pass(10),

@@ -32,6 +32,11 @@ pub fn move(
   to: Destination,
   now: Moment,
 ) -> List<Lot> {
+  // Cold mix goes into a hole only if the crew names its load.
+  claim if succeeds and to is :hole(_) {
+    every part in result { part.expires_at > now or load_id == part.load_id }
+  }
+
   lots =
     trucks.lots_aboard(edit tx, crew.truck).filter(lot => load_id is none or load_id == lot.load_id)
   parts = mix.draw(lots, kg, to.fate(), now)
