@@ -24,10 +24,6 @@ SPEC.md is a brief, so these were decided here. The owner should confirm them.
 - **Should a load's size count on discarding mix that's nearly cold?** It doesn't. A truck that's full
   of mix with five minutes left is sized 0 kg, with every stop skipped, until that mix expires or is
   discarded.
-- **What if a crew records a patch before the clerk has entered its load?** It's refused, unless the
-  truck has other mix on record, and then it counts against that for good. With 200 kg of yesterday's
-  mix on record, a 150 kg patch and then a late 500 kg load, the truck is offered a 450 kg hole, though
-  it has 350 kg that's hot. Such a patch could be refused unless it names the cold load.
 - **What if a crew has laid mix in a hole that another then records as patched?** Its own patch is
   refused, by rule 8, so it's offered holes for that mix until it writes it off as a discard. The
   patch could be added to the hole's total instead.
@@ -53,12 +49,14 @@ SPEC.md is a brief, so these were decided here. The owner should confirm them.
 8. A patched hole never changes, so it takes no more mix. A withdrawn one is never reopened.
 9. An account has one token at a time. Once that's been ended it changes nothing, even by a request
    that had already begun.
+10. A patch never counts against cold mix unless we name that load.
 
 ## Other rules
 - Mix is cold from the very moment that it expires, so work has to end before that.
 - A load cools at the same rate on any truck, however little of it is left.
-- A patch counts against the mix that's hot when it's recorded, and then against cold mix. It's
-  recorded even if the hole was withdrawn or is another truck's stop.
+- A patch that names no load counts against the mix that's hot when it's recorded. If that's too
+  little, it gets `cold_mix` if the cold mix would make it up, and otherwise `not_enough_mix`.
+- A patch is recorded even if the hole was withdrawn or is another truck's stop.
 - Once a hole with an unfinished patch is finished, the service learns from the total.
 - The oldest mix is that which expires first. In a tie, it's the load that was recorded first.
 - A discard takes the oldest mix first. A handover takes the oldest hot mix, and the other crew

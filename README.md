@@ -71,6 +71,12 @@ Send an `Idempotency-Key` header with a write, so that a retry isn't recorded tw
 `error`, and a 409 has a `code` such as `not_enough_mix`, `no_room`, `taken` or `not_offered`.
 `GET /healthz` needs no token.
 
+## What to do when
+- **A patch gets `cold_mix`.** Without `load_id`, a patch counts against hot mix alone. If the clerk
+  hasn't entered your load yet, send the patch again once that's done. If you laid cold mix, name its
+  load. A patch names only one, so send each part by itself, with `is_finished: false` on all but
+  the last.
+
 ## How it estimates
 - **Life.** Mix cools toward the air's temperature with a time constant of 7 hours, and expires at
   110 °C. A load at 160 °C on a 10 °C day lasts 170 minutes (src/mix.stet).
@@ -89,17 +95,17 @@ Send an `Idempotency-Key` header with a write, so that a retry isn't recorded tw
   still hot when its work ends is enough for it, with every scheduled visit served too. No mix is
   kept for a skipped stop. The list has the 20 nearest of those holes, in order, or all of them if
   there are fewer.
-- If a schedule's first patch takes its estimate and is recorded when it was due to end, none of it
-  is cold, and it leaves enough hot mix for each later visit.
+- If a schedule's first patch takes its estimate and is recorded when it was due to end, without
+  naming a load, there's hot mix for it, and it leaves enough for each later visit.
 - A load is sized for just the stops that the truck would make if it were filled up. It's the least
   that's enough for those, a truck that takes it makes the same stops, and it fits once the cold mix
   is gone.
 - Usable mix is just what hasn't expired, and a fresh load adds only its own weight to it. Once the
   older mix has expired, no visit, offer or handover has more than that load to draw on.
 - What's taken off a truck adds up to the weight that was recorded, and keeps its loads' expiries.
-  A truck is found to lack the mix only if it does. A discard takes the mix that expires first. A
-  patch or a handover takes the hot mix that expires first. Cold mix is never handed over, and is
-  laid only when there's no other.
+  If a load is named, no other is taken. Cold mix is never handed over, and is laid only if its load
+  is named. Of the mix that those rules allow, what expires first is taken first, and an entry is
+  refused for lack of mix only if that's too little.
 
 **Proved of the routes:** the offers that are listed, and the hole that a crew accepts, have passed
 that calculation, for the position in the request, the clock's time, and the mix and stops that were
@@ -107,10 +113,9 @@ read for that truck.
 
 **Where the proofs stop.** They take a load's life, a hole's need and the distance between two places
 as given, and they don't see what a SQL statement reads or writes. So it's only tested that the
-routes judge a hole by its learned estimate, and look at all of the free holes and no others. If a
-crew names a load, the calculation is given just that load, so it may lay cold mix while it has hot,
-or use up what a later stop needed. The proofs are about calls that return, so they don't rule out
-a panic, which would fail that request.
+routes judge a hole by its learned estimate, and look at all of the free holes and no others. A crew
+that names a load may use up what a later stop needed. The proofs are about calls that return, so
+they don't rule out a panic, which would fail that request.
 
 **Checked by the database before each commit:** every load, and each truck's share of it, adds up and
 is never negative. What a hole took is what came off trucks for it. A load and its expiry never

@@ -16,6 +16,7 @@
 // 9. An ended token changes nothing. Each caller that may write checks its token again in the
 //    transaction, by `require_role`, and access.tests tries that on each route.
 //    `first_admin_has_no_token` keeps account 1 from having two.
+// 10. Cold mix is laid only by name. `movements.move` claims that, and all mix goes through it.
 
 import cores
 import keys

@@ -58,8 +58,10 @@ pub proof fn fresh_load_revives_nothing(older: [Lot], fresh: Lot, lots: [Lot], a
 
   // Nor can cold mix be handed over along with it.
   claim every kg: Kg {
-    if are_cold(older, at) and draw(lots, kg, :handed_over, at) is some(parts) {
-      kg <= fresh.kg and every part in parts { part.load_id == fresh.load_id }
+    every named: Int? {
+      if are_cold(older, at) and draw(lots, kg, :handed_over, named, at) is some(parts) {
+        kg <= fresh.kg and every part in parts { part.load_id == fresh.load_id }
+      }
     }
   }
 }
@@ -71,53 +73,62 @@ pub Fate is Json
 pub Fate is Row
 
 // Returns how much to take from which lots, or none if they don't have enough. The oldest goes
-// first, but only hot mix is handed over, and cold mix is only laid when there's no other.
-pub fn draw(lots: [Lot], kg: Kg, fate: Fate, now: Moment) -> List<Lot>? {
+// first. A crew that knows which load it used may name it, and then no other is taken.
+pub fn draw(lots: [Lot], kg: Kg, fate: Fate, named: Int?, now: Moment) -> List<Lot>? {
   claim (result is none)
-    == (kg > if fate == :handed_over { hot_kg(lots, now) } else { lots.sum(lot => Int(lot.kg)) })
+    == (kg > lots.sum(lot => if may_take(lot, fate, named, now) { Int(lot.kg) } else { 0 }))
   claim if result is some(parts) { parts.sum(part => Int(part.kg)) == kg }
   claim if result is some(parts) {
     every part in parts {
-      any lot in lots { is_part_of(part, lot) }
+      may_take(part, fate, named, now) and any lot in lots { is_part_of(part, lot) }
     }
-  }
-
-  claim if result is some(parts) and fate == :handed_over {
-    every part in parts { part.expires_at > now }
   }
 
   // Of the mix that expires by any given time, it takes all that it can before it takes any other.
   claim if result is some(parts) {
     every by_time: Moment {
-      due_kg(parts, fate, now, by_time) == min(kg, due_kg(lots, fate, now, by_time))
+      due_kg(parts, fate, named, now, by_time) == min(kg, due_kg(lots, fate, named, now, by_time))
     }
   }
 
-  in_order = match fate {
-    :laid => lots.sorted_by(lot => (not lot.is_hot(now), lot.expires_at))
-    :handed_over => lots.filter(lot => lot.is_hot(now)).sorted_by(lot => lot.expires_at)
-    :discarded => lots.sorted_by(lot => lot.expires_at)
+  // A patch that would fall on cold mix may have been made with a load that isn't entered yet.
+  takes_cold = match fate {
+    :laid => named is not none
+    :handed_over => false
+    :discarded => true
   }
 
+  in_order = lots
+    .filter(lot => (named is none or named == lot.load_id) and (takes_cold or lot.is_hot(now)))
+    .sorted_by(lot => lot.expires_at)
   drawn = draw_in_order(in_order, kg)
   if drawn is some(parts) {
     prove every by_time: Moment {
-      due_kg(parts, fate, now, by_time) == min(kg, due_kg(lots, fate, now, by_time))
+      due_kg(parts, fate, named, now, by_time) == min(kg, due_kg(lots, fate, named, now, by_time))
     } by {
-      due_mix_goes_first(in_order, parts, fate, now, by_time)
+      due_mix_goes_first(in_order, parts, fate, named, now, by_time)
     }
   }
 
   drawn
 }
 
-// Whether it's among the mix that goes first, up to that time. Only a discard begins with cold mix.
-spec fn is_due(lot: Lot, fate: Fate, now: Moment, by_time: Moment) -> Bool {
-  lot.expires_at <= by_time and (fate == :discarded or lot.expires_at > now)
+// Cold mix is never handed over, and is laid only if its load is named.
+spec fn may_take(lot: Lot, fate: Fate, named: Int?, now: Moment) -> Bool {
+  if named is some(load_id) {
+    lot.load_id == load_id and (lot.expires_at > now or fate != :handed_over)
+  } else {
+    lot.expires_at > now or fate == :discarded
+  }
 }
 
-spec fn due_kg(lots: [Lot], fate: Fate, now: Moment, by_time: Moment) -> Int {
-  lots.sum(lot => if is_due(lot, fate, now, by_time) { Int(lot.kg) } else { 0 })
+// Whether it's among the mix that goes first, up to that time.
+spec fn is_due(lot: Lot, fate: Fate, named: Int?, now: Moment, by_time: Moment) -> Bool {
+  lot.expires_at <= by_time and may_take(lot, fate, named, now)
+}
+
+spec fn due_kg(lots: [Lot], fate: Fate, named: Int?, now: Moment, by_time: Moment) -> Int {
+  lots.sum(lot => if is_due(lot, fate, named, now, by_time) { Int(lot.kg) } else { 0 })
 }
 
 spec fn is_front_of(parts: [Lot], lots: [Lot]) -> Bool {
@@ -145,47 +156,50 @@ fn draw_in_order(lots: [Lot], kg: Kg) -> List<Lot>? {
   none
 }
 
-// A patch takes cold mix only when there's no other. And the mix that it leaves for any later time
-// is all that it could have left.
+// A patch that names no load is all hot. And the mix that it leaves for any later time is all that
+// it could have left.
 pub proof fn patch_spares_the_freshest(lots: [Lot], kg: Kg, now: Moment, later: Moment) {
   require now <= later
 
-  claim if draw(lots, kg, :laid, now) is some(parts) {
-    hot_kg(parts, now) == min(kg, hot_kg(lots, now))
+  claim if draw(lots, kg, :laid, none, now) is some(parts) {
+    hot_kg(parts, now) == kg
       and hot_kg(lots, later) - hot_kg(parts, later)
-        == min(hot_kg(lots, later), hot_kg(lots, now) - hot_kg(parts, now))
+        == min(hot_kg(lots, later), hot_kg(lots, now) - kg)
   }
 
-  if draw(lots, kg, :laid, now) is some(parts) {
-    // By the last Moment that there is, all of the mix that's now hot is due.
-    end_of_time = Moment.checked_from_micros(1 << 59) else now
+  if draw(lots, kg, :laid, none, now) is some(parts) {
     due_mix_cools(lots, now, later)
     due_mix_cools(parts, now, later)
-    due_mix_cools(lots, now, end_of_time)
-    due_mix_cools(parts, now, end_of_time)
   }
 }
 
 // ## Lemmas
 
 // It requires that the lots which are due come before those which aren't.
-proof fn due_mix_goes_first(lots: [Lot], parts: [Lot], fate: Fate, now: Moment, by_time: Moment) {
+proof fn due_mix_goes_first(
+  lots: [Lot],
+  parts: [Lot],
+  fate: Fate,
+  named: Int?,
+  now: Moment,
+  by_time: Moment,
+) {
   require is_front_of(parts, lots)
   require every j in 0..lots.size {
     every i in 0..j {
-      is_due(lots[i], fate, now, by_time) or not is_due(lots[j], fate, now, by_time)
+      is_due(lots[i], fate, named, now, by_time) or not is_due(lots[j], fate, named, now, by_time)
     }
   }
 
-  claim due_kg(parts, fate, now, by_time)
-    == min(parts.sum(part => Int(part.kg)), due_kg(lots, fate, now, by_time))
+  claim due_kg(parts, fate, named, now, by_time)
+    == min(parts.sum(part => Int(part.kg)), due_kg(lots, fate, named, now, by_time))
 
   if not parts.is_empty() {
-    due_mix_goes_first(lots[1..], parts[1..], fate, now, by_time)
+    due_mix_goes_first(lots[1..], parts[1..], fate, named, now, by_time)
   }
 }
 
 proof fn due_mix_cools(lots: [Lot], now: Moment, later: Moment) {
   require now <= later
-  claim due_kg(lots, :laid, now, later) == hot_kg(lots, now) - hot_kg(lots, later)
+  claim due_kg(lots, :laid, none, now, later) == hot_kg(lots, now) - hot_kg(lots, later)
 }

@@ -27,15 +27,18 @@ test "a lot is cold from the moment that it expires" {
 
 test "mix is drawn oldest first, in whatever order the lots are given" {
   lots = [lot(2, kg: 500, expires: 120), lot(1, kg: 100, expires: 60)]
-  expect draw(lots, 100, :discarded, minute(0)) == [lot(1, kg: 100, expires: 60)]
-  expect draw(lots, 130, :discarded, minute(90))
+  expect draw(lots, 100, :discarded, none, minute(0)) == [lot(1, kg: 100, expires: 60)]
+  expect draw(lots, 130, :discarded, none, minute(90))
     == [lot(1, kg: 100, expires: 60), lot(2, kg: 30, expires: 120)]
-  expect draw(lots, 601, :discarded, minute(0)) is none
-  expect draw([], 1, :discarded, minute(0)) is none
+  expect draw(lots, 601, :discarded, none, minute(0)) is none
+  expect draw([], 1, :discarded, none, minute(0)) is none
 }
 
-test "a patch that runs out of hot mix takes the oldest of the cold" {
+test "a patch takes cold mix only from a load that it names" {
   lots = [lot(2, kg: 100, expires: 60), lot(3, kg: 10, expires: 120), lot(1, kg: 100, expires: 30)]
-  expect draw(lots, 130, :laid, minute(90))
-    == [lot(3, kg: 10, expires: 120), lot(1, kg: 100, expires: 30), lot(2, kg: 20, expires: 60)]
+  expect draw(lots, 10, :laid, none, minute(90)) == [lot(3, kg: 10, expires: 120)]
+  expect draw(lots, 11, :laid, none, minute(90)) is none
+  expect draw(lots, 10, :laid, none, minute(120)) is none
+  expect draw(lots, 100, :laid, 2, minute(90)) == [lot(2, kg: 100, expires: 60)]
+  expect draw(lots, 101, :laid, 2, minute(90)) is none
 }

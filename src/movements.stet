@@ -37,10 +37,8 @@ pub fn move(
     every part in result { part.expires_at > now or load_id == part.load_id }
   }
 
-  lots =
-    trucks.lots_aboard(edit tx, crew.truck).filter(lot => load_id is none or load_id == lot.load_id)
-  parts = mix.draw(lots, kg, to.fate(), now)
-    else fail error.conflict("The truck doesn't have enough mix for that.", code: "not_enough_mix")
+  lots = trucks.lots_aboard(edit tx, crew.truck)
+  parts = mix.draw(lots, kg, to.fate(), load_id, now) else fail shortage(lots, kg, to, load_id)
 
   hole: Int? = if to is :hole(id) { id } else { none }
   to_truck: Int? = if to is :truck(id) { id } else { none }
@@ -61,6 +59,18 @@ pub fn move(
   }
 
   parts
+}
+
+// Why that mix couldn't be drawn.
+fn shortage(lots: [Lot], kg: Kg, to: Destination, load_id: Int?) -> error.Error {
+  if to is :hole(_) and load_id is none and kg <= mix.total_kg(lots) {
+    return error.conflict(
+      "The truck doesn't have enough hot mix on record. If you laid cold mix, name its load in load_id. Otherwise send the patch again once the clerk has entered your load.",
+      code: "cold_mix",
+    )
+  }
+
+  error.conflict("The truck doesn't have enough mix for that.", code: "not_enough_mix")
 }
 
 data Moved is Json { parts: List<Lot> }

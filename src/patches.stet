@@ -16,8 +16,8 @@ pub fn add_routes(edit router: http.Router<Identity>) {
 data NewPatch is Json { hole_id: Int, kg: Kg, load_id: Int?, is_finished: Bool = true }
 data Patch is Json { parts: List<Lot>, cold_kg: Int }
 
-// The mix is already in the road, so this is recorded even if some was cold, or the hole was
-// withdrawn or another truck's. Refusing it would leave the truck with mix that it doesn't have.
+// The mix is already in the road, so this is recorded even if the hole was withdrawn or another
+// truck's. Refusing it would leave the truck with mix that it doesn't have.
 fn record_patch(crew: Crew, edit tx: Tx, new: NewPatch) -> Created<Patch> {
   if holes.find(edit tx, new.hole_id).status == :patched { fail holes.already_patched() }
 

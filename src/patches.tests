@@ -23,7 +23,7 @@ test "a patch takes its mix off the truck, and closes the hole for good" {
   })
 }
 
-test "a patch counts against hot mix first, and says how much was cold" {
+test "a patch counts against hot mix alone, unless it names a load" {
   with_city(city => {
     city.load(100)
     wait(3h)
@@ -31,8 +31,11 @@ test "a patch counts against hot mix first, and says how much was cold" {
 
     expect city.crew.patch(city.add_hole(reported_kg: 60), kg: 80).int_at("cold_kg") == 0
     expect usable_and_cold(city.crew.truck) == (20, 100)
-    expect city.crew.patch(city.add_hole(reported_kg: 60), kg: 50).int_at("cold_kg") == 30
-    expect usable_and_cold(city.crew.truck) == (0, 70)
+    expect city.crew.patch(city.add_hole(reported_kg: 60), kg: 50).text_at("code") == "cold_mix"
+    expect city.crew.post("patches", `{"hole_id":2,"kg":50,"load_id":2}`).text_at("code")
+      == "not_enough_mix"
+    expect city.crew.post("patches", `{"hole_id":2,"kg":50,"load_id":1}`).int_at("cold_kg") == 50
+    expect usable_and_cold(city.crew.truck) == (20, 50)
   })
 }
 
