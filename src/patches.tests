@@ -100,6 +100,32 @@ test "an unfinished patch leaves the hole open" {
   })
 }
 
+test "a crew's share of a hole is recorded even if another crew has finished it" {
+  with_city(city => {
+    (late, first) = (city.crew, scenes.new_crew("T2"))
+    for hole in [city.add_hole(reported_kg: 240), city.add_hole(reported_kg: 240)] {
+      _needs_360 = city.add_hole(reported_kg: 240)
+      _ = scenes.load(city.clerk, first.truck, kg: 100)
+      city.load(400 - usable_and_cold(late.truck).0)
+      expect first.patch(hole, kg: 100).status() == 201
+      finished = city.dispatcher.get("/holes/{hole}").body
+      wait(5m)
+
+      refused = late.patch(hole, kg: 380)
+      expect refused.text_at("code") == "already_patched"
+      expect late.patch(hole, kg: 380, is_finished: false).status() == 201
+      expect refused.contains("is_finished: false")
+      expect usable_and_cold(late.truck) == (20, 0) and late.offered() == []
+
+      expect city.dispatcher.get("/holes/{hole}").body
+        == finished.replace(`"laid_kg":100`, `"laid_kg":480`)
+      expect city.dispatcher.post("/holes/{hole}/withdraw", "").text_at("code") == "already_patched"
+    }
+
+    expect city.dispatcher.get("/estimates").json_at("large") == `{"percent":200,"patches":2}`
+  })
+}
+
 test "a patch is recorded even if the report was withdrawn meanwhile" {
   with_city(city => {
     hole = city.add_hole(reported_kg: 60)
