@@ -67,7 +67,7 @@ data ModelTruck {
 }
 
 type HoleStatus = open | patched | withdrawn
-data ModelHole { site: Site, status: HoleStatus = :open, laid: Int = 0 }
+data ModelHole { site: Site, status: HoleStatus = :open, laid: Int = 0, patched_at: Moment? = none }
 
 data Model { now: Moment, trucks: List<ModelTruck>, holes: List<ModelHole>, loads: Int = 0 }
 
@@ -258,7 +258,8 @@ fn Model.patch(
     none
   }
 
-  refusal = @is_patched(hole) else @lacks_mix(t, kg, each => each.is_from(named)) else cold_mix
+  finished_twice: Str? = if is_finished { @is_patched(hole) } else { none }
+  refusal = finished_twice else @lacks_mix(t, kg, each => each.is_from(named)) else cold_mix
   if not agreed(reply, refusal) { return }
 
   laid = take_off(edit @trucks[t].aboard, kg, each => if named is none {
@@ -273,6 +274,7 @@ fn Model.patch(
   @holes[hole - 1].laid += kg
   if is_finished {
     @holes[hole - 1].status = :patched
+    @holes[hole - 1].patched_at = now
     @drop_stop(hole)
   }
 }
@@ -433,7 +435,12 @@ fn Model.compare_load_size(self, t: Int, crew: TestCrew, batch: Batch) {
 fn Model.compare_holes(self) {
   shown = admin().get("/holes")
   expect ints_in(shown, "items", "laid_kg") == @holes.map(hole => hole.laid)
-  for i, hole in @holes { expect shown.text_at("items.{i}.status") == hole.status.name }
+  for i, hole in @holes {
+    expect shown.text_at("items.{i}.status") == hole.status.name
+    if hole.patched_at is some(at) {
+      expect moment_at(shown, "items.{i}.patched_at").round_down(200ms) == at
+    }
+  }
 
   learned = admin().get("/estimates")
   for size in ["small", "medium", "large"] {
@@ -490,6 +497,24 @@ test "the server agrees with a model that follows each kilogram" (actions: Actio
   play(actions)
 }
 
+type Share = Int where 1 <= it <= 3  // In thirties, so that the trucks have enough for several.
+type HoleEvent = lay(Which, Share) | finish(Which, Share) | withdraw | pass
+type HoleEvents = List<HoleEvent> where it.size <= 6
+
+// Those runs seldom come back to a hole.
+test "the server agrees with the model on one hole, in whatever order its entries come" (
+  hole: HoleId,
+  events: HoleEvents,
+) {
+  set_time_limit(5m)
+  play(events.map(event => match event {
+    :lay(t, n) => Action.patch_part(t, hole, n, none)
+    :finish(t, n) => Action.patch(t, hole, n, none)
+    :withdraw => Action.withdraw(hole)
+    :pass => Action.pass(4)
+  }))
+}
+
 // Generated runs are too short to learn much, so this one takes every kind of action, and patches
 // all five holes of one size.
 test "the server agrees with the model through a long day" {
@@ -532,6 +557,7 @@ test "the server agrees with the model through a long day" {
     :patch(1, 4, 3, 4),
     :patch(0, 9, 3, none),
     :patch(0, 9, 1, none),
+    :patch_part(0, 9, 1, none),
     :pass(10),
     :discard(0, 3, none),
     :discard(1, 8, none),
