@@ -24,9 +24,6 @@ SPEC.md is a brief, so these were decided here. The owner should confirm them.
 - **Should a load's size count on discarding mix that's nearly cold?** It doesn't. A truck that's full
   of mix with five minutes left is sized 0 kg, with every stop skipped, until that mix expires or is
   discarded.
-- **What if a crew has laid mix in a hole that another then records as patched?** Its own patch is
-  refused, by rule 8, so it's offered holes for that mix until it writes it off as a discard. The
-  patch could be added to the hole's total instead.
 - **Should a withdrawn report teach the service?** It does, if a crew finishes a patch on it. That
   suits a duplicate, but not a mistyped size. Among a size's first seven patches, two 3 kg reports that
   took 300 kg make the service expect 100 times each report.
@@ -46,7 +43,8 @@ SPEC.md is a brief, so these were decided here. The owner should confirm them.
 6. Only the clerk records loads, only dispatchers enter holes, and only a truck's own crew says what
    became of its mix.
 7. A truck never carries more than its capacity, counting cold mix.
-8. A patched hole never changes, so it takes no more mix. A withdrawn one is never reopened.
+8. A patched hole is never reopened or finished twice. Nothing about it changes but its total, which
+   is always what came off trucks for it. A withdrawn one is never reopened.
 9. An account has one token at a time. Once that's been ended it changes nothing, even by a request
    that had already begun.
 10. A patch never counts against cold mix unless we name that load.
@@ -56,8 +54,10 @@ SPEC.md is a brief, so these were decided here. The owner should confirm them.
 - A load cools at the same rate on any truck, however little of it is left.
 - A patch that names no load counts against the mix that's hot when it's recorded. If that's too
   little, it gets `cold_mix` if the cold mix would make it up, and otherwise `not_enough_mix`.
-- A patch is recorded even if the hole was withdrawn or is another truck's stop.
-- Once a hole with an unfinished patch is finished, the service learns from the total.
+- A patch is recorded even if the hole was withdrawn or is another truck's stop. An unfinished one
+  is recorded on a patched hole too.
+- The service learns from a patched hole's total, as one hole, even if some was recorded after it was
+  finished. Its place among the last 50 goes by when it was finished.
 - The oldest mix is that which expires first. In a tie, it's the load that was recorded first.
 - A discard takes the oldest mix first. A handover takes the oldest hot mix, and the other crew
   isn't asked. Either may take mix that the truck's own stops needed, and those are then skipped.

@@ -76,6 +76,8 @@ Send an `Idempotency-Key` header with a write, so that a retry isn't recorded tw
   hasn't entered your load yet, send the patch again once that's done. If you laid cold mix, name its
   load. A patch names only one, so send each part by itself, with `is_finished: false` on all but
   the last.
+- **A patch gets `already_patched`.** If it was a double tap, it's already recorded. If another crew
+  finished the hole first, send your share with `is_finished: false`, which adds to the hole's total.
 
 ## How it estimates
 - **Life.** Mix cools toward the air's temperature with a time constant of 7 hours, and expires at
@@ -120,8 +122,8 @@ they don't rule out a panic, which would fail that request.
 **Checked by the database before each commit:** every load, and each truck's share of it, adds up and
 is never negative. What a hole took is what came off trucks for it. A load and its expiry never
 change, nor does a record of what became of it. No truck carries more than its capacity. A hole is
-the stop of at most one truck, and only while it's open. A patched hole never changes, and a
-withdrawn one is never reopened. Account 1 has no token but `ADMIN_TOKEN`.
+the stop of at most one truck, and only while it's open. Nothing about a patched hole changes but
+its total, and a withdrawn one is never reopened. Account 1 has no token but `ADMIN_TOKEN`.
 
 **Only tested:** reading the right rows for those calculations and saving their results, the replies
 that show a truck, a schedule, a load's size or a balance, cooling, distances, the learned estimates,

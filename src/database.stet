@@ -187,5 +187,20 @@ pub Migrations is db.Schema {
         alter table account add constraint first_admin_has_no_token check (id <> 1 or token_hash is null)
         """,
     ).ignorable(),
+    // A crew may record its share after another has finished the hole. `stop_is_open` already keeps
+    // truck_id and stop_number null, but a column that's added later needs a rule of its own.
+    db_rules.on_update(
+      "patched_hole_only_gains_mix",
+      "hole",
+      """
+        old.status <> 'patched'
+          or (new.laid_kg > old.laid_kg
+            and (new.id, new.address, new.lat, new.lon, new.length_cm, new.width_cm, new.depth_cm,
+                new.reported_kg, new.reported_at, new.status, new.patched_at)
+              = (old.id, old.address, old.lat, old.lon, old.length_cm, old.width_cm, old.depth_cm,
+                old.reported_kg, old.reported_at, old.status, old.patched_at))
+        """,
+    ),
+    db_rules.drop("patched_hole_is_final"),
   ]
 }

@@ -118,27 +118,43 @@ test "the database refuses to put more on a truck than it holds, even if some is
   })
 }
 
-test "the database keeps a patched hole as it is" {
+type HoleChange {}
+
+test "the database lets nothing about a patched hole change but its total" {
   scenes.with_city(city => {
     city.load(500)
     expect city.crew.patch(city.add_hole(reported_kg: 60), kg: 90).status() == 201
 
-    expect is_refused(
-      "update hole set status = 'withdrawn', patched_at = null",
-      by: "patched_hole_is_final",
-    )
-    expect is_refused("update hole set reported_kg = 90", by: "patched_hole_is_final")
+    rule = "patched_hole_only_gains_mix"
+    expect is_refused("update hole set status = 'withdrawn', patched_at = null", by: rule)
+    expect is_refused("update hole set reported_kg = 90", by: rule)
+    expect is_refused("update hole set laid_kg = 95", by: "hole_adds_up")
     expect is_refused("delete from hole", by: "movement_hole_id_fkey")
 
-    // A second patch that adds up.
-    expect is_refused(
-      """
-        with less as (update lot set kg = kg - 5), more as (update hole set laid_kg = laid_kg + 5)
-        insert into movement (load_id, truck_id, fate, kg, recorded_at, hole_id)
-        values (1, 1, 'laid', 5, now(), 1)
-        """,
-      by: "patched_hole_is_final",
-    )
+    // Each of these comes along with a late share that adds up.
+    changes: List<sql.Fragment<HoleChange>> = [
+      "patched_at = patched_at + interval '1s'",
+      "status = 'withdrawn', patched_at = null",
+      "address = 'elsewhere'",
+      "lat = 0",
+      "lon = 0",
+      "length_cm = 1",
+      "width_cm = 1",
+      "depth_cm = 1",
+      "reported_kg = 1",
+      "reported_at = reported_at - interval '1s'",
+    ]
+    for change in changes {
+      expect is_refused(
+        """
+          with less as (update lot set kg = kg - 5),
+            more as (update hole set laid_kg = laid_kg + 5, {change})
+          insert into movement (load_id, truck_id, fate, kg, recorded_at, hole_id)
+          values (1, 1, 'laid', 5, now(), 1)
+          """,
+        by: rule,
+      )
+    }
   })
 }
 

@@ -32,6 +32,10 @@ test "only the last 50 patches count" {
     // That leaves 12 of the larger ones among the last 50, which is under a quarter.
     _ = city.crew.patch(city.add_hole(reported_kg: 3), kg: 6)
     expect percents()[0] == 200 and admin().get("/estimates").int_at("small.patches") == 50
+
+    // A late share doesn't bring the first hole back among them.
+    expect city.crew.patch(1, kg: 6, is_finished: false).status() == 201
+    expect percents()[0] == 200
   })
 }
 

@@ -64,13 +64,12 @@ fn show_hole(_: SignedIn<Identity>, edit tx: Tx, id: Int) -> Hole { find(edit tx
 
 // For a report that's a duplicate or a mistake.
 fn withdraw_hole(dispatcher: Dispatcher, edit tx: Tx, id: Int) -> Hole {
-  if find(edit tx, id).status == :patched { fail already_patched() }
+  if find(edit tx, id).status == :patched {
+    fail error.conflict("That hole is already patched.", code: "already_patched")
+  }
+
   row.required(tx.execute_one<Hole>("""
     update {dispatcher.holes()} set status = 'withdrawn', truck_id = null, stop_number = null
     where id = {id} returning *
     """))
-}
-
-pub fn already_patched() -> error.Error {
-  error.conflict("That hole is already patched.", code: "already_patched")
 }

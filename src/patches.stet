@@ -1,4 +1,5 @@
 // The patches that crews record.
+import error
 import json { Json }
 import server/db { Tx }
 import server/http { Created }
@@ -12,14 +13,21 @@ pub fn add_routes(edit router: http.Router<Identity>) {
   router.change("POST /trucks/:truck/patches", record_patch)
 }
 
-// A crew that ran out of mix sends `is_finished: false`, and the hole stays open.
+// A crew that didn't finish the hole sends `is_finished: false`, which only adds to its total.
 data NewPatch is Json { hole_id: Int, kg: Kg, load_id: Int?, is_finished: Bool = true }
 data Patch is Json { parts: List<Lot>, cold_kg: Int }
 
 // The mix is already in the road, so this is recorded even if the hole was withdrawn or another
-// truck's. Refusing it would leave the truck with mix that it doesn't have.
+// truck's, or if another crew has finished it. Refusing it would leave the truck with mix that it
+// doesn't have. But a hole is finished only once, which catches a double tap.
 fn record_patch(crew: Crew, edit tx: Tx, new: NewPatch) -> Created<Patch> {
-  if holes.find(edit tx, new.hole_id).status == :patched { fail holes.already_patched() }
+  hole = holes.find(edit tx, new.hole_id)
+  if new.is_finished and hole.status == :patched {
+    fail error.conflict(
+      "That hole is already patched. If you laid mix there that isn't recorded yet, send it with is_finished: false.",
+      code: "already_patched",
+    )
+  }
 
   now = Clock.now()
   parts = movements.move(crew, edit tx, new.kg, new.load_id, :hole(new.hole_id), now)

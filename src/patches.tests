@@ -144,6 +144,30 @@ test "a patch that's sent twice at once is recorded once" {
   })
 }
 
+test "when three crews record one hole at once, one finishes it and every share counts" {
+  set_time_limit(5m)
+  with_city(city => {
+    crews = [copy city.crew, scenes.new_crew("T2"), scenes.new_crew("T3")]
+    hole = city.add_hole(reported_kg: 60)
+    for crew in crews { _ = scenes.load(city.clerk, crew.truck, kg: 100) }
+
+    // The first two both say that they finished it, and the one that's refused sends its share.
+    statuses = simulate(only: [], () => tasks.map_index(3, i => {
+      status = crews[i].patch(hole, kg: 30, is_finished: i < 2).status()
+      if status == 409 {
+        expect crews[i].patch(hole, kg: 30, is_finished: false).status() == 201
+      }
+
+      status
+    }))
+
+    expect statuses.sorted() == [201, 201, 409] and statuses[2] == 201
+    shown = city.dispatcher.get("/holes/{hole}")
+    expect shown.text_at("status") == "patched" and shown.int_at("laid_kg") == 90
+    for crew in crews { expect usable_and_cold(crew.truck) == (70, 0) }
+  })
+}
+
 test "a hole that's patched, withdrawn and assigned at once ends up patched, and nobody's stop" {
   set_time_limit(5m)
   with_city(city => {
