@@ -1,5 +1,6 @@
 import keys
 import tasks
+import time
 import server/scenarios { kill, start, wait }
 import ./scenes { assign, ints_in, with_city }
 
@@ -87,6 +88,37 @@ test "offers go by what holes have really taken" {
   })
 }
 
+test "a half-filled hole is offered for what it still needs, and takes that much less time" {
+  with_city(city => {
+    (crew, short, other) = (city.crew, scenes.new_crew("T2"), scenes.new_crew("T3"))
+    hole = city.add_hole(reported_kg: 192)
+    _ = scenes.load(city.clerk, other.truck, kg: 280)
+    expect other.patch(hole, kg: 280, is_finished: false).status() == 201
+
+    _ = scenes.load(city.clerk, short.truck, kg: 95)
+    expect short.offered() == [] and short.accept(hole).text_at("code") == "not_offered"
+
+    city.load(96)
+    expect crew.offered() == [hole]
+    asked_at = Clock.now()
+    offered = crew.get_at("offers", km_north: 0)
+    finishes_at = time.parse(offered.text_at("offers.0.finishes_at")) else panic("that's no time")
+    expect offered.int_at("offers.0.need_kg") == 96
+    expect asked_at <= finishes_at - 14m - 48s <= Clock.now()
+
+    expect crew.accept(hole).int_at("need_kg") == 96
+    expect ints_in(crew.get_at("schedule", km_north: 0), "visits", "need_kg") == [96]
+  })
+}
+
+test "the third of its estimate that a hole always needs is rounded up" {
+  with_city(city => {
+    city.load(100)
+    _ = city.crew.patch(city.add_hole(reported_kg: 3), kg: 4, is_finished: false)
+    expect ints_in(city.crew.get_at("offers", km_north: 0), "offers", "need_kg") == [2]
+  })
+}
+
 test "when two crews accept a hole at once, one gets it" {
   with_city(city => {
     (crews, hole) = ([copy city.crew, scenes.new_crew("T2")], city.add_hole(60))
@@ -116,6 +148,21 @@ test "the morning's load covers the stops that can be reached from the plant" {
     city.load(360)
     loaded = city.crew.get_at("schedule", km_north: 0)
     expect ints_in(loaded, "visits", "hole_id") == [1, 3] and loaded.int_at("spare_kg") == 0
+  })
+}
+
+test "a load is sized for what a half-filled hole still needs" {
+  with_city(city => {
+    (other, hole) = (scenes.new_crew("T2"), city.add_hole(reported_kg: 600))
+    _ = assign(city.dispatcher, city.crew.truck, hole)
+    _ = scenes.load(city.clerk, other.truck, kg: 1000)
+    path = "/trucks/{city.crew.truck}/load-size?mix_c=160&air_c=10"
+    expect city.clerk.get(path).int_at("load_kg") == 900
+
+    expect [500, 300, 200].map(kg => {
+      expect other.patch(hole, kg, is_finished: false).status() == 201
+      city.clerk.get(path).int_at("load_kg")
+    }) == [400, 300, 300]
   })
 }
 
