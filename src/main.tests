@@ -86,9 +86,17 @@ fn Model.percent(self, size: Str) -> Int {
     else panic("the largest fills all")
 }
 
+// Each kilogram that's laid takes one off the estimate, unless that would leave under a third of
+// it.
 fn Model.need(self, hole: Int) -> Int {
   reported = @holes[hole - 1].site.reported_kg
-  (reported * @percent(size_of(reported))).ceil_div(100)
+  estimate = (reported * @percent(size_of(reported))).ceil_div(100)
+  var need = estimate
+  for _ in 0..@holes[hole - 1].laid {
+    if 3 * (need - 1) >= estimate { need -= 1 }
+  }
+
+  need
 }
 
 // Why the hole can't become a stop.
