@@ -16,9 +16,6 @@ SPEC.md is a brief, so these were decided here. The owner should confirm them.
 - **Should a crew say when it begins a patch?** It doesn't, so a schedule allows the whole time again.
   A crew that's 10 minutes into a 25-minute patch, with 18 minutes of heat left, sees that stop
   skipped, and is offered another hole for the mix that it's laying.
-- **What does a half-filled hole still need?** Its whole estimate again. With 800 of 900 kg laid and
-  100 kg aboard, it's skipped, the 100 kg is offered elsewhere, and another 800 kg is sized for it.
-  Taking off what was laid would waste less, but leaves too little for a hole that's over its estimate.
 - **Should a hole be split over several loads?** It isn't. One that needs more than a truck holds, or
   than can be laid before a load cools (about 3,200 kg), is always skipped, and no load is sized for it.
 - **Should a load's size count on discarding mix that's nearly cold?** It doesn't. A truck that's full
@@ -48,6 +45,7 @@ SPEC.md is a brief, so these were decided here. The owner should confirm them.
 9. An account has one token at a time. Once that's been ended it changes nothing, even by a request
    that had already begun.
 10. A patch never counts against cold mix unless we name that load.
+11. Laying mix in a hole without finishing it never raises what it needs.
 
 ## Other rules
 - Mix is cold from the very moment that it expires, so work has to end before that.
@@ -68,6 +66,6 @@ SPEC.md is a brief, so these were decided here. The owner should confirm them.
   the hole that was entered first.
 - Stops are visited in the order that they were added. They stay until they're patched, withdrawn,
   removed or given up, even overnight. A hole has to leave one truck's list before it joins another's.
-- A load's size is the sum of estimates that each cover three holes in four, with no further margin.
+- A load's size is the sum of its holes' needs, with no further margin.
 - A hole that was withdrawn by mistake has to be entered again.
 - Changing `ADMIN_TOKEN` ends only that token. The accounts that were added with it keep theirs.

@@ -83,13 +83,16 @@ Send an `Idempotency-Key` header with a write, so that a retry isn't recorded tw
 - **Life.** Mix cools toward the air's temperature with a time constant of 7 hours, and expires at
   110 °C. A load at 160 °C on a 10 °C day lasts 170 minutes (src/mix.stet).
 - **Need.** A report's volume is weighed at 2,400 kg/m³. That's multiplied by a factor that would have
-  been enough for three in four of the last 50 patched holes of its size, and which starts at 150%
-  (src/needs.stet).
+  been enough for three in four of the last 50 patched holes of its size, and which starts at 150%.
+  An open hole needs that estimate less all that's been laid in it, but never less than a third of
+  the estimate, rounded up. That sets both its mix and its working time (src/needs.stet).
 - **Time.** A truck covers 18 km/h as the crow flies (src/travel.stet), and a patch takes 10 minutes
   plus a minute for each 20 kg (src/schedule.stet).
 
 ## What's proved, checked and tested
 **Proved,** of the calculations, for whatever mix, holes, estimates and distances they're given:
+- A hole needs its estimate less what's been laid in it, or a third of the estimate, rounded up, if
+  that's more. Laying more never raises that.
 - A schedule takes the stops in order. The first drive begins where the truck is, each later one
   begins at the last stop that was visited, and time is allowed for each drive and patch. A stop is
   skipped exactly if the mix wouldn't last for it and for the visits before it.
@@ -97,7 +100,7 @@ Send an `Idempotency-Key` header with a write, so that a retry isn't recorded tw
   still hot when its work ends is enough for it, with every scheduled visit served too. No mix is
   kept for a skipped stop. The list has the 20 nearest of those holes, in order, or all of them if
   there are fewer.
-- If a schedule's first patch takes its estimate and is recorded when it was due to end, without
+- If a schedule's first patch takes what it needs and is recorded when it was due to end, without
   naming a load, there's hot mix for it, and it leaves enough for each later visit.
 - A load is sized for just the stops that the truck would make if it were filled up. It's the least
   that's enough for those, a truck that takes it makes the same stops, and it fits once the cold mix
@@ -113,11 +116,11 @@ Send an `Idempotency-Key` header with a write, so that a retry isn't recorded tw
 that calculation, for the position in the request, the clock's time, and the mix and stops that were
 read for that truck.
 
-**Where the proofs stop.** They take a load's life, a hole's need and the distance between two places
-as given, and they don't see what a SQL statement reads or writes. So it's only tested that the
-routes judge a hole by its learned estimate, and look at all of the free holes and no others. A crew
-that names a load may use up what a later stop needed. The proofs are about calls that return, so
-they don't rule out a panic, which would fail that request.
+**Where the proofs stop.** They take a load's life, a hole's estimate and the distance between two
+places as given, and they don't see what a SQL statement reads or writes. So it's only tested that
+the routes judge a hole by what it still needs, and look at all of the free holes and no others. A
+crew that names a load may use up what a later stop needed. The proofs are about calls that return,
+so they don't rule out a panic, which would fail that request.
 
 **Checked by the database before each commit:** every load, and each truck's share of it, adds up and
 is never negative. What a hole took is what came off trucks for it. A load and its expiry never

@@ -18,6 +18,8 @@
 //    transaction, by `require_role`, and access.tests tries that on each route.
 //    `first_admin_has_no_token` keeps account 1 from having two.
 // 10. Cold mix is laid only by name. `movements.move` claims that, and all mix goes through it.
+// 11. Laying mix never raises a need. `laying_never_raises_a_need` proves that for given estimates,
+//    and those don't learn from an open hole.
 
 import cores
 import keys

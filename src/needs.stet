@@ -62,7 +62,30 @@ pub data Estimator is Json { small: Factor, medium: Factor, large: Factor }
 
 pub type NeedKg = Int where it >= 1
 
-pub fn Estimator.need_kg(self, reported_kg: ReportedKg) -> NeedKg {
+// What an open hole still needs. One that has had its estimate and isn't finished was larger than
+// that, so it always needs a third.
+pub fn Estimator.need_kg(self, reported_kg: ReportedKg, laid_kg: Int) -> NeedKg {
+  // It's the least that makes up the estimate, and is also a third of it.
+  spec estimate = @estimate_kg(reported_kg)
+  claim laid_kg + result >= estimate and 3 * result >= estimate
+  claim laid_kg + result == estimate or 3 * (result - 1) < estimate
+
+  estimate_kg = @estimate_kg(reported_kg)
+  max(estimate_kg - laid_kg, estimate_kg.ceil_div(3))
+}
+
+pub proof fn laying_never_raises_a_need(
+  estimator: Estimator,
+  reported_kg: ReportedKg,
+  before_kg: Int,
+  after_kg: Int,
+) {
+  require 0 <= before_kg <= after_kg
+  claim estimator.need_kg(reported_kg, after_kg) <= estimator.need_kg(reported_kg, before_kg)
+}
+
+// What the whole hole is expected to take.
+fn Estimator.estimate_kg(self, reported_kg: ReportedKg) -> NeedKg {
   factor = if reported_kg <= SizeClass.small.most_kg {
     @small
   } else if reported_kg <= SizeClass.medium.most_kg {

@@ -29,5 +29,14 @@ test "each hole goes by the factor for its size, rounded up" {
     large: Factor { percent: 101, patches: 9 },
   }
 
-  expect [1, 49, 50, 199, 200, 201].map(kg => estimator.need_kg(kg)) == [3, 147, 100, 398, 202, 204]
+  expect [1, 49, 50, 199, 200, 201].map(kg => estimator.need_kg(kg, laid_kg: 0))
+    == [3, 147, 100, 398, 202, 204]
+}
+
+test "a hole needs its estimate less what's been laid, down to a third of that estimate" {
+  factor = Factor { percent: 100, patches: 9 }
+  estimator = Estimator { small: factor, medium: factor, large: factor }
+  expect [0, 65, 66, 67, 100, 100_000].map(laid_kg => estimator.need_kg(100, laid_kg))
+    == [100, 35, 34, 34, 34, 34]
+  expect estimator.need_kg(1, laid_kg: 1) == 1
 }

@@ -26,7 +26,11 @@ pub fn add_routes(edit router: http.Router<Identity>) {
 }
 
 fn job_for(hole: Hole, estimator: Estimator) -> Job {
-  Job { hole_id: hole.id.value, place: hole.place, need_kg: estimator.need_kg(hole.reported_kg) }
+  Job {
+    hole_id: hole.id.value,
+    place: hole.place,
+    need_kg: estimator.need_kg(hole.reported_kg, hole.laid_kg),
+  }
 }
 
 fn jobs_of(edit tx: Tx, truck: Int, estimator: Estimator) -> List<Job> {
@@ -74,19 +78,19 @@ data Position is http.Query { lat: travel.Latitude, lon: travel.Longitude }
 
 fn Position.place(self) -> Place { Place { lat: @lat, lon: @lon } }
 
-data FreeHole is Row { id: Int, place: Place, reported_kg: ReportedKg }
+data FreeHole is Row { id: Int, place: Place, reported_kg: ReportedKg, laid_kg: Int }
 
 // The open holes that no truck has. The band of latitude only saves reading those that are far off.
 fn free_jobs_around(edit tx: Tx, place: Place, estimator: Estimator) -> List<Job> {
   span = travel.degrees_spanning(schedule.nearby_m)
   free = tx.all<FreeHole>("""
-    select id, lat, lon, reported_kg from {access.holes()}
+    select id, lat, lon, reported_kg, laid_kg from {access.holes()}
     where status = 'open' and truck_id is null and lat between {place.lat - span} and {place.lat + span}
     """)
   free.map(hole => Job {
     hole_id: hole.id,
     place: hole.place,
-    need_kg: estimator.need_kg(hole.reported_kg),
+    need_kg: estimator.need_kg(hole.reported_kg, hole.laid_kg),
   })
 }
 

@@ -224,7 +224,7 @@ spec fn is_in_order(first: Visit, second: Visit) -> Bool {
 // ## Keeping to a schedule
 
 // What it means that the mix lasts: if the first patch is recorded as it ends and takes its
-// estimate, none of it is cold, and what's left lasts for the other visits.
+// need, none of it is cold, and what's left lasts for the other visits.
 pub proof fn patch_leaves_enough(planned: Schedule, kg: mix.Kg, i: Int) {
   require 0 <= i < planned.visits.size, kg == planned.visits[0].need_kg
 
