@@ -1,5 +1,5 @@
 import keys
-import server/scenarios
+import server/scenarios { kill, start }
 import ./scenes { admin, with_city }
 
 with scenarios
@@ -58,5 +58,42 @@ test "a hole that's withdrawn half filled teaches nothing" {
     expect city.crew.patch(hole, kg: 10, is_finished: false).status() == 201
     expect city.dispatcher.post("/holes/{hole}/withdraw", "").status() == 200
     expect admin().get("/estimates").int_at("small.patches") == 0
+  })
+}
+
+fn small_factor() -> Text { admin().get("/estimates").json_at("small") }
+
+test "a hole that was withdrawn and then patched teaches nothing" {
+  with_city(city => {
+    city.load(3000)
+    for _ in 0..2 {
+      hole = city.add_hole(reported_kg: 3)
+      expect city.dispatcher.post("/holes/{hole}/withdraw", "").status() == 200
+      expect city.crew.patch(hole, kg: 300).status() == 201
+      shown = city.dispatcher.get("/holes/{hole}")
+      expect shown.text_at("status") == "patched" and shown.int_at("laid_kg") == 300
+    }
+
+    expect admin().get("/balance").int_at("laid_kg") == 600
+    expect small_factor() == `{"percent":150,"patches":0}`
+
+    expect city.crew.patch(1, kg: 10, is_finished: false).status() == 201
+    expect small_factor() == `{"percent":150,"patches":0}`
+    kill()
+    start([])
+    expect small_factor() == `{"percent":150,"patches":0}`
+  })
+}
+
+test "a hole that was withdrawn takes none of the 50 places" {
+  with_city(city => {
+    city.load(3000)
+    for _ in 0..13 { _ = city.crew.patch(city.add_hole(reported_kg: 3), kg: 12) }
+    for _ in 0..37 { _ = city.crew.patch(city.add_hole(reported_kg: 3), kg: 6) }
+
+    hole = city.add_hole(reported_kg: 3)
+    _ = city.dispatcher.post("/holes/{hole}/withdraw", "")
+    expect city.crew.patch(hole, kg: 6).status() == 201
+    expect small_factor() == `{"percent":400,"patches":50}`
   })
 }
