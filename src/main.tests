@@ -67,7 +67,14 @@ data ModelTruck {
 }
 
 type HoleStatus = open | patched | withdrawn
-data ModelHole { site: Site, status: HoleStatus = :open, laid: Int = 0, patched_at: Moment? = none }
+
+data ModelHole {
+  site: Site,
+  status: HoleStatus = :open,
+  laid: Int = 0,
+  patched_at: Moment? = none,
+  was_withdrawn: Bool = false,
+}
 
 data Model { now: Moment, trucks: List<ModelTruck>, holes: List<ModelHole>, loads: Int = 0 }
 
@@ -75,12 +82,19 @@ fn size_of(kg: Int) -> Str {
   if kg < 50 { "small" } else if kg < 200 { "medium" } else { "large" }
 }
 
-// The least percentage that would have filled three in four of the patched holes of a size, with
-// 150 standing in until there are five.
+// The holes of a size that the service should have learned from.
+fn Model.samples(self, size: Str) -> List<ModelHole> {
+  @holes.filter(
+    hole => hole.status == :patched
+      and not hole.was_withdrawn
+      and size_of(hole.site.reported_kg) == size
+  )
+}
+
+// The least percentage that would have filled three in four of those, with 150 standing in until
+// there are five.
 fn Model.percent(self, size: Str) -> Int {
-  var took = @holes
-    .filter(hole => hole.status == :patched and size_of(hole.site.reported_kg) == size)
-    .map(hole => (hole.laid * 100).ceil_div(hole.site.reported_kg))
+  var took = @samples(size).map(hole => (hole.laid * 100).ceil_div(hole.site.reported_kg))
   while took.size < 5 { took.push(150) }
   took.filter(percent => 4 * took.count(other => other <= percent) >= 3 * took.size).min()
     else panic("the largest fills all")
@@ -345,6 +359,7 @@ fn Model.act(edit self, action: Action, city: City, crews: [TestCrew]) {
       reply = city.dispatcher.post("/holes/{hole}/withdraw", "")
       if not agreed(reply, @is_patched(hole), done_status: 200) { return }
       @holes[hole - 1].status = :withdrawn
+      @holes[hole - 1].was_withdrawn = true
       @drop_stop(hole)
     }
     :drive_to(t, hole) => @trucks[t].spot = sites[hole - 1].spot
@@ -453,6 +468,7 @@ fn Model.compare_holes(self) {
   learned = admin().get("/estimates")
   for size in ["small", "medium", "large"] {
     expect learned.int_at("{size}.percent") == @percent(size)
+    expect learned.int_at("{size}.patches") == @samples(size).size
   }
 }
 
