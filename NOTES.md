@@ -21,9 +21,6 @@ SPEC.md is a brief, so these were decided here. The owner should confirm them.
 - **Should a load's size count on discarding mix that's nearly cold?** It doesn't. A truck that's full
   of mix with five minutes left is sized 0 kg, with every stop skipped, until that mix expires or is
   discarded.
-- **Should a withdrawn report teach the service?** It does, if a crew finishes a patch on it. That
-  suits a duplicate, but not a mistyped size. Among a size's first seven patches, two 3 kg reports that
-  took 300 kg make the service expect 100 times each report.
 - **How fast does mix cool, and how fast do crews drive and work?** The spec gives no numbers. The
   ones used are plausible, but weren't measured on this city's trucks.
 - **How is a wrong entry corrected?** It isn't: loads and what became of them are final. A load that
@@ -56,6 +53,8 @@ SPEC.md is a brief, so these were decided here. The owner should confirm them.
   is recorded on a patched hole too.
 - The service learns from a patched hole's total, as one hole, even if some was recorded after it was
   finished. Its place among the last 50 goes by when it was finished.
+- A hole that was ever withdrawn is left out of the estimates, and takes none of the 50 places. One
+  that was patched before the service kept track of that (the migration `remember_withdrawals`) counts.
 - The oldest mix is that which expires first. In a tie, it's the load that was recorded first.
 - A discard takes the oldest mix first. A handover takes the oldest hot mix, and the other crew
   isn't asked. Either may take mix that the truck's own stops needed, and those are then skipped.

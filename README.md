@@ -84,8 +84,9 @@ Send an `Idempotency-Key` header with a write, so that a retry isn't recorded tw
   110 °C. A load at 160 °C on a 10 °C day lasts 170 minutes (src/mix.stet).
 - **Need.** A report's volume is weighed at 2,400 kg/m³. That's multiplied by a factor that would have
   been enough for three in four of the last 50 patched holes of its size, and which starts at 150%.
-  An open hole needs that estimate less all that's been laid in it, but never less than a third of
-  the estimate, rounded up. That sets both its mix and its working time (src/needs.stet).
+  Holes that were ever withdrawn are left out. An open hole needs that estimate less all that's been
+  laid in it, but never less than a third of the estimate, rounded up. That sets both its mix and its
+  working time (src/needs.stet).
 - **Time.** A truck covers 18 km/h as the crow flies (src/travel.stet), and a patch takes 10 minutes
   plus a minute for each 20 kg (src/schedule.stet).
 
@@ -126,7 +127,8 @@ so they don't rule out a panic, which would fail that request.
 is never negative. What a hole took is what came off trucks for it. A load and its expiry never
 change, nor does a record of what became of it. No truck carries more than its capacity. A hole is
 the stop of at most one truck, and only while it's open. Nothing about a patched hole changes but
-its total, and a withdrawn one is never reopened. Account 1 has no token but `ADMIN_TOKEN`.
+its total. A withdrawn one is never reopened, and its withdrawal stays on record if it's patched.
+Account 1 has no token but `ADMIN_TOKEN`.
 
 **Only tested:** reading the right rows for those calculations and saving their results, the replies
 that show a truck, a schedule, a load's size or a balance, cooling, distances, the learned estimates,

@@ -202,5 +202,18 @@ pub Migrations is db.Schema {
         """,
     ),
     db_rules.drop("patched_hole_is_final"),
+    // A withdrawn hole's status says so until it's patched, and after that this does.
+    db.step(
+      "remember_withdrawals",
+      "alter table hole add patched_after_withdrawal boolean not null default false",
+    ),
+    db_rules.on_update(
+      "withdrawal_is_remembered",
+      "hole",
+      """
+        new.patched_after_withdrawal
+          = (old.patched_after_withdrawal or (old.status = 'withdrawn' and new.status = 'patched'))
+        """,
+    ),
   ]
 }

@@ -166,6 +166,27 @@ test "the database refuses to reopen a withdrawn hole, or to make it a stop" {
   })
 }
 
+test "the database refuses to forget that a hole was withdrawn" {
+  scenes.with_city(city => {
+    hole = city.add_hole(reported_kg: 60)
+    _ = city.dispatcher.post("/holes/{hole}/withdraw", "")
+    rule = "withdrawal_is_remembered"
+    expect is_refused("update hole set status = 'patched', patched_at = now()", by: rule)
+
+    city.load(500)
+    expect city.crew.patch(hole, kg: 90).status() == 201
+    expect is_refused(
+      """
+        with less as (update lot set kg = kg - 5),
+          more as (update hole set laid_kg = laid_kg + 5, patched_after_withdrawal = false)
+        insert into movement (load_id, truck_id, fate, kg, recorded_at, hole_id)
+        values (1, 1, 'laid', 5, now(), 1)
+        """,
+      by: rule,
+    )
+  })
+}
+
 test "the database refuses to store a token for the first admin" {
   with_server(() => {
     expect is_refused("update account set token_hash = sha256('t')", by: "first_admin_has_no_token")
@@ -185,6 +206,38 @@ test "an upgrade ends a token that was stored for the first admin, and no other"
       expect scenes.with_token("thief", "the first admin's").get("/trucks").status() == 401
       expect scenes.with_token("cleo", "the clerk's").get("/trucks").status() == 200
       expect scenes.admin().get("/accounts").status() == 200
+    },
+  )
+}
+
+test "after an upgrade, an old patched hole takes a late share, and an old withdrawn one won't teach" {
+  test_db.run(
+    main.main,
+    Migrations.steps[..25],  // Those before patched_hole_only_gains_mix.
+    settings: ["PLANT_LAT=45", "PLANT_LON=7"],
+    inserts: [
+      "insert into truck (name, capacity_kg) values ('T0', 3000)",
+      """
+        with loaded as (
+            insert into load (truck_id, kg, mix_c, air_c, loaded_at, expires_at)
+            values (1, 90, 160, 10, '2027-02-01', '2027-02-01')),
+          emptied as (insert into lot (truck_id, load_id, kg) values (1, 1, 0)),
+          laid as (
+            insert into movement (load_id, truck_id, fate, kg, recorded_at, hole_id)
+            values (1, 1, 'laid', 90, '2027-02-01', 1))
+        insert into hole (address, lat, lon, length_cm, width_cm, depth_cm, reported_kg, reported_at,
+          status, laid_kg, patched_at)
+        values ('Mill Road', 45, 7, 100, 50, 5, 60, '2027-02-01', 'patched', 90, '2027-02-01'),
+          ('Mill Road', 45, 7, 100, 50, 5, 60, '2027-02-01', 'withdrawn', 0, null)
+        """,
+    ],
+    () => {
+      crew = scenes.new_crew("T1")
+      _ = load(new_user("cleo", "clerk"), crew.truck, kg: 500)
+      expect crew.patch(1, kg: 10, is_finished: false).status() == 201
+      expect crew.patch(2, kg: 300).status() == 201
+      expect scenes.ints_in(scenes.admin().get("/holes"), "items", "laid_kg") == [100, 300]
+      expect scenes.admin().get("/estimates").int_at("medium.patches") == 1
     },
   )
 }

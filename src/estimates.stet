@@ -21,10 +21,12 @@ pub fn current(edit tx: Tx) -> Estimator {
   }
 }
 
+// A report that was withdrawn may have had the wrong size, so it's left out even if it was patched.
 fn factor_of(edit tx: Tx, class: SizeClass) -> Factor {
   needs.learn(tx.all<Sample>("""
     select reported_kg, laid_kg from {access.holes()}
-    where status = 'patched' and reported_kg between {class.least_kg} and {class.most_kg}
+    where status = 'patched' and not patched_after_withdrawal
+      and reported_kg between {class.least_kg} and {class.most_kg}
     order by patched_at desc, id desc limit {most_samples}
     """))
 }

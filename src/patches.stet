@@ -35,7 +35,8 @@ fn record_patch(crew: Crew, edit tx: Tx, new: NewPatch) -> Created<Patch> {
   if new.is_finished {
     tx.must_change("""
       update {crew.holes()}
-      set status = 'patched', patched_at = {now}, truck_id = null, stop_number = null
+      set status = 'patched', patched_at = {now}, truck_id = null, stop_number = null,
+        patched_after_withdrawal = {hole.status == :withdrawn}
       where id = {new.hole_id}
       """)
   }
