@@ -1,31 +1,7 @@
 # Notes
 
 ## Open questions
-SPEC.md is a brief, so these were decided here. The owner should confirm them.
-
-- **Can a crew keep two loads apart on one truck?** The service assumes so. Each load keeps its own
-  expiry, and the hot load that expires first is used first, unless the crew names another. If loads
-  really mingle in the bed, all of the mix should take the oldest load's expiry. As it is, a crew that
-  lays the fresh mix on top and doesn't name it has its old mix shown with the fresh load's expiry.
-- **What is a "leftover"?** It's taken to be mix that a crew discards or hands to another truck.
-  What's aboard is always derived from the records, and is never entered.
-- **Should mix be kept for a stop that it won't last for?** It isn't. Such a stop stays on the truck's
-  list and is shown as skipped, and the mix is offered for other holes. A truck with 296 kg for a
-  297 kg stop is offered other holes, and if it then gets 1 kg more, the hole that it accepted is the
-  one that's skipped. It could be offered nothing until it gives up its skipped stops.
-- **Should a crew say when it begins a patch?** It doesn't, so a schedule allows the whole time again.
-  A crew that's 10 minutes into a 25-minute patch, with 18 minutes of heat left, sees that stop
-  skipped, and is offered another hole for the mix that it's laying.
-- **Should a hole be split over several loads?** It isn't. One that needs more than a truck holds, or
-  than can be laid before a load cools (about 3,200 kg), is always skipped, and no load is sized for it.
-- **Should a load's size count on discarding mix that's nearly cold?** It doesn't. A truck that's full
-  of mix with five minutes left is sized 0 kg, with every stop skipped, until that mix expires or is
-  discarded.
-- **How fast does mix cool, and how fast do crews drive and work?** The spec gives no numbers. The
-  ones used are plausible, but weren't measured on this city's trucks.
-- **How is a wrong entry corrected?** It isn't: loads and what became of them are final. A load that
-  was entered too large can only be written off as a discard. A discard that was entered too large
-  can't be undone, and patches with that mix are then refused.
+There are none.
 
 ## Rules that must always hold
 1. We're only offered a hole if we have enough mix for it, on top of what our scheduled stops need.
@@ -47,6 +23,11 @@ SPEC.md is a brief, so these were decided here. The owner should confirm them.
 ## Other rules
 - Mix is cold from the very moment that it expires, so work has to end before that.
 - A load cools at the same rate on any truck, however little of it is left.
+- The figures in README.md for cooling, driving and work stand, though they weren't measured here.
+- Loads stay apart on a truck, and each keeps its own expiry. A crew that doesn't lay the oldest hot
+  mix first names the load.
+- Leftovers are discards and handovers. What's aboard is derived from the records, and never entered.
+- Entries are final: a load, a patch, a handover or a discard can't be corrected or undone.
 - A patch that names no load counts against the mix that's hot when it's recorded. If that's too
   little, it gets `cold_mix` if the cold mix would make it up, and otherwise `not_enough_mix`.
 - A patch is recorded even if the hole was withdrawn or is another truck's stop. An unfinished one
@@ -65,6 +46,12 @@ SPEC.md is a brief, so these were decided here. The owner should confirm them.
   the hole that was entered first.
 - Stops are visited in the order that they were added. They stay until they're patched, withdrawn,
   removed or given up, even overnight. A hole has to leave one truck's list before it joins another's.
-- A load's size is the sum of its holes' needs, with no further margin.
+- No mix is kept for a skipped stop. It stays on the truck's list, and the mix is offered elsewhere.
+- Crews don't say when they begin a patch, so schedules and offers are for a crew that's between
+  patches.
+- A hole that's too large for one load is entered as several. Entered as one, it's skipped, and no
+  load is sized for it.
+- A load's size is the sum of its holes' needs, with no further margin. It doesn't count on
+  discarding mix that's still hot.
 - A hole that was withdrawn by mistake has to be entered again.
 - Changing `ADMIN_TOKEN` ends only that token. The accounts that were added with it keep theirs.

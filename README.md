@@ -2,7 +2,7 @@
 
 An HTTP service on Postgres that follows cooling asphalt from the plant into potholes. It learns how
 much reported holes really take, sizes each truck's load, and offers crews nearby holes for the mix
-that they'd otherwise throw away. NOTES.md has its rules, and the questions that are still open.
+that they'd otherwise throw away. NOTES.md has its rules.
 
 ## Running it
 Build it with `stet build`. It needs a database on Postgres 14 or later, and creates its own tables.
@@ -78,6 +78,21 @@ Send an `Idempotency-Key` header with a write, so that a retry isn't recorded tw
   the last.
 - **A patch gets `already_patched`.** If it was a double tap, it's already recorded. If another crew
   finished the hole first, send your share with `is_finished: false`, which adds to the hole's total.
+  Only an `Idempotency-Key` keeps an unfinished patch from being recorded twice.
+- **You have several loads aboard.** Keep them apart. If you don't lay the oldest hot mix first, name
+  the load, and wait for the clerk if it isn't entered yet. Otherwise your old mix is shown with the
+  fresh load's expiry.
+- **You have mix left over.** Record a discard or a handover. A discard takes the oldest mix, cold or
+  hot, unless you name a load.
+- **You're about to send a weight.** Check it, because entries are final. A load that was entered too
+  large can only be written off as a discard, and a discard can't be undone.
+- **You're partway through a patch.** Record it before you ask for a schedule or offers. Until then
+  they allow its whole time again, so they may skip it and offer you the mix that you're laying.
+- **A stop is skipped.** No mix is kept for it, so get more mix or give it up.
+- **A hole is too large for one load.** Enter it as several. It's skipped if it needs more than a
+  truck holds, or than can be laid before a load cools (about 3,200 kg).
+- **A truck is full of mix that's nearly cold.** Discard that before you ask for a load's size, which
+  only counts on the room of mix that has expired.
 
 ## How it estimates
 - **Life.** Mix cools toward the air's temperature with a time constant of 7 hours, and expires at
