@@ -100,6 +100,14 @@ def largest_numbers(clerk, dispatcher):
     assert len(call(crew, f"{path}/offers?{HERE}")["offers"]) == 20
     assert len(call(crew, f"{path}/patches", {"hole_id": hole, "kg": 100_000})["parts"]) == 100
 
+    # A late share of a whole truck's cold mix, which has to be named.
+    yesterday = time.strftime("%Y-%m-%dT%H:%M:%SZ", time.gmtime(time.time() - 20 * 3600))
+    cold = call(clerk, f"{path}/loads", {"kg": 100_000, "mix_c": 200, "air_c": 60, "loaded_at": yesterday})
+    share = {"hole_id": hole, "kg": 100_000, "is_finished": False}
+    assert call(crew, f"{path}/patches", share, allowed=(409,))["code"] == "cold_mix"
+    assert call(crew, f"{path}/patches", {**share, "load_id": cold["id"]})["cold_kg"] == 100_000
+    assert call(crew, f"/holes/{hole}")["laid_kg"] == 200_000
+
 
 settings = {**os.environ, "ADMIN_TOKEN": ADMIN, "PLANT_LAT": "45", "PLANT_LON": "7"}
 servers = [subprocess.Popen([os.environ["PROGRAM"]], env={**settings, "PORT": str(p)}) for p in PORTS]
