@@ -147,7 +147,8 @@ Account 1 has no token but `ADMIN_TOKEN`.
 
 **Only tested:** reading the right rows for those calculations and saving their results, the replies
 that show a truck, a schedule, a load's size or a balance, cooling, distances, the learned estimates,
-who may do what, and that an ended token changes nothing. The tests compare the server with a model
-that follows each kilogram, on every kind of entry that a clerk or a crew makes, and on each
-schedule, offer and load size. They also race crews against each other, lose replies and crash the
-server. Whether the estimates suit real roads hasn't been tested at all.
+whether a refusal is `cold_mix` or `not_enough_mix`, that a second finishing patch is refused, who
+may do what, and that an ended token changes nothing. The tests compare the server with a model that
+follows each kilogram, on every kind of entry that a clerk or a crew makes, and on each schedule,
+offer and load size. They also race crews against each other, lose replies and crash the server.
+Whether the estimates suit real roads hasn't been tested at all.
