@@ -10,8 +10,8 @@ There are none.
 4. Kilograms loaded equal those laid, handed over, discarded and still aboard. No truck gives up mix
    that it doesn't have.
 5. Two crews are never sent to the same hole.
-6. Only the clerk records loads, only dispatchers enter holes, and only a truck's own crew says what
-   became of its mix.
+6. Only the clerk records loads, only dispatchers enter holes, mark them urgent and make plans, and
+   only a truck's own crew says what became of its mix.
 7. A truck never carries more than its capacity, counting cold mix.
 8. A patched hole is never reopened or finished twice. Nothing about it changes but its total, which
    is always what came off trucks for it. A withdrawn one is never reopened.
@@ -19,6 +19,12 @@ There are none.
    that had already begun.
 10. A patch never counts against cold mix unless we name that load.
 11. Laying mix in a hole without finishing it never raises what it needs.
+12. If a truck takes the load that a plan gives and leaves as planned, its schedule skips none of the
+    stops that the plan added.
+13. An urgent hole never loses its place to an ordinary one that the same plan adds. One that's left
+    free fitted no truck before the first ordinary hole was added.
+14. A plan only adds free holes, and is saved whole or not at all. It never removes or reorders a
+    stop, whatever happens at the same moment.
 
 ## Other rules
 - Mix is cold from the very moment that it expires, so work has to end before that.
@@ -42,8 +48,14 @@ There are none.
 - Cold mix takes up room until it's discarded. A load or a handover that doesn't fit is refused.
 - A hole is small under 50 reported kg, medium under 200, and otherwise large. Until a size has five
   patches, 150% stands in for each missing one.
-- An offer isn't reserved, and the offers in one reply are alternatives. A tie in distance goes to
-  the hole that was entered first.
+- An offer isn't reserved, and the offers in one reply are alternatives. Among the urgent holes, and
+  among the others, a tie in distance goes to the hole that was entered first.
+- A hole keeps its urgency once it's patched or withdrawn. Changing it moves no stop.
+- A plan's reserve binds only the ordinary holes that it adds. It's counted back from the fresh load's
+  expiry, even if the truck has mix that lasts longer, or needs no load.
+- A plan compares distances in whole meters, rounded up, as its visits show them.
+- A preview reserves nothing, so the plan may differ if holes, stops, mix or estimates have changed.
+  It's another request than the plan, so the two can't share an `Idempotency-Key`.
 - Stops are visited in the order that they were added. They stay until they're patched, withdrawn,
   removed or given up, even overnight. A hole has to leave one truck's list before it joins another's.
 - No mix is kept for a skipped stop. It stays on the truck's list, and the mix is offered elsewhere.
