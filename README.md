@@ -48,7 +48,8 @@ Weights are whole kilograms, times are RFC 3339, and `?` marks a field that may 
 | | `POST /accounts`, `GET /accounts` | `name`, `role` (`clerk`, `dispatcher`, `crew` or `admin`), and a crew's `truck_id` |
 | | `POST /accounts/:id/token` | Gives a new token, and ends the last one. Account 1's is `ADMIN_TOKEN`, so change that instead |
 | Clerk | `POST /trucks/:truck/loads` | `kg`, `mix_c`, `air_c`, `loaded_at?` (in the last 24 hours) |
-| Dispatcher | `POST /holes` | `address`, `place`, `size` (up to 20 m a side and 1 m deep) |
+| Dispatcher | `POST /holes` | `address`, `place`, `size` (up to 20 m a side and 1 m deep), `is_urgent?` |
+| | `POST /holes/:id/urgency` | `is_urgent`, for an open hole |
 | | `POST /holes/:id/withdraw` | For a duplicate or a mistake |
 | | `POST /trucks/:truck/stops` | `hole_id`, which becomes the truck's last stop |
 | | `DELETE /trucks/:truck/stops/:hole` | Frees the hole |
@@ -142,8 +143,8 @@ so they don't rule out a panic, which would fail that request.
 is never negative. What a hole took is what came off trucks for it. A load and its expiry never
 change, nor does a record of what became of it. No truck carries more than its capacity. A hole is
 the stop of at most one truck, and only while it's open. Nothing about a patched hole changes but
-its total. A withdrawn one is never reopened, and its withdrawal stays on record if it's patched.
-Account 1 has no token but `ADMIN_TOKEN`.
+its total. A withdrawn one is never reopened, its urgency never changes, and its withdrawal stays on
+record if it's patched. Account 1 has no token but `ADMIN_TOKEN`.
 
 **Only tested:** reading the right rows for those calculations and saving their results, the replies
 that show a truck, a schedule, a load's size or a balance, cooling, distances, the learned estimates,

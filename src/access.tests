@@ -13,7 +13,7 @@ fn allowed(method: Str, path: Str) -> List<Text> {
   match "{method} {path}" {
     "GET /accounts" | "POST /accounts" | "POST /accounts/:id/token" | "POST /trucks" => ["admin"]
     "POST /trucks/:truck/loads" => ["clerk"]
-    "POST /holes" | "POST /holes/:id/withdraw" => ["dispatcher"]
+    "POST /holes" | "POST /holes/:id/withdraw" | "POST /holes/:id/urgency" => ["dispatcher"]
     "POST /trucks/:truck/stops" | "DELETE /trucks/:truck/stops/:hole" => ["dispatcher"]
     "POST /trucks/:truck/patches" | "POST /trucks/:truck/handovers"
       | "POST /trucks/:truck/discards" => ["crew"]
@@ -90,6 +90,7 @@ fn work_a_day(name: Str) -> Customer {
   (crew, other) = (new_crew(name, capacity_kg: 600), new_crew("{name}'s second"))
   holes = List.filled_by(5, km => scenes.report(dispatcher, 60, km).int_at("id"))
 
+  _ = scenes.set_urgency(dispatcher, holes[4], is_urgent: true)
   for hole in holes[..3] { _ = scenes.assign(dispatcher, crew.truck, hole) }
   _ = dispatcher.delete("/trucks/{crew.truck}/stops/{holes[2]}")
   _ = clerk.get("/trucks/{crew.truck}/load-size?mix_c=160&air_c=10")

@@ -215,5 +215,11 @@ pub Migrations is db.Schema {
           = (old.patched_after_withdrawal or (old.status = 'withdrawn' and new.status = 'patched'))
         """,
     ),
+    db.step("mark_urgent_holes", "alter table hole add is_urgent boolean not null default false"),
+    db_rules.on_update(
+      "closed_hole_keeps_its_urgency",
+      "hole",
+      "old.status = 'open' or new.is_urgent = old.is_urgent",
+    ),
   ]
 }

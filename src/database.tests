@@ -166,6 +166,26 @@ test "the database refuses to reopen a withdrawn hole, or to make it a stop" {
   })
 }
 
+test "the database refuses to change the urgency of a hole that's patched or withdrawn" {
+  scenes.with_city(city => {
+    city.load(500)
+    expect city.crew.patch(city.add_hole(reported_kg: 60), kg: 90).status() == 201
+    _ = city.dispatcher.post("/holes/{city.add_hole(reported_kg: 60)}/withdraw", "")
+
+    rule = "closed_hole_keeps_its_urgency"
+    expect is_refused("update hole set is_urgent = true where id = 2", by: rule)
+    expect is_refused(
+      """
+        with less as (update lot set kg = kg - 5),
+          more as (update hole set laid_kg = laid_kg + 5, is_urgent = true where id = 1)
+        insert into movement (load_id, truck_id, fate, kg, recorded_at, hole_id)
+        values (1, 1, 'laid', 5, now(), 1)
+        """,
+      by: rule,
+    )
+  })
+}
+
 test "the database refuses to forget that a hole was withdrawn" {
   scenes.with_city(city => {
     hole = city.add_hole(reported_kg: 60)
@@ -238,6 +258,27 @@ test "after an upgrade, an old patched hole takes a late share, and an old withd
       expect crew.patch(2, kg: 300).status() == 201
       expect scenes.ints_in(scenes.admin().get("/holes"), "items", "laid_kg") == [100, 300]
       expect scenes.admin().get("/estimates").int_at("medium.patches") == 1
+    },
+  )
+}
+
+test "after an upgrade, no old hole is urgent, and an open one can be made so" {
+  test_db.run(
+    main.main,
+    Migrations.steps[..29],  // Those before mark_urgent_holes.
+    settings: ["PLANT_LAT=45", "PLANT_LON=7"],
+    inserts: [
+      """
+        insert into hole (address, lat, lon, length_cm, width_cm, depth_cm, reported_kg, reported_at,
+          status, patched_at)
+        values ('Mill Road', 45, 7, 100, 50, 5, 60, '2027-02-01', 'open', null),
+          ('Mill Road', 45, 7, 100, 50, 5, 60, '2027-02-01', 'patched', '2027-02-01')
+        """,
+    ],
+    () => {
+      dispatcher = new_user("dan", "dispatcher")
+      expect dispatcher.get("/holes/{each(1, 2)}").json_at("is_urgent") == "false"
+      expect scenes.set_urgency(dispatcher, 1, is_urgent: true).json_at("is_urgent") == "true"
     },
   )
 }

@@ -17,6 +17,7 @@ pub fn add_routes(edit router: http.Router<Identity>) {
   router.read("GET /holes", list_holes)
   router.query("GET /holes/:id", show_hole)
   router.change("POST /holes/:id/withdraw", withdraw_hole)
+  router.change("POST /holes/:id/urgency", change_urgency)
 }
 
 pub type Status = open | patched | withdrawn
@@ -31,6 +32,7 @@ pub data Hole is Json, Row {
   reported_kg: ReportedKg,
   reported_at: Moment,
   status: Status,
+  is_urgent: Bool,
   truck_id: Int?,  // The truck that has it as a stop.
   laid_kg: Int,
   patched_at: Moment?,
@@ -38,16 +40,22 @@ pub data Hole is Json, Row {
 
 pub fn find(edit tx: Tx, id: Int) -> Hole { error.found(tx.find<Hole>(access.holes(), id)) }
 
+pub fn require_open(hole: Hole) {
+  if hole.status != :open {
+    fail error.conflict("That hole isn't open.", code: "not_open")
+  }
+}
+
 type Address = Text where 1 <= it.char_count() <= 200
-data NewHole is Json { address: Address, place: Place, size: RoughSize }
+data NewHole is Json { address: Address, place: Place, size: RoughSize, is_urgent: Bool = false }
 
 fn report_hole(dispatcher: Dispatcher, edit tx: Tx, new: NewHole) -> Created<Hole> {
-  NewHole { address, place, size } = new
+  NewHole { address, place, size, is_urgent } = new
   Created(row.required(tx.execute_one<Hole>("""
     insert into {dispatcher.holes()}
-      (address, lat, lon, length_cm, width_cm, depth_cm, reported_kg, reported_at)
+      (address, lat, lon, length_cm, width_cm, depth_cm, reported_kg, reported_at, is_urgent)
     values ({address}, {place.lat}, {place.lon}, {size.length_cm}, {size.width_cm}, {size.depth_cm},
-      {size.reported_kg()}, {Clock.now()})
+      {size.reported_kg()}, {Clock.now()}, {is_urgent})
     returning *
     """)))
 }
@@ -72,4 +80,15 @@ fn withdraw_hole(dispatcher: Dispatcher, edit tx: Tx, id: Int) -> Hole {
     update {dispatcher.holes()} set status = 'withdrawn', truck_id = null, stop_number = null
     where id = {id} returning *
     """))
+}
+
+data Urgency is Json { is_urgent: Bool }
+
+fn change_urgency(dispatcher: Dispatcher, edit tx: Tx, id: Int, new: Urgency) -> Hole {
+  require_open(find(edit tx, id))
+  row.required(
+    tx.execute_one<Hole>(
+      "update {dispatcher.holes()} set is_urgent = {new.is_urgent} where id = {id} returning *"
+    )
+  )
 }

@@ -12,8 +12,8 @@
 //    access.tests tries each route as each role.
 // 7. A truck isn't overfilled. Handlers refuse that by `require_room`, and `truck_has_room` guards
 //    it.
-// 8. A closed hole stays closed. `patched_hole_only_gains_mix` and `hole_is_not_reopened` guard
-//    that, and `hole_adds_up` guards its total.
+// 8. A closed hole stays closed. `patched_hole_only_gains_mix`, `hole_is_not_reopened` and
+//    `closed_hole_keeps_its_urgency` guard that, and `hole_adds_up` guards its total.
 // 9. An ended token changes nothing. Each caller that may write checks its token again in the
 //    transaction, by `require_role`, and access.tests tries that on each route.
 //    `first_admin_has_no_token` keeps account 1 from having two.

@@ -22,10 +22,7 @@ pub fn of_truck(edit tx: Tx, truck: Int) -> List<Hole> {
 }
 
 pub fn require_free(hole: Hole) {
-  if hole.status != :open {
-    fail error.conflict("That hole isn't open.", code: "not_open")
-  }
-
+  holes.require_open(hole)
   if hole.truck_id is not none {
     fail error.conflict("A truck already has that hole.", code: "taken")
   }
