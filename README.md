@@ -61,7 +61,7 @@ Weights are whole kilograms, times are RFC 3339, and `?` marks a field that may 
 | Anyone signed in | `GET /trucks/:truck` | Its usable and cold mix, and when each load expires |
 | | `GET /trucks/:truck/load-size?mix_c=&air_c=` | The load for its stops, now or at `leaves_at?` (in the next 7 days) |
 | | `GET /trucks/:truck/schedule?lat=&lon=` | When it would finish each stop, and which it has to skip |
-| | `GET /trucks/:truck/offers?lat=&lon=` | Up to 20 extra holes within 5 km of where its schedule ends, nearest first |
+| | `GET /trucks/:truck/offers?lat=&lon=` | Up to 20 extra holes within 5 km of where its schedule ends: urgent ones first, then nearest first. Each has its hole's `is_urgent`, `address` and `place` |
 | | `GET /trucks/:truck/stops`, `GET /holes/:id` | Holes, with their addresses |
 | | `GET /balance`, `GET /trucks/:truck/balance` | Loaded + received = laid + handed over + discarded + aboard |
 | | `GET /loads/:id` | Where each kilogram of a load went |
@@ -115,8 +115,8 @@ Send an `Idempotency-Key` header with a write, so that a retry isn't recorded tw
   skipped exactly if the mix wouldn't last for it and for the visits before it.
 - A hole can be offered exactly if it's within 5 km of where the schedule ends, and the mix that's
   still hot when its work ends is enough for it, with every scheduled visit served too. No mix is
-  kept for a skipped stop. The list has the 20 nearest of those holes, in order, or all of them if
-  there are fewer.
+  kept for a skipped stop. The list has the first 20 of those holes, urgent ones first and then by
+  distance, or all of them if there are fewer.
 - If a schedule's first patch takes what it needs and is recorded when it was due to end, without
   naming a load, there's hot mix for it, and it leaves enough for each later visit.
 - A load is sized for just the stops that the truck would make if it were filled up. It's the least

@@ -74,6 +74,7 @@ data ModelHole {
   laid: Int = 0,
   patched_at: Moment? = none,
   was_withdrawn: Bool = false,
+  is_urgent: Bool = false,
 }
 
 data Model { now: Moment, trucks: List<ModelTruck>, holes: List<ModelHole>, loads: Int = 0 }
@@ -118,6 +119,8 @@ fn Model.refusal_of(self, hole: Int) -> Str? {
   if @holes[hole - 1].status != :open { return "not_open" }
   if @trucks.any(truck => truck.stops.has(hole)) { "taken" } else { none }
 }
+
+fn Model.is_urgent(self, hole: Int) -> Bool { @holes[hole - 1].is_urgent }
 
 fn Model.drop_stop(edit self, hole: Int) {
   for edit truck in @trucks { truck.stops.retain(stop => stop != hole) }
@@ -177,12 +180,14 @@ fn Model.schedule(self, t: Int) -> Drive { @drive(t, @trucks[t].spot, @trucks[t]
 
 fn Model.offers(self, t: Int) -> List<Call> {
   drive = @schedule(t)
-  List
+  nearest_first = List
     .filled_by(sites.size, i => i + 1)
     .filter(hole => @refusal_of(hole) is none)
     .filter_map(hole => @next_call(drive, hole))
     .filter(call => call.meters <= 5000)
     .sorted_by(call => call.meters)
+  nearest_first.filter(call => @is_urgent(call.hole))
+    + nearest_first.filter(call => not @is_urgent(call.hole))
 }
 
 fn Model.fresh(self, batch: Batch, kg: Int) -> List<Kilogram> {
@@ -209,6 +214,7 @@ type Action =
   | unassign(Which, HoleId)
   | give_up(Which, HoleId)
   | withdraw(HoleId)
+  | set_urgency(HoleId, Bool)
   | drive_to(Which, HoleId)
   | pass(Tens)
   | crash
@@ -362,6 +368,11 @@ fn Model.act(edit self, action: Action, city: City, crews: [TestCrew]) {
       @holes[hole - 1].was_withdrawn = true
       @drop_stop(hole)
     }
+    :set_urgency(hole, is_urgent) => {
+      reply = scenes.set_urgency(city.dispatcher, hole, is_urgent)
+      not_open: Str? = if @holes[hole - 1].status == :open { none } else { "not_open" }
+      if agreed(reply, not_open, done_status: 200) { @holes[hole - 1].is_urgent = is_urgent }
+    }
     :drive_to(t, hole) => @trucks[t].spot = sites[hole - 1].spot
     :pass(n) => @now += 10m * n
     :crash => {
@@ -460,6 +471,7 @@ fn Model.compare_holes(self) {
   expect ints_in(shown, "items", "laid_kg") == @holes.map(hole => hole.laid)
   for i, hole in @holes {
     expect shown.text_at("items.{i}.status") == hole.status.name
+    expect shown.json_at("items.{i}.is_urgent") == "{hole.is_urgent}"
     if hole.patched_at is some(at) {
       expect moment_at(shown, "items.{i}.patched_at").round_down(200ms) == at
     }
@@ -545,6 +557,8 @@ test "the server agrees with the model through a long day" {
   set_time_limit(2m)
   play([
     :patch_part(0, 2, 1, 1),
+    :set_urgency(6, true),
+    :set_urgency(3, true),
     :hand_over(0, 3, none),
     :load(1, 4, :late),
     :accept(1, 3),
@@ -560,6 +574,8 @@ test "the server agrees with the model through a long day" {
     :withdraw(4),
     :withdraw(1),
     :assign(0, 4),
+    :set_urgency(4, true),
+    :set_urgency(3, false),
     :patch_part(1, 4, 1, none),
     :crash,
     :load(0, 8, :summery),

@@ -1,6 +1,7 @@
 // Looking ahead for a truck. This gives the stored facts to the rules in schedule.stet and
 // sizing.stet.
 import error
+import format { Flat }
 import json { Json }
 import settings
 import sql { Row }
@@ -12,7 +13,7 @@ import ./estimates
 import ./holes { Hole }
 import ./mix { AirCelsius, MixCelsius }
 import ./needs { Estimator, ReportedKg }
-import ./schedule { Job, Schedule, Visit }
+import ./schedule { Job, Offer, Schedule, Visit }
 import ./sizing { Departure }
 import ./stops
 import ./travel { Place }
@@ -30,6 +31,7 @@ fn job_for(hole: Hole, estimator: Estimator) -> Job {
     hole_id: hole.id.value,
     place: hole.place,
     need_kg: estimator.need_kg(hole.reported_kg, hole.laid_kg),
+    is_urgent: hole.is_urgent,
   }
 }
 
@@ -78,28 +80,53 @@ data Position is http.Query { lat: travel.Latitude, lon: travel.Longitude }
 
 fn Position.place(self) -> Place { Place { lat: @lat, lon: @lon } }
 
-data FreeHole is Row { id: Int, place: Place, reported_kg: ReportedKg, laid_kg: Int }
+data FreeHole is Row {
+  id: Int,
+  place: Place,
+  reported_kg: ReportedKg,
+  laid_kg: Int,
+  is_urgent: Bool,
+}
 
 // The open holes that no truck has. The band of latitude only saves reading those that are far off.
 fn free_jobs_around(edit tx: Tx, place: Place, estimator: Estimator) -> List<Job> {
   span = travel.degrees_spanning(schedule.nearby_m)
   free = tx.all<FreeHole>("""
-    select id, lat, lon, reported_kg, laid_kg from {access.holes()}
+    select id, lat, lon, reported_kg, laid_kg, is_urgent from {access.holes()}
     where status = 'open' and truck_id is null and lat between {place.lat - span} and {place.lat + span}
     """)
   free.map(hole => Job {
     hole_id: hole.id,
     place: hole.place,
     need_kg: estimator.need_kg(hole.reported_kg, hole.laid_kg),
+    is_urgent: hole.is_urgent,
   })
 }
 
-data Offers is Json { spare_kg: Int, offers: List<Visit> }
+data OfferView is Json { visit: Flat<Visit>, is_urgent: Bool, address: Text, place: Place }
+data Offers is Json { spare_kg: Int, offers: List<OfferView> }
+
+// Addresses are read only for the few holes that are listed.
+fn with_addresses(edit tx: Tx, offers: [Offer]) -> List<OfferView> {
+  ids = offers.map(offer => offer.visit.hole_id)
+  listed = tx.all<Hole>("select * from {access.holes()} where id = any({ids})")
+  offers.map(offer => {
+    hole = listed.first_where(each => each.id.value == offer.visit.hole_id)
+      else panic("it was just read, in the same snapshot")
+    OfferView {
+      visit: Flat(offer.visit),
+      is_urgent: offer.is_urgent,
+      address: hole.address,
+      place: hole.place,
+    }
+  })
+}
 
 fn list_offers(_: SignedIn<Identity>, edit tx: Tx, truck: Int, here: Position) -> Offers {
   claim if succeeds {
     last Schedule.offers(planned, _) returned offers
-      and result.offers == offers
+      and result.offers.map(shown => Offer { visit: shown.visit.value, is_urgent: shown.is_urgent })
+        == offers
       and is_schedule_from(planned, truck, Place { lat: here.lat, lon: here.lon })
   }
 
@@ -107,7 +134,7 @@ fn list_offers(_: SignedIn<Identity>, edit tx: Tx, truck: Int, here: Position) -
   estimator = estimates.current(edit tx)
   planned = schedule_from(edit tx, truck, here.place(), estimator)
   jobs = free_jobs_around(edit tx, planned.place, estimator)
-  Offers { spare_kg: planned.spare_kg, offers: planned.offers(jobs) }
+  Offers { spare_kg: planned.spare_kg, offers: with_addresses(edit tx, planned.offers(jobs)) }
 }
 
 // An offer isn't stored or reserved. The mix has cooled since it was shown, so it's judged again.

@@ -2,7 +2,7 @@ import keys
 import tasks
 import time
 import server/scenarios { kill, start, wait }
-import ./scenes { assign, ints_in, with_city }
+import ./scenes { assign, enter, ints_in, with_city }
 
 with scenarios
 with Keys, keys.KeyChecks = scenes.secrets()
@@ -46,6 +46,28 @@ test "a crew is offered the free holes nearby that it has the mix for, nearest f
     expect city.crew.offered() == [near, far]
     expect [3, 4, 5, 6].map(hole => city.crew.accept(hole).text_at("code"))
       == ["not_offered", "not_offered", "taken", "not_open"]
+  })
+}
+
+test "an urgent hole that can be offered is listed before 20 that are nearer" {
+  with_city(city => {
+    (dispatcher, crew) = (city.dispatcher, city.crew)
+    city.load(200)
+    nearer = List.filled_by(21, _ => enter(dispatcher))
+    urgent = enter(dispatcher, north: 2, is_urgent: true)
+    _too_far = enter(dispatcher, north: 5, is_urgent: true)
+    _too_large = enter(dispatcher, length_cm: 500, depth_cm: 5, is_urgent: true)
+    expect crew.offered() == [urgent] + nearer[..19]
+
+    listed = crew.get_at("offers", km_north: 0)
+    expect [0, 1].map(
+      i => ["is_urgent", "address", "place"]
+        .map(field => listed.json_at("offers.{i}.{field}"))
+        .join(" ")
+    ) == [`true "2 North Road" {"lat":45.02,"lon":7}`, `false "0 North Road" {"lat":45,"lon":7}`]
+
+    _ = scenes.set_urgency(dispatcher, urgent, is_urgent: false)
+    expect crew.offered() == nearer[..20]
   })
 }
 

@@ -4,7 +4,7 @@ import ./mix { Lot, hot_kg }
 import ./needs { NeedKg }
 import ./travel { Meters, Place }
 
-pub data Job { hole_id: Int, place: Place, need_kg: NeedKg }
+pub data Job { hole_id: Int, place: Place, need_kg: NeedKg, is_urgent: Bool }
 
 // `distance_m` is from the visit before, in a straight line.
 pub data Visit is Json { hole_id: Int, need_kg: NeedKg, distance_m: Meters, finishes_at: Moment }
@@ -189,36 +189,49 @@ spec fn is_safe(schedule: Schedule, offer: Visit, job: Job) -> Bool {
 
 const most_offers = 20
 
-// Nearest first. They're alternatives, so taking one may rule out the others.
-pub fn Schedule.offers(self, jobs: [Job]) -> List<Visit> {
+pub data Offer { visit: Visit, is_urgent: Bool }
+
+// Urgent holes first, and then nearest first. They're alternatives, so taking one may rule out the
+// others.
+pub fn Schedule.offers(self, jobs: [Job]) -> List<Offer> {
   claim every offer in result {
-    any job in jobs { @offer(job) == offer }
+    any job in jobs { @listing(job) == offer }
   }
 
   // No hole is listed twice, unless it's given twice.
   claim every offer in result {
-    result.count_of(offer) <= jobs.count(job => @offer(job) == offer)
+    result.count_of(offer) <= jobs.count(job => @listing(job) == offer)
   }
 
   // A hole that could be offered is left out only for 20 that come before it.
   claim result.size <= 20
   claim every job in jobs {
-    if @offer(job) is some(offer) and not result.has(offer) {
+    if @listing(job) is some(offer) and not result.has(offer) {
       result.size == 20 and every listed in result { is_in_order(listed, offer) }
     }
   }
 
   claim every i in 1..result.size { is_in_order(result[i - 1], result[i]) }
 
-  var offers = jobs.filter_map(job => @offer(job))
-  offers.sort_by(offer => (offer.distance_m, offer.hole_id))
+  var offers = jobs.filter_map(job => @listing(job))
+  offers.sort_by(offer => (not offer.is_urgent, offer.visit.distance_m, offer.visit.hole_id))
   offers.truncate(most_offers)
   offers
 }
 
-spec fn is_in_order(first: Visit, second: Visit) -> Bool {
-  first.distance_m < second.distance_m
-    or (first.distance_m == second.distance_m and first.hole_id <= second.hole_id)
+fn Schedule.listing(self, job: Job) -> Offer? {
+  claim match result {
+    some(offer) => @offer(job) == offer.visit and offer.is_urgent == job.is_urgent
+    none => @offer(job) is none
+  }
+
+  Offer { visit: try @offer(job), is_urgent: job.is_urgent }
+}
+
+spec fn is_in_order(first: Offer, second: Offer) -> Bool {
+  if first.is_urgent != second.is_urgent { return first.is_urgent }
+  (a, b) = (first.visit, second.visit)
+  a.distance_m < b.distance_m or (a.distance_m == b.distance_m and a.hole_id <= b.hole_id)
 }
 
 // ## Keeping to a schedule

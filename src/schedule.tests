@@ -5,12 +5,14 @@ fn minute(n: Int) -> Moment { Moment.epoch() + 1m * n }
 fn lot(kg: mix.Kg, expires: Int) -> Lot { Lot { load_id: 1, kg, expires_at: minute(expires) } }
 
 // It's at the depot, so 100 kg takes 15 minutes.
-fn job(hole_id: Int, need_kg: NeedKg) -> Job { Job { hole_id, place: depot, need_kg } }
+fn job(hole_id: Int, need_kg: NeedKg) -> Job {
+  Job { hole_id, place: depot, need_kg, is_urgent: false }
+}
 
 fn plan(lots: [Lot], jobs: [Job]) -> Schedule { Schedule(lots, depot, minute(0), jobs) }
 
 test "a visit takes its drive and its work" {
-  north = Job { hole_id: 1, place: Place { lat: 45.01, lon: 7.0 }, need_kg: 100 }
+  north = Job { ..job(1, 100), place: Place { lat: 45.01, lon: 7.0 } }
   planned = plan([lot(500, expires: 170)], [north, job(2, 200)])
   drive = 222_400ms  // 1,112 m at 18 km/h
   expect planned.visits.map(visit => visit.finishes_at)
@@ -39,5 +41,13 @@ test "old mix serves the early stops, and isn't counted on for the later ones" {
 test "the 20 nearest holes are offered, and a tie goes to the one that was reported first" {
   jobs = List.filled_by(30, i => job(30 - i, 10))
   offers = plan([lot(500, expires: 170)], []).offers(jobs)
-  expect offers.map(offer => offer.hole_id) == List.filled_by(20, i => i + 1)
+  expect offers.map(offer => offer.visit.hole_id) == List.filled_by(20, i => i + 1)
+}
+
+test "urgent holes are offered first, and the nearest of them first" {
+  jobs = [(1, 45.0, false), (2, 45.02, true), (3, 45.01, true), (4, 45.01, true)].map(
+    ((id, lat, is_urgent)) => Job { ..job(id, 10), place: Place { lat, lon: 7.0 }, is_urgent }
+  )
+  offers = plan([lot(500, expires: 170)], []).offers(jobs)
+  expect offers.map(offer => offer.visit.hole_id) == [3, 4, 2, 1]
 }

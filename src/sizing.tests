@@ -8,7 +8,8 @@ fn lot(kg: Kg, expires: Int) -> Lot { Lot { load_id: 1, kg, expires_at: minute(e
 // lasts for the first three.
 fn size(aboard: [Lot], capacity_kg: Kg, stops: Size) -> (Int, List<Int>) {
   departure = Departure { plant, leaves_at: minute(0), fresh_expires_at: minute(50) }
-  jobs = List.filled_by(stops, i => Job { hole_id: i + 1, place: plant, need_kg: 100 })
+  jobs =
+    List.filled_by(stops, i => Job { hole_id: i + 1, place: plant, need_kg: 100, is_urgent: false })
   sized = size_load(aboard, capacity_kg, departure, jobs)
   (sized.load_kg, sized.skipped)
 }
@@ -41,7 +42,7 @@ test "a truck that takes the load can make just the visits that it was sized for
   fresh_life: Tens,
 ) {
   var lots = held.map(((kg, life)) => lot(kg * 10, expires: (life - 1) * 10))
-  jobs = needs.map(kg => Job { hole_id: kg, place: plant, need_kg: kg * 20 })
+  jobs = needs.map(kg => Job { hole_id: kg, place: plant, need_kg: kg * 20, is_urgent: false })
   departure = Departure { plant, leaves_at: minute(0), fresh_expires_at: minute(fresh_life * 10) }
   sized = size_load(lots, capacity * 100, departure, jobs)
 
