@@ -144,7 +144,13 @@ fn Schedule.spare_after(self, visit: Visit) -> Int? {
   if spare_kg < 0 { none } else { spare_kg }
 }
 
-fn Schedule.add(edit self, job: Job) {
+// The visit that `add` would make for this job, or none if it would be skipped.
+pub fn Schedule.next_visit(self, job: Job) -> Visit? {
+  visit = @visit_to(job)
+  if @spare_after(visit) is none { none } else { visit }
+}
+
+pub fn Schedule.add(edit self, job: Job) {
   claim @lots == old @lots and @start == old @start
 
   // A stop is skipped only if the mix wouldn't last for it.
@@ -171,8 +177,8 @@ pub fn Schedule.offer(self, job: Job) -> Visit? {
   claim (result is not none) == (extra.distance_m <= 5000 and lasts(@lots, @visits + [extra]))
   claim if result is some(offer) { offer == extra and is_safe(self, offer, job) }
 
-  visit = @visit_to(job)
-  if visit.distance_m <= nearby_m and @spare_after(visit) is not none { visit } else { none }
+  visit = try @next_visit(job)
+  if visit.distance_m <= nearby_m { visit } else { none }
 }
 
 // What would hurt a crew that takes an offer: to run out, to find the mix cold, or to have been

@@ -29,12 +29,7 @@ pub fn size_load(aboard: [Lot], capacity_kg: Kg, departure: Departure, jobs: [Jo
   claim result.discard_first_kg
     == aboard.sum(lot => if lot.expires_at <= departure.leaves_at { Int(lot.kg) } else { 0 })
 
-  usable_kg = mix.usable_kg(aboard, departure.leaves_at)
-  var full = copy aboard
-  if Kg.of(capacity_kg - usable_kg) is some(room) {
-    full.push(Lot { load_id: not_loaded_yet, kg: room, expires_at: departure.fresh_expires_at })
-  }
-
+  full = filled_up(aboard, capacity_kg, departure)
   planned = Schedule(full, departure.plant, departure.leaves_at, jobs)
   load_kg = shortfall(aboard, planned.visits)
   proof schedule.spare_mix_changes_nothing(
@@ -47,10 +42,20 @@ pub fn size_load(aboard: [Lot], capacity_kg: Kg, departure: Departure, jobs: [Jo
 
   LoadSize {
     load_kg,
-    discard_first_kg: mix.total_kg(aboard) - usable_kg,
+    discard_first_kg: mix.total_kg(aboard) - mix.usable_kg(aboard, departure.leaves_at),
     visits: planned.visits,
     skipped: planned.skipped,
   }
+}
+
+// What a truck would have if fresh mix took all the room that its hot mix leaves.
+pub fn filled_up(aboard: [Lot], capacity_kg: Kg, departure: Departure) -> List<Lot> {
+  var full = copy aboard
+  if Kg.of(capacity_kg - mix.usable_kg(aboard, departure.leaves_at)) is some(room) {
+    full.push(Lot { load_id: not_loaded_yet, kg: room, expires_at: departure.fresh_expires_at })
+  }
+
+  full
 }
 
 const not_loaded_yet = 0
