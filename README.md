@@ -53,6 +53,7 @@ Weights are whole kilograms, times are RFC 3339, and `?` marks a field that may 
 | | `POST /holes/:id/withdraw` | For a duplicate or a mistake |
 | | `POST /trucks/:truck/stops` | `hole_id`, which becomes the truck's last stop |
 | | `DELETE /trucks/:truck/stops/:hole` | Frees the hole |
+| | `POST /plans` | `truck_ids` (1 to 50), `mix_c`, `air_c`, `leaves_at?`, `reserve_minutes?` (0 to 120, or else 20), `is_preview?` |
 | The truck's crew | `POST /trucks/:truck/patches` | `hole_id`, `kg`, `load_id?`, `is_finished?` |
 | | `POST /trucks/:truck/handovers` | `to_truck_id`, `kg`, `load_id?` |
 | | `POST /trucks/:truck/discards` | `kg`, `load_id?` |

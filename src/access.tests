@@ -1,3 +1,4 @@
+import json
 import keys
 import tasks
 import server/access_test { Customer }
@@ -15,6 +16,7 @@ fn allowed(method: Str, path: Str) -> List<Text> {
     "POST /trucks/:truck/loads" => ["clerk"]
     "POST /holes" | "POST /holes/:id/withdraw" | "POST /holes/:id/urgency" => ["dispatcher"]
     "POST /trucks/:truck/stops" | "DELETE /trucks/:truck/stops/:hole" => ["dispatcher"]
+    "POST /plans" => ["dispatcher"]
     "POST /trucks/:truck/patches" | "POST /trucks/:truck/handovers"
       | "POST /trucks/:truck/discards" => ["crew"]
     "POST /trucks/:truck/offers/:hole/accept" | "POST /trucks/:truck/stops/:hole/give-up" => [
@@ -101,6 +103,9 @@ fn work_a_day(name: Str) -> Customer {
   _ = crew.accept(holes[3])
   _ = crew.hand_over(other.truck, kg: 50)
   _ = crew.discard(20)
+  plan =
+    json.object().put("truck_ids", [crew.truck, other.truck]).put("mix_c", 160).put("air_c", 10)
+  _ = dispatcher.post("/plans", plan.put("reserve_minutes", 120).finish())
   Customer { people: [admin(), dispatcher, clerk, crew.client, other.client] }
 }
 

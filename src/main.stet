@@ -1,6 +1,6 @@
 // A service that follows hot asphalt from the plant into potholes. Any number of copies can share
 // the database. database.stet has the tables, and access.stet says who may do what. mix, needs,
-// travel, schedule and sizing are the pure rules, and the other modules have the routes.
+// travel, schedule, sizing and fleet are the pure rules, and the other modules have the routes.
 //
 // What keeps each rule in NOTES.md:
 // 1, 2. An offer has the mix and the time. `Schedule.offer`'s claims say so, and those in
@@ -38,13 +38,15 @@ import ./loads
 import ./movements
 import ./patches
 import ./planning { Plant }
+import ./plans
 import ./stops
 import ./travel { Place }
 import ./trucks
 
-// A stop is appended only if a dispatcher assigns it, or a crew accepts it as an offer. This can't
-// see a statement that sets a hole's truck_id by itself.
+// A stop is appended only if a dispatcher assigns or plans it, or a crew accepts it as an offer.
+// This can't see a statement that sets a hole's truck_id by itself.
 claim never uses stops.append except [stops.assign_stop, planning.accept_offer]
+claim never uses stops.append_all except [plans.make_plan]
 
 fn add_routes(edit router: http.Router<Identity>) {
   accounts.add_routes(edit router)
@@ -57,6 +59,7 @@ fn add_routes(edit router: http.Router<Identity>) {
   estimates.add_routes(edit router)
   stops.add_routes(edit router)
   planning.add_routes(edit router)
+  plans.add_routes(edit router)
   router.health("/healthz", () => true)
 }
 

@@ -14,7 +14,7 @@ import ./holes { Hole }
 import ./mix { AirCelsius, MixCelsius }
 import ./needs { Estimator, ReportedKg }
 import ./schedule { Job, Offer, Schedule, Visit }
-import ./sizing { Departure }
+import ./sizing { Departure, LoadSize }
 import ./stops
 import ./travel { Place }
 import ./trucks
@@ -35,7 +35,7 @@ fn job_for(hole: Hole, estimator: Estimator) -> Job {
   }
 }
 
-fn jobs_of(edit tx: Tx, truck: Int, estimator: Estimator) -> List<Job> {
+pub fn jobs_of(edit tx: Tx, truck: Int, estimator: Estimator) -> List<Job> {
   stops.of_truck(edit tx, truck).map(hole => job_for(hole, estimator))
 }
 
@@ -88,12 +88,11 @@ data FreeHole is Row {
   is_urgent: Bool,
 }
 
-// The open holes that no truck has. The band of latitude only saves reading those that are far off.
-fn free_jobs_around(edit tx: Tx, place: Place, estimator: Estimator) -> List<Job> {
-  span = travel.degrees_spanning(schedule.nearby_m)
+// The open holes that no truck has, between two latitudes.
+pub fn free_jobs_between(edit tx: Tx, south: F64, north: F64, estimator: Estimator) -> List<Job> {
   free = tx.all<FreeHole>("""
     select id, lat, lon, reported_kg, laid_kg, is_urgent from {access.holes()}
-    where status = 'open' and truck_id is null and lat between {place.lat - span} and {place.lat + span}
+    where status = 'open' and truck_id is null and lat between {south} and {north}
     """)
   free.map(hole => Job {
     hole_id: hole.id,
@@ -133,7 +132,10 @@ fn list_offers(_: SignedIn<Identity>, edit tx: Tx, truck: Int, here: Position) -
   _ = trucks.find(edit tx, truck)
   estimator = estimates.current(edit tx)
   planned = schedule_from(edit tx, truck, here.place(), estimator)
-  jobs = free_jobs_around(edit tx, planned.place, estimator)
+
+  // The band of latitude only saves reading the holes that are far off.
+  (lat, span) = (planned.place.lat, travel.degrees_spanning(schedule.nearby_m))
+  jobs = free_jobs_between(edit tx, lat - span, lat + span, estimator)
   Offers { spare_kg: planned.spare_kg, offers: with_addresses(edit tx, planned.offers(jobs)) }
 }
 
@@ -167,12 +169,36 @@ pub data Plant { place: Place }
 // `leaves_at` is for planning ahead. The truck is taken to leave as it's loaded.
 data Loading is http.Query { mix_c: MixCelsius, air_c: AirCelsius, leaves_at: Moment? = none }
 
-data LoadSizeView is Json {
+pub fn departure_at(wanted: Moment?, mix_c: MixCelsius, air_c: AirCelsius) -> Departure {
+  now = Clock.now()
+  leaves_at = wanted else now
+  if not (now <= leaves_at <= now + 7 * 24h) {
+    fail error.with_field(error.bad_request("It has to be in the next 7 days."), "leaves_at")
+  }
+
+  Departure {
+    plant: settings.Given<Plant>.get().place,
+    leaves_at,
+    fresh_expires_at: leaves_at + mix.life(mix_c, air_c),
+  }
+}
+
+pub data LoadSizeView is Json {
   load_kg: Int,
   discard_first_kg: Int,
   expires_at: Moment,
   visits: List<Visit>,
   skipped_hole_ids: List<Int>,
+}
+
+pub fn LoadSizeView.of(sized: LoadSize, departure: Departure) -> LoadSizeView {
+  LoadSizeView {
+    load_kg: sized.load_kg,
+    discard_first_kg: sized.discard_first_kg,
+    expires_at: departure.fresh_expires_at,
+    visits: sized.visits,
+    skipped_hole_ids: sized.skipped,
+  }
 }
 
 fn show_load_size(
@@ -181,28 +207,10 @@ fn show_load_size(
   truck: Int,
   loading: Loading,
 ) -> LoadSizeView {
-  now = Clock.now()
-  leaves_at = loading.leaves_at else now
-  if not (now <= leaves_at <= now + 7 * 24h) {
-    fail error.with_field(error.bad_request("It has to be in the next 7 days."), "leaves_at")
-  }
-
+  departure = departure_at(loading.leaves_at, loading.mix_c, loading.air_c)
   capacity_kg = trucks.find(edit tx, truck).capacity_kg
   estimator = estimates.current(edit tx)
   jobs = jobs_of(edit tx, truck, estimator)
-  expires_at = leaves_at + mix.life(loading.mix_c, loading.air_c)
-  departure = Departure {
-    plant: settings.Given<Plant>.get().place,
-    leaves_at,
-    fresh_expires_at: expires_at,
-  }
-
   sized = sizing.size_load(trucks.lots_aboard(edit tx, truck), capacity_kg, departure, jobs)
-  LoadSizeView {
-    load_kg: sized.load_kg,
-    discard_first_kg: sized.discard_first_kg,
-    expires_at,
-    visits: sized.visits,
-    skipped_hole_ids: sized.skipped,
-  }
+  LoadSizeView.of(sized, departure)
 }

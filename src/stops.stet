@@ -36,15 +36,32 @@ pub fn append(
   hole: Hole,
 ) -> Hole {
   require_free(hole)
-  stop_number = row.required(
-    tx.one<Int>(
-      "select coalesce(max(stop_number), 0) + 1 from {access.holes()} where truck_id = {truck}"
-    )
-  )
+  stop_number = last_stop_number(edit tx, truck) + 1
   row.required(tx.execute_one<Hole>("""
     update {rows} set truck_id = {truck}, stop_number = {stop_number} where id = {hole.id}
     returning *
     """))
+}
+
+// Makes these holes the truck's last stops, in order. The caller has read that they're free, in
+// this transaction. It's one statement, since a plan adds up to 2,000 stops while others wait for
+// them.
+pub fn append_all(dispatcher: Dispatcher, edit tx: Tx, truck: Int, ids: [Int]) {
+  last = last_stop_number(edit tx, truck)
+  appended = tx.execute_and_count("""
+    update {dispatcher.holes()}
+    set truck_id = {truck}, stop_number = {last}::bigint + array_position({ids}::bigint[], id)
+    where id = any({ids}) and status = 'open' and truck_id is null
+    """)
+  if appended != ids.size { panic("a hole that isn't free was made a stop") }
+}
+
+fn last_stop_number(edit tx: Tx, truck: Int) -> Int {
+  row.required(
+    tx.one<Int>(
+      "select coalesce(max(stop_number), 0) from {access.holes()} where truck_id = {truck}"
+    )
+  )
 }
 
 fn remove(edit tx: Tx, rows: sql.Writable<Holes, sql.Everyone>, truck: Int, hole: Int) {

@@ -1,0 +1,63 @@
+// A dispatcher's plan for several trucks at once. This gives the stored facts to the rules in
+// fleet.stet, and saves the stops that they add.
+import format { Flat }
+import json { Json }
+import server/db { Tx }
+import server/http { Created }
+import server/verbs { Verbs }
+import ./access { Dispatcher, Identity }
+import ./estimates
+import ./fleet
+import ./mix { AirCelsius, MixCelsius }
+import ./needs { Estimator }
+import ./planning { LoadSizeView }
+import ./stops
+import ./trucks
+
+pub fn add_routes(edit router: http.Router<Identity>) { router.change("POST /plans", make_plan) }
+
+type TruckIds = List<Int>
+  where 1 <= it.size <= 50 and Set.of(it).size == it.size, "must be 1 to 50 different trucks"
+
+type ReserveMinutes = Int where 0 <= it <= 120
+
+data NewPlan is Json {
+  truck_ids: TruckIds,
+  mix_c: MixCelsius,
+  air_c: AirCelsius,
+  leaves_at: Moment?,
+  reserve_minutes: ReserveMinutes = 20,
+  is_preview: Bool = false,
+}
+
+data RouteView is Json { truck_id: Int, added_hole_ids: List<Int>, size: Flat<LoadSizeView> }
+data PlanView is Json { trucks: List<RouteView>, unserved_urgent_hole_ids: List<Int> }
+
+fn make_plan(dispatcher: Dispatcher, edit tx: Tx, new: NewPlan) -> Created<PlanView> {
+  departure = planning.departure_at(new.leaves_at, new.mix_c, new.air_c)
+  estimator = estimates.current(edit tx)
+  before = new.truck_ids.map(truck => read_truck(edit tx, truck, estimator))
+  free = planning.free_jobs_between(edit tx, -90.0, 90.0, estimator)
+  plan = fleet.plan(before, free, departure, 1m * new.reserve_minutes)
+
+  var shown = List<RouteView>()
+  for at, route in plan.routes {
+    (truck_id, added_hole_ids) = (new.truck_ids[at], route.added.map(job => job.hole_id))
+    if not new.is_preview {
+      stops.append_all(dispatcher, edit tx, truck_id, added_hole_ids)
+    }
+
+    size = Flat(LoadSizeView.of(route.load_size(), departure))
+    shown.push(RouteView { truck_id, added_hole_ids, size })
+  }
+
+  Created(PlanView { trucks: shown, unserved_urgent_hole_ids: plan.unserved_urgent() })
+}
+
+fn read_truck(edit tx: Tx, truck: Int, estimator: Estimator) -> fleet.Truck {
+  fleet.Truck {
+    capacity_kg: trucks.find(edit tx, truck).capacity_kg,
+    aboard: trucks.lots_aboard(edit tx, truck),
+    stops: planning.jobs_of(edit tx, truck, estimator),
+  }
+}

@@ -1,0 +1,157 @@
+import keys
+import server/scenarios { Reply, TestClient }
+import ./scenes { add_truck, assign, enter, ints_in, new_crew, stop_ids, with_city }
+
+with scenarios
+with Keys, keys.KeyChecks = scenes.secrets()
+
+// About ten minutes into a scene.
+const leaves_at: Str = "2027-03-01T09:10:00Z"
+
+fn plan(
+  client: TestClient,
+  truck_ids: [Int],
+  reserve_minutes: Int? = none,
+  is_preview: Bool = false,
+  at: Str = leaves_at,
+) -> Reply {
+  var body = json.object()
+    .put("truck_ids", truck_ids)
+    .put("mix_c", 160)
+    .put("air_c", 10)
+    .put("leaves_at", at)
+  if reserve_minutes is some(minutes) { body = body.put("reserve_minutes", minutes) }
+  if is_preview { body = body.put("is_preview", true) }
+  client.post("/plans", body.finish())
+}
+
+// The holes that were added to one of a plan's trucks, and its load.
+fn given(reply: Reply, at: Int = 0) -> (List<Int>, Int) {
+  expect reply.status() == 201
+  (
+    json.decode<List<Int>>(reply.json_at("trucks.{at}.added_hole_ids")),
+    reply.int_at("trucks.{at}.load_kg"),
+  )
+}
+
+test "a preview shows a plan, which fills a truck's time up to the reserve" {
+  with_city(city => {
+    (dispatcher, truck) = (city.dispatcher, city.crew.truck)
+    holes = List.filled_by(10, _ => enter(dispatcher))
+    preview = plan(dispatcher, [truck], is_preview: true)
+    expect given(preview) == (copy holes[..8], 1152) and stop_ids(truck) == []
+
+    made = plan(dispatcher, [truck])
+    expect made.status() == 201 and made.body == preview.body and stop_ids(truck) == holes[..8]
+    sized = city.clerk.get("/trucks/{truck}/load-size?mix_c=160&air_c=10&leaves_at={leaves_at}")
+    expect made.json_at("trucks.0")
+      == `{"truck_id":1,"added_hole_ids":[1,2,3,4,5,6,7,8],` + sized.body.trim_prefix("\{")
+    expect scenes.balance("/balance") == [0, 0, 0, 0, 0, 0]
+
+    expect given(plan(dispatcher, [truck])) == ([], 1152)
+    expect given(plan(dispatcher, [truck], reserve_minutes: 0)) == ([holes[8]], 1296)
+    expect stop_ids(truck) == holes[..9]
+  })
+}
+
+test "an ordinary hole may end just as the reserve begins, and an urgent one within it" {
+  with_city(city => {
+    (dispatcher, just_one) = (city.dispatcher, [city.crew.truck])
+    hole = enter(dispatcher, length_cm: 1500, depth_cm: 5)  // 145 minutes
+    expect given(plan(dispatcher, just_one, reserve_minutes: 25, is_preview: true))
+      == ([hole], 2700)
+    expect given(plan(dispatcher, just_one, reserve_minutes: 26, is_preview: true)) == ([], 0)
+
+    _ = scenes.set_urgency(dispatcher, hole, is_urgent: true)
+    expect given(plan(dispatcher, just_one, reserve_minutes: 26, is_preview: true))
+      == ([hole], 2700)
+  })
+}
+
+test "the reserve is 20 minutes unless the dispatcher says otherwise" {
+  with_city(city => {
+    _over = enter(city.dispatcher, length_cm: 778, depth_cm: 10)   // 150 minutes and 6 seconds
+    within = enter(city.dispatcher, length_cm: 1555, depth_cm: 5)  // 3 seconds under 150 minutes
+    expect given(plan(city.dispatcher, [city.crew.truck])) == ([within], 2799)
+  })
+}
+
+test "a truck gets the urgent hole, then the oldest, and then each time the nearest" {
+  with_city(city => {
+    [a, b, c] = [4, 1, 3].map(north => enter(city.dispatcher, north)) else panic("there are three")
+    d = enter(city.dispatcher, north: -2, is_urgent: true)
+    expect given(plan(city.dispatcher, [city.crew.truck])) == ([d, a, c, b], 576)
+    expect stop_ids(city.crew.truck) == [d, a, c, b]
+  })
+}
+
+test "two trucks share the holes, and a tie goes to the one that's listed first" {
+  with_city(city => {
+    both = [city.crew.truck, add_truck("B")]
+    [a, b, c, d, e] =
+      [3, -3, -2, 2, -1].map(north => enter(city.dispatcher, north)) else panic("there are five")
+    for listed in [copy both[..], both.reversed()] {
+      preview = plan(city.dispatcher, listed, is_preview: true)
+      expect ints_in(preview, "trucks", "truck_id") == listed
+      expect given(preview, 0) == ([a, d, e], 432) and given(preview, 1) == ([b, c], 288)
+    }
+  })
+}
+
+test "a plan goes by a truck's mix and stops, and names the urgent holes that it doesn't serve" {
+  with_city(city => {
+    (dispatcher, a, b) = (city.dispatcher, new_crew("A", capacity_kg: 500), city.crew)
+    _ = scenes.City { ..city, crew: a }.load_cold(100)
+    _ = scenes.load(city.clerk, a.truck, kg: 50)
+    (p, q) = (enter(dispatcher, length_cm: 500, depth_cm: 5, is_urgent: true), enter(dispatcher))
+    (u, w) = (enter(dispatcher, is_urgent: true), enter(dispatcher, is_urgent: true))
+    for (crew, hole) in [(a, p), (a, q), (b, u)] { _ = assign(dispatcher, crew.truck, hole) }
+    _ = dispatcher.post("/holes/{w}/withdraw", "")
+    v = enter(dispatcher, length_cm: 500, depth_cm: 5, is_urgent: true)
+    [r, s, t, _x] = List.filled_by(4, _ => enter(dispatcher)) else panic("there are four")
+    city.load(100)
+    expect b.patch(r, kg: 100, is_finished: false).status() == 201
+
+    made = plan(dispatcher, [a.truck])
+    expect given(made) == ([r, s, t], 430) and made.int_at("trucks.0.discard_first_kg") == 100
+    expect made.json_at("trucks.0.skipped_hole_ids") == "[{p}]"
+    expect made.json_at("unserved_urgent_hole_ids") == "[{p},{v}]"
+    expect stop_ids(a.truck) == [p, q, r, s, t] and stop_ids(b.truck) == [u]
+  })
+}
+
+test "a plan isn't limited to 5 km, and leaves now unless it says when" {
+  with_city(city => {
+    far = enter(city.dispatcher, north: 30)
+    made = city.dispatcher.post("/plans", `{"truck_ids":[1],"mix_c":160,"air_c":10}`)
+    expect given(made) == ([far], 144)
+    expect made.text_at("trucks.0.expires_at").starts_with("2027-03-01T11:50:")
+  })
+}
+
+test "a plan that's refused adds no stop" {
+  with_city(city => {
+    (dispatcher, truck) = (city.dispatcher, city.crew.truck)
+    _ = enter(dispatcher)
+    for (refused, field) in [
+      (plan(dispatcher, []), "truck_ids"),
+      (plan(dispatcher, List.filled_by(51, i => i + 1)), "truck_ids"),
+      (plan(dispatcher, [truck, truck]), "truck_ids"),
+      (plan(dispatcher, [truck], reserve_minutes: 121), "reserve_minutes"),
+      (plan(dispatcher, [truck], reserve_minutes: -1), "reserve_minutes"),
+      (plan(dispatcher, [truck], at: "2027-03-01T08:59:00Z"), "leaves_at"),
+      (plan(dispatcher, [truck], at: "9999-12-31T23:59:59Z"), "leaves_at"),
+    ] {
+      expect refused.status() == 400 and refused.text_at("field") == field
+    }
+
+    for is_preview in [false, true] {
+      expect plan(dispatcher, [truck, 99], is_preview: is_preview).status() == 404
+      for client in [city.clerk, city.crew.client] {
+        expect plan(client, [truck], is_preview: is_preview).status() == 403
+      }
+    }
+
+    expect stop_ids(truck) == []
+  })
+}
