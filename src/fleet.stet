@@ -2,6 +2,7 @@
 import ./mix { Kg, Lot }
 import ./schedule { Job, Schedule, Visit }
 import ./sizing { Departure, LoadSize }
+import ./travel { Meters, Point }
 
 // A truck as it is before the plan.
 pub data Truck { aboard: List<Lot>, capacity_kg: Kg, stops: List<Job> }
@@ -35,10 +36,12 @@ fn Route.add(edit self, job: Job) {
 }
 
 // The position of the hole that's nearest to its last visit, of those that fit. A tie goes to the
-// first.
-fn Route.nearest(self, jobs: [Job]) -> Int? {
-  var nearest: Int? = none, least_m = 0
+// first. `points` has each job's place, and saves measuring the distance to most of them.
+fn Route.nearest(self, jobs: [Job], points: [Point]) -> Int? {
+  here = @filled_up.place.point()
+  var nearest: Int? = none, least_m: Meters = 0
   for at, job in jobs {
+    if nearest is not none and here.is_surely_apart(points[at], least_m) { continue }
     visit = @fit(job) else continue
     if nearest is none or visit.distance_m < least_m {
       nearest = at
@@ -99,11 +102,14 @@ fn soonest(routes: [Route], job: Job) -> Int? {
 
 // Round 3. Returns the holes that fit no truck.
 fn give_nearest(edit routes: List<Route>, jobs: [Job]) -> List<Job> {
+  var left = copy jobs, points = jobs.map(job => job.place.point())
+
   // A truck that no hole fits is done, since holes are only taken away.
-  var left = copy jobs, working = List.filled_by(routes.size, at => at)
+  var working = List.filled_by(routes.size, at => at)
   while working.min_by(at => routes[at].filled_up.free_at) is some(next) {
-    if routes[next].nearest(left) is some(found) {
+    if routes[next].nearest(left, points) is some(found) {
       routes[next].add(left.remove(found))
+      _ = points.remove(found)
     } else {
       working.retain(at => at != next)
     }

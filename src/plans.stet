@@ -14,7 +14,10 @@ import ./planning { LoadSizeView }
 import ./stops
 import ./trucks
 
-pub fn add_routes(edit router: http.Router<Identity>) { router.change("POST /plans", make_plan) }
+pub fn add_routes(edit router: http.Router<Identity>) {
+  // A plan is worked out inside its transaction, where it can't pause for other requests.
+  router.with(http.Options { cpu: 5s }, group => group.change("POST /plans", make_plan))
+}
 
 type TruckIds = List<Int>
   where 1 <= it.size <= 50 and Set.of(it).size == it.size, "must be 1 to 50 different trucks"

@@ -28,3 +28,18 @@ pub fn drive_time(distance: Meters) -> Duration { 200ms * distance }
 
 // Two places that are within `distance` of each other differ by less than this in latitude.
 pub fn degrees_spanning(distance: Meters) -> F64 { F64(distance + 1) / 111_000.0 }
+
+// A place in meters from the Earth's center, for ruling out many places without trigonometry.
+pub type Point { x: F64, y: F64, z: F64 }
+
+pub fn Place.point(self) -> Point {
+  (lat, lon) = (@lat.to_radians(), @lon.to_radians())
+  from_axis = earth_radius_m * lat.cos()
+  Point { x: from_axis * lon.cos(), y: from_axis * lon.sin(), z: earth_radius_m * lat.sin() }
+}
+
+// If this is true, so is `distance(…) >= least`, since a tunnel is no longer than the way over it.
+pub fn Point.is_surely_apart(self, other: Point, least: Meters) -> Bool {
+  (x, y, z) = (@x - other.x, @y - other.y, @z - other.z)
+  x * x + y * y + z * z >= F64(least) * F64(least)
+}

@@ -27,3 +27,24 @@ test "a place at the edge of a distance's band of latitude is further off than t
     }
   }
 }
+
+type Offset = Int where -2000 <= it <= 2000  // In millionths of a degree.
+
+// A plan passes over such a hole without measuring the distance to it.
+test "two places are never surely further apart than their distance" (
+  a: Place,
+  far: Place,
+  north: Offset,
+  east: Offset,
+) {
+  near = Place {
+    lat: Latitude.of(a.lat + F64(north) / 1e6) else a.lat,
+    lon: Longitude.of(a.lon + F64(east) / 1e6) else a.lon,
+  }
+
+  for b in [near, far] {
+    expect not a.point().is_surely_apart(b.point(), distance(a, b) + 1)
+  }
+
+  expect a.point().is_surely_apart(near.point(), max(distance(a, near) - 2, 0))
+}

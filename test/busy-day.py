@@ -109,6 +109,45 @@ def largest_numbers(clerk, dispatcher):
     assert call(crew, f"/holes/{hole}")["laid_kg"] == 200_000
 
 
+def largest_plan(dispatcher):
+    """50 trucks among 10,000 open holes, with the longest-lived mix and no reserve."""
+    speck = {"length_cm": 1, "width_cm": 1, "depth_cm": 1}
+    with ThreadPoolExecutor(CREWS) as pool:
+        more = range(HOLES + CREWS * (LOAD_KG // PATCH_KG))
+        specks = list(pool.map(lambda n: report(dispatcher, n, speck), more))
+    urgent = sorted(specks[::50])
+    for hole in urgent:
+        call(dispatcher, f"/holes/{hole}/urgency", {"is_urgent": True})
+    trucks = [call(ADMIN, "/trucks", {"name": f"P{n}", "capacity_kg": 100_000})["id"] for n in range(150)]
+
+    def plan(n, **more):
+        body = {"truck_ids": trucks[n * 50 : n * 50 + 50], "mix_c": 200, "air_c": 60, "reserve_minutes": 0}
+        return call(dispatcher, "/plans", {**body, **more}, n)
+
+    tomorrow = time.strftime("%Y-%m-%dT%H:%M:%SZ", time.gmtime(time.time() + 20 * 3600))
+    preview = plan(0, leaves_at=tomorrow, is_preview=True)
+    began = time.monotonic()
+    first = plan(0, leaves_at=tomorrow)
+    assert time.monotonic() - began < 3
+    assert first == preview and first["unserved_urgent_hole_ids"] == []
+
+    # No truck has time for another hole, even a speck.
+    again = plan(0, leaves_at=tomorrow)
+    assert again["trucks"] == [{**truck, "added_hole_ids": []} for truck in first["trucks"]]
+
+    # Each copy now plans 50 other trucks at the same moment, while more holes are entered.
+    with ThreadPoolExecutor(4) as pool:
+        racing = [pool.submit(plan, n) for n in (1, 2)]
+        list(pool.map(lambda n: report(dispatcher, n, speck), range(500)))
+    added = []
+    for made in [first] + [each.result() for each in racing]:
+        for truck in made["trucks"]:
+            stops = call(dispatcher, f"/trucks/{truck['truck_id']}/stops")["stops"]
+            assert [stop["id"] for stop in stops] == truck["added_hole_ids"] != []
+            added += truck["added_hole_ids"]
+    assert len(set(added)) == len(added) and set(urgent) <= set(added)
+
+
 settings = {**os.environ, "ADMIN_TOKEN": ADMIN, "PLANT_LAT": "45", "PLANT_LON": "7"}
 servers = [subprocess.Popen([os.environ["PROGRAM"]], env={**settings, "PORT": str(p)}) for p in PORTS]
 try:
@@ -117,6 +156,7 @@ try:
     staff = sign_up("clerk"), sign_up("dispatcher")
     busy_day(*staff)
     largest_numbers(*staff)
+    largest_plan(staff[1])
 finally:
     for server in servers:
         server.terminate()
