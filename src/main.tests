@@ -180,9 +180,7 @@ fn Model.schedule(self, t: Int) -> Drive { @drive(t, @trucks[t].spot, @trucks[t]
 
 fn Model.offers(self, t: Int) -> List<Call> {
   drive = @schedule(t)
-  nearest_first = List
-    .filled_by(sites.size, i => i + 1)
-    .filter(hole => @refusal_of(hole) is none)
+  nearest_first = @free_holes()
     .filter_map(hole => @next_call(drive, hole))
     .filter(call => call.meters <= 5000)
     .sorted_by(call => call.meters)
@@ -195,6 +193,52 @@ fn Model.fresh(self, batch: Batch, kg: Int) -> List<Kilogram> {
   List.filled(kg, Kilogram { expires_at, load: @loads + 1 })
 }
 
+// ## Planning
+
+data Morning { listed: List<Int>, batch: Batch, reserve: Duration }
+
+// The drive that a load's size goes by.
+fn Model.filled_up(self, t: Int, batch: Batch) -> Drive {
+  hot = @trucks[t].aboard.filter(each => each.expires_at > @now)
+  @drive(t, plant, hot + @fresh(batch, capacity_kg - hot.size))
+}
+
+fn Model.free_holes(self) -> List<Int> {
+  List.filled_by(sites.size, i => i + 1).filter(hole => @refusal_of(hole) is none)
+}
+
+// The calls that a truck could make next, at those of the holes that fit it.
+fn Model.fitting(self, t: Int, holes: [Int], morning: Morning) -> List<Call> {
+  drive = @filled_up(t, morning.batch)
+  last_moment = @fresh(morning.batch, 1)[0].expires_at - morning.reserve
+  holes
+    .filter_map(hole => @next_call(drive, hole))
+    .filter(call => @is_urgent(call.hole) or call.done <= last_moment)
+}
+
+fn Model.give_to_soonest(edit self, hole: Int, morning: Morning) -> Bool {
+  bids = morning.listed.flat_map(t => @fitting(t, [hole], morning).map(call => (t, call.done)))
+  (winner, _) = bids.sorted_by(bid => bid.1).first() else return false
+  @trucks[winner].stops.push(hole)
+  true
+}
+
+fn Model.play_rounds(edit self, morning: Morning) {
+  for hole in @free_holes().filter(each => @is_urgent(each)) { _ = @give_to_soonest(hole, morning) }
+
+  var turns = morning.listed.size
+  for hole in @free_holes().filter(each => not @is_urgent(each)) {
+    if turns > 0 and @give_to_soonest(hole, morning) { turns -= 1 }
+  }
+
+  loop {
+    able = morning.listed.filter(t => not @fitting(t, @free_holes(), morning).is_empty())
+    next = able.sorted_by(t => @filled_up(t, morning.batch).time).first() else return
+    nearest = @fitting(next, @free_holes(), morning).sorted_by(call => call.meters)[0]
+    @trucks[next].stops.push(nearest.hole)
+  }
+}
+
 // ## Acting on both
 
 type Which = Int where 0 <= it <= 1
@@ -203,6 +247,9 @@ type LoadId = Int where 1 <= it <= 5
 type Thirties = Int where 1 <= it <= 8  // Of kilograms.
 type Tens = Int where 1 <= it <= 10     // Of minutes.
 
+// `first` is the truck that's listed first.
+data PlanRequest { first: Which, has_both: Bool, batch: Batch, reserve: Tens?, is_preview: Bool }
+
 type Action =
   | load(Which, Thirties, Batch)
   | patch(Which, HoleId, Thirties, LoadId?)
@@ -210,6 +257,7 @@ type Action =
   | hand_over(Which, Thirties, LoadId?)
   | discard(Which, Thirties, LoadId?)
   | assign(Which, HoleId)
+  | plan(PlanRequest)
   | accept(Which, HoleId)
   | unassign(Which, HoleId)
   | give_up(Which, HoleId)
@@ -339,6 +387,37 @@ fn Model.accept(edit self, t: Int, crew: TestCrew, hole: Int) {
   @trucks[t].stops.push(hole)
 }
 
+// It's for ten minutes from now.
+fn Model.plan(edit self, city: City, crews: [TestCrew], asked: PlanRequest) {
+  // A load that's planned can't be late.
+  batch = if asked.batch == :late { Batch.usual } else { asked.batch }
+  listed: List<Int> = if asked.has_both { [asked.first, 1 - asked.first] } else { [asked.first] }
+  reserve_minutes = (asked.reserve else 0) * 10
+  var later = Model { ..copy self, now: @now + 10m }
+  body = json.object()
+    .put("truck_ids", listed.map(t => crews[t].truck))
+    .put("mix_c", batch.mix_c)
+    .put("air_c", batch.air_c)
+    .put("leaves_at", later.now)
+    .put("reserve_minutes", reserve_minutes)
+    .put("is_preview", asked.is_preview)
+  reply = city.dispatcher.post("/plans", body.finish())
+  expect reply.status() == 201
+
+  later.play_rounds(Morning { listed, batch, reserve: 1m * reserve_minutes })
+  expect ints_in(reply, "trucks", "truck_id") == listed.map(t => crews[t].truck)
+  for at, t in listed {
+    added = later.trucks[t].stops[@trucks[t].stops.size..]
+    expect reply.json_at("trucks.{at}.added_hole_ids") == json.encode(added)
+    later.expect_load_size(reply, "trucks.{at}.", t, batch)
+  }
+
+  unserved = later.free_holes() + listed.flat_map(t => later.filled_up(t, batch).skipped)
+  expect reply.json_at("unserved_urgent_hole_ids")
+    == json.encode(unserved.filter(hole => @is_urgent(hole)).sorted())
+  if not asked.is_preview { @trucks = later.trucks }
+}
+
 fn Model.free_stop(edit self, t: Int, hole: Int, reply: Reply) {
   expect reply.status() == if @trucks[t].stops.has(hole) { 204 } else { 404 }
   @trucks[t].stops.retain(stop => stop != hole)
@@ -356,6 +435,7 @@ fn Model.act(edit self, action: Action, city: City, crews: [TestCrew]) {
       reply = scenes.assign(city.dispatcher, crews[t].truck, hole)
       if agreed(reply, @refusal_of(hole)) { @trucks[t].stops.push(hole) }
     }
+    :plan(asked) => @plan(city, crews, asked)
     :accept(t, hole) => @accept(t, crews[t], hole)
     :unassign(t, hole) => {
       @free_stop(t, hole, city.dispatcher.delete("/trucks/{crews[t].truck}/stops/{hole}"))
@@ -401,9 +481,9 @@ fn calls_in(reply: Reply, list: Str) -> List<Call> {
   List.filled_by(reply.int_at("{list}.size"), i => call_at(reply, "{list}.{i}."))
 }
 
-fn expect_drive(reply: Reply, drive: Drive) {
-  expect calls_in(reply, "visits") == drive.calls
-  expect reply.json_at("skipped_hole_ids") == json.encode(drive.skipped)
+fn expect_drive(reply: Reply, prefix: Str, drive: Drive) {
+  expect calls_in(reply, "{prefix}visits") == drive.calls
+  expect reply.json_at("{prefix}skipped_hole_ids") == json.encode(drive.skipped)
 }
 
 fn Model.compare_mix(self, t: Int, crew: TestCrew) {
@@ -443,7 +523,7 @@ fn Model.compare_plans(self, t: Int, crew: TestCrew) {
 
   @set_clock()
   planned = crew.get_at("schedule", here.north, here.east)
-  expect_drive(planned, drive)
+  expect_drive(planned, "", drive)
   expect planned.int_at("spare_kg") == hot_count(drive.aboard, drive.time)
 
   @set_clock()
@@ -452,16 +532,20 @@ fn Model.compare_plans(self, t: Int, crew: TestCrew) {
   expect offered.int_at("spare_kg") == hot_count(drive.aboard, drive.time)
 }
 
-// The load is for the stops that a full truck would make, and a kilogram less wouldn't do.
 fn Model.compare_load_size(self, t: Int, crew: TestCrew, batch: Batch) {
   @set_clock()
   sized = admin().get("/trucks/{crew.truck}/load-size?mix_c={batch.mix_c}&air_c={batch.air_c}")
-  hot = @trucks[t].aboard.filter(each => each.expires_at > @now)
-  full = @drive(t, plant, hot + @fresh(batch, capacity_kg - hot.size))
-  expect_drive(sized, full)
-  expect sized.int_at("discard_first_kg") == @trucks[t].aboard.size - hot.size
+  @expect_load_size(sized, "", t, batch)
+}
 
-  kg = sized.int_at("load_kg")
+// The load is for the stops that a full truck would make, and a kilogram less wouldn't do.
+fn Model.expect_load_size(self, sized: Reply, prefix: Str, t: Int, batch: Batch) {
+  hot = @trucks[t].aboard.filter(each => each.expires_at > @now)
+  full = @filled_up(t, batch)
+  expect_drive(sized, prefix, full)
+  expect sized.int_at("{prefix}discard_first_kg") == @trucks[t].aboard.size - hot.size
+
+  kg = sized.int_at("{prefix}load_kg")
   expect @drive(t, plant, hot + @fresh(batch, kg)).calls == full.calls
   expect kg == 0 or @drive(t, plant, hot + @fresh(batch, kg - 1)).calls != full.calls
 }
@@ -551,6 +635,17 @@ test "the server agrees with the model on one hole, in whatever order its entrie
   }))
 }
 
+type FewHoles = List<HoleId> where it.size <= 4
+
+// Nor do they often plan with several urgent holes.
+test "the server agrees with the model on a plan, whichever holes are urgent" (
+  urgent: FewHoles,
+  asked: PlanRequest,
+) {
+  set_time_limit(5m)
+  play(urgent.map(hole => Action.set_urgency(hole, true)) + [Action.plan(asked)])
+}
+
 // Generated runs are too short to learn much, so this one takes every kind of action, and patches
 // all five holes of one size.
 test "the server agrees with the model through a long day" {
@@ -598,6 +693,7 @@ test "the server agrees with the model through a long day" {
     :patch(0, 9, 3, none),
     :patch(0, 9, 1, none),
     :patch_part(0, 9, 1, none),
+    :plan(PlanRequest { first: 1, has_both: true, batch: :usual, reserve: 2, is_preview: false }),
     :pass(10),
     :discard(0, 3, none),
     :discard(1, 8, none),
