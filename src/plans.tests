@@ -1,4 +1,5 @@
 import keys
+import tasks
 import server/scenarios { Reply, TestClient }
 import ./scenes { add_truck, assign, enter, ints_in, new_crew, stop_ids, with_city }
 
@@ -153,5 +154,81 @@ test "a plan that's refused adds no stop" {
     }
 
     expect stop_ids(truck) == []
+  })
+}
+
+test "two plans and a crew's acceptance at once never share a hole" {
+  set_time_limit(5m)
+  with_city(city => {
+    (a, b, c) = (add_truck("A"), add_truck("B"), city.crew)
+    other = scenes.new_user("dora", "dispatcher")
+    holes = List.filled_by(10, _ => enter(city.dispatcher))
+    city.load(200)
+    (for_a, for_b, accepted) = simulate(
+      only: [],
+      () => tasks.all(
+        () => plan(city.dispatcher, [a]),
+        () => plan(other, [b]),
+        () => c.accept(holes[0]),
+      ),
+    )
+
+    expect accepted.status() == 201 or accepted.text_at("code") == "taken"
+    of_c: List<Int> = if accepted.status() == 201 { [holes[0]] } else { [] }
+    (of_a, of_b) = (given(for_a).0, given(for_b).0)
+    expect (of_a + of_b + of_c).sorted() == holes and max(of_a.size, of_b.size) == 8
+    expect stop_ids(a) == of_a and stop_ids(b) == of_b and stop_ids(c.truck) == of_c
+  })
+}
+
+test "two plans for one truck at once don't promise its time twice" {
+  set_time_limit(5m)
+  with_city(city => {
+    (dispatcher, truck) = (city.dispatcher, city.crew.truck)
+    holes = List.filled_by(3, _ => enter(dispatcher, length_cm: 500, depth_cm: 5))  // 55 minutes
+    _ = assign(dispatcher, truck, holes[2])
+    replies = simulate(only: [], () => tasks.map_index(2, _ => plan(dispatcher, [truck])))
+    expect replies.map(reply => given(reply)).sorted() == [([], 1800), ([holes[0]], 1800)]
+    expect stop_ids(truck) == [holes[2], holes[0]]
+  })
+}
+
+test "a plan that meets a withdrawal and an assignment leaves both standing" {
+  set_time_limit(5m)
+  with_city(city => {
+    (dispatcher, truck) = (city.dispatcher, city.crew.truck)
+    [dropped, kept] = List.filled_by(2, _ => enter(dispatcher)) else panic("there are two")
+    too_large = enter(dispatcher, length_cm: 2000, depth_cm: 10)
+    (made, withdrawn, assigned) = simulate(
+      only: [],
+      () => tasks.all(
+        () => plan(dispatcher, [truck]),
+        () => dispatcher.post("/holes/{dropped}/withdraw", ""),
+        () => assign(dispatcher, truck, too_large),
+      ),
+    )
+
+    expect withdrawn.status() == 200 and assigned.status() == 201
+    expect given(made) == ([kept], 144) or given(made) == ([dropped, kept], 288)
+    was_assigned_first = made.int_at("trucks.0.skipped_hole_ids.size") == 1
+    expect stop_ids(truck) == if was_assigned_first { [too_large, kept] } else { [kept, too_large] }
+  })
+}
+
+test "whatever fails, a plan is saved whole or not at all, and a retry gets it once" {
+  set_time_limit(5m)
+  with_city(city => {
+    both = [city.crew.truck, add_truck("B")]
+    for _ in 0..4 { _ = enter(city.dispatcher) }
+    dispatcher = city.dispatcher.with_header("idempotency-key", "monday")
+    at = "2027-03-02T06:00:00Z"
+    first = simulate(() => plan(dispatcher, both, at: at))
+
+    saved = both.map(truck => stop_ids(truck)).map(ids => json.encode(ids)).join(" ")
+    expect saved == "[1,3] [2,4]" or (saved == "[] []" and first.end is not :status(201))
+
+    again = plan(dispatcher, both, at: at)
+    expect given(again, 0) == ([1, 3], 288) and given(again, 1) == ([2, 4], 288)
+    expect stop_ids(both[0]) == [1, 3] and stop_ids(both[1]) == [2, 4]
   })
 }
