@@ -37,6 +37,15 @@ data RouteView is Json { truck_id: Int, added_hole_ids: List<Int>, size: Flat<Lo
 data PlanView is Json { trucks: List<RouteView>, unserved_urgent_hole_ids: List<Int> }
 
 fn make_plan(dispatcher: Dispatcher, edit tx: Tx, new: NewPlan) -> Created<PlanView> {
+  claim if new.is_preview { stops.append_all never called }
+
+  // A truck is given just the holes that the rounds added to its route.
+  claim before stops.append_all(_, _, truck, ids) {
+    last fleet.plan(_, _, _, _) returned made and any at, route in made.routes {
+      truck == new.truck_ids[at] and ids == route.added.map(job => job.hole_id)
+    }
+  }
+
   departure = planning.departure_at(new.leaves_at, new.mix_c, new.air_c)
   estimator = estimates.current(edit tx)
   before = new.truck_ids.map(truck => read_truck(edit tx, truck, estimator))

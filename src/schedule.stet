@@ -146,6 +146,10 @@ fn Schedule.spare_after(self, visit: Visit) -> Int? {
 
 // The visit that `add` would make for this job, or none if it would be skipped.
 pub fn Schedule.next_visit(self, job: Job) -> Visit? {
+  spec extra = visit_from(@place, @free_at, job)
+  claim (result is not none) == lasts(@lots, @visits + [extra])
+  claim if result is some(visit) { visit == extra }
+
   visit = @visit_to(job)
   if @spare_after(visit) is none { none } else { visit }
 }

@@ -50,6 +50,8 @@ pub fn size_load(aboard: [Lot], capacity_kg: Kg, departure: Departure, jobs: [Jo
 
 // What a truck would have if fresh mix took all the room that its hot mix leaves.
 pub fn filled_up(aboard: [Lot], capacity_kg: Kg, departure: Departure) -> List<Lot> {
+  claim result == with_load(aboard, capacity_kg - hot_kg(aboard, departure.leaves_at), departure)
+
   var full = copy aboard
   if Kg.of(capacity_kg - mix.usable_kg(aboard, departure.leaves_at)) is some(room) {
     full.push(Lot { load_id: not_loaded_yet, kg: room, expires_at: departure.fresh_expires_at })
@@ -60,7 +62,7 @@ pub fn filled_up(aboard: [Lot], capacity_kg: Kg, departure: Departure) -> List<L
 
 const not_loaded_yet = 0
 
-spec fn with_load(aboard: [Lot], kg: Int, departure: Departure) -> [Lot] {
+pub spec fn with_load(aboard: [Lot], kg: Int, departure: Departure) -> [Lot] {
   if not (1 <= kg <= mix.max_kg) { return aboard }
   aboard + [Lot { load_id: not_loaded_yet, kg, expires_at: departure.fresh_expires_at }]
 }
