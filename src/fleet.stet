@@ -341,8 +341,4 @@ proof fn chance_is_kept(before: [Route], after: [Route], job: Job) {
 proof fn refusal_is_kept(before: Route, after: Route, job: Job) {
   require after.goes_on_from(before)
   claim if before.turned_down(job) { after.turned_down(job) }
-
-  prove every count in 0..=before.added.size {
-    identical(after.added[..count], before.added[..count])
-  }
 }
