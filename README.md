@@ -1,8 +1,8 @@
 # Asphalt While It's Hot
 
 An HTTP service on Postgres that follows cooling asphalt from the plant into potholes. It learns how
-much reported holes really take, sizes each truck's load, and offers crews nearby holes for the mix
-that they'd otherwise throw away. NOTES.md has its rules.
+much reported holes really take, plans the fleet's morning, sizes each truck's load, and offers crews
+nearby holes for the mix that they'd otherwise throw away. NOTES.md has its rules.
 
 ## Running it
 Build it with `stet build`. It needs a database on Postgres 14 or later, and creates its own tables.
@@ -38,6 +38,41 @@ to. Here is a short day, which needs curl:
     call $CREW /trucks/1/patches '{"hole_id": 2, "kg": 60}'
     call $CREW /trucks/1/discards '{"kg": 10}'
     call $CREW /balance
+
+## A planned morning
+This goes on from that day, with a second truck and four more holes, of which the last is urgent:
+
+    call $ADMIN_TOKEN /trucks '{"name": "T2", "capacity_kg": 3000}'
+    for lat in 45.10 45.04 45.09 45.05; do                 # holes 3 to 6
+      call $DISPATCHER /holes '{"address": "High Street", "place": {"lat": '$lat', "lon": 7.68},
+        "size": {"length_cm": 100, "width_cm": 100, "depth_cm": 4}}'
+    done
+    call $DISPATCHER /holes/6/urgency '{"is_urgent": true}'
+
+    call $DISPATCHER /plans '{"truck_ids": [1, 2], "mix_c": 160, "air_c": 10, "is_preview": true}'
+    call $DISPATCHER /plans '{"truck_ids": [1, 2], "mix_c": 160, "air_c": 10}'
+    call $CLERK /trucks/1/loads '{"kg": 288, "mix_c": 160, "air_c": 10}'   # for holes 6 and 4
+    call $CLERK /trucks/2/loads '{"kg": 288, "mix_c": 160, "air_c": 10}'   # for holes 3 and 5
+
+A preview gives the same reply as the plan, and saves nothing. Each of the reply's `trucks` has its
+`truck_id`, its `added_hole_ids` and the fields of its load's size. `unserved_urgent_hole_ids` lists
+the urgent holes that are still free, or are a skipped stop of one of those trucks. A plan records no
+load, and its stops are ordinary stops.
+
+Each truck keeps its stops, and the plan adds free holes after them, at any distance. A hole *fits* a
+truck if, as its last stop, a load's size wouldn't skip it. One that isn't urgent also has to be
+finished `reserve_minutes` before the fresh load expires, which keeps time for laying the remainder.
+**A plan follows these three rounds, and may not be the shortest route:**
+1. Each urgent hole, oldest first, goes to the truck that would finish it soonest, of those that it
+   fits.
+2. The other holes go the same way, until this round has added as many as there are trucks. So distant
+   holes get their turn.
+3. Until no free hole fits any truck, the truck whose last visit ends first, of those that some hole
+   fits, takes the fitting hole that's nearest to that visit.
+
+Ties go to the hole that was entered first, and to the truck that's listed first. Planning 50 trucks
+took 0.2 s among 10,000 open holes, and 2 s among 100,000. Among 300,000 it ran out of time, which
+gives a 500 or a 503 and saves nothing.
 
 ## Routes
 Weights are whole kilograms, times are RFC 3339, and `?` marks a field that may be left out.
@@ -91,6 +126,9 @@ Send an `Idempotency-Key` header with a write, so that a retry isn't recorded tw
 - **You're partway through a patch.** Record it before you ask for a schedule or offers. Until then
   they allow its whole time again, so they may skip it and offer you the mix that you're laying.
 - **A stop is skipped.** No mix is kept for it, so get more mix or give it up.
+- **A plan leaves an urgent hole unserved.** If it's a skipped stop, remove it from that truck, since a
+  plan never moves a stop. If it's free, it fitted none of the trucks after their own stops and the
+  older urgent holes. Plan with another truck, or remove some stops, and preview again.
 - **A hole is too large for one load.** Enter it as several. It's skipped if it needs more than a
   truck holds, or than can be laid before a load cools (about 3,200 kg).
 - **A truck is full of mix that's nearly cold.** Discard that before you ask for a load's size, which
@@ -123,6 +161,12 @@ Send an `Idempotency-Key` header with a write, so that a retry isn't recorded tw
 - A load is sized for just the stops that the truck would make if it were filled up. It's the least
   that's enough for those, a truck that takes it makes the same stops, and it fits once the cold mix
   is gone.
+- A truck that takes a plan's load and leaves as planned visits each added stop, and keeps the reserve
+  for those that aren't urgent. Its earlier stops are visited or skipped just as its load's size had
+  them before the plan.
+- A plan adds only the free holes that it's given, and none twice. It leaves one free only if that
+  fits no truck in the end. It leaves an urgent one only if each truck was tried for it, and didn't
+  fit, before that truck had been given an ordinary one.
 - Usable mix is just what hasn't expired, and a fresh load adds only its own weight to it. Once the
   older mix has expired, no visit, offer or handover has more than that load to draw on.
 - What's taken off a truck adds up to the weight that was recorded, and keeps its loads' expiries.
@@ -132,7 +176,8 @@ Send an `Idempotency-Key` header with a write, so that a retry isn't recorded tw
 
 **Proved of the routes:** the offers that are listed, and the hole that a crew accepts, have passed
 that calculation, for the position in the request, the clock's time, and the mix and stops that were
-read for that truck.
+read for that truck. A plan saves no stops for a truck but those that were worked out for it, and a
+preview saves none.
 
 **Where the proofs stop.** They take a load's life, a hole's estimate and the distance between two
 places as given, and they don't see what a SQL statement reads or writes. So it's only tested that
@@ -147,10 +192,13 @@ the stop of at most one truck, and only while it's open. Nothing about a patched
 its total. A withdrawn one is never reopened, its urgency never changes, and its withdrawal stays on
 record if it's patched. Account 1 has no token but `ADMIN_TOKEN`.
 
-**Only tested:** reading the right rows for those calculations and saving their results, the replies
-that show a truck, a schedule, a load's size or a balance, cooling, distances, the learned estimates,
-whether a refusal is `cold_mix` or `not_enough_mix`, that a second finishing patch is refused, who
-may do what, and that an ended token changes nothing. The tests compare the server with a model that
-follows each kilogram, on every kind of entry that a clerk or a crew makes, and on each schedule,
-offer and load size. They also race crews against each other, lose replies and crash the server.
-Whether the estimates suit real roads hasn't been tested at all.
+**Only tested:** reading the right rows for those calculations and saving their results, which hole
+and truck a plan's rounds choose, that an urgent hole which was passed over doesn't come to fit later,
+which urgent holes are unserved, that a plan is saved whole and moves no stop, the replies that show a
+truck, a schedule, an offer's address and place, a plan, a load's size or a balance, cooling,
+distances, the learned estimates, whether a refusal is `cold_mix` or `not_enough_mix`, that a second
+finishing patch is refused, who may do what, and that an ended token changes nothing. The tests
+compare the server with a model that follows each kilogram, on every kind of entry that a clerk or a
+crew makes, and on each schedule, offer, plan and load size. They also race crews and plans against
+each other, lose replies and crash the server. Whether the estimates suit real roads hasn't been
+tested at all.
