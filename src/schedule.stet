@@ -224,7 +224,10 @@ pub fn Schedule.offers(self, jobs: [Job]) -> List<Offer> {
   claim every i in 1..result.size { is_in_order(result[i - 1], result[i]) }
 
   var offers = jobs.filter_map(job => @listing(job))
-  prove every offer: Offer { offers.count_of(offer) == jobs.count(job => @listing(job) == offer) }
+  prove every offer: Offer {
+    offers.count_of(offer) == jobs.count(job => @listing(job) == offer)
+  }
+
   offers.sort_by(offer => (not offer.is_urgent, offer.visit.distance_m, offer.visit.hole_id))
   offers.truncate(most_offers)
   offers
