@@ -1,7 +1,15 @@
 # Notes
 
 ## Open questions
-There are none.
+1. **Should a load be correctable to less than its crew has recorded?** The ticket says that any load
+   can be corrected, but rule 4 outranks it, so that's refused. This includes the ticket's own load of
+   2,880 kg: its discard of 2,592 kg is final, so it can't go to 288, and that waste stays in the
+   balance. Mending it would take a way to correct a discard.
+2. **Should a correction be refused if it overfills the truck?** It is, since rule 7 outranks the
+   ticket too. That can block a true weight for an old load, while the truck is full of a later one.
+3. **Should a correction also be judged by the past?** For now, rules 4 and 7 go by what's aboard when
+   it's sent, as for a load that's entered late. So a load that's partly laid may be corrected to more
+   than its truck holds, and one that was handed over and back, to less than was handed over.
 
 ## Rules that must always hold
 1. We're only offered a hole if we have enough mix for it, on top of what our scheduled stops need.
@@ -10,8 +18,8 @@ There are none.
 4. Kilograms loaded equal those laid, handed over, discarded and still aboard. No truck gives up mix
    that it doesn't have.
 5. Two crews are never sent to the same hole.
-6. Only the clerk records loads, only dispatchers enter holes, mark them urgent and make plans, and
-   only a truck's own crew says what became of its mix.
+6. Only the clerk records loads and corrects their weights, only dispatchers enter holes, mark them
+   urgent and make plans, and only a truck's own crew says what became of its mix.
 7. A truck never carries more than its capacity, counting cold mix.
 8. A patched hole is never reopened or finished twice. Nothing about it changes but its total, which
    is always what came off trucks for it. A withdrawn one is never reopened.
@@ -25,6 +33,9 @@ There are none.
     free fitted no truck before the first ordinary hole was added.
 14. A plan only adds free holes, and is saved whole or not at all. It never removes or reorders a
     stop, whatever happens at the same moment.
+15. A correction changes only that load's weight. It never changes an expiry, another load, or anything
+    that a crew has recorded.
+16. Every weight that a load has had stays on record, in order.
 
 ## Other rules
 - Mix is cold from the very moment that it expires, so work has to end before that.
@@ -33,7 +44,14 @@ There are none.
 - Loads stay apart on a truck, and each keeps its own expiry. A crew that doesn't lay the oldest hot
   mix first names the load.
 - Leftovers are discards and handovers. What's aboard is derived from the records, and never entered.
-- Entries are final: a load, a patch, a handover or a discard can't be corrected or undone.
+- Entries are final, but for a load's weight. A load can't be undone, and a patch, a handover or a
+  discard can't be corrected or undone.
+- A correction's difference is added to, or taken from, that load's mix on the truck that was loaded,
+  even if that's cold or was all used. It's never taken from another load, or from mix that's been
+  handed to another truck. It moves no stop, though one may then be skipped, or no longer be.
+- A correction that would take off more of the load than that truck still has gets `not_enough_mix`,
+  and one that would overfill it gets `no_room`. The weight that a load already has is accepted, and
+  isn't listed as a correction.
 - A patch that names no load counts against the mix that's hot when it's recorded. If that's too
   little, it gets `cold_mix` if the cold mix would make it up, and otherwise `not_enough_mix`.
 - A patch is recorded even if the hole was withdrawn or is another truck's stop. An unfinished one
