@@ -221,5 +221,51 @@ pub Migrations is db.Schema {
       "hole",
       "old.status = 'open' or new.is_urgent = old.is_urgent",
     ),
+    // A load's kg is its weight now, and its corrections have the earlier ones, in order of id.
+    db.step(
+      "create_correction",
+      """
+        create table correction (
+          id bigserial primary key,
+          load_id bigint not null references load,
+          from_kg bigint not null check (from_kg > 0),
+          to_kg bigint not null check (to_kg <> from_kg),
+          recorded_at timestamptz not null);
+        create index correction_by_load on correction (load_id, id)
+        """,
+    ),
+    db_rules.on_update("correction_is_final", "correction", "false"),
+    db_rules.on_delete("correction_is_kept", "correction", "false"),
+    // It leads from the last one's weight, if there's been one, to the load's.
+    db_rules.on_insert(
+      "correction_follows_on",
+      "correction",
+      """
+        new.to_kg = (select kg from load where id = new.load_id)
+          and new.from_kg = coalesce(
+            (select to_kg from correction where load_id = new.load_id and id <> new.id
+              order by id desc limit 1),
+            new.from_kg)
+        """,
+    ),
+    db_rules.on_update(
+      "old_weight_stays_on_record",
+      "load",
+      """
+        new.kg = old.kg
+          or (old.kg, new.kg)
+            = (select from_kg, to_kg from correction where load_id = new.id order by id desc limit 1)
+        """,
+    ),
+    // A column that's added later needs a rule of its own.
+    db_rules.on_update(
+      "load_only_changes_weight",
+      "load",
+      """
+        (new.id, new.truck_id, new.mix_c, new.air_c, new.loaded_at, new.expires_at)
+          = (old.id, old.truck_id, old.mix_c, old.air_c, old.loaded_at, old.expires_at)
+        """,
+    ),
+    db_rules.drop("load_is_final"),
   ]
 }

@@ -17,13 +17,78 @@ fn is_refused(statement: sql.Statement, by: Str) -> Bool {
   false
 }
 
-test "the database refuses to give a load more time" {
+type LoadChange {}
+
+// Takes the only load to a weight in a way that adds up, and records that as from `from_kg`.
+fn correction(
+  from_kg: Int,
+  to_kg: Int,
+  change: sql.Fragment<LoadChange> = "id = id",
+) -> sql.Statement {
+  """
+    with noted as (
+        insert into correction (load_id, from_kg, to_kg, recorded_at)
+        values (1, {from_kg}, {to_kg}, now())),
+      aboard as (update lot set kg = {to_kg})
+    update load set kg = {to_kg}, {change}
+    """
+}
+
+fn send(statement: sql.Statement) {
+  with db.Pool = db.new_pool(), db.Db = test_db.of_scene() { _ = db.execute(statement) }
+}
+
+test "the database refuses to give a load more time, or to change anything but its weight" {
   with_server(() => {
     _ = load(new_user("cleo", "clerk"), add_truck("T1"), kg: 500)
+    rule = "load_only_changes_weight"
+    expect is_refused("update load set expires_at = expires_at + interval '1h'", by: rule)
+
+    _ = add_truck("T2")
     expect is_refused(
-      "update load set expires_at = expires_at + interval '1h'",
-      by: "load_is_final",
+      "with aboard as (update lot set truck_id = 2) update load set truck_id = 2",
+      by: rule,
     )
+
+    changes: List<sql.Fragment<LoadChange>> = [
+      "expires_at = expires_at + interval '1h'",
+      "loaded_at = loaded_at - interval '1s'",
+      "mix_c = 170",
+      "air_c = 11",
+    ]
+    for change in changes { expect is_refused(correction(500, 400, change), by: rule) }
+
+    send(correction(500, 400))
+    expect scenes.usable_and_cold(1) == (400, 0)
+  })
+}
+
+test "the database keeps every weight that a load has had, in order" {
+  with_server(() => {
+    _ = load(new_user("cleo", "clerk"), add_truck("T1"), kg: 500)
+    rule = "old_weight_stays_on_record"
+    unrecorded: sql.Statement = "with aboard as (update lot set kg = 400) update load set kg = 400"
+    expect is_refused(unrecorded, by: rule)
+    expect is_refused(correction(499, 400), by: rule)
+
+    // It isn't enough that the same change was recorded once before.
+    send(correction(500, 400))
+    send(correction(400, 500))
+    expect is_refused(unrecorded, by: rule)
+
+    // Corrections that never happened.
+    for (from_kg, to_kg) in [(500, 400), (400, 500)] {
+      expect is_refused(
+        """
+          insert into correction (load_id, from_kg, to_kg, recorded_at)
+          values (1, {from_kg}, {to_kg}, now())
+          """,
+        by: "correction_follows_on",
+      )
+    }
+
+    expect is_refused("update correction set from_kg = 1", by: "correction_is_final")
+    expect is_refused("delete from correction", by: "correction_is_kept")
   })
 }
 

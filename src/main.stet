@@ -5,7 +5,8 @@
 // What keeps each rule in NOTES.md:
 // 1, 2. An offer has the mix and the time. `Schedule.offer`'s claims say so, and those in
 //    planning.stet say that the routes offer nothing else.
-// 3. Old mix gets no more time. An expiry is stored only on its load, which `load_is_final` guards.
+// 3. Old mix gets no more time. An expiry is stored only on its load, where
+//    `load_only_changes_weight` guards it.
 // 4. The kilograms add up. The database's `…_adds_up` rules check that before each commit.
 // 5. A hole has one crew. It has one truck_id, which `stop_is_not_taken_over` guards.
 // 6. Each role does its own job. A table can only be written through a caller in access.stet, and
@@ -22,11 +23,13 @@
 //    and those don't learn from an open hole.
 // 12. A planned load lasts for the added stops. `Route.load_size` claims that.
 // 13. Urgent holes come first. `fleet.plan` claims that one is left only if each truck turned it
-//     down
-//    before it had an ordinary one, and fleet.tests checks that it doesn't come to fit later.
+//    down before it had an ordinary one, and fleet.tests checks that it doesn't come to fit later.
 // 14. A plan only adds free holes. `fleet.plan` claims that of the holes that it's given. They're
-//     read
-//    in the transaction that saves it, and `stops.append_all` changes no hole that isn't free.
+//    read in the transaction that saves it, and `stops.append_all` changes no hole that isn't free.
+// 15. A correction changes only a weight. `load_only_changes_weight` guards the rest of its load,
+//    and a clerk can't write movements or holes.
+// 16. Every weight stays on record. `old_weight_stays_on_record` and the `correction_…` rules guard
+//    that.
 
 import cores
 import keys
