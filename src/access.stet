@@ -149,6 +149,12 @@ Loads is tables.Shared { name = "load" }
 pub fn loads() -> sql.Rows<Loads> { Loads.rows().read_only() }
 pub fn Clerk.loads(self) -> sql.Writable<Loads, sql.Everyone> { Loads.rows() }
 
+pub type Corrections {}
+Corrections is tables.Shared { name = "correction" }
+
+pub fn corrections() -> sql.Rows<Corrections> { Corrections.rows().read_only() }
+pub fn Clerk.corrections(self) -> sql.Writable<Corrections, sql.Everyone> { Corrections.rows() }
+
 pub type Lots {}
 
 Lots is tables.Shared {

@@ -13,7 +13,7 @@ with Keys, keys.KeyChecks = scenes.secrets()
 fn allowed(method: Str, path: Str) -> List<Text> {
   match "{method} {path}" {
     "GET /accounts" | "POST /accounts" | "POST /accounts/:id/token" | "POST /trucks" => ["admin"]
-    "POST /trucks/:truck/loads" => ["clerk"]
+    "POST /trucks/:truck/loads" | "POST /loads/:id/weight" => ["clerk"]
     "POST /holes" | "POST /holes/:id/withdraw" | "POST /holes/:id/urgency" => ["dispatcher"]
     "POST /trucks/:truck/stops" | "DELETE /trucks/:truck/stops/:hole" => ["dispatcher"]
     "POST /plans" => ["dispatcher"]
@@ -96,13 +96,14 @@ fn work_a_day(name: Str) -> Customer {
   for hole in holes[..3] { _ = scenes.assign(dispatcher, crew.truck, hole) }
   _ = dispatcher.delete("/trucks/{crew.truck}/stops/{holes[2]}")
   _ = clerk.get("/trucks/{crew.truck}/load-size?mix_c=160&air_c=10")
-  _ = scenes.load(clerk, crew.truck, kg: 500)
+  load = scenes.load(clerk, crew.truck, kg: 500).int_at("id")
   _ = crew.patch(holes[0], kg: 100)
   _ = crew.post("stops/{holes[1]}/give-up", "")
   _ = crew.offered()
   _ = crew.accept(holes[3])
   _ = crew.hand_over(other.truck, kg: 50)
   _ = crew.discard(20)
+  _ = scenes.correct(clerk, load, kg: 480)
   plan =
     json.object().put("truck_ids", [crew.truck, other.truck]).put("mix_c", 160).put("air_c", 10)
   _ = dispatcher.post("/plans", plan.put("reserve_minutes", 120).finish())

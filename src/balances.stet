@@ -1,5 +1,4 @@
 // Where the kilograms went, for the city, a truck or a load.
-import error
 import json { Json }
 import sql { Row }
 import server/db { Tx }
@@ -78,16 +77,26 @@ data Movement is Json, Row {
 }
 
 data Aboard is Json, Row { truck_id: Int, kg: Kg }
-data LoadHistory is Json { load: Load, movements: List<Movement>, aboard: List<Aboard> }
+data Correction is Json, Row { from_kg: Kg, to_kg: Kg, recorded_at: Moment }
+
+data LoadHistory is Json {
+  load: Load,
+  movements: List<Movement>,
+  aboard: List<Aboard>,
+  corrections: List<Correction>,
+}
 
 fn follow_load(_: SignedIn<Identity>, edit tx: Tx, id: Int) -> LoadHistory {
   LoadHistory {
-    load: error.found(tx.find<Load>(access.loads(), id)),
+    load: loads.find(edit tx, id),
     movements: tx.all<Movement>(
       "select * from {access.movements()} where load_id = {id} order by id"
     ),
     aboard: tx.all<Aboard>(
       "select * from {access.lots()} where load_id = {id} and kg > 0 order by truck_id"
+    ),
+    corrections: tx.all<Correction>(
+      "select * from {access.corrections()} where load_id = {id} order by id"
     ),
   }
 }

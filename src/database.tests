@@ -347,3 +347,28 @@ test "after an upgrade, no old hole is urgent, and an open one can be made so" {
     },
   )
 }
+
+test "after an upgrade, an old load has no corrections, and can be corrected" {
+  test_db.run(
+    main.main,
+    Migrations.steps[..31],  // Those before create_correction.
+    settings: ["PLANT_LAT=45", "PLANT_LON=7"],
+    inserts: [
+      "insert into truck (name, capacity_kg) values ('A', 3000)",
+      """
+        with loaded as (
+            insert into load (truck_id, kg, mix_c, air_c, loaded_at, expires_at)
+            values (1, 400, 160, 10, now(), now() + interval '170 minutes')),
+          aboard as (insert into lot (truck_id, load_id, kg) values (1, 1, 350))
+        insert into movement (load_id, truck_id, fate, kg, recorded_at)
+        values (1, 1, 'discarded', 50, now())
+        """,
+    ],
+    () => {
+      expect scenes.corrections(1) == []
+      expect scenes.correct(new_user("cleo", "clerk"), 1, kg: 380).status() == 200
+      expect scenes.balance("/trucks/1/balance") == [380, 0, 0, 0, 50, 330]
+      expect scenes.corrections(1) == [(400, 380)]
+    },
+  )
+}

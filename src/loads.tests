@@ -1,6 +1,9 @@
 import keys
-import server/scenarios { wait }
-import ./scenes { add_truck, load, new_user, usable_and_cold, with_server }
+import server/scenarios { kill, start, wait }
+import ./scenes {
+  add_truck, admin, balance, correct, corrections, enter, ints_in, load, new_user, usable_and_cold,
+  with_city, with_server,
+}
 
 with scenarios
 with Keys, keys.KeyChecks = scenes.secrets()
@@ -56,5 +59,161 @@ test "a retry doesn't load twice, even if a reply is lost" {
     _ = simulate(only: [:lost_reply], () => load(clerk, truck, kg: 500))
     expect load(clerk, truck, kg: 500).status() == 201
     expect usable_and_cold(truck) == (500, 0)
+  })
+}
+
+// ## Corrections
+
+test "a mistyped weight is put right, with no discard" {
+  with_city(city => {
+    truck = city.crew.truck
+    expected = load(city.clerk, truck, kg: 2880).body.replace(`"kg":2880`, `"kg":288`)
+    wait(1h)
+    corrected = correct(city.clerk, 1, kg: 288)
+    expect corrected.status() == 200 and corrected.body == expected
+    expect admin().get("/loads").json_at("items.0") == expected
+
+    expect usable_and_cold(truck) == (288, 0)
+    expect balance("/trucks/{truck}/balance") == [288, 0, 0, 0, 0, 288]
+    expect balance("/balance") == [288, 0, 0, 0, 0, 288]
+
+    history = admin().get("/loads/1")
+    expect history.json_at("load") == expected and history.json_at("movements") == "[]"
+    expect corrections(1) == [(2880, 288)] and history.is_time_near("corrections.0.recorded_at", 0s)
+  })
+}
+
+test "a load that's partly laid is corrected twice, and both stay on record" {
+  with_city(city => {
+    (crew, hole) = (city.crew, enter(city.dispatcher))
+    city.load(300)
+    _ = crew.patch(hole, kg: 100)
+    expect correct(city.clerk, 1, kg: 360).status() == 200
+    expect usable_and_cold(crew.truck) == (260, 0)
+    expect correct(city.clerk, 1, kg: 340).status() == 200
+    expect balance("/trucks/{crew.truck}/balance") == [340, 0, 100, 0, 0, 240]
+    expect admin().get("/holes/{hole}").int_at("laid_kg") == 100
+    expect corrections(1) == [(300, 360), (360, 340)]
+
+    kill()
+    start([])
+    expect corrections(1) == [(300, 360), (360, 340)]
+  })
+}
+
+test "schedules and offers go by the corrected weight, and no stop moves" {
+  with_city(city => {
+    crew = city.crew
+    [a, b, c] = List.filled_by(3, _ => enter(city.dispatcher)) else panic("there are three")
+    city.load(1000)
+    for hole in [a, b] { _ = scenes.assign(city.dispatcher, crew.truck, hole) }
+
+    _ = correct(city.clerk, 1, kg: 200)
+    short = crew.get_at("schedule", 0)
+    expect ints_in(short, "visits", "hole_id") == [a] and short.int_at("spare_kg") == 56
+    expect short.json_at("skipped_hole_ids") == "[{b}]"
+    expect crew.offered() == [] and scenes.stop_ids(crew.truck) == [a, b]
+
+    _ = correct(city.clerk, 1, kg: 450)
+    ample = crew.get_at("schedule", 0)
+    expect ints_in(ample, "visits", "hole_id") == [a, b] and ample.int_at("spare_kg") == 162
+    expect crew.offered() == [c]
+  })
+}
+
+test "a correction leaves alone what was handed over" {
+  with_city(city => {
+    (a, b) = (city.crew.truck, add_truck("B"))
+    city.load(500)
+    _ = city.crew.hand_over(b, kg: 200)
+    expect correct(city.clerk, 1, kg: 450).status() == 200
+    expect balance("/trucks/{a}/balance") == [450, 0, 0, 200, 0, 250]
+    expect balance("/trucks/{b}/balance") == [0, 200, 0, 0, 0, 200]
+  })
+}
+
+test "a cold load that's corrected stays cold, and the fresh one is as it was" {
+  with_city(city => {
+    (truck, cold) = (city.crew.truck, city.load_cold(100))
+    fresh = load(city.clerk, truck, kg: 200).int_at("id")
+    (cold_before, fresh_before) = (admin().get("/loads/{cold}"), admin().get("/loads/{fresh}"))
+
+    expect correct(city.clerk, cold, kg: 150).text_at("expires_at")
+      == cold_before.text_at("load.expires_at")
+    expect usable_and_cold(truck) == (200, 150)
+    expect admin().get("/loads/{fresh}").body == fresh_before.body and corrections(fresh) == []
+    sized = admin().get("/trucks/{truck}/load-size?mix_c=160&air_c=10")
+    expect sized.int_at("discard_first_kg") == 150
+  })
+}
+
+test "neither the same weight nor a retry is listed as a correction" {
+  with_city(city => {
+    city.load(300)
+    same = correct(city.clerk, 1, kg: 300)
+    expect same.status() == 200 and same.int_at("kg") == 300 and corrections(1) == []
+
+    keyed = city.clerk.with_header("idempotency-key", "k")
+    first = correct(keyed, 1, kg: 320)
+    _ = correct(city.clerk, 1, kg: 310)
+    again = correct(keyed, 1, kg: 320)
+    expect again.status() == 200 and again.body == first.body and again.int_at("kg") == 320
+    expect admin().get("/loads/1").int_at("load.kg") == 310
+    expect corrections(1) == [(300, 320), (320, 310)]
+  })
+}
+
+test "only the clerk corrects a load, and only its weight" {
+  with_city(city => {
+    city.load(300)
+    before = admin().get("/loads/1").body
+    for body in [`{"kg":0}`, `{"kg":2.5}`, `{"kg":100001}`, `{}`, `{"kg":200,"mix_c":150}`] {
+      expect city.clerk.post("/loads/1/weight", body).status() == 400
+    }
+
+    expect correct(city.clerk, 99, kg: 200).status() == 404
+    for client in [city.dispatcher, admin(), city.crew.client] {
+      expect correct(client, 1, kg: 200).status() == 403
+    }
+
+    expect admin().get("/loads/1").body == before and corrections(1) == []
+  })
+}
+
+test "a correction takes no more than its truck still has of that load" {
+  with_city(city => {
+    (crew, other) = (city.crew, add_truck("B"))
+    city.load(500)
+    city.load(1000)
+    _ = crew.patch(enter(city.dispatcher), kg: 100)
+    _ = crew.hand_over(other, kg: 200)
+    _ = crew.discard(50)
+
+    before = admin().get("/loads/1").body
+    refused = correct(city.clerk, 1, kg: 349)
+    expect refused.status() == 409 and refused.text_at("code") == "not_enough_mix"
+    expect admin().get("/loads/1").body == before
+
+    expect correct(city.clerk, 1, kg: 350).status() == 200
+    expect usable_and_cold(crew.truck) == (1000, 0) and usable_and_cold(other) == (200, 0)
+    expect correct(city.clerk, 1, kg: 349).text_at("code") == "not_enough_mix"
+
+    // None of it is left, and it's a year old.
+    scenarios.move_clock(365 * 24h)
+    expect correct(city.clerk, 1, kg: 360).status() == 200
+    expect usable_and_cold(crew.truck) == (0, 1010)
+  })
+}
+
+test "a correction adds no more than its truck has room for, counting cold mix" {
+  with_city(city => {
+    _ = city.load_cold(1000)
+    city.load(1500)
+    refused = correct(city.clerk, 2, kg: 2001)
+    expect refused.status() == 409 and refused.text_at("code") == "no_room"
+    expect usable_and_cold(city.crew.truck) == (1500, 1000) and corrections(2) == []
+
+    for kg in [2000, 2000, 1999] { expect correct(city.clerk, 2, kg).status() == 200 }
+    expect corrections(2) == [(1500, 2000), (2000, 1999)]
   })
 }

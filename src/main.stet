@@ -27,7 +27,7 @@
 // 14. A plan only adds free holes. `fleet.plan` claims that of the holes that it's given. They're
 //    read in the transaction that saves it, and `stops.append_all` changes no hole that isn't free.
 // 15. A correction changes only a weight. `load_only_changes_weight` guards the rest of its load,
-//    and a clerk can't write movements or holes.
+//    a clerk can't write movements or holes, and loads.tests checks that other loads are left alone.
 // 16. Every weight stays on record. `old_weight_stays_on_record` and the `correction_…` rules guard
 //    that.
 

@@ -57,6 +57,19 @@ pub fn load(client: TestClient, truck: Int, kg: Int) -> Reply {
   client.post("/trucks/{truck}/loads", body.finish())
 }
 
+pub fn correct(client: TestClient, load_id: Int, kg: Int) -> Reply {
+  client.post("/loads/{load_id}/weight", json.object().put("kg", kg).finish())
+}
+
+// Each is from one weight to another.
+pub fn corrections(load_id: Int) -> List<(Int, Int)> {
+  shown = admin().get("/loads/{load_id}")
+  List.filled_by(
+    shown.int_at("corrections.size"),
+    i => (shown.int_at("corrections.{i}.from_kg"), shown.int_at("corrections.{i}.to_kg")),
+  )
+}
+
 pub fn usable_and_cold(truck: Int) -> (Int, Int) {
   shown = admin().get("/trucks/{truck}")
   (shown.int_at("usable_kg"), shown.int_at("cold_kg"))
