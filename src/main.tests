@@ -77,7 +77,15 @@ data ModelHole {
   is_urgent: Bool = false,
 }
 
-data Model { now: Moment, trucks: List<ModelTruck>, holes: List<ModelHole>, loads: Int = 0 }
+// `weights` has each that it's had, oldest first.
+data ModelLoad { t: Int, expires_at: Moment, weights: List<Int> }
+
+data Model {
+  now: Moment,
+  trucks: List<ModelTruck>,
+  holes: List<ModelHole>,
+  loads: List<ModelLoad> = [],
+}
 
 fn size_of(kg: Int) -> Str {
   if kg < 50 { "small" } else if kg < 200 { "medium" } else { "large" }
@@ -190,7 +198,7 @@ fn Model.offers(self, t: Int) -> List<Call> {
 
 fn Model.fresh(self, batch: Batch, kg: Int) -> List<Kilogram> {
   expires_at = @now + 1m * (batch.lasts_minutes - batch.minutes_late)
-  List.filled(kg, Kilogram { expires_at, load: @loads + 1 })
+  List.filled(kg, Kilogram { expires_at, load: @loads.size + 1 })
 }
 
 // ## Planning
@@ -246,12 +254,14 @@ type HoleId = Int where 1 <= it <= 9
 type LoadId = Int where 1 <= it <= 5
 type Thirties = Int where 1 <= it <= 8  // Of kilograms.
 type Tens = Int where 1 <= it <= 10     // Of minutes.
+type Weight = Int where 1 <= it <= 21   // In thirties, up to more than a truck holds.
 
 // `first` is the truck that's listed first.
 data PlanRequest { first: Which, has_both: Bool, batch: Batch, reserve: Tens?, is_preview: Bool }
 
 type Action =
   | load(Which, Thirties, Batch)
+  | correct(LoadId, Weight)
   | patch(Which, HoleId, Thirties, LoadId?)
   | patch_part(Which, HoleId, Thirties, LoadId?)
   | hand_over(Which, Thirties, LoadId?)
@@ -311,9 +321,39 @@ fn Model.load(edit self, city: City, t: Int, crew: TestCrew, kg: Int, batch: Bat
   reply = city.clerk.post("/trucks/{crew.truck}/loads", body.finish())
   if not agreed(reply, @lacks_room(t, kg)) { return }
 
-  @trucks[t].aboard.extend(@fresh(batch, kg))
+  fresh = @fresh(batch, kg)
+  @trucks[t].aboard.extend(fresh)
   @trucks[t].loaded += kg
-  @loads += 1
+  @loads.push(ModelLoad { t, expires_at: fresh[0].expires_at, weights: [kg] })
+}
+
+// It makes the correction a kilogram at a time, and then looks for a broken rule.
+fn Model.correct(edit self, city: City, id: Int, kg: Int) {
+  reply = scenes.correct(city.clerk, id, kg)
+  if id > @loads.size {
+    expect reply.status() == 404
+    return
+  }
+
+  ModelLoad { t, expires_at, weights } = copy @loads[id - 1]
+  was = weights[weights.size - 1]
+  var aboard = copy @trucks[t].aboard, refusal: Str? = none
+  for _ in was..kg { aboard.push(Kilogram { expires_at, load: id }) }
+  for _ in kg..was {
+    if aboard.find_where(each => each.load == id) is some(at) {
+      _ = aboard.remove(at)
+    } else {
+      refusal = "not_enough_mix"
+    }
+  }
+
+  if aboard.size > capacity_kg { refusal = "no_room" }
+  if not agreed(reply, refusal, done_status: 200) { return }
+
+  expect reply.int_at("kg") == kg
+  @trucks[t].aboard = aboard
+  @trucks[t].loaded += kg - was
+  if kg != was { @loads[id - 1].weights.push(kg) }
 }
 
 fn Model.patch(
@@ -427,6 +467,7 @@ fn Model.act(edit self, action: Action, city: City, crews: [TestCrew]) {
   @set_clock()
   match action {
     :load(t, n, batch) => @load(city, t, crews[t], n * 30, batch)
+    :correct(id, n) => @correct(city, id, n * 30)
     :patch(t, hole, n, named) => @patch(t, crews[t], hole, n * 30, named, is_finished: true)
     :patch_part(t, hole, n, named) => @patch(t, crews[t], hole, n * 30, named, is_finished: false)
     :hand_over(t, n, named) => @hand_over(t, crews, n * 30, named)
@@ -550,6 +591,16 @@ fn Model.expect_load_size(self, sized: Reply, prefix: Str, t: Int, batch: Batch)
   expect kg == 0 or @drive(t, plant, hot + @fresh(batch, kg - 1)).calls != full.calls
 }
 
+fn Model.compare_loads(self, crews: [TestCrew]) {
+  for i, load in @loads {
+    shown = admin().get("/loads/{i + 1}")
+    expect shown.int_at("load.truck_id") == crews[load.t].truck
+    expect moment_at(shown, "load.expires_at") == load.expires_at
+    expect ints_in(shown, "corrections", "from_kg") + [shown.int_at("load.kg")] == load.weights
+    expect ints_in(shown, "corrections", "to_kg") == load.weights[1..]
+  }
+}
+
 fn Model.compare_holes(self) {
   shown = admin().get("/holes")
   expect ints_in(shown, "items", "laid_kg") == @holes.map(hole => hole.laid)
@@ -600,6 +651,7 @@ fn play(actions: [Action]) {
     for action in opening { model.act(action, city, crews) }
     for step, action in actions {
       model.act(action, city, crews)
+      model.compare_loads(crews)
       model.compare_holes()
       for t, crew in crews {
         model.compare_mix(t, crew)
@@ -632,6 +684,31 @@ test "the server agrees with the model on one hole, in whatever order its entrie
     :finish(t, n) => Action.patch(t, hole, n, none)
     :withdraw => Action.withdraw(hole)
     :pass => Action.pass(4)
+  }))
+}
+
+type LoadEvent =
+  | correct(Weight)
+  | lay(Which, Share)
+  | hand_over(Which, Share)
+  | discard(Which, Share)
+  | reload(Thirties)
+  | pass
+
+type LoadEvents = List<LoadEvent> where it.size <= 8
+
+// Nor to a load. This is the first, of 240 kg, and it's cold after a pass.
+test "the server agrees with the model on one load, in whatever order it's used and corrected" (
+  events: LoadEvents,
+) {
+  set_time_limit(5m)
+  play(events.map(event => match event {
+    :correct(n) => Action.correct(1, n)
+    :lay(t, n) => Action.patch_part(t, 2, n, 1)
+    :hand_over(t, n) => Action.hand_over(t, n, 1)
+    :discard(t, n) => Action.discard(t, n, 1)
+    :reload(n) => Action.load(0, n, :usual)
+    :pass => Action.pass(7)
   }))
 }
 
@@ -697,5 +774,30 @@ test "the server agrees with the model through a long day" {
     :pass(10),
     :discard(0, 3, none),
     :discard(1, 8, none),
+    :correct(1, 10),
+    :correct(3, 7),
+  ])
+}
+
+test "the server agrees with the model on corrections, at each limit" {
+  set_time_limit(2m)
+  play([
+    :correct(4, 1),
+    :correct(1, 18),  // The truck also has 90 kg of another load.
+    :correct(1, 17),
+    :correct(1, 17),
+    :hand_over(0, 4, 1),
+    :patch(0, 2, 2, 1),
+    :correct(1, 5),
+    :correct(1, 6),  // It has none of this load left.
+    :plan(PlanRequest { first: 0, has_both: true, batch: :usual, reserve: 2, is_preview: false }),
+    :hand_over(1, 1, 1),
+    :correct(1, 5),  // What's handed back can be taken off.
+    :correct(3, 1),
+    :pass(7),
+    :crash,
+    :correct(2, 21),
+    :correct(2, 20),
+    :correct(1, 6),
   ])
 }
