@@ -1,4 +1,5 @@
 import keys
+import tasks
 import server/scenarios { kill, start, wait }
 import ./scenes {
   add_truck, admin, balance, correct, corrections, enter, ints_in, load, new_user, usable_and_cold,
@@ -215,5 +216,83 @@ test "a correction adds no more than its truck has room for, counting cold mix" 
 
     for kg in [2000, 2000, 1999] { expect correct(city.clerk, 2, kg).status() == 200 }
     expect corrections(2) == [(1500, 2000), (2000, 1999)]
+  })
+}
+
+test "two corrections at once are both recorded, one after the other" {
+  set_time_limit(5m)
+  with_city(city => {
+    other = new_user("carl", "clerk")
+    city.load(300)
+    (first, second) = simulate(
+      only: [],
+      () => tasks.all(() => correct(city.clerk, 1, kg: 320), () => correct(other, 1, kg: 280)),
+    )
+
+    expect first.int_at("kg") == 320 and second.int_at("kg") == 280
+    kg = admin().get("/loads/1").int_at("load.kg")
+    expect (kg, corrections(1)) == (280, [(300, 320), (320, 280)])
+      or (kg, corrections(1)) == (320, [(300, 280), (280, 320)])
+    expect usable_and_cold(city.crew.truck) == (kg, 0)
+  })
+}
+
+test "a correction and a patch at once can't take the same mix" {
+  set_time_limit(5m)
+  with_city(city => {
+    (crew, hole) = (city.crew, enter(city.dispatcher))
+    city.load(300)
+    (corrected, patched) = simulate(
+      only: [],
+      () => tasks.all(() => correct(city.clerk, 1, kg: 100), () => crew.patch(hole, kg: 150)),
+    )
+
+    if corrected.status() == 200 {
+      expect patched.text_at("code") == "not_enough_mix" and corrections(1) == [(300, 100)]
+      expect balance("/balance") == [100, 0, 0, 0, 0, 100]
+    } else {
+      expect corrected.text_at("code") == "not_enough_mix" and corrections(1) == []
+      expect patched.status() == 201 and balance("/balance") == [300, 0, 150, 0, 0, 150]
+    }
+  })
+}
+
+test "a correction and a handover at once can't overfill a truck" {
+  set_time_limit(5m)
+  with_city(city => {
+    (truck, other) = (city.crew.truck, scenes.new_crew("B"))
+    city.load(2500)
+    _ = load(city.clerk, other.truck, kg: 500)
+    (corrected, handed) = simulate(
+      only: [],
+      () => tasks.all(
+        () => correct(city.clerk, 1, kg: 2900),
+        () => other.hand_over(truck, kg: 200),
+      ),
+    )
+
+    if corrected.status() == 200 {
+      expect handed.text_at("code") == "no_room" and usable_and_cold(truck) == (2900, 0)
+    } else {
+      expect corrected.text_at("code") == "no_room" and handed.status() == 201
+      expect usable_and_cold(truck) == (2700, 0)
+    }
+  })
+}
+
+test "whatever fails, a correction is saved whole or not at all, and a retry lists it once" {
+  set_time_limit(5m)
+  with_city(city => {
+    city.load(300)
+    keyed = city.clerk.with_header("idempotency-key", "k")
+    first = simulate(() => correct(keyed, 1, kg: 320))
+
+    is_saved = corrections(1) == [(300, 320)]
+    expect is_saved or (corrections(1) == [] and first.end is not :status(200))
+    kg = if is_saved { 320 } else { 300 }
+    expect balance("/balance") == [kg, 0, 0, 0, 0, kg]
+
+    expect correct(keyed, 1, kg: 320).int_at("kg") == 320
+    expect corrections(1) == [(300, 320)] and balance("/balance") == [320, 0, 0, 0, 0, 320]
   })
 }

@@ -109,6 +109,30 @@ def largest_numbers(clerk, dispatcher):
     assert call(crew, f"/holes/{hole}")["laid_kg"] == 200_000
 
 
+def largest_corrections(clerk):
+    """The widest swings, and then 1,000 corrections on both copies while the crew discards."""
+    truck = call(ADMIN, "/trucks", {"name": "corrected", "capacity_kg": 100_000})["id"]
+    crew, path = sign_up("crew", truck_id=truck), f"/trucks/{truck}"
+    load = call(clerk, f"{path}/loads", {"kg": 1, "mix_c": 160, "air_c": 10})["id"]
+
+    def correct(kg):
+        assert call(clerk, f"/loads/{load}/weight", {"kg": kg}, kg)["kg"] == kg
+
+    swings, racing = [100_000, 1, 100_000], range(1000, 2000)
+    for kg in swings:
+        correct(kg)
+    with ThreadPoolExecutor(3) as pool:
+        discards = pool.submit(lambda: [call(crew, f"{path}/discards", {"kg": 1}, n) for n in range(200)])
+        list(pool.map(correct, racing))
+    discards.result()
+
+    history = call(crew, f"/loads/{load}")
+    weights = [1] + [each["to_kg"] for each in history["corrections"]]
+    assert [each["from_kg"] for each in history["corrections"]] + [history["load"]["kg"]] == weights
+    assert weights[1:4] == swings and sorted(weights[4:]) == list(racing)
+    assert history["aboard"] == [{"truck_id": truck, "kg": weights[-1] - 200}]
+
+
 def largest_plan(dispatcher):
     """50 trucks among 10,000 open holes, with the longest-lived mix and no reserve."""
     speck = {"length_cm": 1, "width_cm": 1, "depth_cm": 1}
@@ -156,6 +180,7 @@ try:
     staff = sign_up("clerk"), sign_up("dispatcher")
     busy_day(*staff)
     largest_numbers(*staff)
+    largest_corrections(staff[0])
     largest_plan(staff[1])
 finally:
     for server in servers:
