@@ -83,6 +83,7 @@ Weights are whole kilograms, times are RFC 3339, and `?` marks a field that may 
 | | `POST /accounts`, `GET /accounts` | `name`, `role` (`clerk`, `dispatcher`, `crew` or `admin`), and a crew's `truck_id` |
 | | `POST /accounts/:id/token` | Gives a new token, and ends the last one. Account 1's is `ADMIN_TOKEN`, so change that instead |
 | Clerk | `POST /trucks/:truck/loads` | `kg`, `mix_c`, `air_c`, `loaded_at?` (in the last 24 hours) |
+| | `POST /loads/:id/weight` | `kg`, which is what the load really weighed at the plant. Gives the corrected load |
 | Dispatcher | `POST /holes` | `address`, `place`, `size` (up to 20 m a side and 1 m deep), `is_urgent?` |
 | | `POST /holes/:id/urgency` | `is_urgent`, for an open hole |
 | | `POST /holes/:id/withdraw` | For a duplicate or a mistake |
@@ -100,7 +101,7 @@ Weights are whole kilograms, times are RFC 3339, and `?` marks a field that may 
 | | `GET /trucks/:truck/offers?lat=&lon=` | Up to 20 extra holes within 5 km of where its schedule ends: urgent ones first, then nearest first. Each has its hole's `is_urgent`, `address` and `place` |
 | | `GET /trucks/:truck/stops`, `GET /holes/:id` | Holes, with their addresses |
 | | `GET /balance`, `GET /trucks/:truck/balance` | Loaded + received = laid + handed over + discarded + aboard |
-| | `GET /loads/:id` | Where each kilogram of a load went |
+| | `GET /loads/:id` | Where each kilogram of a load went, and its `corrections`, oldest first, each with `from_kg`, `to_kg` and `recorded_at` |
 | | `GET /estimates` | What has been learned for each size of hole |
 | | `GET /trucks`, `GET /loads`, `GET /holes` | Pages, by `limit?` and `after?`. Holes can be filtered by `status?` |
 
@@ -121,8 +122,19 @@ Send an `Idempotency-Key` header with a write, so that a retry isn't recorded tw
   fresh load's expiry.
 - **You have mix left over.** Record a discard or a handover. A discard takes the oldest mix, cold or
   hot, unless you name a load.
-- **You're about to send a weight.** Check it, because entries are final. A load that was entered too
-  large can only be written off as a discard, and a discard can't be undone.
+- **You're about to send an entry.** Check it. Patches, handovers and discards are final, and so are a
+  load's truck, temperatures and times.
+- **A load's weight was mistyped.** The clerk sends the real weight, as in
+  `call $CLERK /loads/1/weight '{"kg": 380}'`, however old the load is. The difference goes on or off
+  the truck that was loaded, and the old weight stays on record. Tell the crew, since a stop may now
+  be skipped. Don't have them discard mix that was never there: that can't be undone, and it blocks
+  the correction.
+- **A correction gets `not_enough_mix`.** The crew has already laid, handed over or discarded more of
+  that load than the new weight. Check the slip again. The lowest that you can send is the load's `kg`
+  less what its own truck still has of it, and `GET /loads/:id` shows both.
+- **A correction gets `no_room`.** With the difference, the truck would now have more aboard than it
+  holds, counting cold mix. Correct any of its loads that were entered too large first, or send it
+  again once the crew has recorded what it laid or discarded.
 - **You're partway through a patch.** Record it before you ask for a schedule or offers. Until then
   they allow its whole time again, so they may skip it and offer you the mix that you're laying.
 - **A stop is skipped.** No mix is kept for it, so get more mix or give it up.
@@ -186,19 +198,20 @@ crew that names a load may use up what a later stop needed. The proofs are about
 so they don't rule out a panic, which would fail that request.
 
 **Checked by the database before each commit:** every load, and each truck's share of it, adds up and
-is never negative. What a hole took is what came off trucks for it. A load and its expiry never
-change, nor does a record of what became of it. No truck carries more than its capacity. A hole is
-the stop of at most one truck, and only while it's open. Nothing about a patched hole changes but
-its total. A withdrawn one is never reopened, its urgency never changes, and its withdrawal stays on
-record if it's patched. Account 1 has no token but `ADMIN_TOKEN`.
+is never negative. What a hole took is what came off trucks for it. Nothing about a load
+changes but its weight, and every weight that it has had stays on record, in order. A record of what
+became of it never changes. No truck carries more than its capacity. A hole is the stop of at most
+one truck, and only while it's open. Nothing about a patched hole changes but its total. A withdrawn
+one is never reopened, its urgency never changes, and its withdrawal stays on record if it's patched.
+Account 1 has no token but `ADMIN_TOKEN`.
 
 **Only tested:** reading the right rows for those calculations and saving their results, which hole
 and truck a plan's rounds choose, that an urgent hole which was passed over doesn't come to fit later,
 which urgent holes are unserved, that a plan is saved whole and moves no stop, the replies that show a
 truck, a schedule, an offer's address and place, a plan, a load's size or a balance, cooling,
 distances, the learned estimates, whether a refusal is `cold_mix` or `not_enough_mix`, that a second
-finishing patch is refused, who may do what, and that an ended token changes nothing. The tests
-compare the server with a model that follows each kilogram, on every kind of entry that a clerk or a
-crew makes, and on each schedule, offer, plan and load size. They also race crews and plans against
-each other, lose replies and crash the server. Whether the estimates suit real roads hasn't been
-tested at all.
+finishing patch is refused, that a correction leaves other loads alone and is refused only where it
+has to be, who may do what, and that an ended token changes nothing. The tests compare the server with
+a model that follows each kilogram, on every kind of entry that a clerk or a crew makes, and on each
+schedule, offer, plan and load size. They also race crews, plans and corrections against each other,
+lose replies and crash the server. Whether the estimates suit real roads hasn't been tested at all.
