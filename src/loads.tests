@@ -280,19 +280,38 @@ test "a correction and a handover at once can't overfill a truck" {
   })
 }
 
-test "whatever fails, a correction is saved whole or not at all, and a retry lists it once" {
-  set_time_limit(5m)
+// `attempt` sends the clerk's correction of 300 kg to 320, through some faults.
+fn expect_whole_and_once(attempt: fn(scenarios.TestClient) -> scenarios.Reply) {
   with_city(city => {
     city.load(300)
     keyed = city.clerk.with_header("idempotency-key", "k")
-    first = simulate(() => correct(keyed, 1, kg: 320))
+    first = attempt(keyed)
 
-    is_saved = corrections(1) == [(300, 320)]
-    expect is_saved or (corrections(1) == [] and first.end is not :status(200))
-    kg = if is_saved { 320 } else { 300 }
-    expect balance("/balance") == [kg, 0, 0, 0, 0, kg]
+    // If its client was cut off, it may still be running. So this all comes from one reply.
+    shown = admin().get("/loads/1")
+    saved = (
+      shown.int_at("load.kg"),
+      ints_in(shown, "aboard", "kg"),
+      ints_in(shown, "corrections", "to_kg"),
+    )
+    expect saved == (320, [320], [320])
+      or (saved == (300, [300], []) and first.end is not :status(200))
 
     expect correct(keyed, 1, kg: 320).int_at("kg") == 320
     expect corrections(1) == [(300, 320)] and balance("/balance") == [320, 0, 0, 0, 0, 320]
   })
+}
+
+test "whatever fails, a correction is saved whole or not at all, and a retry lists it once" {
+  set_time_limit(5m)
+  expect_whole_and_once(clerk => simulate(() => correct(clerk, 1, kg: 320)))
+}
+
+test "a correction that's saved after its client was cut off is listed once" {
+  expect_whole_and_once(
+    clerk => simulate(
+      replay: "random_fault(step, 1), random_fault(step, 2), order(3828967648), dice(420371)",
+      () => correct(clerk, 1, kg: 320),
+    )
+  )
 }
