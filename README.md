@@ -164,38 +164,43 @@ Send an `Idempotency-Key` header with a write, so that a retry isn't recorded tw
 - A schedule takes the stops in order. The first drive begins where the truck is, each later one
   begins at the last stop that was visited, and time is allowed for each drive and patch. A stop is
   skipped exactly if the mix wouldn't last for it and for the visits before it.
-- A hole can be offered exactly if it's within 5 km of where the schedule ends, and the mix that's
-  still hot when its work ends is enough for it, with every scheduled visit served too. No mix is
-  kept for a skipped stop. The list has the first 20 of those holes, urgent ones first and then by
-  distance, or all of them if there are fewer.
-- If a schedule's first patch takes what it needs and is recorded when it was due to end, without
-  naming a load, there's hot mix for it, and it leaves enough for each later visit.
+- A hole can be offered exactly if it's within 5 km of where the schedule ends, and there's enough hot
+  mix to finish it after every scheduled visit. No mix is kept for a skipped stop. The list has the
+  first 20 of those holes, urgent ones first and then by distance, or all of them if there are fewer.
+- If a schedule's first patch takes what it needs, names no load and is recorded when it was due to
+  end, there's hot mix for it. What's left covers the later visits, as that schedule showed them.
 - A load is sized for just the stops that the truck would make if it were filled up. It's the least
   that's enough for those, a truck that takes it makes the same stops, and it fits once the cold mix
   is gone.
-- A truck that takes a plan's load and leaves as planned visits each added stop, and keeps the reserve
-  for those that aren't urgent. Its earlier stops are visited or skipped just as its load's size had
-  them before the plan.
+- A plan's load is enough for a truck that leaves as planned to visit each added stop, and to finish
+  those that aren't urgent before the reserve begins. The added stops don't change which of its
+  earlier ones are skipped.
 - A plan adds only the free holes that it's given, and none twice. It leaves one free only if that
-  fits no truck in the end. It leaves an urgent one only if each truck was tried for it, and didn't
-  fit, before that truck had been given an ordinary one.
+  fits no truck in the end. If it leaves an urgent one, then each truck was tried for it, and didn't
+  fit, before that truck was given an ordinary one.
 - Usable mix is just what hasn't expired, and a fresh load adds only its own weight to it. Once the
   older mix has expired, no visit, offer or handover has more than that load to draw on.
-- What's taken off a truck adds up to the weight that was recorded, and keeps its loads' expiries.
-  If a load is named, no other is taken. Cold mix is never handed over, and is laid only if its load
-  is named. Of the mix that those rules allow, what expires first is taken first, and an entry is
-  refused for lack of mix only if that's too little.
+- A patch, a handover or a discard takes just its weight off the truck, and changes no expiry. If it
+  names a load, no other is taken. Cold mix is never handed over, and is laid only if its load is
+  named. Of the mix that it may take, it takes what expires first, and it's refused for lack of mix
+  only if that's too little.
 
-**Proved of the routes:** the offers that are listed, and the hole that a crew accepts, have passed
-that calculation, for the position in the request, the clock's time, and the mix and stops that were
+**Proved of the routes:** a hole is listed as an offer, or accepted, only if it passes the rule for
+offers. That goes by the position in the request, the clock's time, and the mix and stops that were
 read for that truck. A plan saves no stops for a truck but those that were worked out for it, and a
 preview saves none.
 
-**Where the proofs stop.** They take a load's life, a hole's estimate and the distance between two
-places as given, and they don't see what a SQL statement reads or writes. So it's only tested that
-the routes judge a hole by what it still needs, and look at all of the free holes and no others. A
-crew that names a load may use up what a later stop needed. The proofs are about calls that return,
-so they don't rule out a panic, which would fail that request.
+**Where the proofs stop:**
+- **They assume that the estimates stay the same.** But any crew's finished patch can raise them, even
+  one that took just what it needed. A truck with exactly the load that a plan or a load's size gave
+  may then have to skip a stop. A crew that names a load may also use up what a later stop needed.
+- They take a load's life, a hole's estimate and the distance between two places as given.
+- They don't see what a SQL statement reads or writes, or all that a calculation is handed. So it's
+  only tested that the routes look at all of the free holes and no others, that each hole is judged by
+  its own place, urgency and remaining need, and that a plan or a load's size goes by the temperatures,
+  time and reserve that you sent.
+- Nothing about correcting a weight is proved.
+- They don't rule out a panic, which would fail that request.
 
 **Checked by the database before each commit:** every load, and each truck's share of it, adds up and
 is never negative. What a hole took is what came off trucks for it. Nothing about a load
