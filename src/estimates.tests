@@ -1,6 +1,6 @@
 import keys
 import server/scenarios { kill, start }
-import ./scenes { admin, with_city }
+import ./scenes { City, admin, enter, with_city }
 
 with scenarios
 with Keys, keys.KeyChecks = scenes.secrets()
@@ -95,5 +95,70 @@ test "a hole that was withdrawn takes none of the 50 places" {
     _ = city.dispatcher.post("/holes/{hole}/withdraw", "")
     expect city.crew.patch(hole, kg: 6).status() == 201
     expect small_factor() == `{"percent":400,"patches":50}`
+  })
+}
+
+// Plans the city's truck, gives it the plan's load, and returns that weight.
+fn load_as_planned(city: City) -> Int {
+  made = city.dispatcher.post("/plans", `{"truck_ids":[1],"mix_c":160,"air_c":10}`)
+  kg = made.int_at("trucks.0.load_kg")
+  city.load(kg)
+  kg
+}
+
+// Finishes the first visit with just what it needs, and returns that. No stop may be skipped.
+fn finish_first_visit(city: City) -> Int {
+  planned = city.crew.get_at("schedule", 0)
+  expect planned.json_at("skipped_hole_ids") == "[]"
+  kg = planned.int_at("visits.0.need_kg")
+  expect city.crew.patch(planned.int_at("visits.0.hole_id"), kg).status() == 201
+  kg
+}
+
+test "holes that take just their need leave the factor as it was, and the load lasts" {
+  with_city(city => {
+    for _ in 0..4 {
+      _ = enter(city.dispatcher, length_cm: 70, width_cm: 70, depth_cm: 5)
+    }
+
+    expect load_as_planned(city) == 356
+    for _ in 0..4 {
+      expect finish_first_visit(city) == 89 and percents()[1] == 150
+    }
+
+    expect scenes.usable_and_cold(city.crew.truck) == (0, 0)
+  })
+}
+
+test "holes that take a kilogram more than their need raise the factor" {
+  with_city(city => {
+    city.load(3000)
+    for _ in 0..2 {
+      expect city.crew.patch(enter(city.dispatcher), kg: 145).status() == 201
+    }
+
+    expect percents()[1] == 151
+
+    _ = scenes.assign(city.dispatcher, city.crew.truck, enter(city.dispatcher))
+    expect finish_first_visit(city) == 145
+  })
+}
+
+test "rounding up a tiny hole's need doesn't raise that of larger ones" {
+  with_city(city => {
+    for _ in 0..2 {
+      _ = enter(city.dispatcher, length_cm: 20, width_cm: 20, depth_cm: 3)
+    }
+
+    for _ in 0..8 {
+      _ = enter(city.dispatcher, length_cm: 60, width_cm: 50, depth_cm: 5)
+    }
+
+    expect load_as_planned(city) == 442
+
+    for patched in 1..=10 {
+      expect finish_first_visit(city) == if patched <= 2 { 5 } else { 54 }
+      expect percents()[0] == if patched <= 3 { 150 } else { 148 }
+    }
   })
 }

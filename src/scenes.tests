@@ -87,17 +87,18 @@ pub fn report(client: TestClient, reported_kg: Int, km_north: Int = 0, km_east: 
   client.post("/holes", body.finish())
 }
 
-// A hole that's 100 cm wide, and this many hundredths of a degree due north of the plant. At the
-// usual size, it needs 144 kg and 17 minutes 12 seconds.
+// A hole that's this many hundredths of a degree due north of the plant. At the usual size, it
+// needs 144 kg and 17 minutes 12 seconds.
 pub fn enter(
   client: TestClient,
   north: Int = 0,
   length_cm: Int = 100,
+  width_cm: Int = 100,
   depth_cm: Int = 4,
   is_urgent: Bool = false,
 ) -> Int {
   place = json.object().put("lat", F64(4500 + north) / 100.0).put("lon", 7)
-  size = json.object().put("length_cm", length_cm).put("width_cm", 100).put("depth_cm", depth_cm)
+  size = json.object().put("length_cm", length_cm).put("width_cm", width_cm).put("depth_cm", depth_cm)
   body = json.object()
     .put("address", "{north} North Road")
     .object("place", place)
