@@ -100,10 +100,19 @@ fn Model.samples(self, size: Str) -> List<ModelHole> {
   )
 }
 
+fn Site.estimate(self, percent: Int) -> Int { (@reported_kg * percent).ceil_div(100) }
+
+// It tries each percentage in turn, until the estimate would have been enough.
+fn ModelHole.least_percent(self) -> Int {
+  var percent = 1
+  while @site.estimate(percent) < @laid { percent += 1 }
+  percent
+}
+
 // The least percentage that would have filled three in four of those, with 150 standing in until
 // there are five.
 fn Model.percent(self, size: Str) -> Int {
-  var took = @samples(size).map(hole => (hole.laid * 100).ceil_div(hole.site.reported_kg))
+  var took = @samples(size).map(hole => hole.least_percent())
   while took.size < 5 { took.push(150) }
   took.filter(percent => 4 * took.count(other => other <= percent) >= 3 * took.size).min()
     else panic("the largest fills all")
@@ -112,8 +121,8 @@ fn Model.percent(self, size: Str) -> Int {
 // Each kilogram that's laid takes one off the estimate, unless that would leave under a third of
 // it.
 fn Model.need(self, hole: Int) -> Int {
-  reported = @holes[hole - 1].site.reported_kg
-  estimate = (reported * @percent(size_of(reported))).ceil_div(100)
+  site = @holes[hole - 1].site
+  estimate = site.estimate(@percent(size_of(site.reported_kg)))
   var need = estimate
   for _ in 0..@holes[hole - 1].laid {
     if 3 * (need - 1) >= estimate { need -= 1 }

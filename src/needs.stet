@@ -36,15 +36,68 @@ pub data Sample is Row { reported_kg: ReportedKg, laid_kg: LaidKg }
 // How much a hole is expected to take, as a percentage of what its report suggests.
 pub data Factor is Json { percent: Percent, patches: Int }
 
+// What the whole hole is expected to take.
+fn Factor.estimate_kg(self, reported_kg: ReportedKg) -> NeedKg {
+  (reported_kg * @percent).ceil_div(100)
+}
+
 const first_guess: Percent = 150
 
 // With fewer samples than this, the first guess stands in for the missing ones.
 const least_samples = 5
 
 pub fn learn(samples: [Sample]) -> Factor {
+  // It's the least percentage whose estimates would have been enough for three in four.
+  claim covers_most(result.percent, samples)
+  claim every percent: Int {
+    if covers_most(percent, samples) { result.percent <= percent }
+  }
+
   var percents = samples.map(sample => Percent((sample.laid_kg * 100).ceil_div(sample.reported_kg)))
+  prove every percent: Int {
+    percents.count(each => each <= percent) == samples.count(sample => is_enough(percent, sample))
+  }
+
   percents.grow_to(least_samples, first_guess)
+  prove every percent: Int {
+    percents.count(each => each <= percent) == covered(percent, samples)
+  }
+
   Factor { percent: upper_quartile(percents), patches: samples.size }
+}
+
+spec fn is_enough(percent: Int, sample: Sample) -> Bool {
+  (sample.reported_kg * percent).ceil_div(100) >= sample.laid_kg
+}
+
+// How many holes it's enough for, counting those that the first guess stands in for.
+spec fn covered(percent: Int, samples: [Sample]) -> Int {
+  stand_ins = if percent >= first_guess { max(least_samples - samples.size, 0) } else { 0 }
+  samples.count(sample => is_enough(percent, sample)) + stand_ins
+}
+
+spec fn covers_most(percent: Int, samples: [Sample]) -> Bool {
+  4 * covered(percent, samples) >= 3 * max(samples.size, least_samples)
+}
+
+// A hole that takes no more in all than its estimate never raises the factor. It may be one more
+// sample, or replace one: the oldest, or its own from before a late share.
+pub proof fn good_estimate_is_not_raised(
+  before: [Sample],
+  after: [Sample],
+  hole: Sample,
+  gone: [Sample],
+) {
+  require hole.laid_kg <= learn(before).estimate_kg(hole.reported_kg)
+  require gone.size <= 1 and is_permutation(after + gone, before + [hole])
+
+  claim learn(after).percent <= learn(before).percent
+
+  percent = learn(before).percent
+  prove is_enough(percent, hole)
+  prove (after + gone).count(sample => is_enough(percent, sample))
+    == before.count(sample => is_enough(percent, sample)) + 1
+  prove covers_most(percent, after)
 }
 
 // Unlike a mean, this covers most holes, and one mistyped weight can't move it far.
@@ -84,7 +137,6 @@ pub proof fn laying_never_raises_a_need(
   claim estimator.need_kg(reported_kg, after_kg) <= estimator.need_kg(reported_kg, before_kg)
 }
 
-// What the whole hole is expected to take.
 fn Estimator.estimate_kg(self, reported_kg: ReportedKg) -> NeedKg {
   factor = if reported_kg <= SizeClass.small.most_kg {
     @small
@@ -94,5 +146,5 @@ fn Estimator.estimate_kg(self, reported_kg: ReportedKg) -> NeedKg {
     @large
   }
 
-  (reported_kg * factor.percent).ceil_div(100)
+  factor.estimate_kg(reported_kg)
 }

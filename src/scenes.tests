@@ -98,7 +98,8 @@ pub fn enter(
   is_urgent: Bool = false,
 ) -> Int {
   place = json.object().put("lat", F64(4500 + north) / 100.0).put("lon", 7)
-  size = json.object().put("length_cm", length_cm).put("width_cm", width_cm).put("depth_cm", depth_cm)
+  size =
+    json.object().put("length_cm", length_cm).put("width_cm", width_cm).put("depth_cm", depth_cm)
   body = json.object()
     .put("address", "{north} North Road")
     .object("place", place)
