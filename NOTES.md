@@ -36,6 +36,7 @@
 15. A correction changes only that load's weight. It never changes an expiry, another load, or anything
     that a crew has recorded.
 16. Every weight that a load has had stays on record, in order.
+17. A hole that takes no more in all than its estimate never raises a factor.
 
 ## Other rules
 - Mix is cold from the very moment that it expires, so work has to end before that.
@@ -58,6 +59,8 @@
   is recorded on a patched hole too.
 - The service learns from a patched hole's total, as one hole, even if some was recorded after it was
   finished. Its place among the last 50 goes by when it was finished.
+- Rule 17 goes by the hole's estimate when the patch is recorded. A hole that's patched in parts may
+  take more than that in all, since it always needs at least a third.
 - A hole that was ever withdrawn is left out of the estimates, and takes none of the 50 places. One
   that was patched before the service kept track of that (the migration `remember_withdrawals`) counts.
 - The oldest mix is that which expires first. In a tie, it's the load that was recorded first.

@@ -149,16 +149,20 @@ Send an `Idempotency-Key` header with a write, so that a retry isn't recorded tw
 ## How it estimates
 - **Life.** Mix cools toward the air's temperature with a time constant of 7 hours, and expires at
   110 °C. A load at 160 °C on a 10 °C day lasts 170 minutes (src/mix.stet).
-- **Need.** A report's volume is weighed at 2,400 kg/m³. That's multiplied by a factor that would have
-  been enough for three in four of the last 50 patched holes of its size, and which starts at 150%.
-  Holes that were ever withdrawn are left out. An open hole needs that estimate less all that's been
-  laid in it, but never less than a third of the estimate, rounded up. That sets both its mix and its
-  working time (src/needs.stet).
+- **Need.** A report's volume is weighed at 2,400 kg/m³. Its estimate is that times a factor, rounded
+  up to a kilogram. The factor starts at 150%, and is the least whole percentage whose estimates would
+  have been enough for three in four of the last 50 patched holes of its size. Holes that were ever
+  withdrawn are left out. An open hole needs its estimate less all that's been laid in it, but never
+  less than a third of the estimate, rounded up. That sets both its mix and its working time
+  (src/needs.stet).
 - **Time.** A truck covers 18 km/h as the crow flies (src/travel.stet), and a patch takes 10 minutes
   plus a minute for each 20 kg (src/schedule.stet).
 
 ## What's proved, checked and tested
 **Proved,** of the calculations, for whatever mix, holes, estimates and distances they're given:
+- A factor is the least whole percentage that would have been enough for three in four of the holes
+  that it's learned from, with 150% standing in until there are five. A hole that takes no more in all
+  than its estimate never raises it, even by pushing out the oldest or by a late share.
 - A hole needs its estimate less what's been laid in it, or a third of the estimate, rounded up, if
   that's more. Laying more never raises that.
 - A schedule takes the stops in order. The first drive begins where the truck is, each later one
@@ -191,10 +195,11 @@ read for that truck. A plan saves no stops for a truck but those that were worke
 preview saves none.
 
 **Where the proofs stop:**
-- **They assume that the estimates stay the same.** But any crew's finished patch can raise them, even
-  one that took just what it needed. A truck with exactly the load that a plan or a load's size gave
-  may then have to skip a stop. A crew that names a load may also use up what a later stop needed.
-- They take a load's life, a hole's estimate and the distance between two places as given.
+- **Those on schedules and loads assume that the estimates stay the same.** But any crew's hole that
+  takes more than its estimate can raise them. A truck with exactly the load that a plan or a load's
+  size gave may then have to skip a stop. A crew that names a load may also use up what a later stop
+  needed.
+- They take a load's life, the size that a hole counts as and the distance between two places as given.
 - They don't see what a SQL statement reads or writes, or all that a calculation is handed. So it's
   only tested that the routes look at all of the free holes and no others, that each hole is judged by
   its own place, urgency and remaining need, and that a plan or a load's size goes by the temperatures,
@@ -214,7 +219,7 @@ Account 1 has no token but `ADMIN_TOKEN`.
 and truck a plan's rounds choose, that an urgent hole which was passed over doesn't come to fit later,
 which urgent holes are unserved, that a plan is saved whole and moves no stop, the replies that show a
 truck, a schedule, an offer's address and place, a plan, a load's size or a balance, cooling,
-distances, the learned estimates, whether a refusal is `cold_mix` or `not_enough_mix`, that a second
+distances, which holes a factor is learned from, whether a refusal is `cold_mix` or `not_enough_mix`, that a second
 finishing patch is refused, that a correction leaves other loads alone and is refused only where it
 has to be, who may do what, and that an ended token changes nothing. The tests compare the server with
 a model that follows each kilogram, on every kind of entry that a clerk or a crew makes, and on each

@@ -18,24 +18,25 @@ test "finished patches teach the service about holes of their size" {
     expect percents() == [150, 150, 150]
 
     for hole in holes { _ = city.crew.patch(hole, kg: 30) }
-    expect percents() == [300, 150, 150]
+    expect percents() == [297, 150, 150]
   })
 }
 
+// For a report of 3 kg, 167% is the least that gives 6 kg, and 367% the least that gives 12.
 test "only the last 50 patches count" {
   with_city(city => {
     city.load(3000)
     for _ in 0..20 { _ = city.crew.patch(city.add_hole(reported_kg: 3), kg: 12) }
     for _ in 0..37 { _ = city.crew.patch(city.add_hole(reported_kg: 3), kg: 6) }
-    expect percents()[0] == 400
+    expect percents()[0] == 367
 
     // That leaves 12 of the larger ones among the last 50, which is under a quarter.
     _ = city.crew.patch(city.add_hole(reported_kg: 3), kg: 6)
-    expect percents()[0] == 200 and admin().get("/estimates").int_at("small.patches") == 50
+    expect percents()[0] == 167 and admin().get("/estimates").int_at("small.patches") == 50
 
     // A late share doesn't bring the first hole back among them.
     expect city.crew.patch(1, kg: 6, is_finished: false).status() == 201
-    expect percents()[0] == 200
+    expect percents()[0] == 167
   })
 }
 
@@ -47,7 +48,7 @@ test "a patch counts from when it's made, however old the report is" {
 
     // All 13 are among the last 50, which is over a quarter.
     for hole in reported_first { _ = city.crew.patch(hole, kg: 12) }
-    expect percents()[0] == 400
+    expect percents()[0] == 367
   })
 }
 
@@ -94,7 +95,7 @@ test "a hole that was withdrawn takes none of the 50 places" {
     hole = city.add_hole(reported_kg: 3)
     _ = city.dispatcher.post("/holes/{hole}/withdraw", "")
     expect city.crew.patch(hole, kg: 6).status() == 201
-    expect small_factor() == `{"percent":400,"patches":50}`
+    expect small_factor() == `{"percent":367,"patches":50}`
   })
 }
 

@@ -30,6 +30,7 @@
 //    a clerk can't write movements or holes, and loads.tests checks that other loads are left alone.
 // 16. Every weight stays on record. `old_weight_stays_on_record` and the `correction_…` rules guard
 //    that.
+// 17. A hole within its estimate raises no factor. `good_estimate_is_not_raised` proves that.
 
 import cores
 import keys

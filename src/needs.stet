@@ -33,6 +33,13 @@ pub type Percent = Int where it >= 1
 // A hole that has been patched.
 pub data Sample is Row { reported_kg: ReportedKg, laid_kg: LaidKg }
 
+// An estimate is rounded up, so it's enough as soon as it's over the kilogram before the last.
+fn Sample.least_percent(self) -> Percent {
+  claim every percent: Int { is_enough(percent, self) == (percent >= result) }
+
+  (@laid_kg - 1) * 100 / @reported_kg + 1
+}
+
 // How much a hole is expected to take, as a percentage of what its report suggests.
 pub data Factor is Json { percent: Percent, patches: Int }
 
@@ -53,7 +60,7 @@ pub fn learn(samples: [Sample]) -> Factor {
     if covers_most(percent, samples) { result.percent <= percent }
   }
 
-  var percents = samples.map(sample => Percent((sample.laid_kg * 100).ceil_div(sample.reported_kg)))
+  var percents = samples.map(sample => sample.least_percent())
   prove every percent: Int {
     percents.count(each => each <= percent) == samples.count(sample => is_enough(percent, sample))
   }
