@@ -1,7 +1,7 @@
 import keys
 import tasks
 import server/scenarios { wait }
-import ./scenes { load, new_crew, new_user, usable_and_cold, with_server }
+import ./scenes { balance, load, new_crew, new_user, usable_and_cold, with_server }
 
 with scenarios
 with Keys, keys.KeyChecks = scenes.secrets()
@@ -80,6 +80,56 @@ test "a handover is of hot mix, to another truck that has room" {
     expect ann.hand_over(bo.truck, kg: 51).text_at("code") == "not_enough_mix"
     expect ann.hand_over(bo.truck, kg: 50).status() == 201
     expect usable_and_cold(ann.truck) == (0, 500) and usable_and_cold(bo.truck) == (50, 0)
+  })
+}
+
+test "a handover that's recorded after its mix expired names the load, which stays cold" {
+  scenes.with_city(city => {
+    (a, b, hole) = (city.crew, new_crew("B"), scenes.enter(city.dispatcher))
+    cold = city.load_cold(144, age: 3h)
+    expires_at = city.clerk.get("/loads/{cold}").text_at("load.expires_at")
+
+    refused = a.hand_over(b.truck, kg: 144)
+    expect refused.status() == 409 and refused.text_at("code") == "cold_mix"
+    expect refused.contains("load_id")
+    expect a.hand_over(b.truck, kg: 144, load_id: cold).status() == 201
+    expect balance("/trucks/{a.truck}/balance") == [144, 0, 0, 144, 0, 0]
+    expect balance("/trucks/{b.truck}/balance") == [0, 144, 0, 0, 0, 144]
+    expect usable_and_cold(b.truck) == (0, 144) and b.offered() == []
+    expect b.client.get("/trucks/{b.truck}").text_at("lots.0.expires_at") == expires_at
+
+    expect b.patch(hole, kg: 144).text_at("code") == "cold_mix"
+    laid = b.post("patches", `{"hole_id":1,"kg":144,"load_id":1}`)
+    expect laid.status() == 201 and laid.int_at("cold_kg") == 144
+  })
+}
+
+test "while a truck has cold mix, a handover that names no load isn't put down to its fresh one" {
+  scenes.with_city(city => {
+    (a, b, full) = (city.crew, scenes.add_truck("B"), scenes.add_truck("C"))
+    cold = city.load_cold(144, age: 3h)
+    fresh = load(city.clerk, a.truck, kg: 300).int_at("id")
+    _ = load(city.clerk, full, kg: 3000)
+    before = balance("/balance")
+
+    for (refused, code) in [
+      (a.hand_over(b, kg: 144), "cold_mix"),
+      (a.hand_over(b, kg: 444), "cold_mix"),
+      (a.hand_over(b, kg: 445), "not_enough_mix"),
+      (a.hand_over(b, kg: 145, load_id: cold), "not_enough_mix"),
+      (a.hand_over(full, kg: 144, load_id: cold), "no_room"),
+      (a.hand_over(full, kg: 144), "no_room"),
+      (a.hand_over(full, kg: 445), "no_room"),
+    ] {
+      expect refused.status() == 409 and refused.text_at("code") == code
+    }
+
+    expect balance("/balance") == before and usable_and_cold(a.truck) == (300, 144)
+
+    expect a.hand_over(b, kg: 100, load_id: fresh).status() == 201
+    expect a.discard(144).status() == 201
+    expect a.hand_over(b, kg: 50).status() == 201
+    expect usable_and_cold(a.truck) == (150, 0) and usable_and_cold(b) == (150, 0)
   })
 }
 

@@ -133,8 +133,10 @@ pub fn TestCrew.discard(self, kg: Int) -> Reply {
   @post("discards", json.object().put("kg", kg).finish())
 }
 
-pub fn TestCrew.hand_over(self, to: Int, kg: Int) -> Reply {
-  @post("handovers", json.object().put("to_truck_id", to).put("kg", kg).finish())
+pub fn TestCrew.hand_over(self, to: Int, kg: Int, load_id: Int? = none) -> Reply {
+  var body = json.object().put("to_truck_id", to).put("kg", kg)
+  if load_id is some(named) { body = body.put("load_id", named) }
+  @post("handovers", body.finish())
 }
 
 pub fn TestCrew.patch(self, hole: Int, kg: Int, is_finished: Bool = true) -> Reply {
@@ -155,13 +157,13 @@ pub fn with_city(scene: fn(City)) {
 
 pub fn City.load(self, kg: Int) { expect load(@clerk, @crew.truck, kg).status() == 201 }
 
-// Adds a load from 20 hours ago, and returns its id.
-pub fn City.load_cold(self, kg: Int) -> Int {
+// Adds a load that has expired, and returns its id.
+pub fn City.load_cold(self, kg: Int, age: Duration = 20h) -> Int {
   body = json.object()
     .put("kg", kg)
     .put("mix_c", 160)
     .put("air_c", 10)
-    .put("loaded_at", Clock.now() - 20h)
+    .put("loaded_at", Clock.now() - age)
   @clerk.post("/trucks/{@crew.truck}/loads", body.finish()).int_at("id")
 }
 
