@@ -406,13 +406,12 @@ fn Model.patch(
 
 fn Model.hand_over(edit self, t: Int, crews: [TestCrew], kg: Int, named: LoadId?) {
   entry = Entry { kg, load_id: named, to_truck_id: crews[1 - t].truck }
-  now = @now
-  refusal = @lacks_room(1 - t, kg)
-    else @lacks_mix(t, kg, each => each.is_from(named) and each.expires_at > now)
+  has_cold = hot_count(@trucks[t].aboard, @now) < @trucks[t].aboard.size
+  cold_mix: Str? = if named is none and has_cold { "cold_mix" } else { none }
+  refusal = @lacks_room(1 - t, kg) else @lacks_mix(t, kg, each => each.is_from(named)) else cold_mix
   if not agreed(crews[t].post("handovers", json.encode(entry)), refusal) { return }
 
-  moved =
-    take_off(edit @trucks[t].aboard, kg, each => each.is_from(named) and each.expires_at > now)
+  moved = take_off(edit @trucks[t].aboard, kg, each => each.is_from(named))
   @trucks[1 - t].aboard.extend(moved)
   @trucks[t].handed_over += kg
   @trucks[1 - t].received += kg
@@ -719,6 +718,20 @@ test "the server agrees with the model on one load, in whatever order it's used 
     :reload(n) => Action.load(0, n, :usual)
     :pass => Action.pass(7)
   }))
+}
+
+// Truck 0 has 240 kg of load 1 and 90 of load 2. Neither, the second or both have expired.
+test "the server agrees with the model on a handover, however late it's recorded" {
+  set_time_limit(5m)
+  named: List<LoadId?> = [none, 1, 2, 3]
+  load = named[each(0..4)]
+  play([
+    :pass(each(3, 4, 7)),
+    :hand_over(0, 4, load),
+    :hand_over(0, 2, load),
+    :hand_over(1, 1, none),
+    :hand_over(1, 1, load),
+  ])
 }
 
 type FewHoles = List<HoleId> where it.size <= 4

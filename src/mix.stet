@@ -56,10 +56,10 @@ pub proof fn fresh_load_revives_nothing(older: [Lot], fresh: Lot, lots: [Lot], a
     == usable_kg(older, at) + if at < fresh.expires_at { Int(fresh.kg) } else { 0 }
   claim if are_cold(older, at) { usable_kg(lots, at) <= fresh.kg }
 
-  // Nor can cold mix be handed over along with it.
+  // Nor can cold mix be handed over along with it, unless that's the load that's named.
   claim every kg: Kg {
     every named: Int? {
-      if are_cold(older, at) and draw(lots, kg, :handed_over, named, at) is some(parts) {
+      if are_cold(older, at) and (every lot in older { named != lot.load_id }) and draw(lots, kg, :handed_over, named, at) is some(parts) {
         kg <= fresh.kg and every part in parts { part.load_id == fresh.load_id }
       }
     }
@@ -75,8 +75,9 @@ pub Fate is Row
 // Returns how much to take from which lots, or none if they don't have enough. The oldest goes
 // first. A crew that knows which load it used may name it, and then no other is taken.
 pub fn draw(lots: [Lot], kg: Kg, fate: Fate, named: Int?, now: Moment) -> List<Lot>? {
+  spec is_in_doubt = fate == :handed_over and named is none and any lot in lots { lot.expires_at <= now }
   claim (result is none)
-    == (kg > lots.sum(lot => if may_take(lot, fate, named, now) { Int(lot.kg) } else { 0 }))
+    == (is_in_doubt or kg > lots.sum(lot => if may_take(lot, fate, named, now) { Int(lot.kg) } else { 0 }))
   claim if result is some(parts) { parts.sum(part => Int(part.kg)) == kg }
   claim if result is some(parts) {
     every part in parts {
@@ -113,10 +114,10 @@ pub fn draw(lots: [Lot], kg: Kg, fate: Fate, named: Int?, now: Moment) -> List<L
   drawn
 }
 
-// Cold mix is never handed over, and is laid only if its load is named.
+// Cold mix is laid or handed over only if its load is named.
 spec fn may_take(lot: Lot, fate: Fate, named: Int?, now: Moment) -> Bool {
   if named is some(load_id) {
-    lot.load_id == load_id and (lot.expires_at > now or fate != :handed_over)
+    lot.load_id == load_id
   } else {
     lot.expires_at > now or fate == :discarded
   }
@@ -170,6 +171,17 @@ pub proof fn patch_spares_the_freshest(lots: [Lot], kg: Kg, now: Moment, later: 
   if draw(lots, kg, :laid, none, now) is some(parts) {
     due_mix_cools(lots, now, later)
     due_mix_cools(parts, now, later)
+  }
+}
+
+// A handover that names no load may have been of any mix aboard, and may be recorded late. Whichever
+// it was, the other truck is never shown more hot mix than it really got.
+pub proof fn handover_gives_no_more_time(lots: [Lot], kg: Kg, now: Moment, later: Moment) {
+  require now <= later
+
+  spec cold_kg = lots.sum(lot => Int(lot.kg)) - hot_kg(lots, later)
+  claim if draw(lots, kg, :handed_over, none, now) is some(parts) {
+    hot_kg(parts, later) == max(kg - cold_kg, 0)
   }
 }
 

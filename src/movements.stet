@@ -32,8 +32,8 @@ pub fn move(
   to: Destination,
   now: Moment,
 ) -> List<Lot> {
-  // Cold mix goes into a hole only if the crew names its load.
-  claim if succeeds and to is :hole(_) {
+  // Cold mix goes into a hole, or to another truck, only if the crew names its load.
+  claim if succeeds and to is not :dump {
     every part in result { part.expires_at > now or load_id == part.load_id }
   }
 
