@@ -37,6 +37,7 @@
     that a crew has recorded.
 16. Every weight that a load has had stays on record, in order.
 17. A hole that takes no more in all than its estimate never raises a factor.
+18. Cold mix is handed over only if its load is named, and never gets more time.
 
 ## Other rules
 - Mix is cold from the very moment that it expires, so work has to end before that.
@@ -64,8 +65,10 @@
 - A hole that was ever withdrawn is left out of the estimates, and takes none of the 50 places. One
   that was patched before the service kept track of that (the migration `remember_withdrawals`) counts.
 - The oldest mix is that which expires first. In a tie, it's the load that was recorded first.
-- A discard takes the oldest mix first. A handover takes the oldest hot mix, and the other crew
+- A discard or a handover that names no load takes the oldest mix first. The crew that's handed mix
   isn't asked. Either may take mix that the truck's own stops needed, and those are then skipped.
+- While a truck has any cold mix aboard, a handover that names no load gets `cold_mix`, or
+  `not_enough_mix` if all that's aboard is too little. `no_room` comes before both.
 - Cold mix takes up room until it's discarded. A load or a handover that doesn't fit is refused.
 - A hole is small under 50 reported kg, medium under 200, and otherwise large. Until a size has five
   patches, 150% stands in for each missing one.

@@ -117,6 +117,13 @@ Send an `Idempotency-Key` header with a write, so that a retry isn't recorded tw
 - **A patch gets `already_patched`.** If it was a double tap, it's already recorded. If another crew
   finished the hole first, send your share with `is_finished: false`, which adds to the hole's total.
   Only an `Idempotency-Key` keeps an unfinished patch from being recorded twice.
+- **A handover gets `cold_mix`.** While you have any cold mix aboard, send a handover with the
+  `load_id` of the load that it came from, which `GET /trucks/:truck` lists. Do that even if the mix
+  has gone cold since you handed it over, and don't discard it. If it came from two loads, send each
+  part by itself.
+- **You were handed mix.** Only the crew that gave it records that. Wait until `GET /trucks/:truck`
+  shows it before you send your patch. It keeps its expiry, so if that has passed by then, send the
+  patch with its `load_id`, even if the mix was hot when you laid it.
 - **You have several loads aboard.** Keep them apart. If you don't lay the oldest hot mix first, name
   the load, and wait for the clerk if it isn't entered yet. Otherwise your old mix is shown with the
   fresh load's expiry.
@@ -183,11 +190,14 @@ Send an `Idempotency-Key` header with a write, so that a retry isn't recorded tw
   fits no truck in the end. If it leaves an urgent one, then each truck was tried for it, and didn't
   fit, before that truck was given an ordinary one.
 - Usable mix is just what hasn't expired, and a fresh load adds only its own weight to it. Once the
-  older mix has expired, no visit, offer or handover has more than that load to draw on.
+  older mix has expired, no visit or offer has more than that load to draw on, and nor has a handover
+  unless it names an older one.
 - A patch, a handover or a discard takes just its weight off the truck, and changes no expiry. If it
-  names a load, no other is taken. Cold mix is never handed over, and is laid only if its load is
-  named. Of the mix that it may take, it takes what expires first, and it's refused for lack of mix
-  only if that's too little.
+  names a load, no other is taken. Cold mix is laid or handed over only if its load is named. Of the
+  mix that it may take, it takes what expires first, and it's refused for lack of mix only if that's
+  too little.
+- A handover that names no load is refused while any cold mix is aboard. If it's accepted, then
+  whichever mix really changed trucks, it never counts as more hot mix than that, then or later.
 
 **Proved of the routes:** a hole is listed as an offer, or accepted, only if it passes the rule for
 offers. That goes by the position in the request, the clock's time, and the mix and stops that were

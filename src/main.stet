@@ -31,6 +31,8 @@
 // 16. Every weight stays on record. `old_weight_stays_on_record` and the `correction_…` rules guard
 //    that.
 // 17. A hole within its estimate raises no factor. `good_estimate_is_not_raised` proves that.
+// 18. Cold mix is handed over only by name. `movements.move` claims that, and
+//    `handover_gives_no_more_time` covers one that names no load and is recorded late.
 
 import cores
 import keys

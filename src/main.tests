@@ -787,7 +787,7 @@ test "the server agrees with the model through a long day" {
     :patch(1, 7, 8, none),
     :drive_to(1, 7),
     :patch(1, 4, 6, none),
-    :patch_part(1, 4, 3, 2),
+    :patch_part(1, 4, 1, 2),
     :patch(1, 4, 3, 4),
     :patch(0, 9, 3, none),
     :patch(0, 9, 1, none),

@@ -59,7 +59,9 @@ pub proof fn fresh_load_revives_nothing(older: [Lot], fresh: Lot, lots: [Lot], a
   // Nor can cold mix be handed over along with it, unless that's the load that's named.
   claim every kg: Kg {
     every named: Int? {
-      if are_cold(older, at) and (every lot in older { named != lot.load_id }) and draw(lots, kg, :handed_over, named, at) is some(parts) {
+      if are_cold(older, at)
+          and (every lot in older { named != lot.load_id })
+          and draw(lots, kg, :handed_over, named, at) is some(parts) {
         kg <= fresh.kg and every part in parts { part.load_id == fresh.load_id }
       }
     }
@@ -72,12 +74,16 @@ pub type Fate = laid | handed_over | discarded
 pub Fate is Json
 pub Fate is Row
 
-// Returns how much to take from which lots, or none if they don't have enough. The oldest goes
-// first. A crew that knows which load it used may name it, and then no other is taken.
+// Returns how much to take from which lots, or none if they don't have enough or a handover has to
+// name its load. The oldest goes first. A crew that knows which load it used may name it, and then
+// no other is taken.
 pub fn draw(lots: [Lot], kg: Kg, fate: Fate, named: Int?, now: Moment) -> List<Lot>? {
-  spec is_in_doubt = fate == :handed_over and named is none and any lot in lots { lot.expires_at <= now }
+  spec is_in_doubt = fate == :handed_over
+    and named is none
+    and any lot in lots { lot.expires_at <= now }
   claim (result is none)
-    == (is_in_doubt or kg > lots.sum(lot => if may_take(lot, fate, named, now) { Int(lot.kg) } else { 0 }))
+    == (is_in_doubt
+      or kg > lots.sum(lot => if may_take(lot, fate, named, now) { Int(lot.kg) } else { 0 }))
   claim if result is some(parts) { parts.sum(part => Int(part.kg)) == kg }
   claim if result is some(parts) {
     every part in parts {
@@ -92,13 +98,11 @@ pub fn draw(lots: [Lot], kg: Kg, fate: Fate, named: Int?, now: Moment) -> List<L
     }
   }
 
-  // A patch that would fall on cold mix may have been made with a load that isn't entered yet.
-  takes_cold = match fate {
-    :laid => named is not none
-    :handed_over => false
-    :discarded => true
-  }
+  // A handover may be recorded late, so it could have been of mix that has gone cold since.
+  if fate == :handed_over and named is none and lots.any(lot => not lot.is_hot(now)) { return none }
 
+  // A patch that would fall on cold mix may have been made with a load that isn't entered yet.
+  takes_cold = named is not none or fate == :discarded
   in_order = lots
     .filter(lot => (named is none or named == lot.load_id) and (takes_cold or lot.is_hot(now)))
     .sorted_by(lot => lot.expires_at)
@@ -169,19 +173,24 @@ pub proof fn patch_spares_the_freshest(lots: [Lot], kg: Kg, now: Moment, later: 
   }
 
   if draw(lots, kg, :laid, none, now) is some(parts) {
-    due_mix_cools(lots, now, later)
-    due_mix_cools(parts, now, later)
+    due_mix_cools(lots, :laid, now, later)
+    due_mix_cools(parts, :laid, now, later)
   }
 }
 
-// A handover that names no load may have been of any mix aboard, and may be recorded late. Whichever
-// it was, the other truck is never shown more hot mix than it really got.
+// A handover that names no load may have been of any mix aboard, and may be recorded late.
+// Whichever it was, the other truck is never shown more hot mix than it really got.
 pub proof fn handover_gives_no_more_time(lots: [Lot], kg: Kg, now: Moment, later: Moment) {
   require now <= later
 
   spec cold_kg = lots.sum(lot => Int(lot.kg)) - hot_kg(lots, later)
   claim if draw(lots, kg, :handed_over, none, now) is some(parts) {
     hot_kg(parts, later) == max(kg - cold_kg, 0)
+  }
+
+  if draw(lots, kg, :handed_over, none, now) is some(parts) {
+    due_mix_cools(lots, :handed_over, now, later)
+    due_mix_cools(parts, :handed_over, now, later)
   }
 }
 
@@ -211,7 +220,7 @@ proof fn due_mix_goes_first(
   }
 }
 
-proof fn due_mix_cools(lots: [Lot], now: Moment, later: Moment) {
-  require now <= later
-  claim due_kg(lots, :laid, none, now, later) == hot_kg(lots, now) - hot_kg(lots, later)
+proof fn due_mix_cools(lots: [Lot], fate: Fate, now: Moment, later: Moment) {
+  require now <= later and fate != :discarded
+  claim due_kg(lots, fate, none, now, later) == hot_kg(lots, now) - hot_kg(lots, later)
 }

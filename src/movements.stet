@@ -63,14 +63,21 @@ pub fn move(
 
 // Why that mix couldn't be drawn.
 fn shortage(lots: [Lot], kg: Kg, to: Destination, load_id: Int?) -> error.Error {
-  if to is :hole(_) and load_id is none and kg <= mix.total_kg(lots) {
+  if load_id is not none or kg > mix.total_kg(lots) {
+    return error.conflict("The truck doesn't have enough mix for that.", code: "not_enough_mix")
+  }
+
+  if to is :truck(_) {
     return error.conflict(
-      "The truck doesn't have enough hot mix on record. If you laid cold mix, name its load in load_id. Otherwise send the patch again once the clerk has entered your load.",
+      "The truck has cold mix aboard. Name the load that you handed over in load_id, even if it has gone cold since.",
       code: "cold_mix",
     )
   }
 
-  error.conflict("The truck doesn't have enough mix for that.", code: "not_enough_mix")
+  error.conflict(
+    "The truck doesn't have enough hot mix on record. If you laid cold mix, name its load in load_id. Otherwise send the patch again once the clerk has entered your load.",
+    code: "cold_mix",
+  )
 }
 
 data Moved is Json { parts: List<Lot> }

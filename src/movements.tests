@@ -67,7 +67,7 @@ test "mix that's handed over, or handed back, expires when it always would have"
   })
 }
 
-test "a handover is of hot mix, to another truck that has room" {
+test "a handover is to another truck that has room, and takes only the load that it names" {
   with_server(() => {
     (clerk, ann, bo) = (new_user("cleo", "clerk"), new_crew("T1"), new_crew("T2", capacity_kg: 300))
     _ = load(clerk, ann.truck, kg: 500)
@@ -77,8 +77,8 @@ test "a handover is of hot mix, to another truck that has room" {
 
     wait(3h)
     _ = load(clerk, ann.truck, kg: 50)
-    expect ann.hand_over(bo.truck, kg: 51).text_at("code") == "not_enough_mix"
-    expect ann.hand_over(bo.truck, kg: 50).status() == 201
+    expect ann.hand_over(bo.truck, kg: 51, load_id: 2).text_at("code") == "not_enough_mix"
+    expect ann.hand_over(bo.truck, kg: 50, load_id: 2).status() == 201
     expect usable_and_cold(ann.truck) == (0, 500) and usable_and_cold(bo.truck) == (50, 0)
   })
 }
