@@ -135,6 +135,44 @@ test "a patch is recorded even if the report was withdrawn meanwhile" {
   })
 }
 
+test "a crew finishes another truck's stop only if it confirms that" {
+  with_city(city => {
+    (crew, other, dispatcher) = (city.crew, scenes.add_truck("B"), city.dispatcher)
+    (a, b) = (scenes.enter(dispatcher), scenes.enter(dispatcher, is_urgent: true))
+    (free, withdrawn) = (scenes.enter(dispatcher), scenes.enter(dispatcher))
+    for (truck, hole) in [(crew.truck, a), (other, b)] {
+      _ = scenes.assign(dispatcher, truck, hole)
+    }
+
+    _ = dispatcher.post("/holes/{withdrawn}/withdraw", "")
+    city.load(300)
+
+    before = dispatcher.get("/holes/{b}").body
+    for refused in [
+      crew.patch(b, kg: 144),
+      crew.patch(b, kg: 500),
+      crew.patch(b, kg: 144, is_confirmed: false),
+    ] {
+      expect refused.status() == 409 and refused.text_at("code") == "taken"
+      expect refused.contains("is_confirmed: true")
+    }
+
+    expect usable_and_cold(crew.truck) == (300, 0) and dispatcher.get("/holes/{b}").body == before
+
+    expect crew.patch(b, kg: 20, is_finished: false).status() == 201
+    expect scenes.stop_ids(other) == [b]
+    expect crew.patch(b, kg: 124, is_confirmed: true).status() == 201
+    shown = dispatcher.get("/holes/{b}")
+    expect shown.text_at("status") == "patched" and shown.int_at("laid_kg") == 144
+    expect scenes.stop_ids(other) == []
+    expect crew.patch(b, kg: 124, is_confirmed: true).text_at("code") == "already_patched"
+
+    for (hole, kg) in [(a, 144), (free, 6), (withdrawn, 6)] {
+      expect crew.patch(hole, kg).status() == 201
+    }
+  })
+}
+
 test "a patch that's sent twice at once is recorded once" {
   with_city(city => {
     hole = city.add_hole(reported_kg: 60)
