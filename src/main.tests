@@ -272,6 +272,7 @@ type Action =
   | load(Which, Thirties, Batch)
   | correct(LoadId, Weight)
   | patch(Which, HoleId, Thirties, LoadId?)
+  | confirm_patch(Which, HoleId, Thirties, LoadId?)
   | patch_part(Which, HoleId, Thirties, LoadId?)
   | hand_over(Which, Thirties, LoadId?)
   | discard(Which, Thirties, LoadId?)
@@ -285,6 +286,16 @@ type Action =
   | drive_to(Which, HoleId)
   | pass(Tens)
   | crash
+
+// Whatever the model says, a truck loses a stop only by its own crew, a dispatcher, or a patch
+// that's confirmed.
+fn Action.may_end_stop_of(self, truck: Int) -> Bool {
+  match self {
+    :patch(t, _, _, _) | :give_up(t, _) | :unassign(t, _) => t == truck
+    :confirm_patch(_, _, _, _) | :withdraw(_) => true
+    else => false
+  }
+}
 
 // Requests take a little time, and the model's take none. So the server's clock is set before each.
 // All of the model's times are multiples of 200 ms, which is longer than a request takes.
@@ -318,6 +329,7 @@ data Entry is json.Json {
   load_id: LoadId?,
   hole_id: Int? = none,
   is_finished: Bool? = none,
+  is_confirmed: Bool? = none,
   to_truck_id: Int? = none,
 }
 
@@ -373,9 +385,10 @@ fn Model.patch(
   kg: Int,
   named: LoadId?,
   is_finished: Bool,
+  is_confirmed: Bool? = none,
 ) {
-  reply =
-    crew.post("patches", json.encode(Entry { kg, load_id: named, hole_id: hole, is_finished }))
+  entry = Entry { kg, load_id: named, hole_id: hole, is_finished, is_confirmed }
+  reply = crew.post("patches", json.encode(entry))
   now = @now
   cold_mix: Str? = if named is none and hot_count(@trucks[t].aboard, now) < kg {
     "cold_mix"
@@ -384,7 +397,10 @@ fn Model.patch(
   }
 
   finished_twice: Str? = if is_finished { @is_patched(hole) } else { none }
-  refusal = finished_twice else @lacks_mix(t, kg, each => each.is_from(named)) else cold_mix
+  takes_a_stop = is_finished and @trucks[1 - t].stops.has(hole)
+  taken: Str? = if takes_a_stop and is_confirmed != true { "taken" } else { none }
+  refusal =
+    finished_twice else taken else @lacks_mix(t, kg, each => each.is_from(named)) else cold_mix
   if not agreed(reply, refusal) { return }
 
   laid = take_off(edit @trucks[t].aboard, kg, each => if named is none {
@@ -477,6 +493,9 @@ fn Model.act(edit self, action: Action, city: City, crews: [TestCrew]) {
     :load(t, n, batch) => @load(city, t, crews[t], n * 30, batch)
     :correct(id, n) => @correct(city, id, n * 30)
     :patch(t, hole, n, named) => @patch(t, crews[t], hole, n * 30, named, is_finished: true)
+    :confirm_patch(t, hole, n, named) => {
+      @patch(t, crews[t], hole, n * 30, named, is_finished: true, is_confirmed: true)
+    }
     :patch_part(t, hole, n, named) => @patch(t, crews[t], hole, n * 30, named, is_finished: false)
     :hand_over(t, n, named) => @hand_over(t, crews, n * 30, named)
     :discard(t, n, named) => @discard(t, crews[t], n * 30, named)
@@ -658,7 +677,14 @@ fn play(actions: [Action]) {
 
     for action in opening { model.act(action, city, crews) }
     for step, action in actions {
+      stops = crews.map(crew => scenes.stop_ids(crew.truck))
       model.act(action, city, crews)
+      for t, crew in crews {
+        if not action.may_end_stop_of(t) {
+          expect scenes.stop_ids(crew.truck).starts_with(stops[t])
+        }
+      }
+
       model.compare_loads(crews)
       model.compare_holes()
       for t, crew in crews {
@@ -678,7 +704,7 @@ test "the server agrees with a model that follows each kilogram" (actions: Actio
 }
 
 type Share = Int where 1 <= it <= 3  // In thirties, so that the trucks have enough for several.
-type HoleEvent = lay(Which, Share) | finish(Which, Share) | withdraw | pass
+type HoleEvent = lay(Which, Share) | finish(Which, Share) | confirm(Which, Share) | withdraw | pass
 type HoleEvents = List<HoleEvent> where it.size <= 6
 
 // Those runs seldom come back to a hole.
@@ -690,9 +716,25 @@ test "the server agrees with the model on one hole, in whatever order its entrie
   play(events.map(event => match event {
     :lay(t, n) => Action.patch_part(t, hole, n, none)
     :finish(t, n) => Action.patch(t, hole, n, none)
+    :confirm(t, n) => Action.confirm_patch(t, hole, n, none)
     :withdraw => Action.withdraw(hole)
     :pass => Action.pass(4)
   }))
+}
+
+// The holes are the other truck's stop, its own and a free one. Load 3 is on the other truck.
+test "the server agrees with the model on each entry that a crew can make for a hole" {
+  set_time_limit(5m)
+  hole = each(1, 2, 3)
+  play([
+    :patch_part(0, hole, 1, none),
+    :patch(0, hole, 1, 3),
+    :patch(0, hole, 1, none),
+    :give_up(0, hole),
+    :accept(0, hole),
+    :confirm_patch(0, hole, 1, 3),
+    :confirm_patch(0, hole, 1, none),
+  ])
 }
 
 type LoadEvent =
@@ -779,17 +821,17 @@ test "the server agrees with the model through a long day" {
     :assign(0, 7),
     :assign(1, 9),
     :pass(3),
-    :patch(0, 3, 1, none),
+    :confirm_patch(0, 3, 1, none),
     :patch(1, 5, 2, none),
     :patch(0, 6, 4, none),
     :unassign(0, 8),
     :load(1, 8, :cool),
-    :patch(1, 7, 8, none),
+    :confirm_patch(1, 7, 8, none),
     :drive_to(1, 7),
     :patch(1, 4, 6, none),
     :patch_part(1, 4, 1, 2),
     :patch(1, 4, 3, 4),
-    :patch(0, 9, 3, none),
+    :confirm_patch(0, 9, 3, none),
     :patch(0, 9, 1, none),
     :patch_part(0, 9, 1, none),
     :plan(PlanRequest { first: 1, has_both: true, batch: :usual, reserve: 2, is_preview: false }),

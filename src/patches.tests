@@ -227,3 +227,26 @@ test "a hole that's patched, withdrawn and assigned at once ends up patched, and
     expect scenes.stop_ids(other) == [] and usable_and_cold(city.crew.truck) == (410, 0)
   })
 }
+
+test "a hole that's assigned as another crew finishes it is either their patch or still the stop" {
+  set_time_limit(5m)
+  with_city(city => {
+    (other, hole) = (scenes.add_truck("T2"), city.add_hole(reported_kg: 60))
+    city.load(500)
+    (patched, assigned) = simulate(
+      only: [],
+      () => tasks.all(
+        () => city.crew.patch(hole, kg: 90),
+        () => scenes.assign(city.dispatcher, other, hole),
+      ),
+    )
+
+    if assigned.status() == 201 {
+      expect patched.status() == 409 and patched.text_at("code") == "taken"
+      expect scenes.stop_ids(other) == [hole] and usable_and_cold(city.crew.truck) == (500, 0)
+    } else {
+      expect assigned.text_at("code") == "not_open" and patched.status() == 201
+      expect scenes.stop_ids(other) == [] and usable_and_cold(city.crew.truck) == (410, 0)
+    }
+  })
+}

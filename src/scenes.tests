@@ -139,7 +139,13 @@ pub fn TestCrew.hand_over(self, to: Int, kg: Int, load_id: Int? = none) -> Reply
   @post("handovers", body.finish())
 }
 
-pub fn TestCrew.patch(self, hole: Int, kg: Int, is_finished: Bool = true, is_confirmed: Bool? = none) -> Reply {
+pub fn TestCrew.patch(
+  self,
+  hole: Int,
+  kg: Int,
+  is_finished: Bool = true,
+  is_confirmed: Bool? = none,
+) -> Reply {
   var body = json.object().put("hole_id", hole).put("kg", kg).put("is_finished", is_finished)
   if is_confirmed is some(answer) { body = body.put("is_confirmed", answer) }
   @post("patches", body.finish())
