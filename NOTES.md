@@ -56,8 +56,10 @@
   isn't listed as a correction.
 - A patch that names no load counts against the mix that's hot when it's recorded. If that's too
   little, it gets `cold_mix` if the cold mix would make it up, and otherwise `not_enough_mix`.
-- A patch is recorded even if the hole was withdrawn or is another truck's stop. An unfinished one
-  is recorded on a patched hole too.
+- A patch is recorded even if the hole was withdrawn. An unfinished one is recorded on a patched hole
+  too, and on another truck's stop, which that truck keeps.
+- A finishing patch for another truck's stop gets `taken`, before any refusal for lack of mix, unless
+  it has `is_confirmed: true`. That field has no effect on any other patch.
 - The service learns from a patched hole's total, as one hole, even if some was recorded after it was
   finished. Its place among the last 50 goes by when it was finished.
 - Rule 17 goes by the hole's estimate when the patch is recorded. A hole that's patched in parts may

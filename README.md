@@ -90,7 +90,7 @@ Weights are whole kilograms, times are RFC 3339, and `?` marks a field that may 
 | | `POST /trucks/:truck/stops` | `hole_id`, which becomes the truck's last stop |
 | | `DELETE /trucks/:truck/stops/:hole` | Frees the hole |
 | | `POST /plans` | `truck_ids` (1 to 50), `mix_c`, `air_c`, `leaves_at?`, `reserve_minutes?` (0 to 120, or else 20), `is_preview?` |
-| The truck's crew | `POST /trucks/:truck/patches` | `hole_id`, `kg`, `load_id?`, `is_finished?` |
+| The truck's crew | `POST /trucks/:truck/patches` | `hole_id`, `kg`, `load_id?`, `is_finished?`, `is_confirmed?` |
 | | `POST /trucks/:truck/handovers` | `to_truck_id`, `kg`, `load_id?` |
 | | `POST /trucks/:truck/discards` | `kg`, `load_id?` |
 | | `POST /trucks/:truck/offers/:hole/accept` | The truck's `lat` and `lon`. The hole becomes its last stop, if it can still be offered |
@@ -117,6 +117,10 @@ Send an `Idempotency-Key` header with a write, so that a retry isn't recorded tw
 - **A patch gets `already_patched`.** If it was a double tap, it's already recorded. If another crew
   finished the hole first, send your share with `is_finished: false`, which adds to the hole's total.
   Only an `Idempotency-Key` keeps an unfinished patch from being recorded twice.
+- **A patch gets `taken`.** That hole is another truck's stop, and nothing was recorded. Check the
+  `hole_id` against the address in `GET /holes/:id`. If you really did finish it, send the patch again
+  with `is_confirmed: true`, which takes it off their list for good. A slip onto a free hole can't be
+  caught, and nor can one onto another of your own stops, or in an unfinished patch.
 - **A handover gets `cold_mix`.** While you have any cold mix aboard, send a handover with the
   `load_id` of the load that it came from, which `GET /trucks/:truck` lists. Do that even if the mix
   has gone cold since you handed it over, and don't discard it. If it came from two loads, send each
@@ -230,7 +234,7 @@ and truck a plan's rounds choose, that an urgent hole which was passed over does
 which urgent holes are unserved, that a plan is saved whole and moves no stop, the replies that show a
 truck, a schedule, an offer's address and place, a plan, a load's size or a balance, cooling,
 distances, which holes a factor is learned from, whether a refusal is `cold_mix` or `not_enough_mix`, that a second
-finishing patch is refused, that a correction leaves other loads alone and is refused only where it
+finishing patch is refused, or an unconfirmed one for another truck's stop, that a correction leaves other loads alone and is refused only where it
 has to be, who may do what, and that an ended token changes nothing. The tests compare the server with
 a model that follows each kilogram, on every kind of entry that a clerk or a crew makes, and on each
 schedule, offer, plan and load size. They also race crews, plans and corrections against each other,

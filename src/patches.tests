@@ -173,6 +173,30 @@ test "a crew finishes another truck's stop only if it confirms that" {
   })
 }
 
+test "a confirmation changes nothing about any other patch" {
+  with_city(city => {
+    (crew, other) = (city.crew, scenes.add_truck("B"))
+    (own, theirs, free) = (city.add_hole(60), city.add_hole(60), city.add_hole(60))
+    for (truck, hole) in [(crew.truck, own), (other, theirs)] {
+      _ = scenes.assign(city.dispatcher, truck, hole)
+    }
+
+    city.load(300)
+
+    is_confirmed = each(true, false)
+    expect crew.patch(theirs, kg: 10, is_finished: false, is_confirmed: is_confirmed).status()
+      == 201
+    expect scenes.stop_ids(other) == [theirs]
+    for hole in [own, free] {
+      expect crew.patch(hole, kg: 291, is_confirmed: is_confirmed).text_at("code")
+        == "not_enough_mix"
+      expect crew.patch(hole, kg: 90, is_confirmed: is_confirmed).status() == 201
+    }
+
+    expect usable_and_cold(crew.truck) == (110, 0)
+  })
+}
+
 test "a patch that's sent twice at once is recorded once" {
   with_city(city => {
     hole = city.add_hole(reported_kg: 60)
@@ -214,7 +238,7 @@ test "a hole that's patched, withdrawn and assigned at once ends up patched, and
     (patched, withdrawn, assigned) = simulate(
       only: [],
       () => tasks.all(
-        () => city.crew.patch(hole, kg: 90),
+        () => city.crew.patch(hole, kg: 90, is_confirmed: true),
         () => city.dispatcher.post("/holes/{hole}/withdraw", ""),
         () => scenes.assign(city.dispatcher, other, hole),
       ),

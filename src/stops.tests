@@ -30,7 +30,7 @@ test "a hole that's patched or withdrawn is nobody's stop" {
 
     city.load(500)
 
-    expect city.crew.patch(1, kg: 90).status() == 201
+    expect city.crew.patch(1, kg: 90, is_confirmed: true).status() == 201
     expect city.dispatcher.post("/holes/2/withdraw", "").status() == 200
     expect stop_ids(other.truck) == []
     expect assign(city.dispatcher, other.truck, each(1, 2)).text_at("code") == "not_open"
