@@ -1,49 +1,13 @@
 #!/usr/bin/env python3
 """Runs two copies of the built server on one database, through a large city's busy day."""
-import json
-import os
-import subprocess
 import time
-import urllib.error
-import urllib.request
 from concurrent.futures import ThreadPoolExecutor
 
-ADMIN = "the admin's token for this script"
-PORTS = [int(os.environ["PORT"]) + n for n in range(2)]
+from service import ADMIN, call, sign_up, two_copies
+
 PLANT = {"lat": 45.0, "lon": 7.0}
 HERE = "lat=45&lon=7"
 HOLES, CREWS, LOAD_KG, PATCH_KG = 5000, 12, 600, 90
-
-direct = urllib.request.build_opener(urllib.request.ProxyHandler({}))
-
-
-def call(token, path, body=None, copy=0, allowed=(200, 201)):
-    request = urllib.request.Request(
-        f"http://127.0.0.1:{PORTS[copy % 2]}{path}",
-        data=None if body is None else json.dumps(body).encode(),
-        headers={"authorization": f"Bearer {token}", "content-type": "application/json"},
-    )
-    try:
-        reply = direct.open(request, timeout=60)
-    except urllib.error.HTTPError as refusal:
-        reply = refusal
-    text = reply.read()
-    assert reply.status in allowed, (path, reply.status, text)
-    return json.loads(text)
-
-
-def wait_until_up(port):
-    for _ in range(600):
-        try:
-            return direct.open(f"http://127.0.0.1:{port}/healthz", timeout=5).close()
-        except OSError:
-            time.sleep(0.1)
-    raise SystemExit("the server didn't start")
-
-
-def sign_up(role, **more):
-    account = call(ADMIN, "/accounts", {"name": role, "role": role, **more})
-    return call(ADMIN, f"/accounts/{account['id']}/token", {})["token"]
 
 
 def report(dispatcher, n, size):
@@ -172,17 +136,9 @@ def largest_plan(dispatcher):
     assert len(set(added)) == len(added) and set(urgent) <= set(added)
 
 
-settings = {**os.environ, "ADMIN_TOKEN": ADMIN, "PLANT_LAT": "45", "PLANT_LON": "7"}
-servers = [subprocess.Popen([os.environ["PROGRAM"]], env={**settings, "PORT": str(p)}) for p in PORTS]
-try:
-    for port in PORTS:
-        wait_until_up(port)
+with two_copies():
     staff = sign_up("clerk"), sign_up("dispatcher")
     busy_day(*staff)
     largest_numbers(*staff)
     largest_corrections(staff[0])
     largest_plan(staff[1])
-finally:
-    for server in servers:
-        server.terminate()
-        server.wait()
