@@ -3,8 +3,9 @@ import keys
 import tasks
 import server/access_test { Customer }
 import server/request_search
-import server/scenarios { anonymous, served_routes }
-import ./scenes { admin, new_crew, new_user, with_city, with_new_token, with_server }
+import server/scenarios { anonymous, served_routes, set_peer }
+import server/test_db
+import ./scenes { City, admin, new_crew, new_user, with_city, with_new_token, with_server }
 
 with scenarios
 with Keys, keys.KeyChecks = scenes.secrets()
@@ -82,6 +83,86 @@ test "each route that writes refuses a token that ends while the request is on i
     }
 
     expect let_in == []
+  })
+}
+
+// Sets up a write that the route would save, and returns its path and body. A new route that writes
+// fails the test until it's listed here.
+fn good_write(city: City, method: Str, pattern: Str, attempt: Int) -> (Text, Text) {
+  hole = scenes.enter(city.dispatcher)
+  if pattern.contains("/stops/:hole") { _ = scenes.assign(city.dispatcher, 1, hole) }
+
+  body = json.object()
+  filled = match "{method} {pattern}" {
+    "POST /accounts" => body.put("name", "new").put("role", "clerk")
+    "POST /trucks" => body.put("name", "new {attempt}").put("capacity_kg", 100)
+    "POST /trucks/:truck/loads" => body.put("kg", 1).put("mix_c", 160).put("air_c", 10)
+    "POST /loads/:id/weight" => body.put("kg", 2001 + attempt)
+    "POST /holes" => body.put("address", "Mill Road")
+      .object("place", json.object().put("lat", 45).put("lon", 7))
+      .object("size", json.object().put("length_cm", 1).put("width_cm", 1).put("depth_cm", 1))
+    "POST /holes/:id/urgency" => body.put("is_urgent", true)
+    "POST /trucks/:truck/stops" => body.put("hole_id", hole)
+    "POST /plans" =>
+      body.put("truck_ids", [scenes.add_truck("new {attempt}")]).put("mix_c", 160).put("air_c", 10)
+    "POST /trucks/:truck/patches" => body.put("hole_id", hole).put("kg", 1)
+    "POST /trucks/:truck/handovers" => body.put("to_truck_id", 2).put("kg", 1)
+    "POST /trucks/:truck/discards" => body.put("kg", 1)
+    "POST /trucks/:truck/offers/:hole/accept" => body.put("lat", 45).put("lon", 7)
+    else => body
+  }
+
+  path = pattern
+    .replace("/accounts/:id", "/accounts/2")
+    .replace("/holes/:id", "/holes/{hole}")
+    .replace(":hole", "{hole}")
+  (path_for(path), filled.finish())
+}
+
+// All that's saved, but for the token of this account.
+fn saved_apart_from(account: Int) -> List<scenarios.StoredRow> {
+  test_db.read_rows().filter(row => row.table != "account" or row.key != "({account})")
+}
+
+test "at whatever step of a write its token ends, it's saved before the admin is told, or never" {
+  set_time_limit(5m)
+  with_city(city => {
+    (_, _) = (new_user("ada", "admin"), scenes.add_truck("T2"))
+    dispatcher = new_user("dora", "dispatcher")
+    city.load(2000)
+    accounts = Map.of_pairs([("clerk", 2), ("dispatcher", 3), ("crew", 4), ("admin", 5)])
+
+    writes = served_routes().filter(route => route.0 != "GET")
+    (method, pattern) = writes[each(0..writes.size)]
+    account = accounts.get(allowed(method, pattern)[0]) else panic("only those roles may write")
+
+    var statuses = List<Int>()
+    for attempt in 0..7 {
+      (path, body) = good_write(City { ..city, dispatcher }, method, pattern, attempt)
+      client = with_new_token("holder", account)
+      before = saved_apart_from(account)
+
+      // Each round trip to the database takes 100 ms, and the token ends a step later each time.
+      set_peer("sql", :slow(100ms))
+      (reply, when_told) = tasks.all(
+        () => {
+          scenarios.wait(150ms)
+          client.call(method, path, body)
+        },
+        () => {
+          scenarios.wait(100ms * attempt)
+          _ = with_new_token("owner", account)
+          saved_apart_from(account)
+        },
+      )
+
+      set_peer("sql", :ok)
+      expect saved_apart_from(account) == when_told
+      expect if when_told == before { reply.status() == 401 } else { reply.status() is 200..=204 }
+      statuses.push(reply.status())
+    }
+
+    expect statuses.first() == 401 and statuses.last() != 401
   })
 }
 
