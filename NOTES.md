@@ -23,8 +23,8 @@
 7. A truck never carries more than its capacity, counting cold mix.
 8. A patched hole is never reopened or finished twice. Nothing about it changes but its total, which
    is always what came off trucks for it. A withdrawn one is never reopened.
-9. An account has one token at a time. Once that's been ended it changes nothing, even by a request
-   that had already begun.
+9. An account has one token at a time. Once the admin is told that it has ended, nothing more is saved
+   by it. Each of its writes is saved before that, or gets a 401 and saves nothing.
 10. A patch never counts against cold mix unless we name that load.
 11. Laying mix in a hole without finishing it never raises what it needs.
 12. If a truck takes the load that a plan gives and leaves as planned, its schedule skips none of the
@@ -92,4 +92,7 @@
 - A load's size is the sum of its holes' needs, with no further margin. It doesn't count on
   discarding mix that's still hot.
 - A hole that was withdrawn by mistake has to be entered again.
-- Changing `ADMIN_TOKEN` ends only that token. The accounts that were added with it keep theirs.
+- Ending a token waits for its writes that are under way, and for no others. Those that come meanwhile
+  wait too, and then get a 401.
+- Changing `ADMIN_TOKEN` ends only that token, in each copy of the server as it's restarted. The
+  accounts that were added with it keep theirs.

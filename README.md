@@ -81,7 +81,7 @@ Weights are whole kilograms, times are RFC 3339, and `?` marks a field that may 
 |-|-|-|
 | Admin | `POST /trucks` | `name`, `capacity_kg` |
 | | `POST /accounts`, `GET /accounts` | `name`, `role` (`clerk`, `dispatcher`, `crew` or `admin`), and a crew's `truck_id` |
-| | `POST /accounts/:id/token` | Gives a new token, and ends the last one. Account 1's is `ADMIN_TOKEN`, so change that instead |
+| | `POST /accounts/:id/token` | Gives a new token, and ends the last one once its writes that are under way are done. Account 1's is `ADMIN_TOKEN`, so change that instead |
 | Clerk | `POST /trucks/:truck/loads` | `kg`, `mix_c`, `air_c`, `loaded_at?` (in the last 24 hours) |
 | | `POST /loads/:id/weight` | `kg`, which is what the load really weighed at the plant. Gives the corrected load |
 | Dispatcher | `POST /holes` | `address`, `place`, `size` (up to 20 m a side and 1 m deep), `is_urgent?` |
@@ -235,7 +235,7 @@ which urgent holes are unserved, that a plan is saved whole and moves no stop, t
 truck, a schedule, an offer's address and place, a plan, a load's size or a balance, cooling,
 distances, which holes a factor is learned from, whether a refusal is `cold_mix` or `not_enough_mix`, that a second
 finishing patch is refused, or an unconfirmed one for another truck's stop, that a correction leaves other loads alone and is refused only where it
-has to be, who may do what, and that an ended token changes nothing. The tests compare the server with
+has to be, who may do what, and that nothing is saved by a token once the admin is told that it has ended. The tests compare the server with
 a model that follows each kilogram, on every kind of entry that a clerk or a crew makes, and on each
-schedule, offer, plan and load size. They also race crews, plans and corrections against each other,
+schedule, offer, plan and load size. They also race crews, plans, corrections and the end of a token against each other,
 lose replies and crash the server. Whether the estimates suit real roads hasn't been tested at all.

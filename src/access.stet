@@ -55,16 +55,49 @@ fn find_owner(hash: [u8; 32]) -> auth.LookupResult<Identity> {
 
 data Duties is Row { role: Role, truck_id: Int? }
 
+// A write keeps its token from ending until it's saved, by sharing its account's lock. That's a
+// queue, unlike a lock on the row, which writes that overlap could hold forever. But the snapshot
+// is from before any wait, so it locks the row too, which starts it again if the token has changed.
+fn admit_writer(edit tx: Tx, caller: Identity, role: Role) -> Duties {
+  _ = tx.one<Text>("select pg_advisory_xact_lock_shared({lock_key(caller.account)})")
+  require_role(edit tx, caller, role, "for share")
+}
+
+// Waits for the account's writes that are under way. Any more wait until this transaction ends.
+pub fn Admin.wait_for_writes(self, edit tx: Tx, account: Int) {
+  _ = tx.one<Text>("select pg_advisory_xact_lock({lock_key(account)})")
+}
+
+type LockKey {}
+
+fn lock_key(account: Int) -> sql.Fragment<LockKey> {
+  "hashtextextended(current_schema() || '.account', {account})"
+}
+
+type RowLock {}
+
 // The token may have ended since `sign_in` saw it, so it's looked up again in the transaction. The
 // roles are different jobs, so a higher rank doesn't include a lower one.
-fn require_role(edit tx: Tx, caller: Identity, role: Role) -> Duties {
+fn require_role(edit tx: Tx, caller: Identity, role: Role, lock: sql.Fragment<RowLock>) -> Duties {
   account = tx.one<Duties>("""
     select role, truck_id from {Accounts.rows()}
-    where id = {caller.account} and token_hash is not distinct from {caller.token_hash}
+    where id = {caller.account} and token_hash is not distinct from {caller.token_hash} {lock}
     """)
     else fail error.new(401, "That token has ended.")
   if account.role != role { fail error.forbidden("That's another role's job.") }
   account
+}
+
+// For a route that only reads, which can't take locks.
+pub check AdminReader {}
+
+pub AdminReader is verbs.Caller<Identity> {
+  checks = ["admin"]
+  may_write = false
+  fn admit(take by: Staff<Identity>, _given: (), edit tx: Tx) -> AdminReader {
+    _ = require_role(edit tx, by.id, :admin, "")
+    AdminReader {}
+  }
 }
 
 pub check Admin {}
@@ -72,7 +105,7 @@ pub check Admin {}
 pub Admin is verbs.Caller<Identity> {
   checks = ["admin"]
   fn admit(take by: Staff<Identity>, _given: (), edit tx: Tx) -> Admin {
-    _ = require_role(edit tx, by.id, :admin)
+    _ = admit_writer(edit tx, by.id, :admin)
     Admin {}
   }
 }
@@ -82,7 +115,7 @@ pub check Dispatcher {}
 pub Dispatcher is verbs.Caller<Identity> {
   checks = ["dispatcher"]
   fn admit(take by: SignedIn<Identity>, _given: (), edit tx: Tx) -> Dispatcher {
-    _ = require_role(edit tx, by.id, :dispatcher)
+    _ = admit_writer(edit tx, by.id, :dispatcher)
     Dispatcher {}
   }
 }
@@ -92,7 +125,7 @@ pub check Clerk {}
 pub Clerk is verbs.Caller<Identity> {
   checks = ["clerk"]
   fn admit(take by: SignedIn<Identity>, _given: (), edit tx: Tx) -> Clerk {
-    _ = require_role(edit tx, by.id, :clerk)
+    _ = admit_writer(edit tx, by.id, :clerk)
     Clerk {}
   }
 }
@@ -105,7 +138,7 @@ data OfTruck { truck: Int }
 pub Crew is verbs.Caller<Identity> {
   checks = ["crew of the truck"]
   fn admit(take by: SignedIn<Identity>, given: OfTruck, edit tx: Tx) -> Crew {
-    if require_role(edit tx, by.id, :crew).truck_id != given.truck {
+    if admit_writer(edit tx, by.id, :crew).truck_id != given.truck {
       fail error.forbidden("That's another crew's truck.")
     }
 
@@ -118,6 +151,7 @@ pub Crew is verbs.Caller<Identity> {
 pub type Accounts {}
 Accounts is tables.Shared { name = "account" }
 
+pub fn AdminReader.accounts(self) -> sql.Rows<Accounts> { Accounts.rows().read_only() }
 pub fn Admin.accounts(self) -> sql.Writable<Accounts, sql.Everyone> { Accounts.rows() }
 
 pub type Trucks {}

@@ -8,7 +8,7 @@ import server/http { Created }
 import server/owned
 import server/row
 import server/verbs { Verbs }
-import ./access { Admin, Identity, Role }
+import ./access { Admin, AdminReader, Identity, Role }
 import ./trucks
 
 pub fn add_routes(edit router: http.Router<Identity>) {
@@ -43,11 +43,12 @@ fn add_account(admin: Admin, edit tx: Tx, new: NewAccount) -> Created<Added> {
 
 data Account is Json, Row { id: Int, name: Text, role: Role, truck_id: Int? }
 
-fn list_accounts(admin: Admin, edit tx: Tx, paging: owned.Wanted<100>) -> Page<Account> {
+fn list_accounts(admin: AdminReader, edit tx: Tx, paging: owned.Wanted<100>) -> Page<Account> {
   tx.page<Account>(admin.accounts(), "id", paging.page())
 }
 
-// The account's last token stops working. `must_change` fails with 404 if no row matches.
+// The account's last token stops working, once its writes that are under way have ended.
+// `must_change` fails with 404 if no row matches.
 fn replace_token(admin: Admin, edit tx: Tx, id: Int) -> http.Response {
   if id == access.first_admin {
     fail error.conflict(
@@ -56,6 +57,7 @@ fn replace_token(admin: Admin, edit tx: Tx, id: Int) -> http.Response {
     )
   }
 
+  admin.wait_for_writes(edit tx, id)
   token = auth.new_token()
   tx.must_change("update {admin.accounts()} set token_hash = {token.hash} where id = {id}")
   http.json_with_token(201, "token", token)

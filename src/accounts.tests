@@ -1,6 +1,6 @@
 import keys
 import tasks
-import server/scenarios { anonymous, kill, start }
+import server/scenarios { anonymous, kill, set_peer, start }
 import ./scenes { new_user, admin, with_server, with_token }
 
 with scenarios
@@ -96,6 +96,28 @@ test "a thief can't undo the end of a token by a request that began before it" {
 
     expect held.status() == 401
     expect with_token("owner", renewed.text_at("token")).get("/accounts").status() == 200
+  })
+}
+
+test "of two admins who end each other's tokens at once, just one does" {
+  with_server(() => {
+    admins = [new_user("ada", "admin"), new_user("al", "admin")]
+    set_peer("sql", :slow(100ms))
+    statuses = tasks.map_index(2, i => admins[i].post("/accounts/{3 - i}/token", "").status())
+    expect statuses.sorted() == [201, 401]
+    expect admins.map(each => each.get("/accounts").status() == 200)
+      == statuses.map(each => each == 201)
+  })
+}
+
+test "an admin can end its own token, but only once" {
+  with_server(() => {
+    ada = new_user("ada", "admin")
+    set_peer("sql", :slow(100ms))
+    replies =
+      tasks.map_index(2, _ => ada.post("/accounts/2/token", "")).sorted_by(reply => reply.status())
+    expect replies.map(reply => reply.status()) == [201, 401]
+    expect with_token("ada", replies[0].text_at("token")).get("/accounts").status() == 200
   })
 }
 

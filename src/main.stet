@@ -16,7 +16,8 @@
 // 8. A closed hole stays closed. `patched_hole_only_gains_mix`, `hole_is_not_reopened` and
 //    `closed_hole_keeps_its_urgency` guard that, and `hole_adds_up` guards its total.
 // 9. An ended token changes nothing. Each caller that may write checks its token again in the
-//    transaction, by `require_role`, and access.tests tries that on each route.
+//    transaction, and holds it until the commit, by `admit_writer`. access.tests ends one at each
+//    step of each route.
 //    `first_admin_has_no_token` keeps account 1 from having two.
 // 10. Cold mix is laid only by name. `movements.move` claims that, and all mix goes through it.
 // 11. Laying mix never raises a need. `laying_never_raises_a_need` proves that for given estimates,

@@ -49,6 +49,25 @@ def during_largest_plan(pool):
         assert when_told == plan["trucks"][0]["added_hole_ids"] != []
 
 
+def during_writes_that_overlap(pool):
+    """A thief always has a preview under way, which mustn't put off the end of its token."""
+    account = add_account("dispatcher")
+    thief = new_token(account)
+    body = {"truck_ids": list(range(41, 51)), "mix_c": 200, "air_c": 60, "is_preview": True}
+    gives_up_at = time.monotonic() + 20
+
+    def is_stopped(copy):
+        while time.monotonic() < gives_up_at:
+            if "error" in call(thief, "/plans", body, copy, allowed=(201, 401)):
+                return True
+        return False
+
+    previews = [pool.submit(is_stopped, n) for n in range(6)]
+    time.sleep(1)
+    new_token(account)
+    assert all(each.result() for each in previews)
+
+
 def during_discards(pool):
     truck = add_truck("A")
     account, path = add_account("crew", truck_id=truck), f"/trucks/{truck}"
@@ -68,4 +87,5 @@ def during_discards(pool):
 
 with two_copies(), ThreadPoolExecutor(12) as pool:
     during_largest_plan(pool)
+    during_writes_that_overlap(pool)
     during_discards(pool)
