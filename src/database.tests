@@ -372,3 +372,41 @@ test "after an upgrade, an old load has no corrections, and can be corrected" {
     },
   )
 }
+
+test "after an upgrade, a weight that's more than its truck holds stays until it's corrected" {
+  test_db.run(
+    main.main,
+    Migrations.steps[..38],  // Those up to the drop of load_is_final.
+    settings: ["PLANT_LAT=45", "PLANT_LON=7"],
+    inserts: [
+      "insert into truck (name, capacity_kg) values ('B', 3000)",
+      """
+        with loaded as (
+            insert into load (truck_id, kg, mix_c, air_c, loaded_at, expires_at)
+            values (1, 5000, 160, 10, now(), now() + interval '170 minutes')),
+          corrected as (
+            insert into correction (load_id, from_kg, to_kg, recorded_at) values (1, 3000, 5000, now())),
+          aboard as (insert into lot (truck_id, load_id, kg) values (1, 1, 3000)),
+          laid as (
+            insert into movement (load_id, truck_id, fate, kg, recorded_at, hole_id)
+            values (1, 1, 'laid', 2000, now(), 1))
+        insert into hole (address, lat, lon, length_cm, width_cm, depth_cm, reported_kg, reported_at, laid_kg)
+        values ('Mill Road', 45, 7, 100, 100, 4, 96, now(), 2000)
+        """,
+    ],
+    () => {
+      clerk = new_user("cleo", "clerk")
+      before = clerk.get("/loads/1")
+      expect before.int_at("load.kg") == 5000 and scenes.corrections(1) == [(3000, 5000)]
+
+      refused = scenes.correct(clerk, 1, kg: 4000)
+      expect refused.status() == 409 and refused.text_at("code") == "no_room"
+      expect scenes.correct(clerk, 1, kg: 5000).status() == 200  // That isn't a change.
+      expect clerk.get("/loads/1").body == before.body
+
+      expect scenes.correct(clerk, 1, kg: 3000).status() == 200
+      expect scenes.usable_and_cold(1) == (1000, 0)
+      expect scenes.corrections(1) == [(3000, 5000), (5000, 3000)]
+    },
+  )
+}

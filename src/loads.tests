@@ -219,6 +219,21 @@ test "a correction adds no more than its truck has room for, counting cold mix" 
   })
 }
 
+test "a load isn't corrected to more than its truck holds, however much has been used" {
+  with_city(city => {
+    city.load(2500)
+    expect city.crew.patch(enter(city.dispatcher), kg: 2000).status() == 201
+    for kg in [5000, 3001] {
+      refused = correct(city.clerk, 1, kg)
+      expect refused.status() == 409 and refused.text_at("code") == "no_room"
+    }
+
+    expect corrections(1) == [] and usable_and_cold(city.crew.truck) == (500, 0)
+    expect correct(city.clerk, 1, kg: 3000).status() == 200
+    expect usable_and_cold(city.crew.truck) == (1000, 0)
+  })
+}
+
 test "two corrections at once are both recorded, one after the other" {
   set_time_limit(5m)
   with_city(city => {
