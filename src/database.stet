@@ -267,5 +267,12 @@ pub Migrations is db.Schema {
         """,
     ),
     db_rules.drop("load_is_final"),
+    // It's only about changes, since some weights on record are larger. A new load is all aboard,
+    // so `truck_has_room` covers that.
+    db_rules.on_update(
+      "new_weight_fits_its_truck",
+      "load",
+      "new.kg = old.kg or new.kg <= (select capacity_kg from truck where id = new.truck_id)",
+    ),
   ]
 }

@@ -183,6 +183,22 @@ test "the database refuses to put more on a truck than it holds, even if some is
   })
 }
 
+test "the database refuses to change a weight to more than the truck holds" {
+  scenes.with_city(city => {
+    city.load(2500)
+    _ = city.crew.discard(2000)
+    expect is_refused(
+      """
+        with noted as (
+            insert into correction (load_id, from_kg, to_kg, recorded_at) values (1, 2500, 3001, now())),
+          aboard as (update lot set kg = 1001)
+        update load set kg = 3001
+        """,
+      by: "new_weight_fits_its_truck",
+    )
+  })
+}
+
 type HoleChange {}
 
 test "the database lets nothing about a patched hole change but its total" {
@@ -376,7 +392,7 @@ test "after an upgrade, an old load has no corrections, and can be corrected" {
 test "after an upgrade, a weight that's more than its truck holds stays until it's corrected" {
   test_db.run(
     main.main,
-    Migrations.steps[..38],  // Those up to the drop of load_is_final.
+    Migrations.steps[..38],  // Those before new_weight_fits_its_truck.
     settings: ["PLANT_LAT=45", "PLANT_LON=7"],
     inserts: [
       "insert into truck (name, capacity_kg) values ('B', 3000)",

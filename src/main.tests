@@ -368,7 +368,7 @@ fn Model.correct(edit self, city: City, id: Int, kg: Int) {
     }
   }
 
-  if aboard.size > capacity_kg { refusal = "no_room" }
+  if aboard.size > capacity_kg or kg > capacity_kg { refusal = "no_room" }
   if not agreed(reply, refusal, done_status: 200) { return }
 
   expect reply.int_at("kg") == kg
@@ -863,5 +863,7 @@ test "the server agrees with the model on corrections, at each limit" {
     :correct(2, 21),
     :correct(2, 20),
     :correct(1, 6),
+    :discard(0, 8, 2),
+    :correct(2, 21),  // There's room for the difference, but the load would never have fitted.
   ])
 }
