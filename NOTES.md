@@ -7,9 +7,6 @@
    balance. Mending it would take a way to correct a discard.
 2. **Should a correction be refused if it overfills the truck?** It is, since rule 7 outranks the
    ticket too. That can block a true weight for an old load, while the truck is full of a later one.
-3. **Should a correction also be judged by the past?** For now, rules 4 and 7 go by what's aboard when
-   it's sent, as for a load that's entered late. So a load that's partly laid may be corrected to more
-   than its truck holds, and one that was handed over and back, to less than was handed over.
 
 ## Rules that must always hold
 1. We're only offered a hole if we have enough mix for it, on top of what our scheduled stops need.
@@ -20,7 +17,8 @@
 5. Two crews are never sent to the same hole.
 6. Only the clerk records loads and corrects their weights, only dispatchers enter holes, mark them
    urgent and make plans, and only a truck's own crew says what became of its mix.
-7. A truck never carries more than its capacity, counting cold mix.
+7. A truck never carries more than its capacity, counting cold mix, and no load's weight is changed to
+   more than that.
 8. A patched hole is never reopened or finished twice. Nothing about it changes but its total, which
    is always what came off trucks for it. A withdrawn one is never reopened.
 9. An account has one token at a time. Once the admin is told that it has ended, nothing more is saved
@@ -52,8 +50,12 @@
   even if that's cold or was all used. It's never taken from another load, or from mix that's been
   handed to another truck. It moves no stop, though one may then be skipped, or no longer be.
 - A correction that would take off more of the load than that truck still has gets `not_enough_mix`,
-  and one that would overfill it gets `no_room`. The weight that a load already has is accepted, and
-  isn't listed as a correction.
+  and one that would overfill it gets `no_room`. Both go by what's aboard when it's sent. So a load
+  that was handed over and back may be corrected to less than was handed over.
+- Before either of those, a correction to more than the truck's capacity gets `no_room`, however much
+  has been used. Such a weight that's already on record stays until it's corrected.
+- The weight that a load already has is accepted, even if it's more than the truck holds, and isn't
+  listed as a correction.
 - A patch that names no load counts against the mix that's hot when it's recorded. If that's too
   little, it gets `cold_mix` if the cold mix would make it up, and otherwise `not_enough_mix`.
 - A patch is recorded even if the hole was withdrawn. An unfinished one is recorded on a patched hole

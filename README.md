@@ -143,8 +143,9 @@ Send an `Idempotency-Key` header with a write, so that a retry isn't recorded tw
 - **A correction gets `not_enough_mix`.** The crew has already laid, handed over or discarded more of
   that load than the new weight. Check the slip again. The lowest that you can send is the load's `kg`
   less what its own truck still has of it, and `GET /loads/:id` shows both.
-- **A correction gets `no_room`.** With the difference, the truck would now have more aboard than it
-  holds, counting cold mix. Correct any of its loads that were entered too large first, or send it
+- **A correction gets `no_room`.** If the weight is more than the truck's `capacity_kg`, it can't be
+  right, so check the slip. Otherwise, with the difference, the truck would now have more aboard than
+  it holds, counting cold mix. Correct any of its loads that were entered too large first, or send it
   again once the crew has recorded what it laid or discarded.
 - **You're partway through a patch.** Record it before you ask for a schedule or offers. Until then
   they allow its whole time again, so they may skip it and offer you the mix that you're laying.
@@ -224,8 +225,8 @@ preview saves none.
 **Checked by the database before each commit:** every load, and each truck's share of it, adds up and
 is never negative. What a hole took is what came off trucks for it. Nothing about a load
 changes but its weight, and every weight that it has had stays on record, in order. A record of what
-became of it never changes. No truck carries more than its capacity. A hole is the stop of at most
-one truck, and only while it's open. Nothing about a patched hole changes but its total. A withdrawn
+became of it never changes. No truck carries more than its capacity, and no weight is changed to more
+than that. A hole is the stop of at most one truck, and only while it's open. Nothing about a patched hole changes but its total. A withdrawn
 one is never reopened, its urgency never changes, and its withdrawal stays on record if it's patched.
 Account 1 has no token but `ADMIN_TOKEN`.
 

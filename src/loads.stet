@@ -64,6 +64,10 @@ fn correct_weight(clerk: Clerk, edit tx: Tx, id: Int, new: Weight) -> Load {
   load = find(edit tx, id)
   if new.kg == load.kg { return load }
 
+  if new.kg > trucks.find(edit tx, load.truck_id).capacity_kg {
+    fail error.conflict("That's more than the truck holds.", code: "no_room")
+  }
+
   if new.kg > load.kg {
     trucks.require_room(edit tx, load.truck_id, new.kg - load.kg)
   } else {

@@ -12,7 +12,7 @@
 // 6. Each role does its own job. A table can only be written through a caller in access.stet, and
 //    access.tests tries each route as each role.
 // 7. A truck isn't overfilled. Handlers refuse that by `require_room`, and `truck_has_room` guards
-//    it.
+//    it. `new_weight_fits_its_truck` guards a corrected weight.
 // 8. A closed hole stays closed. `patched_hole_only_gains_mix`, `hole_is_not_reopened` and
 //    `closed_hole_keeps_its_urgency` guard that, and `hole_adds_up` guards its total.
 // 9. An ended token changes nothing. Each caller that may write checks its token again in the
