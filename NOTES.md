@@ -1,12 +1,11 @@
 # Notes
 
 ## Open questions
-1. **Should a load be correctable to less than its crew has recorded?** The ticket says that any load
-   can be corrected, but rule 4 outranks it, so that's refused. This includes the ticket's own load of
-   2,880 kg: its discard of 2,592 kg is final, so it can't go to 288, and that waste stays in the
-   balance. Mending it would take a way to correct a discard.
-2. **Should a correction be refused if it overfills the truck?** It is, since rule 7 outranks the
-   ticket too. That can block a true weight for an old load, while the truck is full of a later one.
+1. **Should a plan's stops keep their visits when an estimate falls?** Rule 12 excepts only a rise. But
+   a skipped stop keeps its place, and goes first if a smaller need lets it fit. A truck had a skipped
+   stop of 100 × 100 × 6 cm, 45.6 km away, and a plan added four at the plant, for 576 kg. Another
+   crew's patches took the factor to 99%, so the schedule went to the far hole and skipped all four.
+   For now, the dispatcher can remove a truck's skipped stops before planning it.
 
 ## Rules that must always hold
 1. We're only offered a hole if we have enough mix for it, on top of what our scheduled stops need.
@@ -26,7 +25,7 @@
 10. A patch never counts against cold mix unless we name that load.
 11. Laying mix in a hole without finishing it never raises what it needs.
 12. If a truck takes the load that a plan gives and leaves as planned, its schedule skips none of the
-    stops that the plan added.
+    stops that the plan added. That's only promised while the estimates don't rise.
 13. An urgent hole never loses its place to an ordinary one that the same plan adds. One that's left
     free fitted no truck before the first ordinary hole was added.
 14. A plan only adds free holes, and is saved whole or not at all. It never removes or reorders a
@@ -51,7 +50,8 @@
   handed to another truck. It moves no stop, though one may then be skipped, or no longer be.
 - A correction that would take off more of the load than that truck still has gets `not_enough_mix`,
   and one that would overfill it gets `no_room`. Both go by what's aboard when it's sent. So a load
-  that was handed over and back may be corrected to less than was handed over.
+  that was handed over and back may be corrected to less than was handed over, and a true weight may
+  be refused while the truck is full of a later load.
 - Before either of those, a correction to more than the truck's capacity gets `no_room`, however much
   has been used. Such a weight that's already on record stays until it's corrected.
 - The weight that a load already has is accepted, even if it's more than the truck holds, and isn't

@@ -57,7 +57,9 @@ This goes on from that day, with a second truck and four more holes, of which th
 A preview gives the same reply as the plan, and saves nothing. Each of the reply's `trucks` has its
 `truck_id`, its `added_hole_ids` and the fields of its load's size. `unserved_urgent_hole_ids` lists
 the urgent holes that are still free, or are a skipped stop of one of those trucks. A plan records no
-load, and its stops are ordinary stops.
+load, and its stops are ordinary stops. **They take effect at once, whatever its `leaves_at`,** so a
+plan for tomorrow changes today's schedules and offers. Its loads are only promised to last while the
+estimates don't rise.
 
 Each truck keeps its stops, and the plan adds free holes after them, at any distance. A hole *fits* a
 truck if, as its last stop, a load's size wouldn't skip it. One that isn't urgent also has to be
@@ -105,8 +107,9 @@ Weights are whole kilograms, times are RFC 3339, and `?` marks a field that may 
 | | `GET /estimates` | What has been learned for each size of hole |
 | | `GET /trucks`, `GET /loads`, `GET /holes` | Pages, by `limit?` and `after?`. Holes can be filtered by `status?` |
 
-Send an `Idempotency-Key` header with a write, so that a retry isn't recorded twice. A refusal has an
-`error`, and a 409 has a `code` such as `not_enough_mix`, `no_room`, `taken` or `not_offered`.
+Send an `Idempotency-Key` header with a write, so that a retry isn't recorded twice. A key lasts a day,
+and a retry after that is recorded again. A refusal has an `error`, and a 409 has a `code` such as
+`not_enough_mix`, `no_room`, `taken` or `not_offered`.
 `GET /healthz` needs no token.
 
 ## What to do when
@@ -212,8 +215,8 @@ preview saves none.
 **Where the proofs stop:**
 - **Those on schedules and loads assume that the estimates stay the same.** But any crew's hole that
   takes more than its estimate can raise them. A truck with exactly the load that a plan or a load's
-  size gave may then have to skip a stop. A crew that names a load may also use up what a later stop
-  needed.
+  size gave may then have to skip a stop. So may one that had a skipped stop, if they fall and that
+  comes to fit. A crew that names a load may also use up what a later stop needed.
 - They take a load's life, the size that a hole counts as and the distance between two places as given.
 - They don't see what a SQL statement reads or writes, or all that a calculation is handed. So it's
   only tested that the routes look at all of the free holes and no others, that each hole is judged by

@@ -63,6 +63,18 @@ test "a retry doesn't load twice, even if a reply is lost" {
   })
 }
 
+test "an idempotency key lasts a day" {
+  with_server(() => {
+    (clerk, truck) =
+      (new_user("cleo", "clerk").with_header("idempotency-key", "k"), add_truck("T1"))
+    _ = load(clerk, truck, kg: 500)
+    scenarios.move_clock(24h - 1m)
+    expect load(clerk, truck, kg: 500).int_at("id") == 1
+    scenarios.move_clock(2m)
+    expect load(clerk, truck, kg: 500).int_at("id") == 2
+  })
+}
+
 // ## Corrections
 
 test "a mistyped weight is put right, with no discard" {

@@ -22,7 +22,8 @@
 // 10. Cold mix is laid only by name. `movements.move` claims that, and all mix goes through it.
 // 11. Laying mix never raises a need. `laying_never_raises_a_need` proves that for given estimates,
 //    and those don't learn from an open hole.
-// 12. A planned load lasts for the added stops. `Route.load_size` claims that.
+// 12. A planned load lasts for the added stops. `Route.load_size` claims that, for given
+//    estimates.
 // 13. Urgent holes come first. `fleet.plan` claims that one is left only if each truck turned it
 //    down before it had an ordinary one, and fleet.tests checks that it doesn't come to fit later.
 // 14. A plan only adds free holes. `fleet.plan` claims that of the holes that it's given. They're

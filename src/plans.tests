@@ -130,6 +130,16 @@ test "a plan isn't limited to 5 km, and leaves now unless it says when" {
   })
 }
 
+test "a plan's stops take effect at once, even if it's for tomorrow" {
+  with_city(city => {
+    (crew, other, hole) = (city.crew, add_truck("B"), enter(city.dispatcher))
+    city.load(150)
+    expect crew.offered() == [hole]
+    expect given(plan(city.dispatcher, [other], at: "2027-03-02T06:00:00Z")) == ([hole], 144)
+    expect stop_ids(other) == [hole] and crew.offered() == []
+  })
+}
+
 test "a plan that's refused adds no stop" {
   with_city(city => {
     (dispatcher, truck) = (city.dispatcher, city.crew.truck)
