@@ -72,6 +72,21 @@ def largest_numbers(clerk, dispatcher):
     assert call(crew, f"{path}/patches", {**share, "load_id": cold["id"]})["cold_kg"] == 100_000
     assert call(crew, f"/holes/{hole}")["laid_kg"] == 200_000
 
+    # Another such load is handed over late, and the other crew uses it for this truck's stop.
+    other = call(ADMIN, "/trucks", {"name": "y" * 100, "capacity_kg": 100_000})["id"]
+    cold = call(clerk, f"{path}/loads", {"kg": 100_000, "mix_c": 200, "air_c": 60, "loaded_at": yesterday})
+    handover = {"to_truck_id": other, "kg": 100_000}
+    assert call(crew, f"{path}/handovers", handover, allowed=(409,))["code"] == "cold_mix"
+    call(crew, f"{path}/handovers", {**handover, "load_id": cold["id"]})
+
+    stop = report(dispatcher, 0, {"length_cm": 2000, "width_cm": 2000, "depth_cm": 100})
+    call(dispatcher, f"{path}/stops", {"hole_id": stop})
+    crew, path = sign_up("crew", truck_id=other), f"/trucks/{other}"
+    patch = {"hole_id": stop, "kg": 100_000, "load_id": cold["id"]}
+    assert call(crew, f"{path}/patches", patch, allowed=(409,))["code"] == "taken"
+    assert call(crew, f"{path}/patches", {**patch, "is_confirmed": True})["cold_kg"] == 100_000
+    assert call(crew, "/estimates")["large"] == {"percent": 150, "patches": 2}
+
 
 def largest_corrections(clerk):
     """The widest swings, and then 1,000 corrections on both copies while the crew discards."""
