@@ -101,9 +101,6 @@ pub proof fn good_estimate_is_not_raised(
   claim learn(after).percent <= learn(before).percent
 
   percent = learn(before).percent
-  prove is_enough(percent, hole)
-  prove (after + gone).count(sample => is_enough(percent, sample))
-    == before.count(sample => is_enough(percent, sample)) + 1
   prove covers_most(percent, after)
 }
 
