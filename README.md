@@ -123,7 +123,7 @@ and a retry after that is recorded again. A refusal has an `error`, and a 409 ha
 - **A patch gets `taken`.** That hole is another truck's stop, and nothing was recorded. Check the
   `hole_id` against the address in `GET /holes/:id`. If you really did finish it, send the patch again
   with `is_confirmed: true`, which takes it off their list for good. A slip onto a free hole can't be
-  caught, and nor can one onto another of your own stops, or in an unfinished patch.
+  caught. Nor can one onto a withdrawn hole or another of your own stops, or in an unfinished patch.
 - **A handover gets `cold_mix`.** While you have any cold mix aboard, send a handover with the
   `load_id` of the load that it came from, which `GET /trucks/:truck` lists. Do that even if the mix
   has gone cold since you handed it over, and don't discard it. If it came from two loads, send each
@@ -217,7 +217,8 @@ preview saves none.
   takes more than its estimate can raise them. A truck with exactly the load that a plan or a load's
   size gave may then have to skip a stop. So may one that had a skipped stop, if they fall and that
   comes to fit. A crew that names a load may also use up what a later stop needed.
-- They take a load's life, the size that a hole counts as and the distance between two places as given.
+- They take a load's life and the distance between two places as given. It's only tested that a hole's
+  estimate is its report times the factor for its own size.
 - They don't see what a SQL statement reads or writes, or all that a calculation is handed. So it's
   only tested that the routes look at all of the free holes and no others, that each hole is judged by
   its own place, urgency and remaining need, and that a plan or a load's size goes by the temperatures,
@@ -226,20 +227,22 @@ preview saves none.
 - They don't rule out a panic, which would fail that request.
 
 **Checked by the database before each commit:** every load, and each truck's share of it, adds up and
-is never negative. What a hole took is what came off trucks for it. Nothing about a load
-changes but its weight, and every weight that it has had stays on record, in order. A record of what
-became of it never changes. No truck carries more than its capacity, and no weight is changed to more
-than that. A hole is the stop of at most one truck, and only while it's open. Nothing about a patched hole changes but its total. A withdrawn
-one is never reopened, its urgency never changes, and its withdrawal stays on record if it's patched.
-Account 1 has no token but `ADMIN_TOKEN`.
+is never negative. What a hole took is what came off trucks for it. Nothing about a load changes but
+its weight, and every weight that it has had stays on record, in order. A record of what became of it
+never changes. No truck carries more than its capacity, and no weight is changed to more than that. A
+hole is the stop of at most one truck, and only while it's open. Nothing about a patched hole changes
+but its total. A withdrawn one is never reopened, its urgency never changes, and its withdrawal stays
+on record if it's patched. Account 1 has no token but `ADMIN_TOKEN`.
 
 **Only tested:** reading the right rows for those calculations and saving their results, which hole
 and truck a plan's rounds choose, that an urgent hole which was passed over doesn't come to fit later,
 which urgent holes are unserved, that a plan is saved whole and moves no stop, the replies that show a
 truck, a schedule, an offer's address and place, a plan, a load's size or a balance, cooling,
-distances, which holes a factor is learned from, whether a refusal is `cold_mix` or `not_enough_mix`, that a second
-finishing patch is refused, or an unconfirmed one for another truck's stop, that a correction leaves other loads alone and is refused only where it
-has to be, who may do what, and that nothing is saved by a token once the admin is told that it has ended. The tests compare the server with
-a model that follows each kilogram, on every kind of entry that a clerk or a crew makes, and on each
-schedule, offer, plan and load size. They also race crews, plans, corrections and the end of a token against each other,
-lose replies and crash the server. Whether the estimates suit real roads hasn't been tested at all.
+distances, which holes a factor is learned from, whether a refusal is `cold_mix` or `not_enough_mix`,
+that a second finishing patch is refused, or an unconfirmed one for another truck's stop, that a
+correction leaves other loads alone and is refused only where it has to be, who may do what, and that
+nothing is saved by a token once the admin is told that it has ended. The tests compare the server
+with a model that follows each kilogram, on every kind of entry that a clerk or a crew makes, and on
+each schedule, offer, plan and load size. They also race crews, plans, corrections and the end of a
+token against each other, lose replies and crash the server. Whether the estimates suit real roads
+hasn't been tested at all.

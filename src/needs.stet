@@ -77,14 +77,14 @@ spec fn is_enough(percent: Int, sample: Sample) -> Bool {
   (sample.reported_kg * percent).ceil_div(100) >= sample.laid_kg
 }
 
-// How many holes it's enough for, counting those that the first guess stands in for.
+// How many holes it's enough for, with 150% standing in until there are five.
 spec fn covered(percent: Int, samples: [Sample]) -> Int {
-  stand_ins = if percent >= first_guess { max(least_samples - samples.size, 0) } else { 0 }
+  stand_ins = if percent >= 150 { max(5 - samples.size, 0) } else { 0 }
   samples.count(sample => is_enough(percent, sample)) + stand_ins
 }
 
 spec fn covers_most(percent: Int, samples: [Sample]) -> Bool {
-  4 * covered(percent, samples) >= 3 * max(samples.size, least_samples)
+  4 * covered(percent, samples) >= 3 * max(samples.size, 5)
 }
 
 // A hole that takes no more in all than its estimate never raises the factor. It may be one more
