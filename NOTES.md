@@ -1,40 +1,45 @@
 # Notes
 
 ## Open questions
-1. **Should a plan's stops keep their visits when an estimate falls?** Rule 12 excepts only a rise. But
-   a skipped stop keeps its place, and goes first if a smaller need lets it fit. A truck had a skipped
-   stop of 100 × 100 × 6 cm, 45.6 km away, and a plan added four at the plant, for 576 kg. Another
-   crew's patches took the factor to 99%, so the schedule went to the far hole and skipped all four.
-   For now, the dispatcher can remove a truck's skipped stops before planning it.
+There are none.
 
 ## Rules that must always hold
-1. We're only offered a hole if we have enough mix for it, on top of what our scheduled stops need.
-2. We're only offered a hole if we can get there and finish before that mix expires.
-3. Old mix never gets more time, whether a fresh load is added or it's handed to another truck.
-4. Kilograms loaded equal those laid, handed over, discarded and still aboard. No truck gives up mix
+### Mix
+1. Kilograms loaded equal those laid, handed over, discarded and still aboard. No truck gives up mix
    that it doesn't have.
-5. Two crews are never sent to the same hole.
-6. Only the clerk records loads and corrects their weights, only dispatchers enter holes, mark them
-   urgent and make plans, and only a truck's own crew says what became of its mix.
-7. A truck never carries more than its capacity, counting cold mix, and no load's weight is changed to
+2. Old mix never gets more time, whether a fresh load is added or it's handed to another truck. Once
+   it's cold, a patch or a handover takes it only if the crew names its load.
+3. A truck never carries more than its capacity, counting cold mix, and no load's weight is changed to
    more than that.
-8. A patched hole is never reopened or finished twice. Nothing about it changes but its total, which
+4. A correction changes only that load's weight, and every weight that the load has had stays on
+   record, in order. It never changes an expiry, another load, or anything that a crew has recorded.
+
+### Holes
+5. A patched hole is never reopened or finished twice. Nothing about it changes but its total, which
    is always what came off trucks for it. A withdrawn one is never reopened.
-9. An account has one token at a time. Once the admin is told that it has ended, nothing more is saved
-   by it. Each of its writes is saved before that, or gets a 401 and saves nothing.
-10. A patch never counts against cold mix unless we name that load.
-11. Laying mix in a hole without finishing it never raises what it needs.
-12. If a truck takes the load that a plan gives and leaves as planned, its schedule skips none of the
-    stops that the plan added. That's only promised while the estimates don't rise.
-13. An urgent hole never loses its place to an ordinary one that the same plan adds. One that's left
-    free fitted no truck before the first ordinary hole was added.
-14. A plan only adds free holes, and is saved whole or not at all. It never removes or reorders a
+6. Laying mix in a hole without finishing it never raises what it needs.
+7. A hole that takes no more in all than its estimate never raises a factor. That goes by its estimate
+   when the patch is recorded.
+
+### Stops and offers
+8. Two crews are never sent to the same hole.
+9. A crew is offered a hole only if it has enough mix for it, on top of what its scheduled stops need,
+   and can get there and finish before that mix expires.
+
+### Plans
+10. A plan only adds free holes, and is saved whole or not at all. It never removes or reorders a
     stop, whatever happens at the same moment.
-15. A correction changes only that load's weight. It never changes an expiry, another load, or anything
-    that a crew has recorded.
-16. Every weight that a load has had stays on record, in order.
-17. A hole that takes no more in all than its estimate never raises a factor.
-18. Cold mix is handed over only if its load is named, and never gets more time.
+11. An urgent hole never loses its place to an ordinary one that the same plan adds. One that's left
+    free fitted no truck before the first ordinary hole was added.
+12. If a truck takes the load that a plan gives and leaves as planned, its schedule skips none of the
+    stops that the plan added. There are two exceptions. The estimates may rise. Or the truck may have
+    a skipped stop, which keeps its place, and goes first if it comes to fit.
+
+### Access
+13. Only the clerk records loads and corrects their weights, only dispatchers enter holes, mark them
+    urgent and make plans, and only a truck's own crew says what became of its mix.
+14. An account has one token at a time. Once the admin is told that it has ended, nothing more is saved
+    by it. Each of its writes is saved before that, or gets a 401 and saves nothing.
 
 ## Other rules
 - Mix is cold from the very moment that it expires, so work has to end before that.
@@ -64,8 +69,8 @@
   it has `is_confirmed: true`. That field has no effect on any other patch.
 - The service learns from a patched hole's total, as one hole, even if some was recorded after it was
   finished. Its place among the last 50 goes by when it was finished.
-- Rule 17 goes by the hole's estimate when the patch is recorded. A hole that's patched in parts may
-  take more than that in all, since it always needs at least a third.
+- A hole that's patched in parts may take more than its estimate in all, since it always needs at
+  least a third.
 - A hole that was ever withdrawn is left out of the estimates, and takes none of the 50 places. One
   that was patched before the service kept track of that (the migration `remember_withdrawals`) counts.
 - The oldest mix is that which expires first. In a tie, it's the load that was recorded first.

@@ -144,7 +144,7 @@ fn Slow.give_to_soonest(edit self, hole: Job) -> Bool {
 fn Slow.play_rounds(edit self) {
   for hole in @free.filter(each => each.is_urgent) { _ = @give_to_soonest(hole) }
 
-  // Rule 13: a hole that was passed over doesn't come to fit as later ones are added.
+  // Rule 11 in NOTES.md: a hole that was passed over doesn't come to fit as later ones are added.
   for hole in @free.filter(each => each.is_urgent) {
     expect @all_trucks().all(t => @fit(t, hole) is none)
   }

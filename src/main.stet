@@ -2,39 +2,43 @@
 // the database. database.stet has the tables, and access.stet says who may do what. mix, needs,
 // travel, schedule, sizing and fleet are the pure rules, and the other modules have the routes.
 //
-// What keeps each rule in NOTES.md:
-// 1, 2. An offer has the mix and the time. `Schedule.offer`'s claims say so, and those in
-//    planning.stet say that the routes offer nothing else.
-// 3. Old mix gets no more time. An expiry is stored only on its load, where
-//    `load_only_changes_weight` guards it.
-// 4. The kilograms add up. The database's `…_adds_up` rules check that before each commit.
-// 5. A hole has one crew. It has one truck_id, which `stop_is_not_taken_over` guards.
-// 6. Each role does its own job. A table can only be written through a caller in access.stet, and
-//    access.tests tries each route as each role.
-// 7. A truck isn't overfilled. Handlers refuse that by `require_room`, and `truck_has_room` guards
-//    it. `new_weight_fits_its_truck` guards a corrected weight.
-// 8. A closed hole stays closed. `patched_hole_only_gains_mix`, `hole_is_not_reopened` and
-//    `closed_hole_keeps_its_urgency` guard that, and `hole_adds_up` guards its total.
-// 9. An ended token changes nothing. Each caller that may write checks its token again in the
-//    transaction, and holds it until the commit, by `admit_writer`. access.tests ends one at each
-//    step of each route.
-//    `first_admin_has_no_token` keeps account 1 from having two.
-// 10. Cold mix is laid only by name. `movements.move` claims that, and all mix goes through it.
-// 11. Laying mix never raises a need. `laying_never_raises_a_need` proves that for given estimates,
-//    and those don't learn from an open hole.
-// 12. A planned load lasts for the added stops. `Route.load_size` claims that, for given
-//    estimates.
-// 13. Urgent holes come first. `fleet.plan` claims that one is left only if each truck turned it
-//    down before it had an ordinary one, and fleet.tests checks that it doesn't come to fit later.
-// 14. A plan only adds free holes. `fleet.plan` claims that of the holes that it's given. They're
-//    read in the transaction that saves it, and `stops.append_all` changes no hole that isn't free.
-// 15. A correction changes only a weight. `load_only_changes_weight` guards the rest of its load,
-//    a clerk can't write movements or holes, and loads.tests checks that other loads are left alone.
-// 16. Every weight stays on record. `old_weight_stays_on_record` and the `correction_…` rules guard
-//    that.
-// 17. A hole within its estimate raises no factor. `good_estimate_is_not_raised` proves that.
-// 18. Cold mix is handed over only by name. `movements.move` claims that, and
-//    `handover_gives_no_more_time` covers one that names no load and is recorded late.
+// ## What keeps the rules in NOTES.md
+//
+// Mix (rules 1 to 4)
+// - The database has `load_adds_up`, `lot_adds_up` and `truck_has_room`. Handlers ask
+//   `trucks.require_room` first, so that the caller is told why.
+// - All mix leaves a truck by `movements.move`, which claims that cold mix is laid or handed over
+//   only by name. `mix.handover_gives_no_more_time` covers a handover that's recorded late.
+// - An expiry is stored only on its load, where `load_only_changes_weight` guards it.
+// - A correction is held to `new_weight_fits_its_truck`, `old_weight_stays_on_record` and the
+//   `correction_…` rules. A clerk can't write movements or holes, and loads.tests checks that other
+//   loads are left alone.
+//
+// Holes (rules 5 to 7)
+// - The database has `patched_hole_only_gains_mix`, `hole_is_not_reopened`,
+//   `closed_hole_keeps_its_urgency` and `hole_adds_up`. `patches.record_patch` refuses a second
+//   finish.
+// - needs.stet proves `good_estimate_is_not_raised`, and `laying_never_raises_a_need` for given
+//   estimates. Those don't learn from an open hole.
+//
+// Stops and offers (rules 8 and 9)
+// - A hole has one truck_id, which `stop_is_not_taken_over` guards.
+// - `Schedule.offer` claims that an offer has the mix and the time, and the routes in planning.stet
+//   claim that they offer nothing else.
+//
+// Plans (rules 10 to 12)
+// - `fleet.plan` claims that it adds only the holes that it's given. They're read in the
+//   transaction that saves it, and `stops.append_all` changes no hole that isn't free.
+// - It also claims that an urgent hole is left only if each truck turned it down before it had an
+//   ordinary one. fleet.tests checks that the hole doesn't come to fit later.
+// - `Route.load_size` claims that the load lasts for the added stops, for given estimates.
+//
+// Access (rules 13 and 14)
+// - A table can only be written through a caller in access.stet, and access.tests tries each route
+//   as each role.
+// - Each caller that may write holds its token until the commit, by `admit_writer`, and
+//   access.tests ends one at each step of each route. `first_admin_has_no_token` keeps account 1
+//   from having two.
 
 import cores
 import keys
