@@ -1,7 +1,6 @@
 import ./needs { NeedKg }
+import ./samples { lot, minute }
 import ./travel { Place }
-
-fn minute(n: Int) -> Moment { Moment.epoch() + 1m * n }
 
 // Fresh mix lasts for an hour.
 fn morning() -> Departure {
@@ -64,7 +63,7 @@ test "an urgent hole may use the reserve, but has to be finished before the mix 
 }
 
 test "the reserve goes by the fresh load, even if the mix aboard outlasts it" {
-  truck = Truck { ..empty(), aboard: [Lot { load_id: 1, kg: 2000, expires_at: minute(300) }] }
+  truck = Truck { ..empty(), aboard: [lot(2000, expires: 300)] }
   expect added([truck], [job(1, need_kg: 1000)]) == [[1]]
   expect added([truck], [job(1, need_kg: 1001)]) == [[]]
   expect added([truck], [job(1, need_kg: 2000, is_urgent: true)]) == [[1]]
@@ -104,8 +103,7 @@ fn Site.job(self, hole_id: Int) -> Job {
 }
 
 fn Van.truck(self) -> Truck {
-  aboard =
-    @lots.map(((kg, life)) => Lot { load_id: 1, kg: kg * 10, expires_at: minute((life - 3) * 10) })
+  aboard = @lots.map(((kg, life)) => lot(kg * 10, expires: (life - 3) * 10))
   stops = List.filled_by(@stops.size, i => @stops[i].job(100 + i))
   Truck { aboard, capacity_kg: mix.total_kg(aboard) + @room * 40, stops }
 }

@@ -1,3 +1,5 @@
+import ./samples { lot, minute }
+
 // 420 × ln(150 / 100) is 170.3.
 expect life(mix_c: 160, air_c: 10) == 170m
 expect life(mix_c: 111, air_c: -50) == 2m
@@ -12,33 +14,31 @@ test "cooler mix or colder air never makes a load last longer" {
   }
 }
 
-fn minute(n: Int) -> Moment { Moment.epoch() + 1m * n }
-
-fn lot(load_id: Int, kg: Kg, expires: Int) -> Lot {
-  Lot { load_id, kg, expires_at: minute(expires) }
-}
-
 test "a lot is cold from the moment that it expires" {
-  lots = [lot(1, kg: 100, expires: 60), lot(2, kg: 500, expires: 120)]
+  lots = [lot(100, expires: 60, load_id: 1), lot(500, expires: 120, load_id: 2)]
   expect usable_kg(lots, minute(60) - 1us) == 600
   expect usable_kg(lots, minute(60)) == 500
   expect usable_kg(lots, minute(120)) == 0
 }
 
 test "mix is drawn oldest first, in whatever order the lots are given" {
-  lots = [lot(2, kg: 500, expires: 120), lot(1, kg: 100, expires: 60)]
-  expect draw(lots, 100, :discarded, none, minute(0)) == [lot(1, kg: 100, expires: 60)]
+  lots = [lot(500, expires: 120, load_id: 2), lot(100, expires: 60, load_id: 1)]
+  expect draw(lots, 100, :discarded, none, minute(0)) == [lot(100, expires: 60, load_id: 1)]
   expect draw(lots, 130, :discarded, none, minute(90))
-    == [lot(1, kg: 100, expires: 60), lot(2, kg: 30, expires: 120)]
+    == [lot(100, expires: 60, load_id: 1), lot(30, expires: 120, load_id: 2)]
   expect draw(lots, 601, :discarded, none, minute(0)) is none
   expect draw([], 1, :discarded, none, minute(0)) is none
 }
 
 test "a patch takes cold mix only from a load that it names" {
-  lots = [lot(2, kg: 100, expires: 60), lot(3, kg: 10, expires: 120), lot(1, kg: 100, expires: 30)]
-  expect draw(lots, 10, :laid, none, minute(90)) == [lot(3, kg: 10, expires: 120)]
+  lots = [
+    lot(100, expires: 60, load_id: 2),
+    lot(10, expires: 120, load_id: 3),
+    lot(100, expires: 30, load_id: 1),
+  ]
+  expect draw(lots, 10, :laid, none, minute(90)) == [lot(10, expires: 120, load_id: 3)]
   expect draw(lots, 11, :laid, none, minute(90)) is none
   expect draw(lots, 10, :laid, none, minute(120)) is none
-  expect draw(lots, 100, :laid, 2, minute(90)) == [lot(2, kg: 100, expires: 60)]
+  expect draw(lots, 100, :laid, 2, minute(90)) == [lot(100, expires: 60, load_id: 2)]
   expect draw(lots, 101, :laid, 2, minute(90)) is none
 }

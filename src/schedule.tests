@@ -1,8 +1,6 @@
+import ./samples { lot, minute }
+
 const depot = Place { lat: 45.0, lon: 7.0 }
-
-fn minute(n: Int) -> Moment { Moment.epoch() + 1m * n }
-
-fn lot(kg: mix.Kg, expires: Int) -> Lot { Lot { load_id: 1, kg, expires_at: minute(expires) } }
 
 // It's at the depot, so 100 kg takes 15 minutes.
 fn job(hole_id: Int, need_kg: NeedKg) -> Job {

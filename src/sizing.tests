@@ -1,8 +1,6 @@
+import ./samples { lot, minute }
+
 const plant = Place { lat: 45.0, lon: 7.0 }
-
-fn minute(n: Int) -> Moment { Moment.epoch() + 1m * n }
-
-fn lot(kg: Kg, expires: Int) -> Lot { Lot { load_id: 1, kg, expires_at: minute(expires) } }
 
 // Each stop is 100 kg at the plant's gate, so they end at minutes 15, 30, 45 and 60. Fresh mix
 // lasts for the first three.
