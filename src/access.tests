@@ -5,7 +5,9 @@ import server/access_test { Customer }
 import server/request_search
 import server/scenarios { anonymous, served_routes, set_peer }
 import server/test_db
-import ./scenes { City, admin, new_crew, new_user, with_city, with_new_token, with_server }
+import ./scenes {
+  City, admin, km, new_crew, new_user, reported_kg, with_city, with_new_token, with_server,
+}
 
 with scenarios
 with Keys, keys.KeyChecks = scenes.secrets()
@@ -89,7 +91,7 @@ test "each route that writes refuses a token that ends while the request is on i
 // Sets up a write that the route would save, and returns its path and body. A new route that writes
 // fails the test until it's listed here.
 fn good_write(city: City, method: Str, pattern: Str, attempt: Int) -> (Text, Text) {
-  hole = scenes.enter(city.dispatcher)
+  hole = city.add_hole()
   if pattern.contains("/stops/:hole") { _ = scenes.assign(city.dispatcher, 1, hole) }
 
   body = json.object()
@@ -171,7 +173,10 @@ fn work_a_day(name: Str) -> Customer {
   (clerk, dispatcher) =
     (new_user("{name}'s clerk", "clerk"), new_user("{name}'s dispatcher", "dispatcher"))
   (crew, other) = (new_crew(name, capacity_kg: 600), new_crew("{name}'s second"))
-  holes = List.filled_by(5, km => scenes.report(dispatcher, 60, km).int_at("id"))
+  holes = List.filled_by(
+    5,
+    north => scenes.post_hole(dispatcher, reported_kg(60), km(north)).int_at("id"),
+  )
 
   _ = scenes.set_urgency(dispatcher, holes[4], is_urgent: true)
   for hole in holes[..3] { _ = scenes.assign(dispatcher, crew.truck, hole) }

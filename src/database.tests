@@ -4,7 +4,7 @@ import sql
 import server/scenarios
 import server/test_db
 import ./main
-import ./scenes { add_truck, load, new_user, with_server }
+import ./scenes { add_truck, load, new_user, reported_kg, with_server }
 
 with scenarios
 with Keys, keys.KeyChecks = scenes.secrets()
@@ -139,7 +139,7 @@ test "the database refuses to make or lose a kilogram" {
 
 test "the database refuses mix in a hole that came off no truck" {
   scenes.with_city(city => {
-    _ = city.add_hole(reported_kg: 60)
+    _ = city.add_hole(reported_kg(60))
     expect is_refused("update hole set laid_kg = 5", by: "hole_adds_up")
   })
 }
@@ -147,7 +147,7 @@ test "the database refuses mix in a hole that came off no truck" {
 test "the database refuses to send a second truck to a hole" {
   scenes.with_city(city => {
     _ = add_truck("T2")
-    _ = scenes.assign(city.dispatcher, city.crew.truck, city.add_hole(reported_kg: 60))
+    _ = scenes.assign(city.dispatcher, city.crew.truck, city.add_hole(reported_kg(60)))
     expect is_refused("update hole set truck_id = 2", by: "stop_is_not_taken_over")
   })
 }
@@ -204,7 +204,7 @@ type HoleChange {}
 test "the database lets nothing about a patched hole change but its total" {
   scenes.with_city(city => {
     city.load(500)
-    expect city.crew.patch(city.add_hole(reported_kg: 60), kg: 90).status() == 201
+    expect city.crew.patch(city.add_hole(reported_kg(60)), kg: 90).status() == 201
 
     rule = "patched_hole_only_gains_mix"
     expect is_refused("update hole set status = 'withdrawn', patched_at = null", by: rule)
@@ -241,7 +241,7 @@ test "the database lets nothing about a patched hole change but its total" {
 
 test "the database refuses to reopen a withdrawn hole, or to make it a stop" {
   scenes.with_city(city => {
-    _ = city.dispatcher.post("/holes/{city.add_hole(reported_kg: 60)}/withdraw", "")
+    _ = city.dispatcher.post("/holes/{city.add_hole(reported_kg(60))}/withdraw", "")
     expect is_refused("update hole set status = 'open'", by: "hole_is_not_reopened")
     expect is_refused("update hole set truck_id = 1, stop_number = 1", by: "stop_is_open")
   })
@@ -250,8 +250,8 @@ test "the database refuses to reopen a withdrawn hole, or to make it a stop" {
 test "the database refuses to change the urgency of a hole that's patched or withdrawn" {
   scenes.with_city(city => {
     city.load(500)
-    expect city.crew.patch(city.add_hole(reported_kg: 60), kg: 90).status() == 201
-    _ = city.dispatcher.post("/holes/{city.add_hole(reported_kg: 60)}/withdraw", "")
+    expect city.crew.patch(city.add_hole(reported_kg(60)), kg: 90).status() == 201
+    _ = city.dispatcher.post("/holes/{city.add_hole(reported_kg(60))}/withdraw", "")
 
     rule = "closed_hole_keeps_its_urgency"
     expect is_refused("update hole set is_urgent = true where id = 2", by: rule)
@@ -269,7 +269,7 @@ test "the database refuses to change the urgency of a hole that's patched or wit
 
 test "the database refuses to forget that a hole was withdrawn" {
   scenes.with_city(city => {
-    hole = city.add_hole(reported_kg: 60)
+    hole = city.add_hole(reported_kg(60))
     _ = city.dispatcher.post("/holes/{hole}/withdraw", "")
     rule = "withdrawal_is_remembered"
     expect is_refused("update hole set status = 'patched', patched_at = now()", by: rule)

@@ -1,6 +1,6 @@
 import keys
 import server/scenarios { kill, start }
-import ./scenes { City, admin, enter, with_city }
+import ./scenes { City, admin, cm, reported_kg, with_city }
 
 with scenarios
 with Keys, keys.KeyChecks = scenes.secrets()
@@ -13,7 +13,7 @@ fn percents() -> List<Int> {
 test "finished patches teach the service about holes of their size" {
   with_city(city => {
     city.load(3000)
-    holes = [city.add_hole(reported_kg: 30), city.add_hole(reported_kg: 30)]
+    holes = [city.add_hole(reported_kg(30)), city.add_hole(reported_kg(30))]
     for hole in holes { _ = city.crew.patch(hole, kg: 60, is_finished: false) }
     expect percents() == [150, 150, 150]
 
@@ -26,12 +26,12 @@ test "finished patches teach the service about holes of their size" {
 test "only the last 50 patches count" {
   with_city(city => {
     city.load(3000)
-    for _ in 0..20 { _ = city.crew.patch(city.add_hole(reported_kg: 3), kg: 12) }
-    for _ in 0..37 { _ = city.crew.patch(city.add_hole(reported_kg: 3), kg: 6) }
+    for _ in 0..20 { _ = city.crew.patch(city.add_hole(reported_kg(3)), kg: 12) }
+    for _ in 0..37 { _ = city.crew.patch(city.add_hole(reported_kg(3)), kg: 6) }
     expect percents()[0] == 367
 
     // That leaves 12 of the larger ones among the last 50, which is under a quarter.
-    _ = city.crew.patch(city.add_hole(reported_kg: 3), kg: 6)
+    _ = city.crew.patch(city.add_hole(reported_kg(3)), kg: 6)
     expect percents()[0] == 167 and admin().get("/estimates").int_at("small.patches") == 50
 
     // A late share doesn't bring the first hole back among them.
@@ -43,8 +43,8 @@ test "only the last 50 patches count" {
 test "a patch counts from when it's made, however old the report is" {
   with_city(city => {
     city.load(3000)
-    reported_first = List.filled_by(13, _ => city.add_hole(reported_kg: 3))
-    for _ in 0..38 { _ = city.crew.patch(city.add_hole(reported_kg: 3), kg: 6) }
+    reported_first = List.filled_by(13, _ => city.add_hole(reported_kg(3)))
+    for _ in 0..38 { _ = city.crew.patch(city.add_hole(reported_kg(3)), kg: 6) }
 
     // All 13 are among the last 50, which is over a quarter.
     for hole in reported_first { _ = city.crew.patch(hole, kg: 12) }
@@ -55,7 +55,7 @@ test "a patch counts from when it's made, however old the report is" {
 test "a hole that's withdrawn half filled teaches nothing" {
   with_city(city => {
     city.load(3000)
-    hole = city.add_hole(reported_kg: 30)
+    hole = city.add_hole(reported_kg(30))
     expect city.crew.patch(hole, kg: 10, is_finished: false).status() == 201
     expect city.dispatcher.post("/holes/{hole}/withdraw", "").status() == 200
     expect admin().get("/estimates").int_at("small.patches") == 0
@@ -68,7 +68,7 @@ test "a hole that was withdrawn and then patched teaches nothing" {
   with_city(city => {
     city.load(3000)
     for _ in 0..2 {
-      hole = city.add_hole(reported_kg: 3)
+      hole = city.add_hole(reported_kg(3))
       expect city.dispatcher.post("/holes/{hole}/withdraw", "").status() == 200
       expect city.crew.patch(hole, kg: 300).status() == 201
       shown = city.dispatcher.get("/holes/{hole}")
@@ -89,10 +89,10 @@ test "a hole that was withdrawn and then patched teaches nothing" {
 test "a hole that was withdrawn takes none of the 50 places" {
   with_city(city => {
     city.load(3000)
-    for _ in 0..13 { _ = city.crew.patch(city.add_hole(reported_kg: 3), kg: 12) }
-    for _ in 0..37 { _ = city.crew.patch(city.add_hole(reported_kg: 3), kg: 6) }
+    for _ in 0..13 { _ = city.crew.patch(city.add_hole(reported_kg(3)), kg: 12) }
+    for _ in 0..37 { _ = city.crew.patch(city.add_hole(reported_kg(3)), kg: 6) }
 
-    hole = city.add_hole(reported_kg: 3)
+    hole = city.add_hole(reported_kg(3))
     _ = city.dispatcher.post("/holes/{hole}/withdraw", "")
     expect city.crew.patch(hole, kg: 6).status() == 201
     expect small_factor() == `{"percent":367,"patches":50}`
@@ -118,9 +118,7 @@ fn finish_first_visit(city: City) -> Int {
 
 test "holes that take just their need leave the factor as it was, and the load lasts" {
   with_city(city => {
-    for _ in 0..4 {
-      _ = enter(city.dispatcher, length_cm: 70, width_cm: 70, depth_cm: 5)
-    }
+    for _ in 0..4 { _ = city.add_hole(cm(70, 70, 5)) }
 
     expect load_as_planned(city) == 356
     for _ in 0..4 {
@@ -135,25 +133,21 @@ test "holes that take a kilogram more than their need raise the factor" {
   with_city(city => {
     city.load(3000)
     for _ in 0..2 {
-      expect city.crew.patch(enter(city.dispatcher), kg: 145).status() == 201
+      expect city.crew.patch(city.add_hole(), kg: 145).status() == 201
     }
 
     expect percents()[1] == 151
 
-    _ = scenes.assign(city.dispatcher, city.crew.truck, enter(city.dispatcher))
+    _ = scenes.assign(city.dispatcher, city.crew.truck, city.add_hole())
     expect finish_first_visit(city) == 145
   })
 }
 
 test "rounding up a tiny hole's need doesn't raise that of larger ones" {
   with_city(city => {
-    for _ in 0..2 {
-      _ = enter(city.dispatcher, length_cm: 20, width_cm: 20, depth_cm: 3)
-    }
+    for _ in 0..2 { _ = city.add_hole(cm(20, 20, 3)) }
 
-    for _ in 0..8 {
-      _ = enter(city.dispatcher, length_cm: 60, width_cm: 50, depth_cm: 5)
-    }
+    for _ in 0..8 { _ = city.add_hole(cm(60, 50, 5)) }
 
     expect load_as_planned(city) == 442
 

@@ -2,7 +2,7 @@ import keys
 import tasks
 import server/scenarios { kill, start, wait }
 import ./scenes {
-  add_truck, admin, balance, correct, corrections, enter, ints_in, load, new_user, usable_and_cold,
+  add_truck, admin, balance, correct, corrections, ints_in, load, new_user, usable_and_cold,
   with_city, with_server,
 }
 
@@ -98,7 +98,7 @@ test "a mistyped weight is put right, with no discard" {
 
 test "a load that's partly laid is corrected twice, and both stay on record" {
   with_city(city => {
-    (crew, hole) = (city.crew, enter(city.dispatcher))
+    (crew, hole) = (city.crew, city.add_hole())
     city.load(300)
     _ = crew.patch(hole, kg: 100)
     expect correct(city.clerk, 1, kg: 360).status() == 200
@@ -117,7 +117,7 @@ test "a load that's partly laid is corrected twice, and both stay on record" {
 test "schedules and offers go by the corrected weight, and no stop moves" {
   with_city(city => {
     crew = city.crew
-    [a, b, c] = List.filled_by(3, _ => enter(city.dispatcher)) else panic("there are three")
+    [a, b, c] = List.filled_by(3, _ => city.add_hole()) else panic("there are three")
     city.load(1000)
     for hole in [a, b] { _ = scenes.assign(city.dispatcher, crew.truck, hole) }
 
@@ -198,7 +198,7 @@ test "a correction takes no more than its truck still has of that load" {
     (crew, other) = (city.crew, add_truck("B"))
     city.load(500)
     city.load(1000)
-    _ = crew.patch(enter(city.dispatcher), kg: 100)
+    _ = crew.patch(city.add_hole(), kg: 100)
     _ = crew.hand_over(other, kg: 200)
     _ = crew.discard(50)
 
@@ -234,7 +234,7 @@ test "a correction adds no more than its truck has room for, counting cold mix" 
 test "a load isn't corrected to more than its truck holds, however much has been used" {
   with_city(city => {
     city.load(2500)
-    expect city.crew.patch(enter(city.dispatcher), kg: 2000).status() == 201
+    expect city.crew.patch(city.add_hole(), kg: 2000).status() == 201
     for kg in [5000, 3001] {
       refused = correct(city.clerk, 1, kg)
       expect refused.status() == 409 and refused.text_at("code") == "no_room"
@@ -267,7 +267,7 @@ test "two corrections at once are both recorded, one after the other" {
 test "a correction and a patch at once can't take the same mix" {
   set_time_limit(5m)
   with_city(city => {
-    (crew, hole) = (city.crew, enter(city.dispatcher))
+    (crew, hole) = (city.crew, city.add_hole())
     city.load(300)
     (corrected, patched) = simulate(
       only: [],

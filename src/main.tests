@@ -4,7 +4,7 @@ import json
 import keys
 import time
 import server/scenarios { Reply, checkpoint, kill, move_clock, start }
-import ./scenes { City, TestCrew, admin, ints_in, new_crew, with_city }
+import ./scenes { City, TestCrew, admin, ints_in, km, new_crew, reported_kg, with_city }
 
 with scenarios
 with Keys, keys.KeyChecks = scenes.secrets()
@@ -32,7 +32,8 @@ const sites: List<Site> = [
 
 // Where it is on a globe whose radius is 1.
 fn Spot.on_globe(self) -> (F64, F64, F64) {
-  (lat, lon) = (scenes.latitude(@north).to_radians(), scenes.longitude(@east).to_radians())
+  position = km(@north, @east)
+  (lat, lon) = (position.lat.to_radians(), position.lon.to_radians())
   (lat.cos() * lon.cos(), lat.cos() * lon.sin(), lat.sin())
 }
 
@@ -663,7 +664,7 @@ fn play(actions: [Action]) {
   with_city(city => {
     crews = [new_crew("A", capacity_kg), new_crew("B", capacity_kg)]
     for site in sites {
-      _ = city.add_hole(site.reported_kg, site.spot.north, site.spot.east)
+      _ = city.add_hole(reported_kg(site.reported_kg), km(site.spot.north, site.spot.east))
     }
 
     var model = Model {

@@ -1,7 +1,7 @@
 import keys
 import tasks
 import server/scenarios { wait }
-import ./scenes { balance, load, new_crew, new_user, usable_and_cold, with_server }
+import ./scenes { balance, load, new_crew, new_user, reported_kg, usable_and_cold, with_server }
 
 with scenarios
 with Keys, keys.KeyChecks = scenes.secrets()
@@ -85,7 +85,7 @@ test "a handover is to another truck that has room, and takes only the load that
 
 test "a handover that's recorded after its mix expired names the load, which stays cold" {
   scenes.with_city(city => {
-    (a, b, hole) = (city.crew, new_crew("B"), scenes.enter(city.dispatcher))
+    (a, b, hole) = (city.crew, new_crew("B"), city.add_hole())
     cold = city.load_cold(144, age: 3h)
     expires_at = city.clerk.get("/loads/{cold}").text_at("load.expires_at")
 
@@ -164,7 +164,7 @@ test "a handover happens once and as a whole, whatever fails" {
 
 test "of two loads that expire together, the one that was recorded first goes first" {
   scenes.with_city(city => {
-    (crew, other, hole) = (city.crew, scenes.add_truck("T2"), city.add_hole(60))
+    (crew, other, hole) = (city.crew, scenes.add_truck("T2"), city.add_hole(reported_kg(60)))
     body = `{"kg":100,"mix_c":160,"air_c":10,"loaded_at":"2027-03-01T08:30:00Z"}`
     for _ in 0..2 { _ = city.clerk.post("/trucks/{crew.truck}/loads", body) }
 

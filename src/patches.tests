@@ -2,14 +2,14 @@ import json
 import keys
 import tasks
 import server/scenarios { wait }
-import ./scenes { usable_and_cold, with_city }
+import ./scenes { reported_kg, usable_and_cold, with_city }
 
 with scenarios
 with Keys, keys.KeyChecks = scenes.secrets()
 
 test "a patch takes its mix off the truck, and closes the hole for good" {
   with_city(city => {
-    hole = city.add_hole(reported_kg: 60)
+    hole = city.add_hole(reported_kg(60))
     city.load(500)
     expect city.crew.patch(hole, kg: 501).text_at("code") == "not_enough_mix"
     expect city.crew.patch(99, kg: 90).status() == 404
@@ -29,9 +29,9 @@ test "a patch counts against hot mix alone, unless it names a load" {
     wait(3h)
     city.load(100)
 
-    expect city.crew.patch(city.add_hole(reported_kg: 60), kg: 80).int_at("cold_kg") == 0
+    expect city.crew.patch(city.add_hole(reported_kg(60)), kg: 80).int_at("cold_kg") == 0
     expect usable_and_cold(city.crew.truck) == (20, 100)
-    expect city.crew.patch(city.add_hole(reported_kg: 60), kg: 50).text_at("code") == "cold_mix"
+    expect city.crew.patch(city.add_hole(reported_kg(60)), kg: 50).text_at("code") == "cold_mix"
     expect city.crew.post("patches", `{"hole_id":2,"kg":50,"load_id":2}`).text_at("code")
       == "not_enough_mix"
     expect city.crew.post("patches", `{"hole_id":2,"kg":50,"load_id":1}`).int_at("cold_kg") == 50
@@ -41,8 +41,8 @@ test "a patch counts against hot mix alone, unless it names a load" {
 
 test "a patch that's recorded before its load is refused, and can be sent again after it" {
   with_city(city => {
-    (crew, hole) = (city.crew, city.add_hole(reported_kg: 96))
-    _needs_450 = city.add_hole(reported_kg: 300)
+    (crew, hole) = (city.crew, city.add_hole(reported_kg(96)))
+    _needs_450 = city.add_hole(reported_kg(300))
     _ = city.load_cold(200)
     before = (city.dispatcher.get("/holes/{hole}").body, scenes.balance("/balance"))
 
@@ -60,7 +60,7 @@ test "a patch that's recorded before its load is refused, and can be sent again 
 
 test "a crew that laid both hot and cold mix records them apart, and names the cold load" {
   with_city(city => {
-    (crew, hole) = (city.crew, city.add_hole(reported_kg: 96))
+    (crew, hole) = (city.crew, city.add_hole(reported_kg(96)))
     cold = city.load_cold(200)
     city.load(100)
     expect [301, 300, 101].map(kg => crew.patch(hole, kg).text_at("code"))
@@ -82,7 +82,7 @@ test "a crew that lays the fresh load first is left with the older one" {
     city.load(100)
     wait(2h)
     city.load(100)
-    _ = city.add_hole(reported_kg: 60)
+    _ = city.add_hole(reported_kg(60))
     expect city.crew.post("patches", `{"hole_id":1,"kg":100,"load_id":2}`).status() == 201
     wait(1h)
     expect usable_and_cold(city.crew.truck) == (0, 100)
@@ -91,7 +91,7 @@ test "a crew that lays the fresh load first is left with the older one" {
 
 test "an unfinished patch leaves the hole open" {
   with_city(city => {
-    hole = city.add_hole(reported_kg: 60)
+    hole = city.add_hole(reported_kg(60))
     city.load(500)
     _ = city.crew.patch(hole, kg: 40, is_finished: false)
     expect city.dispatcher.get("/holes/{hole}").text_at("status") == "open"
@@ -103,8 +103,8 @@ test "an unfinished patch leaves the hole open" {
 test "a crew's share of a hole is recorded even if another crew has finished it" {
   with_city(city => {
     (late, first) = (city.crew, scenes.new_crew("T2"))
-    for hole in [city.add_hole(reported_kg: 240), city.add_hole(reported_kg: 240)] {
-      _needs_360 = city.add_hole(reported_kg: 240)
+    for hole in [city.add_hole(reported_kg(240)), city.add_hole(reported_kg(240))] {
+      _needs_360 = city.add_hole(reported_kg(240))
       _ = scenes.load(city.clerk, first.truck, kg: 100)
       city.load(400 - usable_and_cold(late.truck).0)
       expect first.patch(hole, kg: 100).status() == 201
@@ -128,7 +128,7 @@ test "a crew's share of a hole is recorded even if another crew has finished it"
 
 test "a patch is recorded even if the report was withdrawn meanwhile" {
   with_city(city => {
-    hole = city.add_hole(reported_kg: 60)
+    hole = city.add_hole(reported_kg(60))
     city.load(500)
     _ = city.dispatcher.post("/holes/{hole}/withdraw", "")
     expect city.crew.patch(hole, kg: 90).status() == 201
@@ -138,8 +138,8 @@ test "a patch is recorded even if the report was withdrawn meanwhile" {
 test "a crew finishes another truck's stop only if it confirms that" {
   with_city(city => {
     (crew, other, dispatcher) = (city.crew, scenes.add_truck("B"), city.dispatcher)
-    (a, b) = (scenes.enter(dispatcher), scenes.enter(dispatcher, is_urgent: true))
-    (free, withdrawn) = (scenes.enter(dispatcher), scenes.enter(dispatcher))
+    (a, b) = (city.add_hole(), city.add_hole(is_urgent: true))
+    (free, withdrawn) = (city.add_hole(), city.add_hole())
     for (truck, hole) in [(crew.truck, a), (other, b)] {
       _ = scenes.assign(dispatcher, truck, hole)
     }
@@ -176,7 +176,11 @@ test "a crew finishes another truck's stop only if it confirms that" {
 test "a confirmation changes nothing about any other patch" {
   with_city(city => {
     (crew, other) = (city.crew, scenes.add_truck("B"))
-    (own, theirs, free) = (city.add_hole(60), city.add_hole(60), city.add_hole(60))
+    (own, theirs, free) = (
+      city.add_hole(reported_kg(60)),
+      city.add_hole(reported_kg(60)),
+      city.add_hole(reported_kg(60)),
+    )
     for (truck, hole) in [(crew.truck, own), (other, theirs)] {
       _ = scenes.assign(city.dispatcher, truck, hole)
     }
@@ -199,7 +203,7 @@ test "a confirmation changes nothing about any other patch" {
 
 test "a patch that's sent twice at once is recorded once" {
   with_city(city => {
-    hole = city.add_hole(reported_kg: 60)
+    hole = city.add_hole(reported_kg(60))
     city.load(500)
     expect tasks.map_index(2, _ => city.crew.patch(hole, kg: 90).status()).sorted() == [201, 409]
     expect usable_and_cold(city.crew.truck) == (410, 0)
@@ -210,7 +214,7 @@ test "when three crews record one hole at once, one finishes it and every share 
   set_time_limit(5m)
   with_city(city => {
     crews = [copy city.crew, scenes.new_crew("T2"), scenes.new_crew("T3")]
-    hole = city.add_hole(reported_kg: 60)
+    hole = city.add_hole(reported_kg(60))
     for crew in crews { _ = scenes.load(city.clerk, crew.truck, kg: 100) }
 
     // The first two both say that they finished it, and the one that's refused sends its share.
@@ -233,7 +237,7 @@ test "when three crews record one hole at once, one finishes it and every share 
 test "a hole that's patched, withdrawn and assigned at once ends up patched, and nobody's stop" {
   set_time_limit(5m)
   with_city(city => {
-    (other, hole) = (scenes.add_truck("T2"), city.add_hole(reported_kg: 60))
+    (other, hole) = (scenes.add_truck("T2"), city.add_hole(reported_kg(60)))
     city.load(500)
     (patched, withdrawn, assigned) = simulate(
       only: [],
@@ -255,7 +259,7 @@ test "a hole that's patched, withdrawn and assigned at once ends up patched, and
 test "a hole that's assigned as another crew finishes it is either their patch or still the stop" {
   set_time_limit(5m)
   with_city(city => {
-    (other, hole) = (scenes.add_truck("T2"), city.add_hole(reported_kg: 60))
+    (other, hole) = (scenes.add_truck("T2"), city.add_hole(reported_kg(60)))
     city.load(500)
     (patched, assigned) = simulate(
       only: [],

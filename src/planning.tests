@@ -2,7 +2,7 @@ import keys
 import tasks
 import time
 import server/scenarios { kill, start, wait }
-import ./scenes { assign, enter, ints_in, with_city }
+import ./scenes { assign, cm, hundredths_north, ints_in, km, reported_kg, with_city }
 
 with scenarios
 with Keys, keys.KeyChecks = scenes.secrets()
@@ -10,8 +10,8 @@ with Keys, keys.KeyChecks = scenes.secrets()
 test "a schedule shows which stops the mix will last for" {
   with_city(city => {
     crew = city.crew
-    for km_north in [1, 9] {
-      _ = assign(city.dispatcher, crew.truck, city.add_hole(60, km_north))
+    for north in [1, 9] {
+      _ = assign(city.dispatcher, crew.truck, city.add_hole(reported_kg(60), km(north)))
     }
 
     city.load(500)
@@ -36,10 +36,12 @@ test "a schedule needs a truck and its position" {
 // Until it has learned better, the service expects a hole to take 150% of its report.
 test "a crew is offered the free holes nearby that it has the mix for, nearest first" {
   with_city(city => {
-    (far, near) = (city.add_hole(60, km_north: -5), city.add_hole(60, km_north: 1))
-    (_too_far, _too_large) = (city.add_hole(60, km_north: 6), city.add_hole(63))
-    _ = assign(city.dispatcher, scenes.add_truck("T2"), city.add_hole(60))
-    _ = city.dispatcher.post("/holes/{city.add_hole(60)}/withdraw", "")
+    (far, near) =
+      (city.add_hole(reported_kg(60), km(north: -5)), city.add_hole(reported_kg(60), km(north: 1)))
+    (_too_far, _too_large) =
+      (city.add_hole(reported_kg(60), km(north: 6)), city.add_hole(reported_kg(63)))
+    _ = assign(city.dispatcher, scenes.add_truck("T2"), city.add_hole(reported_kg(60)))
+    _ = city.dispatcher.post("/holes/{city.add_hole(reported_kg(60))}/withdraw", "")
     expect city.crew.offered() == []
 
     city.load(90)
@@ -53,10 +55,15 @@ test "an urgent hole that can be offered is listed before 20 that are nearer" {
   with_city(city => {
     (dispatcher, crew) = (city.dispatcher, city.crew)
     city.load(200)
-    nearer = List.filled_by(21, _ => enter(dispatcher))
-    urgent = enter(dispatcher, north: 2, is_urgent: true)
-    _too_far = enter(dispatcher, north: 5, is_urgent: true)
-    _too_large = enter(dispatcher, length_cm: 500, depth_cm: 5, is_urgent: true)
+    nearer = List.filled_by(21, _ => city.add_hole())
+    urgent = scenes.post_hole(
+      dispatcher,
+      at: hundredths_north(2),
+      is_urgent: true,
+      address: "High Street",
+    ).int_at("id")
+    _too_far = city.add_hole(at: hundredths_north(5), is_urgent: true)
+    _too_large = city.add_hole(cm(500, 100, 5), is_urgent: true)
     expect crew.offered() == [urgent] + nearer[..19]
 
     listed = crew.get_at("offers", km_north: 0)
@@ -64,7 +71,7 @@ test "an urgent hole that can be offered is listed before 20 that are nearer" {
       i => ["is_urgent", "address", "place"]
         .map(field => listed.json_at("offers.{i}.{field}"))
         .join(" ")
-    ) == [`true "2 North Road" {"lat":45.02,"lon":7}`, `false "0 North Road" {"lat":45,"lon":7}`]
+    ) == [`true "High Street" {"lat":45.02,"lon":7}`, `false "Mill Road" {"lat":45,"lon":7}`]
 
     _ = scenes.set_urgency(dispatcher, urgent, is_urgent: false)
     expect crew.offered() == nearer[..20]
@@ -73,9 +80,11 @@ test "an urgent hole that can be offered is listed before 20 that are nearer" {
 
 test "offers are for what's left after the truck's stops, and near the last of them" {
   with_city(city => {
-    _ = assign(city.dispatcher, city.crew.truck, city.add_hole(120, km_north: 8))
-    (_near_start, _too_large) = (city.add_hole(60), city.add_hole(90, km_north: 9))
-    (first, second) = (city.add_hole(60, km_north: 9), city.add_hole(60, km_north: 10))
+    _ = assign(city.dispatcher, city.crew.truck, city.add_hole(reported_kg(120), km(north: 8)))
+    (_near_start, _too_large) =
+      (city.add_hole(reported_kg(60)), city.add_hole(reported_kg(90), km(north: 9)))
+    (first, second) =
+      (city.add_hole(reported_kg(60), km(north: 9)), city.add_hole(reported_kg(60), km(north: 10)))
     city.load(300)
     expect city.crew.offered() == [first, second]
 
@@ -86,7 +95,7 @@ test "offers are for what's left after the truck's stops, and near the last of t
 
 test "an offer lapses once the work can't be finished in time, even if a little fresh mix is added" {
   with_city(city => {
-    hole = city.add_hole(60, km_north: 3)  // 10 minutes' drive and 14.5 minutes' work
+    hole = city.add_hole(reported_kg(60), km(north: 3))  // 10 minutes' drive and 14.5 minutes' work
     city.load(500)
     wait(145m)
     expect city.crew.offered() == [hole]
@@ -102,8 +111,8 @@ test "an offer lapses once the work can't be finished in time, even if a little 
 test "offers go by what holes have really taken" {
   with_city(city => {
     city.load(460)
-    for _ in 0..2 { _ = city.crew.patch(city.add_hole(60), kg: 180) }
-    _ = city.add_hole(60)
+    for _ in 0..2 { _ = city.crew.patch(city.add_hole(reported_kg(60)), kg: 180) }
+    _ = city.add_hole(reported_kg(60))
     expect city.crew.offered() == []
     city.load(80)
     expect city.crew.get_at("offers", km_north: 0).int_at("offers.0.need_kg") == 180
@@ -113,7 +122,7 @@ test "offers go by what holes have really taken" {
 test "a half-filled hole is offered for what it still needs, and takes that much less time" {
   with_city(city => {
     (crew, short, other) = (city.crew, scenes.new_crew("T2"), scenes.new_crew("T3"))
-    hole = city.add_hole(reported_kg: 192)
+    hole = city.add_hole(reported_kg(192))
     _ = scenes.load(city.clerk, other.truck, kg: 280)
     expect other.patch(hole, kg: 280, is_finished: false).status() == 201
 
@@ -136,14 +145,14 @@ test "a half-filled hole is offered for what it still needs, and takes that much
 test "the third of its estimate that a hole always needs is rounded up" {
   with_city(city => {
     city.load(100)
-    _ = city.crew.patch(city.add_hole(reported_kg: 3), kg: 4, is_finished: false)
+    _ = city.crew.patch(city.add_hole(reported_kg(3)), kg: 4, is_finished: false)
     expect ints_in(city.crew.get_at("offers", km_north: 0), "offers", "need_kg") == [2]
   })
 }
 
 test "when two crews accept a hole at once, one gets it" {
   with_city(city => {
-    (crews, hole) = ([copy city.crew, scenes.new_crew("T2")], city.add_hole(60))
+    (crews, hole) = ([copy city.crew, scenes.new_crew("T2")], city.add_hole(reported_kg(60)))
     for crew in crews { _ = scenes.load(city.clerk, crew.truck, kg: 500) }
     expect tasks.map_index(2, i => crews[i].accept(hole).status()).sorted() == [201, 409]
   })
@@ -151,7 +160,7 @@ test "when two crews accept a hole at once, one gets it" {
 
 test "a crew that accepts two holes at once can't promise the same mix twice" {
   with_city(city => {
-    both = [city.add_hole(60), city.add_hole(60)]
+    both = [city.add_hole(reported_kg(60)), city.add_hole(reported_kg(60))]
     city.load(179)
     expect tasks.map_index(2, i => city.crew.accept(both[i]).status()).sorted() == [201, 409]
   })
@@ -160,8 +169,8 @@ test "a crew that accepts two holes at once can't promise the same mix twice" {
 test "the morning's load covers the stops that can be reached from the plant" {
   with_city(city => {
     truck = city.crew.truck
-    for km_north in [2, 60, 4] {
-      _ = assign(city.dispatcher, truck, city.add_hole(120, km_north))
+    for north in [2, 60, 4] {
+      _ = assign(city.dispatcher, truck, city.add_hole(reported_kg(120), km(north)))
     }
 
     sized = city.clerk.get("/trucks/{truck}/load-size?mix_c=160&air_c=10")
@@ -175,7 +184,7 @@ test "the morning's load covers the stops that can be reached from the plant" {
 
 test "a load is sized for what a half-filled hole still needs" {
   with_city(city => {
-    (other, hole) = (scenes.new_crew("T2"), city.add_hole(reported_kg: 600))
+    (other, hole) = (scenes.new_crew("T2"), city.add_hole(reported_kg(600)))
     _ = assign(city.dispatcher, city.crew.truck, hole)
     _ = scenes.load(city.clerk, other.truck, kg: 1000)
     path = "/trucks/{city.crew.truck}/load-size?mix_c=160&air_c=10"
@@ -193,7 +202,7 @@ test "a load is sized for no more than the truck holds" {
     (fits, short) =
       (scenes.add_truck("T2", capacity_kg: 180), scenes.add_truck("T3", capacity_kg: 179))
     for truck in [fits, fits, short, short] {
-      _ = assign(city.dispatcher, truck, city.add_hole(60))
+      _ = assign(city.dispatcher, truck, city.add_hole(reported_kg(60)))
     }
 
     expect [fits, short].map(truck => {
@@ -205,9 +214,9 @@ test "a load is sized for no more than the truck holds" {
 
 test "a load is sized from wherever the settings put the plant" {
   with_city(city => {
-    _ = assign(city.dispatcher, city.crew.truck, city.add_hole(60))
+    _ = assign(city.dispatcher, city.crew.truck, city.add_hole(reported_kg(60)))
     kill()
-    start(["PLANT_LAT={scenes.latitude(3)}", "PLANT_LON={scenes.longitude(4)}"])
+    start(["PLANT_LAT={km(north: 3).lat}", "PLANT_LON={km(east: 4).lon}"])
     sized = city.clerk.get("/trucks/{city.crew.truck}/load-size?mix_c=160&air_c=10")
     expect sized.int_at("visits.0.distance_m") == 5000
   })
@@ -215,7 +224,7 @@ test "a load is sized from wherever the settings put the plant" {
 
 test "tomorrow's load doesn't count on today's mix" {
   with_city(city => {
-    _ = assign(city.dispatcher, city.crew.truck, city.add_hole(120))
+    _ = assign(city.dispatcher, city.crew.truck, city.add_hole(reported_kg(120)))
     city.load(100)
     path = "/trucks/{city.crew.truck}/load-size?mix_c=160&air_c=10"
     expect city.clerk.get(path).int_at("load_kg") == 80
@@ -234,11 +243,11 @@ test "tomorrow's load doesn't count on today's mix" {
 test "each drive is measured from the plant, the truck or the stop before it" {
   with_city(city => {
     crew = city.crew
-    for (km_north, km_east) in [(3, 4), (-2, 16)] {
-      _ = assign(city.dispatcher, crew.truck, city.add_hole(60, km_north, km_east))
+    for (north, east) in [(3, 4), (-2, 16)] {
+      _ = assign(city.dispatcher, crew.truck, city.add_hole(reported_kg(60), km(north, east)))
     }
 
-    extra = city.add_hole(60, km_north: 1, km_east: 14)
+    extra = city.add_hole(reported_kg(60), km(north: 1, east: 14))
     sized = city.clerk.get("/trucks/{crew.truck}/load-size?mix_c=160&air_c=10")
     expect ints_in(sized, "visits", "distance_m") == [5000, 12_999]
 
@@ -253,7 +262,8 @@ test "each drive is measured from the plant, the truck or the stop before it" {
 
 test "a hole to the east or the west is offered only to a truck that's within 5 km of it" {
   with_city(city => {
-    (west, east) = (city.add_hole(60, km_east: -3), city.add_hole(60, km_east: 8))
+    (west, east) =
+      (city.add_hole(reported_kg(60), km(east: -3)), city.add_hole(reported_kg(60), km(east: 8)))
     city.load(500)
     expect city.crew.offered(km_east: 2) == [west] and city.crew.offered(km_east: 3) == [east]
     expect city.crew.accept(east, km_east: 2).text_at("code") == "not_offered"

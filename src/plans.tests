@@ -1,7 +1,7 @@
 import keys
 import tasks
 import server/scenarios { Reply, TestClient }
-import ./scenes { add_truck, assign, enter, ints_in, new_crew, stop_ids, with_city }
+import ./scenes { add_truck, assign, cm, hundredths_north, ints_in, new_crew, stop_ids, with_city }
 
 with scenarios
 with Keys, keys.KeyChecks = scenes.secrets()
@@ -38,7 +38,7 @@ fn given(reply: Reply, at: Int = 0) -> (List<Int>, Int) {
 test "a preview shows a plan, which fills a truck's time up to the reserve" {
   with_city(city => {
     (dispatcher, truck) = (city.dispatcher, city.crew.truck)
-    holes = List.filled_by(10, _ => enter(dispatcher))
+    holes = List.filled_by(10, _ => city.add_hole())
     preview = plan(dispatcher, [truck], is_preview: true)
     expect given(preview) == (copy holes[..8], 1152) and stop_ids(truck) == []
 
@@ -58,7 +58,7 @@ test "a preview shows a plan, which fills a truck's time up to the reserve" {
 test "an ordinary hole may end just as the reserve begins, and an urgent one within it" {
   with_city(city => {
     (dispatcher, just_one) = (city.dispatcher, [city.crew.truck])
-    hole = enter(dispatcher, length_cm: 1500, depth_cm: 5)  // 145 minutes
+    hole = city.add_hole(cm(1500, 100, 5))  // 145 minutes
     expect given(plan(dispatcher, just_one, reserve_minutes: 25, is_preview: true))
       == ([hole], 2700)
     expect given(plan(dispatcher, just_one, reserve_minutes: 26, is_preview: true)) == ([], 0)
@@ -71,16 +71,17 @@ test "an ordinary hole may end just as the reserve begins, and an urgent one wit
 
 test "the reserve is 20 minutes unless the dispatcher says otherwise" {
   with_city(city => {
-    _over = enter(city.dispatcher, length_cm: 778, depth_cm: 10)   // 150 minutes and 6 seconds
-    within = enter(city.dispatcher, length_cm: 1555, depth_cm: 5)  // 3 seconds under 150 minutes
+    _over = city.add_hole(cm(778, 100, 10))   // 150 minutes and 6 seconds
+    within = city.add_hole(cm(1555, 100, 5))  // 3 seconds under 150 minutes
     expect given(plan(city.dispatcher, [city.crew.truck])) == ([within], 2799)
   })
 }
 
 test "a truck gets the urgent hole, then the oldest, and then each time the nearest" {
   with_city(city => {
-    [a, b, c] = [4, 1, 3].map(north => enter(city.dispatcher, north)) else panic("there are three")
-    d = enter(city.dispatcher, north: -2, is_urgent: true)
+    [a, b, c] = [4, 1, 3].map(north => city.add_hole(at: hundredths_north(north)))
+      else panic("there are three")
+    d = city.add_hole(at: hundredths_north(-2), is_urgent: true)
     expect given(plan(city.dispatcher, [city.crew.truck])) == ([d, a, c, b], 576)
     expect stop_ids(city.crew.truck) == [d, a, c, b]
   })
@@ -89,8 +90,8 @@ test "a truck gets the urgent hole, then the oldest, and then each time the near
 test "two trucks share the holes, and a tie goes to the one that's listed first" {
   with_city(city => {
     both = [city.crew.truck, add_truck("B")]
-    [a, b, c, d, e] =
-      [3, -3, -2, 2, -1].map(north => enter(city.dispatcher, north)) else panic("there are five")
+    [a, b, c, d, e] = [3, -3, -2, 2, -1].map(north => city.add_hole(at: hundredths_north(north)))
+      else panic("there are five")
     for listed in [copy both[..], both.reversed()] {
       preview = plan(city.dispatcher, listed, is_preview: true)
       expect ints_in(preview, "trucks", "truck_id") == listed
@@ -104,12 +105,12 @@ test "a plan goes by a truck's mix and stops, and names the urgent holes that it
     (dispatcher, a, b) = (city.dispatcher, new_crew("A", capacity_kg: 500), city.crew)
     _ = scenes.City { ..city, crew: a }.load_cold(100)
     _ = scenes.load(city.clerk, a.truck, kg: 50)
-    (p, q) = (enter(dispatcher, length_cm: 500, depth_cm: 5, is_urgent: true), enter(dispatcher))
-    (u, w) = (enter(dispatcher, is_urgent: true), enter(dispatcher, is_urgent: true))
+    (p, q) = (city.add_hole(cm(500, 100, 5), is_urgent: true), city.add_hole())
+    (u, w) = (city.add_hole(is_urgent: true), city.add_hole(is_urgent: true))
     for (crew, hole) in [(a, p), (a, q), (b, u)] { _ = assign(dispatcher, crew.truck, hole) }
     _ = dispatcher.post("/holes/{w}/withdraw", "")
-    v = enter(dispatcher, length_cm: 500, depth_cm: 5, is_urgent: true)
-    [r, s, t, _x] = List.filled_by(4, _ => enter(dispatcher)) else panic("there are four")
+    v = city.add_hole(cm(500, 100, 5), is_urgent: true)
+    [r, s, t, _x] = List.filled_by(4, _ => city.add_hole()) else panic("there are four")
     city.load(100)
     expect b.patch(r, kg: 100, is_finished: false).status() == 201
 
@@ -123,7 +124,7 @@ test "a plan goes by a truck's mix and stops, and names the urgent holes that it
 
 test "a plan isn't limited to 5 km, and leaves now unless it says when" {
   with_city(city => {
-    far = enter(city.dispatcher, north: 30)
+    far = city.add_hole(at: hundredths_north(30))
     made = city.dispatcher.post("/plans", `{"truck_ids":[1],"mix_c":160,"air_c":10}`)
     expect given(made) == ([far], 144)
     expect made.text_at("trucks.0.expires_at").starts_with("2027-03-01T11:50:")
@@ -132,7 +133,7 @@ test "a plan isn't limited to 5 km, and leaves now unless it says when" {
 
 test "a plan's stops take effect at once, even if it's for tomorrow" {
   with_city(city => {
-    (crew, other, hole) = (city.crew, add_truck("B"), enter(city.dispatcher))
+    (crew, other, hole) = (city.crew, add_truck("B"), city.add_hole())
     city.load(150)
     expect crew.offered() == [hole]
     expect given(plan(city.dispatcher, [other], at: "2027-03-02T06:00:00Z")) == ([hole], 144)
@@ -143,7 +144,7 @@ test "a plan's stops take effect at once, even if it's for tomorrow" {
 test "a plan that's refused adds no stop" {
   with_city(city => {
     (dispatcher, truck) = (city.dispatcher, city.crew.truck)
-    _ = enter(dispatcher)
+    _ = city.add_hole()
     for (refused, field) in [
       (plan(dispatcher, []), "truck_ids"),
       (plan(dispatcher, List.filled_by(51, i => i + 1)), "truck_ids"),
@@ -172,7 +173,7 @@ test "two plans and a crew's acceptance at once never share a hole" {
   with_city(city => {
     (a, b, c) = (add_truck("A"), add_truck("B"), city.crew)
     other = scenes.new_user("dora", "dispatcher")
-    holes = List.filled_by(10, _ => enter(city.dispatcher))
+    holes = List.filled_by(10, _ => city.add_hole())
     city.load(200)
     (for_a, for_b, accepted) = simulate(
       only: [],
@@ -195,7 +196,7 @@ test "two plans for one truck at once don't promise its time twice" {
   set_time_limit(5m)
   with_city(city => {
     (dispatcher, truck) = (city.dispatcher, city.crew.truck)
-    holes = List.filled_by(3, _ => enter(dispatcher, length_cm: 500, depth_cm: 5))  // 55 minutes
+    holes = List.filled_by(3, _ => city.add_hole(cm(500, 100, 5)))  // 55 minutes
     _ = assign(dispatcher, truck, holes[2])
     replies = simulate(only: [], () => tasks.map_index(2, _ => plan(dispatcher, [truck])))
     expect replies.map(reply => given(reply)).sorted() == [([], 1800), ([holes[0]], 1800)]
@@ -207,8 +208,8 @@ test "a plan that meets a withdrawal and an assignment leaves both standing" {
   set_time_limit(5m)
   with_city(city => {
     (dispatcher, truck) = (city.dispatcher, city.crew.truck)
-    [dropped, kept] = List.filled_by(2, _ => enter(dispatcher)) else panic("there are two")
-    too_large = enter(dispatcher, length_cm: 2000, depth_cm: 10)
+    [dropped, kept] = List.filled_by(2, _ => city.add_hole()) else panic("there are two")
+    too_large = city.add_hole(cm(2000, 100, 10))
     (made, withdrawn, assigned) = simulate(
       only: [],
       () => tasks.all(
@@ -229,7 +230,7 @@ test "whatever fails, a plan is saved whole or not at all, and a retry gets it o
   set_time_limit(5m)
   with_city(city => {
     both = [city.crew.truck, add_truck("B")]
-    for _ in 0..4 { _ = enter(city.dispatcher) }
+    for _ in 0..4 { _ = city.add_hole() }
     dispatcher = city.dispatcher.with_header("idempotency-key", "monday")
     at = "2027-03-02T06:00:00Z"
     first = simulate(() => plan(dispatcher, both, at: at))

@@ -1,6 +1,6 @@
 // What the server's tests share. They run the real server beside an empty database, on a simulated
 // network and a clock that starts just after 09:00 UTC on 2027-03-01.
-import json
+import json { Json }
 import keys { FakeKeys }
 import server/db { Schema }
 import server/scenarios { Reply, TestClient, as_user }
@@ -75,37 +75,48 @@ pub fn usable_and_cold(truck: Int) -> (Int, Int) {
   (shown.int_at("usable_kg"), shown.int_at("cold_kg"))
 }
 
-// The tests' city is a grid of kilometers around the plant, which is at 45° N, 7° E.
-pub fn latitude(km_north: Int) -> F64 { 45.0 + F64(km_north) / 111.2 }
-pub fn longitude(km_east: Int) -> F64 { 7.0 + F64(km_east) / 78.63 }
+// ## Holes
 
-// `reported_kg` is a multiple of 3, which is what each centimeter of this trench takes.
-pub fn report(client: TestClient, reported_kg: Int, km_north: Int = 0, km_east: Int = 0) -> Reply {
-  place = json.object().put("lat", latitude(km_north)).put("lon", longitude(km_east))
-  size = json.object().put("length_cm", reported_kg / 3).put("width_cm", 125).put("depth_cm", 10)
-  body = json.object().put("address", "Mill Road").object("place", place).object("size", size)
-  client.post("/holes", body.finish())
+// Unlike the server's own types, these can hold what it has to refuse.
+pub data Position is Json { lat: F64, lon: F64 }
+pub data HoleSize is Json { length_cm: Int, width_cm: Int, depth_cm: Int }
+
+const at_plant = Position { lat: 45.0, lon: 7.0 }
+
+// About this many kilometers from the plant.
+pub fn km(north: Int = 0, east: Int = 0) -> Position {
+  Position { lat: 45.0 + F64(north) / 111.2, lon: 7.0 + F64(east) / 78.63 }
 }
 
-// A hole that's this many hundredths of a degree due north of the plant. At the usual size, it
-// needs 144 kg and 17 minutes 12 seconds.
-pub fn enter(
+// This many hundredths of a degree due north of the plant. Each is 1,112 m.
+pub fn hundredths_north(hundredths: Int) -> Position {
+  Position { lat: F64(4500 + hundredths) / 100.0, lon: 7.0 }
+}
+
+// Until the service has learned better, this needs 144 kg and 17 minutes 12 seconds.
+const usual_size = HoleSize { length_cm: 100, width_cm: 100, depth_cm: 4 }
+
+pub fn cm(length_cm: Int, width_cm: Int, depth_cm: Int) -> HoleSize {
+  HoleSize { length_cm, width_cm, depth_cm }
+}
+
+// A trench that's reported as this weight, of which each centimeter takes 3 kg.
+pub fn reported_kg(kg: Int) -> HoleSize {
+  require kg % 3 == 0
+
+  cm(kg / 3, 125, 10)
+}
+
+data NewHole is Json { address: Text, place: Position, size: HoleSize, is_urgent: Bool? }
+
+pub fn post_hole(
   client: TestClient,
-  north: Int = 0,
-  length_cm: Int = 100,
-  width_cm: Int = 100,
-  depth_cm: Int = 4,
-  is_urgent: Bool = false,
-) -> Int {
-  place = json.object().put("lat", F64(4500 + north) / 100.0).put("lon", 7)
-  size =
-    json.object().put("length_cm", length_cm).put("width_cm", width_cm).put("depth_cm", depth_cm)
-  body = json.object()
-    .put("address", "{north} North Road")
-    .object("place", place)
-    .object("size", size)
-    .put("is_urgent", is_urgent)
-  client.post("/holes", body.finish()).int_at("id")
+  size: HoleSize = usual_size,
+  at: Position = at_plant,
+  is_urgent: Bool? = none,
+  address: Str = "Mill Road",
+) -> Reply {
+  client.post("/holes", json.encode(NewHole { address, place: at, size, is_urgent }))
 }
 
 pub fn set_urgency(client: TestClient, hole: Int, is_urgent: Bool) -> Reply {
@@ -126,7 +137,8 @@ pub fn TestCrew.post(self, path: Str, body: Str) -> Reply {
 }
 
 pub fn TestCrew.get_at(self, path: Str, km_north: Int, km_east: Int = 0) -> Reply {
-  @client.get("/trucks/{@truck}/{path}?lat={latitude(km_north)}&lon={longitude(km_east)}")
+  here = km(km_north, km_east)
+  @client.get("/trucks/{@truck}/{path}?lat={here.lat}&lon={here.lon}")
 }
 
 pub fn TestCrew.discard(self, kg: Int) -> Reply {
@@ -174,8 +186,13 @@ pub fn City.load_cold(self, kg: Int, age: Duration = 20h) -> Int {
   @clerk.post("/trucks/{@crew.truck}/loads", body.finish()).int_at("id")
 }
 
-pub fn City.add_hole(self, reported_kg: Int, km_north: Int = 0, km_east: Int = 0) -> Int {
-  report(@dispatcher, reported_kg, km_north, km_east).int_at("id")
+pub fn City.add_hole(
+  self,
+  size: HoleSize = usual_size,
+  at: Position = at_plant,
+  is_urgent: Bool? = none,
+) -> Int {
+  post_hole(@dispatcher, size, at, is_urgent).int_at("id")
 }
 
 pub fn assign(client: TestClient, truck: Int, hole: Int) -> Reply {
@@ -196,8 +213,7 @@ pub fn TestCrew.offered(self, km_north: Int = 0, km_east: Int = 0) -> List<Int> 
 }
 
 pub fn TestCrew.accept(self, hole: Int, km_north: Int = 0, km_east: Int = 0) -> Reply {
-  here = json.object().put("lat", latitude(km_north)).put("lon", longitude(km_east))
-  @post("offers/{hole}/accept", here.finish())
+  @post("offers/{hole}/accept", json.encode(km(km_north, km_east)))
 }
 
 pub fn balance(path: Str) -> List<Int> {
