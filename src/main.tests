@@ -325,15 +325,6 @@ fn Model.is_patched(self, hole: Int) -> Str? {
   if @holes[hole - 1].status == :patched { "already_patched" } else { none }
 }
 
-data Entry is json.Json {
-  kg: Int,
-  load_id: LoadId?,
-  hole_id: Int? = none,
-  is_finished: Bool? = none,
-  is_confirmed: Bool? = none,
-  to_truck_id: Int? = none,
-}
-
 fn Model.load(edit self, city: City, t: Int, crew: TestCrew, kg: Int, batch: Batch) {
   body = json.object()
     .put("kg", kg)
@@ -388,8 +379,7 @@ fn Model.patch(
   is_finished: Bool,
   is_confirmed: Bool? = none,
 ) {
-  entry = Entry { kg, load_id: named, hole_id: hole, is_finished, is_confirmed }
-  reply = crew.post("patches", json.encode(entry))
+  reply = crew.patch(hole, kg, named, is_finished, is_confirmed)
   now = @now
   cold_mix: Str? = if named is none and hot_count(@trucks[t].aboard, now) < kg {
     "cold_mix"
@@ -422,11 +412,10 @@ fn Model.patch(
 }
 
 fn Model.hand_over(edit self, t: Int, crews: [TestCrew], kg: Int, named: LoadId?) {
-  entry = Entry { kg, load_id: named, to_truck_id: crews[1 - t].truck }
   has_cold = hot_count(@trucks[t].aboard, @now) < @trucks[t].aboard.size
   cold_mix: Str? = if named is none and has_cold { "cold_mix" } else { none }
   refusal = @lacks_room(1 - t, kg) else @lacks_mix(t, kg, each => each.is_from(named)) else cold_mix
-  if not agreed(crews[t].post("handovers", json.encode(entry)), refusal) { return }
+  if not agreed(crews[t].hand_over(crews[1 - t].truck, kg, named), refusal) { return }
 
   moved = take_off(edit @trucks[t].aboard, kg, each => each.is_from(named))
   @trucks[1 - t].aboard.extend(moved)
@@ -435,7 +424,7 @@ fn Model.hand_over(edit self, t: Int, crews: [TestCrew], kg: Int, named: LoadId?
 }
 
 fn Model.discard(edit self, t: Int, crew: TestCrew, kg: Int, named: LoadId?) {
-  reply = crew.post("discards", json.encode(Entry { kg, load_id: named }))
+  reply = crew.discard(kg, named)
   if not agreed(reply, @lacks_mix(t, kg, each => each.is_from(named))) { return }
 
   _ = take_off(edit @trucks[t].aboard, kg, each => each.is_from(named))

@@ -27,8 +27,8 @@ test "a crew can say which load it discarded" {
     wait(3h)
     _ = load(clerk, crew.truck, kg: 500)
 
-    expect crew.post("discards", `{"kg":501,"load_id":2}`).text_at("code") == "not_enough_mix"
-    expect crew.post("discards", `{"kg":50,"load_id":2}`).status() == 201
+    expect crew.discard(501, load_id: 2).text_at("code") == "not_enough_mix"
+    expect crew.discard(50, load_id: 2).status() == 201
     expect usable_and_cold(crew.truck) == (450, 100)
   })
 }
@@ -38,7 +38,7 @@ test "only a truck's own crew discards its mix" {
     (clerk, crew, other) = (new_user("cleo", "clerk"), new_crew("T1"), new_crew("T2"))
     _ = load(clerk, crew.truck, kg: 100)
     for client in [clerk, other.client] {
-      expect client.post("/trucks/{crew.truck}/discards", `{"kg":1}`).status() == 403
+      expect scenes.TestCrew { ..crew, client }.discard(1).status() == 403
     }
   })
 }
@@ -99,7 +99,7 @@ test "a handover that's recorded after its mix expired names the load, which sta
     expect b.client.get("/trucks/{b.truck}").text_at("lots.0.expires_at") == expires_at
 
     expect b.patch(hole, kg: 144).text_at("code") == "cold_mix"
-    laid = b.post("patches", `{"hole_id":1,"kg":144,"load_id":1}`)
+    laid = b.patch(hole, kg: 144, load_id: cold)
     expect laid.status() == 201 and laid.int_at("cold_kg") == 144
   })
 }

@@ -1,4 +1,3 @@
-import json
 import keys
 import tasks
 import server/scenarios { wait }
@@ -32,9 +31,8 @@ test "a patch counts against hot mix alone, unless it names a load" {
     expect city.crew.patch(city.add_hole(reported_kg(60)), kg: 80).int_at("cold_kg") == 0
     expect usable_and_cold(city.crew.truck) == (20, 100)
     expect city.crew.patch(city.add_hole(reported_kg(60)), kg: 50).text_at("code") == "cold_mix"
-    expect city.crew.post("patches", `{"hole_id":2,"kg":50,"load_id":2}`).text_at("code")
-      == "not_enough_mix"
-    expect city.crew.post("patches", `{"hole_id":2,"kg":50,"load_id":1}`).int_at("cold_kg") == 50
+    expect city.crew.patch(2, kg: 50, load_id: 2).text_at("code") == "not_enough_mix"
+    expect city.crew.patch(2, kg: 50, load_id: 1).int_at("cold_kg") == 50
     expect usable_and_cold(city.crew.truck) == (20, 50)
   })
 }
@@ -66,8 +64,7 @@ test "a crew that laid both hot and cold mix records them apart, and names the c
     expect [301, 300, 101].map(kg => crew.patch(hole, kg).text_at("code"))
       == ["not_enough_mix", "cold_mix", "cold_mix"]
 
-    share = json.object().put("hole_id", hole).put("kg", 50).put("is_finished", false)
-    named = crew.post("patches", share.put("load_id", cold).finish())
+    named = crew.patch(hole, kg: 50, load_id: cold, is_finished: false)
     expect named.status() == 201 and named.int_at("cold_kg") == 50
     rest = crew.patch(hole, kg: 100)
     expect rest.status() == 201 and rest.int_at("cold_kg") == 0
@@ -83,7 +80,7 @@ test "a crew that lays the fresh load first is left with the older one" {
     wait(2h)
     city.load(100)
     _ = city.add_hole(reported_kg(60))
-    expect city.crew.post("patches", `{"hole_id":1,"kg":100,"load_id":2}`).status() == 201
+    expect city.crew.patch(1, kg: 100, load_id: 2).status() == 201
     wait(1h)
     expect usable_and_cold(city.crew.truck) == (0, 100)
   })

@@ -141,26 +141,33 @@ pub fn TestCrew.get_at(self, path: Str, km_north: Int, km_east: Int = 0) -> Repl
   @client.get("/trucks/{@truck}/{path}?lat={here.lat}&lon={here.lon}")
 }
 
-pub fn TestCrew.discard(self, kg: Int) -> Reply {
-  @post("discards", json.object().put("kg", kg).finish())
+// What a crew says of its mix. A field that's none isn't sent.
+data Entry is Json {
+  kg: Int,
+  load_id: Int?,
+  to_truck_id: Int? = none,
+  hole_id: Int? = none,
+  is_finished: Bool? = none,
+  is_confirmed: Bool? = none,
+}
+
+pub fn TestCrew.discard(self, kg: Int, load_id: Int? = none) -> Reply {
+  @post("discards", json.encode(Entry { kg, load_id }))
 }
 
 pub fn TestCrew.hand_over(self, to: Int, kg: Int, load_id: Int? = none) -> Reply {
-  var body = json.object().put("to_truck_id", to).put("kg", kg)
-  if load_id is some(named) { body = body.put("load_id", named) }
-  @post("handovers", body.finish())
+  @post("handovers", json.encode(Entry { kg, load_id, to_truck_id: to }))
 }
 
 pub fn TestCrew.patch(
   self,
   hole: Int,
   kg: Int,
-  is_finished: Bool = true,
+  load_id: Int? = none,
+  is_finished: Bool? = none,
   is_confirmed: Bool? = none,
 ) -> Reply {
-  var body = json.object().put("hole_id", hole).put("kg", kg).put("is_finished", is_finished)
-  if is_confirmed is some(answer) { body = body.put("is_confirmed", answer) }
-  @post("patches", body.finish())
+  @post("patches", json.encode(Entry { kg, load_id, hole_id: hole, is_finished, is_confirmed }))
 }
 
 // One of each role, and one truck of 3,000 kg.
