@@ -1,12 +1,12 @@
-import json
 import keys
 import tasks
 import server/access_test { Customer }
 import server/request_search
-import server/scenarios { anonymous, served_routes, set_peer }
+import server/scenarios { Reply, TestClient, anonymous, served_routes, set_peer }
 import server/test_db
 import ./scenes {
-  City, admin, km, new_crew, new_user, reported_kg, with_city, with_new_token, with_server,
+  City, TestCrew, admin, km, new_crew, new_user, post_hole, reported_kg, with_city, with_new_token,
+  with_server,
 }
 
 with scenarios
@@ -88,37 +88,39 @@ test "each route that writes refuses a token that ends while the request is on i
   })
 }
 
-// Sets up a write that the route would save, and returns its path and body. A new route that writes
-// fails the test until it's listed here.
-fn good_write(city: City, method: Str, pattern: Str, attempt: Int) -> (Text, Text) {
+// A write that its route would save, and the new hole and truck that it may use.
+data GoodWrite { method: Text, pattern: Text, attempt: Int, hole: Int, empty_truck: Int }
+
+fn GoodWrite.new(city: City, method: Str, pattern: Str, attempt: Int) -> GoodWrite {
   hole = city.add_hole()
   if pattern.contains("/stops/:hole") { _ = scenes.assign(city.dispatcher, 1, hole) }
+  GoodWrite { method, pattern, attempt, hole, empty_truck: scenes.add_truck("empty {attempt}") }
+}
 
-  body = json.object()
-  filled = match "{method} {pattern}" {
-    "POST /accounts" => body.put("name", "new").put("role", "clerk")
-    "POST /trucks" => body.put("name", "new {attempt}").put("capacity_kg", 100)
-    "POST /trucks/:truck/loads" => body.put("kg", 1).put("mix_c", 160).put("air_c", 10)
-    "POST /loads/:id/weight" => body.put("kg", 2001 + attempt)
-    "POST /holes" => body.put("address", "Mill Road")
-      .object("place", json.object().put("lat", 45).put("lon", 7))
-      .object("size", json.object().put("length_cm", 1).put("width_cm", 1).put("depth_cm", 1))
-    "POST /holes/:id/urgency" => body.put("is_urgent", true)
-    "POST /trucks/:truck/stops" => body.put("hole_id", hole)
-    "POST /plans" =>
-      body.put("truck_ids", [scenes.add_truck("new {attempt}")]).put("mix_c", 160).put("air_c", 10)
-    "POST /trucks/:truck/patches" => body.put("hole_id", hole).put("kg", 1)
-    "POST /trucks/:truck/handovers" => body.put("to_truck_id", 2).put("kg", 1)
-    "POST /trucks/:truck/discards" => body.put("kg", 1)
-    "POST /trucks/:truck/offers/:hole/accept" => body.put("lat", 45).put("lon", 7)
-    else => body
+// A new route that needs a body fails the test until it's listed here.
+fn GoodWrite.send(self, client: TestClient) -> Reply {
+  crew = TestCrew { client, truck: 1 }
+  match "{@method} {@pattern}" {
+    "POST /accounts" => client.post("/accounts", `{"name":"new","role":"clerk"}`)
+    "POST /trucks" => scenes.post_truck(client, "new {@attempt}", capacity_kg: 100)
+    "POST /trucks/:truck/loads" => scenes.load(client, crew.truck, kg: 1)
+    "POST /loads/:id/weight" => scenes.correct(client, load_id: 1, kg: 2001 + @attempt)
+    "POST /holes" => post_hole(client)
+    "POST /holes/:id/urgency" => scenes.set_urgency(client, @hole, is_urgent: true)
+    "POST /trucks/:truck/stops" => scenes.assign(client, crew.truck, @hole)
+    "POST /plans" => scenes.plan(client, [@empty_truck])
+    "POST /trucks/:truck/patches" => crew.patch(@hole, kg: 1)
+    "POST /trucks/:truck/handovers" => crew.hand_over(to: 2, kg: 1)
+    "POST /trucks/:truck/discards" => crew.discard(1)
+    "POST /trucks/:truck/offers/:hole/accept" => crew.accept(@hole)
+    else => {
+      path = @pattern
+        .replace("/accounts/:id", "/accounts/2")
+        .replace("/holes/:id", "/holes/{@hole}")
+        .replace(":hole", "{@hole}")
+      client.call(@method, path_for(path), "\{}")
+    }
   }
-
-  path = pattern
-    .replace("/accounts/:id", "/accounts/2")
-    .replace("/holes/:id", "/holes/{hole}")
-    .replace(":hole", "{hole}")
-  (path_for(path), filled.finish())
 }
 
 // All that's saved, but for the token of this account.
@@ -140,7 +142,7 @@ test "at whatever step of a write its token ends, it's saved before the admin is
 
     var statuses = List<Int>()
     for attempt in 0..7 {
-      (path, body) = good_write(City { ..city, dispatcher }, method, pattern, attempt)
+      write = GoodWrite(City { ..city, dispatcher }, method, pattern, attempt)
       client = with_new_token("holder", account)
       before = saved_apart_from(account)
 
@@ -149,7 +151,7 @@ test "at whatever step of a write its token ends, it's saved before the admin is
       (reply, when_told) = tasks.all(
         () => {
           scenarios.wait(150ms)
-          client.call(method, path, body)
+          write.send(client)
         },
         () => {
           scenarios.wait(100ms * attempt)
@@ -181,7 +183,7 @@ fn work_a_day(name: Str) -> Customer {
   _ = scenes.set_urgency(dispatcher, holes[4], is_urgent: true)
   for hole in holes[..3] { _ = scenes.assign(dispatcher, crew.truck, hole) }
   _ = dispatcher.delete("/trucks/{crew.truck}/stops/{holes[2]}")
-  _ = clerk.get("/trucks/{crew.truck}/load-size?mix_c=160&air_c=10")
+  _ = scenes.load_size(clerk, crew.truck)
   load = scenes.load(clerk, crew.truck, kg: 500).int_at("id")
   _ = crew.patch(holes[0], kg: 100)
   _ = crew.post("stops/{holes[1]}/give-up", "")
@@ -190,9 +192,7 @@ fn work_a_day(name: Str) -> Customer {
   _ = crew.hand_over(other.truck, kg: 50)
   _ = crew.discard(20)
   _ = scenes.correct(clerk, load, kg: 480)
-  plan =
-    json.object().put("truck_ids", [crew.truck, other.truck]).put("mix_c", 160).put("air_c", 10)
-  _ = dispatcher.post("/plans", plan.put("reserve_minutes", 120).finish())
+  _ = scenes.plan(dispatcher, [crew.truck, other.truck], reserve_minutes: 120)
   Customer { people: [admin(), dispatcher, clerk, crew.client, other.client] }
 }
 

@@ -101,7 +101,7 @@ test "a hole that was withdrawn takes none of the 50 places" {
 
 // Plans the city's truck, gives it the plan's load, and returns that weight.
 fn load_as_planned(city: City) -> Int {
-  made = city.dispatcher.post("/plans", `{"truck_ids":[1],"mix_c":160,"air_c":10}`)
+  made = scenes.plan(city.dispatcher, [city.crew.truck])
   kg = made.int_at("trucks.0.load_kg")
   city.load(kg)
   kg

@@ -2,7 +2,7 @@ import keys
 import tasks
 import server/scenarios { kill, start, wait }
 import ./scenes {
-  add_truck, admin, balance, correct, corrections, ints_in, load, new_user, usable_and_cold,
+  add_truck, admin, balance, correct, corrections, ints_in, load, moment, new_user, usable_and_cold,
   with_city, with_server,
 }
 
@@ -25,18 +25,14 @@ test "a load is usable until it cools, and a fresh one doesn't extend it" {
   })
 }
 
-fn loaded_at(time: Str) -> Text {
-  `{"kg":500,"mix_c":160,"air_c":10,"loaded_at":"` + time + `"}`
-}
-
 test "a load that's entered late has cooled since it was loaded" {
   with_server(() => {
-    (clerk, path) = (new_user("cleo", "clerk"), "/trucks/{add_truck("T1")}/loads")
-    late = clerk.post(path, loaded_at("2027-03-01T07:00:00Z"))
+    (clerk, truck) = (new_user("cleo", "clerk"), add_truck("T1"))
+    late = load(clerk, truck, kg: 500, loaded_at: moment("2027-03-01T07:00:00Z"))
     expect late.text_at("expires_at") == "2027-03-01T09:50:00.000Z"
 
     for time in ["2027-03-01T09:10:00Z", "2027-02-28T08:00:00Z", "9999-01-01T00:00:00Z"] {
-      expect clerk.post(path, loaded_at(time)).text_at("field") == "loaded_at"
+      expect load(clerk, truck, kg: 500, loaded_at: moment(time)).text_at("field") == "loaded_at"
     }
   })
 }
@@ -155,7 +151,7 @@ test "a cold load that's corrected stays cold, and the fresh one is as it was" {
       == cold_before.text_at("load.expires_at")
     expect usable_and_cold(truck) == (200, 150)
     expect admin().get("/loads/{fresh}").body == fresh_before.body and corrections(fresh) == []
-    sized = admin().get("/trucks/{truck}/load-size?mix_c=160&air_c=10")
+    sized = scenes.load_size(admin(), truck)
     expect sized.int_at("discard_first_kg") == 150
   })
 }

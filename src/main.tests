@@ -2,7 +2,6 @@
 // the server's code.
 import json
 import keys
-import time
 import server/scenarios { Reply, checkpoint, kill, move_clock, start }
 import ./scenes { City, TestCrew, admin, ints_in, km, new_crew, reported_kg, with_city }
 
@@ -326,12 +325,8 @@ fn Model.is_patched(self, hole: Int) -> Str? {
 }
 
 fn Model.load(edit self, city: City, t: Int, crew: TestCrew, kg: Int, batch: Batch) {
-  body = json.object()
-    .put("kg", kg)
-    .put("mix_c", batch.mix_c)
-    .put("air_c", batch.air_c)
-    .put("loaded_at", @now - 1m * batch.minutes_late)
-  reply = city.clerk.post("/trucks/{crew.truck}/loads", body.finish())
+  loaded_at = @now - 1m * batch.minutes_late
+  reply = scenes.load(city.clerk, crew.truck, kg, loaded_at, batch.mix_c, batch.air_c)
   if not agreed(reply, @lacks_room(t, kg)) { return }
 
   fresh = @fresh(batch, kg)
@@ -448,14 +443,15 @@ fn Model.plan(edit self, city: City, crews: [TestCrew], asked: PlanRequest) {
   listed: List<Int> = if asked.has_both { [asked.first, 1 - asked.first] } else { [asked.first] }
   reserve_minutes = (asked.reserve else 0) * 10
   var later = Model { ..copy self, now: @now + 10m }
-  body = json.object()
-    .put("truck_ids", listed.map(t => crews[t].truck))
-    .put("mix_c", batch.mix_c)
-    .put("air_c", batch.air_c)
-    .put("leaves_at", later.now)
-    .put("reserve_minutes", reserve_minutes)
-    .put("is_preview", asked.is_preview)
-  reply = city.dispatcher.post("/plans", body.finish())
+  reply = scenes.plan(
+    city.dispatcher,
+    listed.map(t => crews[t].truck),
+    later.now,
+    reserve_minutes,
+    asked.is_preview,
+    batch.mix_c,
+    batch.air_c,
+  )
   expect reply.status() == 201
 
   later.play_rounds(Morning { listed, batch, reserve: 1m * reserve_minutes })
@@ -522,9 +518,7 @@ fn Model.act(edit self, action: Action, city: City, crews: [TestCrew]) {
 
 // ## Comparing them
 
-fn moment_at(reply: Reply, path: Str) -> Moment {
-  time.parse(reply.text_at(path)) else panic("that isn't a time")
-}
+fn moment_at(reply: Reply, path: Str) -> Moment { scenes.moment(reply.text_at(path)) }
 
 fn call_at(reply: Reply, prefix: Str) -> Call {
   Call {
@@ -592,7 +586,7 @@ fn Model.compare_plans(self, t: Int, crew: TestCrew) {
 
 fn Model.compare_load_size(self, t: Int, crew: TestCrew, batch: Batch) {
   @set_clock()
-  sized = admin().get("/trucks/{crew.truck}/load-size?mix_c={batch.mix_c}&air_c={batch.air_c}")
+  sized = scenes.load_size(admin(), crew.truck, mix_c: batch.mix_c, air_c: batch.air_c)
   @expect_load_size(sized, "", t, batch)
 }
 

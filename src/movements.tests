@@ -165,8 +165,10 @@ test "a handover happens once and as a whole, whatever fails" {
 test "of two loads that expire together, the one that was recorded first goes first" {
   scenes.with_city(city => {
     (crew, other, hole) = (city.crew, scenes.add_truck("T2"), city.add_hole(reported_kg(60)))
-    body = `{"kg":100,"mix_c":160,"air_c":10,"loaded_at":"2027-03-01T08:30:00Z"}`
-    for _ in 0..2 { _ = city.clerk.post("/trucks/{crew.truck}/loads", body) }
+    loaded_at = scenes.moment("2027-03-01T08:30:00Z")
+    for _ in 0..2 {
+      _ = load(city.clerk, crew.truck, kg: 100, loaded_at: loaded_at)
+    }
 
     replies = [crew.patch(hole, kg: 40), crew.hand_over(other, kg: 40), crew.discard(40)]
     expect replies.map(reply => scenes.ints_in(reply, "parts", "load_id")) == [[1], [1], [1, 2]]

@@ -1,8 +1,9 @@
 import keys
 import tasks
-import time
 import server/scenarios { kill, start, wait }
-import ./scenes { assign, cm, hundredths_north, ints_in, km, reported_kg, with_city }
+import ./scenes {
+  assign, cm, hundredths_north, ints_in, km, load_size, moment, reported_kg, with_city,
+}
 
 with scenarios
 with Keys, keys.KeyChecks = scenes.secrets()
@@ -133,7 +134,7 @@ test "a half-filled hole is offered for what it still needs, and takes that much
     expect crew.offered() == [hole]
     asked_at = Clock.now()
     offered = crew.get_at("offers", km_north: 0)
-    finishes_at = time.parse(offered.text_at("offers.0.finishes_at")) else panic("that's no time")
+    finishes_at = moment(offered.text_at("offers.0.finishes_at"))
     expect offered.int_at("offers.0.need_kg") == 96
     expect asked_at <= finishes_at - 14m - 48s <= Clock.now()
 
@@ -173,7 +174,7 @@ test "the morning's load covers the stops that can be reached from the plant" {
       _ = assign(city.dispatcher, truck, city.add_hole(reported_kg(120), km(north)))
     }
 
-    sized = city.clerk.get("/trucks/{truck}/load-size?mix_c=160&air_c=10")
+    sized = load_size(city.clerk, truck)
     expect sized.int_at("load_kg") == 360 and sized.json_at("skipped_hole_ids") == "[2]"
 
     city.load(360)
@@ -187,12 +188,11 @@ test "a load is sized for what a half-filled hole still needs" {
     (other, hole) = (scenes.new_crew("T2"), city.add_hole(reported_kg(600)))
     _ = assign(city.dispatcher, city.crew.truck, hole)
     _ = scenes.load(city.clerk, other.truck, kg: 1000)
-    path = "/trucks/{city.crew.truck}/load-size?mix_c=160&air_c=10"
-    expect city.clerk.get(path).int_at("load_kg") == 900
+    expect load_size(city.clerk, city.crew.truck).int_at("load_kg") == 900
 
     expect [500, 300, 200].map(kg => {
       expect other.patch(hole, kg, is_finished: false).status() == 201
-      city.clerk.get(path).int_at("load_kg")
+      load_size(city.clerk, city.crew.truck).int_at("load_kg")
     }) == [400, 300, 300]
   })
 }
@@ -206,7 +206,7 @@ test "a load is sized for no more than the truck holds" {
     }
 
     expect [fits, short].map(truck => {
-      sized = city.clerk.get("/trucks/{truck}/load-size?mix_c=160&air_c=10")
+      sized = load_size(city.clerk, truck)
       (sized.int_at("load_kg"), sized.int_at("skipped_hole_ids.size"))
     }) == [(180, 0), (90, 1)]
   })
@@ -217,7 +217,7 @@ test "a load is sized from wherever the settings put the plant" {
     _ = assign(city.dispatcher, city.crew.truck, city.add_hole(reported_kg(60)))
     kill()
     start(["PLANT_LAT={km(north: 3).lat}", "PLANT_LON={km(east: 4).lon}"])
-    sized = city.clerk.get("/trucks/{city.crew.truck}/load-size?mix_c=160&air_c=10")
+    sized = load_size(city.clerk, city.crew.truck)
     expect sized.int_at("visits.0.distance_m") == 5000
   })
 }
@@ -226,15 +226,15 @@ test "tomorrow's load doesn't count on today's mix" {
   with_city(city => {
     _ = assign(city.dispatcher, city.crew.truck, city.add_hole(reported_kg(120)))
     city.load(100)
-    path = "/trucks/{city.crew.truck}/load-size?mix_c=160&air_c=10"
-    expect city.clerk.get(path).int_at("load_kg") == 80
+    expect load_size(city.clerk, city.crew.truck).int_at("load_kg") == 80
 
-    tomorrow = city.clerk.get("{path}&leaves_at=2027-03-02T06:00:00Z")
+    tomorrow = load_size(city.clerk, city.crew.truck, leaves_at: moment("2027-03-02T06:00:00Z"))
     expect tomorrow.int_at("load_kg") == 180 and tomorrow.int_at("discard_first_kg") == 100
     expect tomorrow.text_at("expires_at") == "2027-03-02T08:50:00.000Z"
     expect tomorrow.text_at("visits.0.finishes_at") == "2027-03-02T06:19:00.000Z"
     for time in ["2027-03-01T06:00:00Z", "9999-12-31T23:59:59Z"] {
-      expect city.clerk.get("{path}&leaves_at={time}").text_at("field") == "leaves_at"
+      expect load_size(city.clerk, city.crew.truck, leaves_at: moment(time)).text_at("field")
+        == "leaves_at"
     }
   })
 }
@@ -248,7 +248,7 @@ test "each drive is measured from the plant, the truck or the stop before it" {
     }
 
     extra = city.add_hole(reported_kg(60), km(north: 1, east: 14))
-    sized = city.clerk.get("/trucks/{crew.truck}/load-size?mix_c=160&air_c=10")
+    sized = load_size(city.clerk, crew.truck)
     expect ints_in(sized, "visits", "distance_m") == [5000, 12_999]
 
     city.load(500)

@@ -1,30 +1,16 @@
 import keys
 import tasks
-import server/scenarios { Reply, TestClient }
-import ./scenes { add_truck, assign, cm, hundredths_north, ints_in, new_crew, stop_ids, with_city }
+import server/scenarios { Reply }
+import ./scenes {
+  add_truck, assign, cm, hundredths_north, ints_in, moment, new_crew, plan, stop_ids, with_city,
+}
 
 with scenarios
 with Keys, keys.KeyChecks = scenes.secrets()
 
-// About ten minutes into a scene.
-const leaves_at: Str = "2027-03-01T09:10:00Z"
-
-fn plan(
-  client: TestClient,
-  truck_ids: [Int],
-  reserve_minutes: Int? = none,
-  is_preview: Bool = false,
-  at: Str = leaves_at,
-) -> Reply {
-  var body = json.object()
-    .put("truck_ids", truck_ids)
-    .put("mix_c", 160)
-    .put("air_c", 10)
-    .put("leaves_at", at)
-  if reserve_minutes is some(minutes) { body = body.put("reserve_minutes", minutes) }
-  if is_preview { body = body.put("is_preview", true) }
-  client.post("/plans", body.finish())
-}
+// About ten minutes into a scene. With a fixed time, a preview and a plan have the same reply.
+const soon = moment("2027-03-01T09:10:00Z")
+const tomorrow = moment("2027-03-02T06:00:00Z")
 
 // The holes that were added to one of a plan's trucks, and its load.
 fn given(reply: Reply, at: Int = 0) -> (List<Int>, Int) {
@@ -39,18 +25,18 @@ test "a preview shows a plan, which fills a truck's time up to the reserve" {
   with_city(city => {
     (dispatcher, truck) = (city.dispatcher, city.crew.truck)
     holes = List.filled_by(10, _ => city.add_hole())
-    preview = plan(dispatcher, [truck], is_preview: true)
+    preview = plan(dispatcher, [truck], soon, is_preview: true)
     expect given(preview) == (copy holes[..8], 1152) and stop_ids(truck) == []
 
-    made = plan(dispatcher, [truck])
+    made = plan(dispatcher, [truck], soon)
     expect made.status() == 201 and made.body == preview.body and stop_ids(truck) == holes[..8]
-    sized = city.clerk.get("/trucks/{truck}/load-size?mix_c=160&air_c=10&leaves_at={leaves_at}")
+    sized = scenes.load_size(city.clerk, truck, soon)
     expect made.json_at("trucks.0")
       == `{"truck_id":1,"added_hole_ids":[1,2,3,4,5,6,7,8],` + sized.body.trim_prefix("\{")
     expect scenes.balance("/balance") == [0, 0, 0, 0, 0, 0]
 
-    expect given(plan(dispatcher, [truck])) == ([], 1152)
-    expect given(plan(dispatcher, [truck], reserve_minutes: 0)) == ([holes[8]], 1296)
+    expect given(plan(dispatcher, [truck], soon)) == ([], 1152)
+    expect given(plan(dispatcher, [truck], soon, reserve_minutes: 0)) == ([holes[8]], 1296)
     expect stop_ids(truck) == holes[..9]
   })
 }
@@ -59,12 +45,12 @@ test "an ordinary hole may end just as the reserve begins, and an urgent one wit
   with_city(city => {
     (dispatcher, just_one) = (city.dispatcher, [city.crew.truck])
     hole = city.add_hole(cm(1500, 100, 5))  // 145 minutes
-    expect given(plan(dispatcher, just_one, reserve_minutes: 25, is_preview: true))
+    expect given(plan(dispatcher, just_one, soon, reserve_minutes: 25, is_preview: true))
       == ([hole], 2700)
-    expect given(plan(dispatcher, just_one, reserve_minutes: 26, is_preview: true)) == ([], 0)
+    expect given(plan(dispatcher, just_one, soon, reserve_minutes: 26, is_preview: true)) == ([], 0)
 
     _ = scenes.set_urgency(dispatcher, hole, is_urgent: true)
-    expect given(plan(dispatcher, just_one, reserve_minutes: 26, is_preview: true))
+    expect given(plan(dispatcher, just_one, soon, reserve_minutes: 26, is_preview: true))
       == ([hole], 2700)
   })
 }
@@ -73,7 +59,7 @@ test "the reserve is 20 minutes unless the dispatcher says otherwise" {
   with_city(city => {
     _over = city.add_hole(cm(778, 100, 10))   // 150 minutes and 6 seconds
     within = city.add_hole(cm(1555, 100, 5))  // 3 seconds under 150 minutes
-    expect given(plan(city.dispatcher, [city.crew.truck])) == ([within], 2799)
+    expect given(plan(city.dispatcher, [city.crew.truck], soon)) == ([within], 2799)
   })
 }
 
@@ -82,7 +68,7 @@ test "a truck gets the urgent hole, then the oldest, and then each time the near
     [a, b, c] = [4, 1, 3].map(north => city.add_hole(at: hundredths_north(north)))
       else panic("there are three")
     d = city.add_hole(at: hundredths_north(-2), is_urgent: true)
-    expect given(plan(city.dispatcher, [city.crew.truck])) == ([d, a, c, b], 576)
+    expect given(plan(city.dispatcher, [city.crew.truck], soon)) == ([d, a, c, b], 576)
     expect stop_ids(city.crew.truck) == [d, a, c, b]
   })
 }
@@ -93,7 +79,7 @@ test "two trucks share the holes, and a tie goes to the one that's listed first"
     [a, b, c, d, e] = [3, -3, -2, 2, -1].map(north => city.add_hole(at: hundredths_north(north)))
       else panic("there are five")
     for listed in [copy both[..], both.reversed()] {
-      preview = plan(city.dispatcher, listed, is_preview: true)
+      preview = plan(city.dispatcher, listed, soon, is_preview: true)
       expect ints_in(preview, "trucks", "truck_id") == listed
       expect given(preview, 0) == ([a, d, e], 432) and given(preview, 1) == ([b, c], 288)
     }
@@ -114,7 +100,7 @@ test "a plan goes by a truck's mix and stops, and names the urgent holes that it
     city.load(100)
     expect b.patch(r, kg: 100, is_finished: false).status() == 201
 
-    made = plan(dispatcher, [a.truck])
+    made = plan(dispatcher, [a.truck], soon)
     expect given(made) == ([r, s, t], 430) and made.int_at("trucks.0.discard_first_kg") == 100
     expect made.json_at("trucks.0.skipped_hole_ids") == "[{p}]"
     expect made.json_at("unserved_urgent_hole_ids") == "[{p},{v}]"
@@ -125,7 +111,7 @@ test "a plan goes by a truck's mix and stops, and names the urgent holes that it
 test "a plan isn't limited to 5 km, and leaves now unless it says when" {
   with_city(city => {
     far = city.add_hole(at: hundredths_north(30))
-    made = city.dispatcher.post("/plans", `{"truck_ids":[1],"mix_c":160,"air_c":10}`)
+    made = plan(city.dispatcher, [city.crew.truck])
     expect given(made) == ([far], 144)
     expect made.text_at("trucks.0.expires_at").starts_with("2027-03-01T11:50:")
   })
@@ -136,7 +122,7 @@ test "a plan's stops take effect at once, even if it's for tomorrow" {
     (crew, other, hole) = (city.crew, add_truck("B"), city.add_hole())
     city.load(150)
     expect crew.offered() == [hole]
-    expect given(plan(city.dispatcher, [other], at: "2027-03-02T06:00:00Z")) == ([hole], 144)
+    expect given(plan(city.dispatcher, [other], tomorrow)) == ([hole], 144)
     expect stop_ids(other) == [hole] and crew.offered() == []
   })
 }
@@ -146,21 +132,21 @@ test "a plan that's refused adds no stop" {
     (dispatcher, truck) = (city.dispatcher, city.crew.truck)
     _ = city.add_hole()
     for (refused, field) in [
-      (plan(dispatcher, []), "truck_ids"),
-      (plan(dispatcher, List.filled_by(51, i => i + 1)), "truck_ids"),
-      (plan(dispatcher, [truck, truck]), "truck_ids"),
-      (plan(dispatcher, [truck], reserve_minutes: 121), "reserve_minutes"),
-      (plan(dispatcher, [truck], reserve_minutes: -1), "reserve_minutes"),
-      (plan(dispatcher, [truck], at: "2027-03-01T08:59:00Z"), "leaves_at"),
-      (plan(dispatcher, [truck], at: "9999-12-31T23:59:59Z"), "leaves_at"),
+      (plan(dispatcher, [], soon), "truck_ids"),
+      (plan(dispatcher, List.filled_by(51, i => i + 1), soon), "truck_ids"),
+      (plan(dispatcher, [truck, truck], soon), "truck_ids"),
+      (plan(dispatcher, [truck], soon, reserve_minutes: 121), "reserve_minutes"),
+      (plan(dispatcher, [truck], soon, reserve_minutes: -1), "reserve_minutes"),
+      (plan(dispatcher, [truck], moment("2027-03-01T08:59:00Z")), "leaves_at"),
+      (plan(dispatcher, [truck], moment("9999-12-31T23:59:59Z")), "leaves_at"),
     ] {
       expect refused.status() == 400 and refused.text_at("field") == field
     }
 
     for is_preview in [false, true] {
-      expect plan(dispatcher, [truck, 99], is_preview: is_preview).status() == 404
+      expect plan(dispatcher, [truck, 99], soon, is_preview: is_preview).status() == 404
       for client in [city.clerk, city.crew.client] {
-        expect plan(client, [truck], is_preview: is_preview).status() == 403
+        expect plan(client, [truck], soon, is_preview: is_preview).status() == 403
       }
     }
 
@@ -178,8 +164,8 @@ test "two plans and a crew's acceptance at once never share a hole" {
     (for_a, for_b, accepted) = simulate(
       only: [],
       () => tasks.all(
-        () => plan(city.dispatcher, [a]),
-        () => plan(other, [b]),
+        () => plan(city.dispatcher, [a], soon),
+        () => plan(other, [b], soon),
         () => c.accept(holes[0]),
       ),
     )
@@ -198,7 +184,7 @@ test "two plans for one truck at once don't promise its time twice" {
     (dispatcher, truck) = (city.dispatcher, city.crew.truck)
     holes = List.filled_by(3, _ => city.add_hole(cm(500, 100, 5)))  // 55 minutes
     _ = assign(dispatcher, truck, holes[2])
-    replies = simulate(only: [], () => tasks.map_index(2, _ => plan(dispatcher, [truck])))
+    replies = simulate(only: [], () => tasks.map_index(2, _ => plan(dispatcher, [truck], soon)))
     expect replies.map(reply => given(reply)).sorted() == [([], 1800), ([holes[0]], 1800)]
     expect stop_ids(truck) == [holes[2], holes[0]]
   })
@@ -213,7 +199,7 @@ test "a plan that meets a withdrawal and an assignment leaves both standing" {
     (made, withdrawn, assigned) = simulate(
       only: [],
       () => tasks.all(
-        () => plan(dispatcher, [truck]),
+        () => plan(dispatcher, [truck], soon),
         () => dispatcher.post("/holes/{dropped}/withdraw", ""),
         () => assign(dispatcher, truck, too_large),
       ),
@@ -232,13 +218,12 @@ test "whatever fails, a plan is saved whole or not at all, and a retry gets it o
     both = [city.crew.truck, add_truck("B")]
     for _ in 0..4 { _ = city.add_hole() }
     dispatcher = city.dispatcher.with_header("idempotency-key", "monday")
-    at = "2027-03-02T06:00:00Z"
-    first = simulate(() => plan(dispatcher, both, at: at))
+    first = simulate(() => plan(dispatcher, both, tomorrow))
 
     saved = both.map(truck => stop_ids(truck)).map(ids => json.encode(ids)).join(" ")
     expect saved == "[1,3] [2,4]" or (saved == "[] []" and first.end is not :status(201))
 
-    again = plan(dispatcher, both, at: at)
+    again = plan(dispatcher, both, tomorrow)
     expect given(again, 0) == ([1, 3], 288) and given(again, 1) == ([2, 4], 288)
     expect stop_ids(both[0]) == [1, 3] and stop_ids(both[1]) == [2, 4]
   })

@@ -2,6 +2,7 @@
 // network and a clock that starts just after 09:00 UTC on 2027-03-01.
 import json { Json }
 import keys { FakeKeys }
+import time
 import server/db { Schema }
 import server/scenarios { Reply, TestClient, as_user }
 import server/test_db
@@ -23,6 +24,10 @@ pub fn with_server(scene: fn()) {
     scene,
   )
 }
+
+pub fn moment(text: Str) -> Moment { time.parse(text) else panic("that isn't a time") }
+
+// ## Accounts and trucks
 
 pub fn with_token(name: Str, token: Str) -> TestClient {
   as_user(name).with_header("authorization", "Bearer {token}")
@@ -51,10 +56,57 @@ pub fn add_truck(name: Str, capacity_kg: Int = 3000) -> Int {
   post_truck(admin(), name, capacity_kg).int_at("id")
 }
 
+// ## Loads and plans
+
 // At these temperatures, a load lasts 170 minutes.
-pub fn load(client: TestClient, truck: Int, kg: Int) -> Reply {
-  body = json.object().put("kg", kg).put("mix_c", 160).put("air_c", 10)
-  client.post("/trucks/{truck}/loads", body.finish())
+const usual_mix_c = 160
+const usual_air_c = 10
+
+data NewLoad is Json { kg: Int, loaded_at: Moment?, mix_c: Int, air_c: Int }
+
+pub fn load(
+  client: TestClient,
+  truck: Int,
+  kg: Int,
+  loaded_at: Moment? = none,
+  mix_c: Int = usual_mix_c,
+  air_c: Int = usual_air_c,
+) -> Reply {
+  client.post("/trucks/{truck}/loads", json.encode(NewLoad { kg, loaded_at, mix_c, air_c }))
+}
+
+pub fn load_size(
+  client: TestClient,
+  truck: Int,
+  leaves_at: Moment? = none,
+  mix_c: Int = usual_mix_c,
+  air_c: Int = usual_air_c,
+) -> Reply {
+  var path = "/trucks/{truck}/load-size?mix_c={mix_c}&air_c={air_c}"
+  if leaves_at is some(at) { path += "&leaves_at={at}" }
+  client.get(path)
+}
+
+data NewPlan is Json {
+  truck_ids: List<Int>,
+  leaves_at: Moment?,
+  reserve_minutes: Int?,
+  is_preview: Bool?,
+  mix_c: Int,
+  air_c: Int,
+}
+
+pub fn plan(
+  client: TestClient,
+  truck_ids: [Int],
+  leaves_at: Moment? = none,
+  reserve_minutes: Int? = none,
+  is_preview: Bool? = none,
+  mix_c: Int = usual_mix_c,
+  air_c: Int = usual_air_c,
+) -> Reply {
+  new = NewPlan { truck_ids: copy truck_ids, leaves_at, reserve_minutes, is_preview, mix_c, air_c }
+  client.post("/plans", json.encode(new))
 }
 
 pub fn correct(client: TestClient, load_id: Int, kg: Int) -> Reply {
@@ -123,6 +175,8 @@ pub fn set_urgency(client: TestClient, hole: Int, is_urgent: Bool) -> Reply {
   client.post("/holes/{hole}/urgency", json.object().put("is_urgent", is_urgent).finish())
 }
 
+// ## Crews
+
 pub data TestCrew { client: TestClient, truck: Int }
 
 // Adds a truck, and an account for its crew.
@@ -170,6 +224,8 @@ pub fn TestCrew.patch(
   @post("patches", json.encode(Entry { kg, load_id, hole_id: hole, is_finished, is_confirmed }))
 }
 
+// ## A city
+
 // One of each role, and one truck of 3,000 kg.
 pub data City { clerk: TestClient, dispatcher: TestClient, crew: TestCrew }
 
@@ -185,12 +241,7 @@ pub fn City.load(self, kg: Int) { expect load(@clerk, @crew.truck, kg).status() 
 
 // Adds a load that has expired, and returns its id.
 pub fn City.load_cold(self, kg: Int, age: Duration = 20h) -> Int {
-  body = json.object()
-    .put("kg", kg)
-    .put("mix_c", 160)
-    .put("air_c", 10)
-    .put("loaded_at", Clock.now() - age)
-  @clerk.post("/trucks/{@crew.truck}/loads", body.finish()).int_at("id")
+  load(@clerk, @crew.truck, kg, loaded_at: Clock.now() - age).int_at("id")
 }
 
 pub fn City.add_hole(
@@ -201,6 +252,8 @@ pub fn City.add_hole(
 ) -> Int {
   post_hole(@dispatcher, size, at, is_urgent).int_at("id")
 }
+
+// ## Stops, offers and balances
 
 pub fn assign(client: TestClient, truck: Int, hole: Int) -> Reply {
   client.post("/trucks/{truck}/stops", json.object().put("hole_id", hole).finish())
