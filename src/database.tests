@@ -3,7 +3,6 @@ import keys
 import sql
 import server/scenarios
 import server/test_db
-import ./main
 import ./scenes { add_truck, load, new_user, reported_kg, with_server }
 
 with scenarios
@@ -201,6 +200,16 @@ test "the database refuses to change a weight to more than the truck holds" {
 
 type HoleChange {}
 
+// Lays 5 kg more in hole 1 in a way that adds up, and makes another change to it as well.
+fn late_share_with(change: sql.Fragment<HoleChange>) -> sql.Statement {
+  """
+    with less as (update lot set kg = kg - 5),
+      more as (update hole set laid_kg = laid_kg + 5, {change} where id = 1)
+    insert into movement (load_id, truck_id, fate, kg, recorded_at, hole_id)
+    values (1, 1, 'laid', 5, now(), 1)
+    """
+}
+
 test "the database lets nothing about a patched hole change but its total" {
   scenes.with_city(city => {
     city.load(500)
@@ -212,7 +221,6 @@ test "the database lets nothing about a patched hole change but its total" {
     expect is_refused("update hole set laid_kg = 95", by: "hole_adds_up")
     expect is_refused("delete from hole", by: "movement_hole_id_fkey")
 
-    // Each of these comes along with a late share that adds up.
     changes: List<sql.Fragment<HoleChange>> = [
       "patched_at = patched_at + interval '1s'",
       "status = 'withdrawn', patched_at = null",
@@ -225,17 +233,7 @@ test "the database lets nothing about a patched hole change but its total" {
       "reported_kg = 1",
       "reported_at = reported_at - interval '1s'",
     ]
-    for change in changes {
-      expect is_refused(
-        """
-          with less as (update lot set kg = kg - 5),
-            more as (update hole set laid_kg = laid_kg + 5, {change})
-          insert into movement (load_id, truck_id, fate, kg, recorded_at, hole_id)
-          values (1, 1, 'laid', 5, now(), 1)
-          """,
-        by: rule,
-      )
-    }
+    for change in changes { expect is_refused(late_share_with(change), by: rule) }
   })
 }
 
@@ -255,15 +253,7 @@ test "the database refuses to change the urgency of a hole that's patched or wit
 
     rule = "closed_hole_keeps_its_urgency"
     expect is_refused("update hole set is_urgent = true where id = 2", by: rule)
-    expect is_refused(
-      """
-        with less as (update lot set kg = kg - 5),
-          more as (update hole set laid_kg = laid_kg + 5, is_urgent = true where id = 1)
-        insert into movement (load_id, truck_id, fate, kg, recorded_at, hole_id)
-        values (1, 1, 'laid', 5, now(), 1)
-        """,
-      by: rule,
-    )
+    expect is_refused(late_share_with("is_urgent = true"), by: rule)
   })
 }
 
@@ -276,15 +266,7 @@ test "the database refuses to forget that a hole was withdrawn" {
 
     city.load(500)
     expect city.crew.patch(hole, kg: 90).status() == 201
-    expect is_refused(
-      """
-        with less as (update lot set kg = kg - 5),
-          more as (update hole set laid_kg = laid_kg + 5, patched_after_withdrawal = false)
-        insert into movement (load_id, truck_id, fate, kg, recorded_at, hole_id)
-        values (1, 1, 'laid', 5, now(), 1)
-        """,
-      by: rule,
-    )
+    expect is_refused(late_share_with("patched_after_withdrawal = false"), by: rule)
   })
 }
 
@@ -294,12 +276,27 @@ test "the database refuses to store a token for the first admin" {
   })
 }
 
+// ## Upgrades
+
+// The migrations that are tried on old rows. The library keeps a step's name private, so this says
+// how many steps come before each. New ones go at the end, so these numbers never change.
+table Migration                 | steps_before: Int {
+  end_first_admins_stored_token | 24
+  patched_hole_only_gains_mix   | 25
+  mark_urgent_holes             | 29
+  create_correction             | 31
+  new_weight_fits_its_truck     | 38
+}
+
+// Starts today's server on a database that has these rows, and hasn't yet had that migration.
+fn with_upgrade(from_before: Migration, old_rows: [Sql], scene: fn()) {
+  scenes.with_database(Migrations.steps[..from_before.steps_before], old_rows, scene)
+}
+
 test "an upgrade ends a token that was stored for the first admin, and no other" {
-  test_db.run(
-    main.main,
-    Migrations.steps[..24],  // Those before end_first_admins_stored_token.
-    settings: ["PLANT_LAT=45", "PLANT_LON=7"],
-    inserts: [
+  with_upgrade(
+    from_before: :end_first_admins_stored_token,
+    old_rows: [
       "update account set token_hash = sha256('the first admin''s')",
       "insert into account (name, role, token_hash) values ('Cleo', 'clerk', sha256('the clerk''s'))",
     ],
@@ -312,11 +309,9 @@ test "an upgrade ends a token that was stored for the first admin, and no other"
 }
 
 test "after an upgrade, an old patched hole takes a late share, and an old withdrawn one won't teach" {
-  test_db.run(
-    main.main,
-    Migrations.steps[..25],  // Those before patched_hole_only_gains_mix.
-    settings: ["PLANT_LAT=45", "PLANT_LON=7"],
-    inserts: [
+  with_upgrade(
+    from_before: :patched_hole_only_gains_mix,
+    old_rows: [
       "insert into truck (name, capacity_kg) values ('T0', 3000)",
       """
         with loaded as (
@@ -344,11 +339,9 @@ test "after an upgrade, an old patched hole takes a late share, and an old withd
 }
 
 test "after an upgrade, no old hole is urgent, and an open one can be made so" {
-  test_db.run(
-    main.main,
-    Migrations.steps[..29],  // Those before mark_urgent_holes.
-    settings: ["PLANT_LAT=45", "PLANT_LON=7"],
-    inserts: [
+  with_upgrade(
+    from_before: :mark_urgent_holes,
+    old_rows: [
       """
         insert into hole (address, lat, lon, length_cm, width_cm, depth_cm, reported_kg, reported_at,
           status, patched_at)
@@ -365,11 +358,9 @@ test "after an upgrade, no old hole is urgent, and an open one can be made so" {
 }
 
 test "after an upgrade, an old load has no corrections, and can be corrected" {
-  test_db.run(
-    main.main,
-    Migrations.steps[..31],  // Those before create_correction.
-    settings: ["PLANT_LAT=45", "PLANT_LON=7"],
-    inserts: [
+  with_upgrade(
+    from_before: :create_correction,
+    old_rows: [
       "insert into truck (name, capacity_kg) values ('A', 3000)",
       """
         with loaded as (
@@ -390,11 +381,9 @@ test "after an upgrade, an old load has no corrections, and can be corrected" {
 }
 
 test "after an upgrade, a weight that's more than its truck holds stays until it's corrected" {
-  test_db.run(
-    main.main,
-    Migrations.steps[..38],  // Those before new_weight_fits_its_truck.
-    settings: ["PLANT_LAT=45", "PLANT_LON=7"],
-    inserts: [
+  with_upgrade(
+    from_before: :new_weight_fits_its_truck,
+    old_rows: [
       "insert into truck (name, capacity_kg) values ('B', 3000)",
       """
         with loaded as (

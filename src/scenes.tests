@@ -2,6 +2,7 @@
 // network and a clock that starts just after 09:00 UTC on 2027-03-01.
 import json { Json }
 import keys { FakeKeys }
+import sql
 import time
 import server/db { Schema }
 import server/scenarios { Reply, TestClient, as_user }
@@ -16,13 +17,11 @@ pub fn secrets() -> FakeKeys {
   FakeKeys.with_keys([("DATABASE_URL", "".bytes), ("ADMIN_TOKEN", admin_token.bytes)])
 }
 
-pub fn with_server(scene: fn()) {
-  test_db.run(
-    main.main,
-    database.Migrations.steps,
-    settings: ["PLANT_LAT=45", "PLANT_LON=7"],
-    scene,
-  )
+pub fn with_server(scene: fn()) { with_database(database.Migrations.steps, rows: [], scene) }
+
+// The database has had these migrations when the server starts, and has these rows.
+pub fn with_database(steps: [db.Step], rows: [Sql], scene: fn()) {
+  test_db.run(main.main, steps, settings: ["PLANT_LAT=45", "PLANT_LON=7"], inserts: rows, scene)
 }
 
 pub fn moment(text: Str) -> Moment { time.parse(text) else panic("that isn't a time") }
