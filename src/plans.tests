@@ -1,6 +1,7 @@
 import keys
 import tasks
 import server/scenarios { Reply }
+import server/test_db
 import ./scenes {
   add_truck, assign, cm, hundredths_north, ints_in, moment, new_crew, plan, stop_ids, with_city,
 }
@@ -220,8 +221,12 @@ test "whatever fails, a plan is saved whole or not at all, and a retry gets it o
     dispatcher = city.dispatcher.with_header("idempotency-key", "monday")
     first = simulate(() => plan(dispatcher, both, tomorrow))
 
-    saved = both.map(truck => stop_ids(truck)).map(ids => json.encode(ids)).join(" ")
-    expect saved == "[1,3] [2,4]" or (saved == "[] []" and first.end is not :status(201))
+    // If its client was cut off, it may still be running. So one statement reads both trucks.
+    saved = test_db.rows(
+      "select truck_id, id from hole where truck_id is not null order by truck_id, stop_number"
+    )
+    expect saved == [["1", "1"], ["1", "3"], ["2", "2"], ["2", "4"]]
+      or (saved == [] and first.end is not :status(201))
 
     again = plan(dispatcher, both, tomorrow)
     expect given(again, 0) == ([1, 3], 288) and given(again, 1) == ([2, 4], 288)
