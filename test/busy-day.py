@@ -3,23 +3,26 @@
 import time
 from concurrent.futures import ThreadPoolExecutor
 
-from service import ADMIN, call, sign_up, two_copies
+from service import ADMIN, MOST_HEAT, PLANT, add_hole, add_load, add_truck, call, cm, plan, sign_up, two_copies
 
-PLANT = {"lat": 45.0, "lon": 7.0}
 HERE = "lat=45&lon=7"
 HOLES, CREWS, LOAD_KG, PATCH_KG = 5000, 12, 600, 90
 
 
-def report(dispatcher, n, size):
-    place = {"lat": 45 + n % 100 / 5000, "lon": 7 + n // 100 / 5000}
-    return call(dispatcher, "/holes", {"address": "x" * 200, "place": place, "size": size}, n)["id"]
+def fill_grid(pool, dispatcher, size, count):
+    """Adds holes about 20 m apart, north and east of the plant, by turns on each copy."""
+
+    def add(n):
+        return add_hole(dispatcher, size, {"lat": 45 + n % 100 / 5000, "lon": 7 + n // 100 / 5000}, copy=n)
+
+    return list(pool.map(add, range(count)))
 
 
 def work_until_empty(clerk, n):
     """Every crew starts at the plant, so they all go after the same holes."""
-    truck = call(ADMIN, "/trucks", {"name": f"T{n}", "capacity_kg": 3000})["id"]
+    truck = add_truck(f"T{n}")
     crew, path = sign_up("crew", truck_id=truck), f"/trucks/{truck}"
-    call(clerk, f"{path}/loads", {"kg": LOAD_KG, "mix_c": 160, "air_c": 10}, n)
+    add_load(clerk, truck, LOAD_KG, copy=n)
 
     patched = []
     while offers := call(crew, f"{path}/offers?{HERE}", copy=n)["offers"]:
@@ -36,9 +39,8 @@ def work_until_empty(clerk, n):
 
 
 def busy_day(clerk, dispatcher):
-    size = {"length_cm": 100, "width_cm": 50, "depth_cm": 5}
     with ThreadPoolExecutor(CREWS) as pool:
-        list(pool.map(lambda n: report(dispatcher, n, size), range(HOLES)))
+        fill_grid(pool, dispatcher, cm(100, 50, 5), HOLES)
         patched = sum(pool.map(lambda n: work_until_empty(clerk, n), range(CREWS)), [])
 
     assert len(set(patched)) == len(patched) == CREWS * (LOAD_KG // PATCH_KG)
@@ -53,36 +55,36 @@ def busy_day(clerk, dispatcher):
 
 
 def largest_numbers(clerk, dispatcher):
-    truck = call(ADMIN, "/trucks", {"name": "x" * 100, "capacity_kg": 100_000})["id"]
+    truck = add_truck("x" * 100, capacity_kg=100_000)
     crew, path = sign_up("crew", truck_id=truck), f"/trucks/{truck}"
-    hole = report(dispatcher, 0, {"length_cm": 2000, "width_cm": 2000, "depth_cm": 100})
+    hole = add_hole(dispatcher, cm(2000, 2000, 100))
     call(dispatcher, f"{path}/stops", {"hole_id": hole})
     assert call(clerk, f"{path}/load-size?mix_c=200&air_c=60")["skipped_hole_ids"] == [hole]
 
     for _ in range(100):
-        call(clerk, f"{path}/loads", {"kg": 1000, "mix_c": 200, "air_c": 60})
+        add_load(clerk, truck, 1000, MOST_HEAT)
     assert len(call(crew, f"{path}/offers?{HERE}")["offers"]) == 20
     assert len(call(crew, f"{path}/patches", {"hole_id": hole, "kg": 100_000})["parts"]) == 100
 
     # A late share of a whole truck's cold mix, which has to be named.
     yesterday = time.strftime("%Y-%m-%dT%H:%M:%SZ", time.gmtime(time.time() - 20 * 3600))
-    cold = call(clerk, f"{path}/loads", {"kg": 100_000, "mix_c": 200, "air_c": 60, "loaded_at": yesterday})
+    cold = add_load(clerk, truck, 100_000, MOST_HEAT, loaded_at=yesterday)
     share = {"hole_id": hole, "kg": 100_000, "is_finished": False}
     assert call(crew, f"{path}/patches", share, allowed=(409,))["code"] == "cold_mix"
-    assert call(crew, f"{path}/patches", {**share, "load_id": cold["id"]})["cold_kg"] == 100_000
+    assert call(crew, f"{path}/patches", {**share, "load_id": cold})["cold_kg"] == 100_000
     assert call(crew, f"/holes/{hole}")["laid_kg"] == 200_000
 
     # Another such load is handed over late, and the other crew uses it for this truck's stop.
-    other = call(ADMIN, "/trucks", {"name": "y" * 100, "capacity_kg": 100_000})["id"]
-    cold = call(clerk, f"{path}/loads", {"kg": 100_000, "mix_c": 200, "air_c": 60, "loaded_at": yesterday})
+    other = add_truck("y" * 100, capacity_kg=100_000)
+    cold = add_load(clerk, truck, 100_000, MOST_HEAT, loaded_at=yesterday)
     handover = {"to_truck_id": other, "kg": 100_000}
     assert call(crew, f"{path}/handovers", handover, allowed=(409,))["code"] == "cold_mix"
-    call(crew, f"{path}/handovers", {**handover, "load_id": cold["id"]})
+    call(crew, f"{path}/handovers", {**handover, "load_id": cold})
 
-    stop = report(dispatcher, 0, {"length_cm": 2000, "width_cm": 2000, "depth_cm": 100})
+    stop = add_hole(dispatcher, cm(2000, 2000, 100))
     call(dispatcher, f"{path}/stops", {"hole_id": stop})
     crew, path = sign_up("crew", truck_id=other), f"/trucks/{other}"
-    patch = {"hole_id": stop, "kg": 100_000, "load_id": cold["id"]}
+    patch = {"hole_id": stop, "kg": 100_000, "load_id": cold}
     assert call(crew, f"{path}/patches", patch, allowed=(409,))["code"] == "taken"
     assert call(crew, f"{path}/patches", {**patch, "is_confirmed": True})["cold_kg"] == 100_000
     assert call(crew, "/estimates")["large"] == {"percent": 150, "patches": 2}
@@ -90,9 +92,9 @@ def largest_numbers(clerk, dispatcher):
 
 def largest_corrections(clerk):
     """The widest swings, and then 1,000 corrections on both copies while the crew discards."""
-    truck = call(ADMIN, "/trucks", {"name": "corrected", "capacity_kg": 100_000})["id"]
+    truck = add_truck("corrected", capacity_kg=100_000)
     crew, path = sign_up("crew", truck_id=truck), f"/trucks/{truck}"
-    load = call(clerk, f"{path}/loads", {"kg": 1, "mix_c": 160, "air_c": 10})["id"]
+    load = add_load(clerk, truck, 1)
 
     def correct(kg):
         assert call(clerk, f"/loads/{load}/weight", {"kg": kg}, kg)["kg"] == kg
@@ -114,34 +116,32 @@ def largest_corrections(clerk):
 
 def largest_plan(dispatcher):
     """50 trucks among 10,000 open holes, with the longest-lived mix and no reserve."""
-    speck = {"length_cm": 1, "width_cm": 1, "depth_cm": 1}
+    speck = cm(1, 1, 1)
     with ThreadPoolExecutor(CREWS) as pool:
-        more = range(HOLES + CREWS * (LOAD_KG // PATCH_KG))
-        specks = list(pool.map(lambda n: report(dispatcher, n, speck), more))
+        specks = fill_grid(pool, dispatcher, speck, HOLES + CREWS * (LOAD_KG // PATCH_KG))
     urgent = sorted(specks[::50])
     for hole in urgent:
         call(dispatcher, f"/holes/{hole}/urgency", {"is_urgent": True})
-    trucks = [call(ADMIN, "/trucks", {"name": f"P{n}", "capacity_kg": 100_000})["id"] for n in range(150)]
+    trucks = [add_truck(f"P{n}", capacity_kg=100_000) for n in range(150)]
 
-    def plan(n, **more):
-        body = {"truck_ids": trucks[n * 50 : n * 50 + 50], "mix_c": 200, "air_c": 60, "reserve_minutes": 0}
-        return call(dispatcher, "/plans", {**body, **more}, n)
+    def plan_fifty(n, **more):
+        return plan(dispatcher, trucks[n * 50 : n * 50 + 50], MOST_HEAT, copy=n, reserve_minutes=0, **more)
 
     tomorrow = time.strftime("%Y-%m-%dT%H:%M:%SZ", time.gmtime(time.time() + 20 * 3600))
-    preview = plan(0, leaves_at=tomorrow, is_preview=True)
+    preview = plan_fifty(0, leaves_at=tomorrow, is_preview=True)
     began = time.monotonic()
-    first = plan(0, leaves_at=tomorrow)
+    first = plan_fifty(0, leaves_at=tomorrow)
     assert time.monotonic() - began < 3
     assert first == preview and first["unserved_urgent_hole_ids"] == []
 
     # No truck has time for another hole, even a speck.
-    again = plan(0, leaves_at=tomorrow)
+    again = plan_fifty(0, leaves_at=tomorrow)
     assert again["trucks"] == [{**truck, "added_hole_ids": []} for truck in first["trucks"]]
 
     # Each copy now plans 50 other trucks at the same moment, while more holes are entered.
     with ThreadPoolExecutor(4) as pool:
-        racing = [pool.submit(plan, n) for n in (1, 2)]
-        list(pool.map(lambda n: report(dispatcher, n, speck), range(500)))
+        racing = [pool.submit(plan_fifty, n) for n in (1, 2)]
+        fill_grid(pool, dispatcher, speck, 500)
     added = []
     for made in [first] + [each.result() for each in racing]:
         for truck in made["trucks"]:
