@@ -131,3 +131,20 @@ test "a write that's retried with the account's new token is still recorded once
     expect scenes.usable_and_cold(truck) == (500, 0)
   })
 }
+
+fn discard_with_key(client: scenarios.TestClient) -> scenarios.Reply {
+  scenes.TestCrew { client: client.with_header("idempotency-key", "k"), truck: 1 }.discard(10)
+}
+
+test "a retry with an ended token is refused, and one with the new token gets the first reply" {
+  scenes.with_city(city => {
+    city.load(100)
+    first = discard_with_key(city.crew.client)
+    renewed = scenes.with_new_token("T1", account: 4)
+
+    expect discard_with_key(city.crew.client).status() == 401
+    again = discard_with_key(renewed)
+    expect first.status() == 201 and again.status() == 201 and again.body == first.body
+    expect scenes.usable_and_cold(city.crew.truck) == (90, 0)
+  })
+}

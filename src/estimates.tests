@@ -1,6 +1,6 @@
 import keys
 import server/scenarios { kill, start }
-import ./scenes { City, admin, cm, reported_kg, with_city }
+import ./scenes { City, admin, cm, ints_in, reported_kg, with_city }
 
 with scenarios
 with Keys, keys.KeyChecks = scenes.secrets()
@@ -155,5 +155,29 @@ test "rounding up a tiny hole's need doesn't raise that of larger ones" {
       expect finish_first_visit(city) == if patched <= 2 { 5 } else { 54 }
       expect percents()[0] == if patched <= 3 { 150 } else { 148 }
     }
+  })
+}
+
+test "offers, a plan and a schedule all go by the factor for each hole's own size" {
+  with_city(city => {
+    (crew, other) = (city.crew, scenes.new_crew("B"))
+    sizes = [204, 208, 829, 833].map(length => cm(length, 100, 1))  // 49, 50, 199 and 200 kg
+    _ = scenes.load(city.clerk, other.truck, kg: 2000)
+    for i, kg in [98, 150, 597, 200] {
+      expect other.patch(city.add_hole(sizes[i]), kg).status() == 201
+    }
+
+    expect percents() == [150, 299, 150]
+    expect ["small", "medium", "large"].map(
+      size => admin().get("/estimates").int_at("{size}.patches")
+    ) == [1, 2, 1]
+
+    for size in sizes { _ = city.add_hole(size) }
+    city.load(3000)
+    needs = [74, 150, 596, 300]
+    expect ints_in(crew.get_at("offers", 0), "offers", "need_kg") == needs
+    expect ints_in(scenes.plan(city.dispatcher, [crew.truck]), "trucks.0.visits", "need_kg")
+      == needs
+    expect ints_in(crew.get_at("schedule", 0), "visits", "need_kg") == needs
   })
 }

@@ -71,6 +71,24 @@ test "an idempotency key lasts a day" {
   })
 }
 
+test "loads are paged newest first and holes oldest first, up to 100 at a time" {
+  with_city(city => {
+    for _ in 0..3 {
+      _ = city.add_hole()
+      city.load(100)
+    }
+
+    for (path, ids) in [("/holes", [1, 2, 3]), ("/loads", [3, 2, 1])] {
+      first = admin().get("{path}?limit=2")
+      last = admin().get("{path}?limit=2&after={first.text_at("next").percent_encode()}")
+      expect ints_in(first, "items", "id") == ids[..2] and ints_in(last, "items", "id") == ids[2..]
+      expect not last.body.contains(`"next"`)
+      expect [100, 0, 101].map(limit => admin().get("{path}?limit={limit}").status())
+        == [200, 400, 400]
+    }
+  })
+}
+
 // ## Corrections
 
 test "a mistyped weight is put right, with no discard" {

@@ -174,3 +174,46 @@ test "of two loads that expire together, the one that was recorded first goes fi
     expect replies.map(reply => scenes.ints_in(reply, "parts", "load_id")) == [[1], [1], [1, 2]]
   })
 }
+
+test "a crew can't use a load that isn't aboard, and is told that it has too little" {
+  scenes.with_city(city => {
+    (crew, other, hole) = (city.crew, scenes.add_truck("B"), city.add_hole())
+    _ = city.load_cold(144, age: 3h)
+    fresh = load(city.clerk, crew.truck, kg: 300).int_at("id")
+    theirs = load(city.clerk, other, kg: 300).int_at("id")
+    before = balance("/balance")
+
+    for load_id in [theirs, 99] {
+      for refused in [
+        crew.patch(hole, 10, load_id),
+        crew.hand_over(other, 10, load_id),
+        crew.discard(10, load_id),
+      ] {
+        expect refused.status() == 409 and refused.text_at("code") == "not_enough_mix"
+      }
+    }
+
+    expect balance("/balance") == before
+    laid = crew.patch(hole, kg: 144)
+    expect laid.status() == 201 and scenes.ints_in(laid, "parts", "load_id") == [fresh]
+  })
+}
+
+test "each reason for refusing mix has its own words" {
+  scenes.with_city(city => {
+    (crew, other, hole) = (city.crew, scenes.add_truck("B"), city.add_hole())
+    _ = city.load_cold(100)
+    city.load(50)
+
+    for refused in [crew.patch(hole, kg: 151), crew.hand_over(other, kg: 151), crew.discard(151)] {
+      expect refused.text_at("error") == "The truck doesn't have enough mix for that."
+    }
+
+    expect crew.patch(hole, kg: 51).text_at("error")
+      == "The truck doesn't have enough hot mix on record. If you laid cold mix, name its load in load_id. Otherwise send the patch again once the clerk has entered your load."
+    for kg in [50, 51] {
+      expect crew.hand_over(other, kg).text_at("error")
+        == "The truck has cold mix aboard. Name the load that you handed over in load_id, even if it has gone cold since."
+    }
+  })
+}

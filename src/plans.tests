@@ -128,6 +128,34 @@ test "a plan's stops take effect at once, even if it's for tomorrow" {
   })
 }
 
+// This is the second exception to rule 12 in NOTES.md.
+test "a skipped stop that comes to fit goes before a plan's stops, until it's removed" {
+  with_city(city => {
+    (crew, other) = (city.crew, new_crew("B"))
+    far = city.add_hole(cm(100, 100, 6), hundredths_north(41))
+    _ = assign(city.dispatcher, crew.truck, far)
+    near = List.filled_by(4, _ => city.add_hole())
+    made = plan(city.dispatcher, [crew.truck])
+    expect given(made) == (near, 576) and made.json_at("trucks.0.skipped_hole_ids") == "[{far}]"
+    city.load(576)
+
+    _ = scenes.load(city.clerk, other.truck, kg: 384)
+    for _ in 0..4 { expect other.patch(city.add_hole(), kg: 96).status() == 201 }
+    expect city.clerk.get("/estimates").int_at("medium.percent") == 99
+
+    diverted = crew.get_at("schedule", 0)
+    expect ints_in(diverted, "visits", "hole_id") == [far]
+      and diverted.int_at("visits.0.need_kg") == 143
+    expect diverted.json_at("skipped_hole_ids") == json.encode(near)
+
+    expect city.dispatcher.delete("/trucks/{crew.truck}/stops/{far}").status() == 204
+    restored = crew.get_at("schedule", 0)
+    expect ints_in(restored, "visits", "hole_id") == near
+    expect ints_in(restored, "visits", "need_kg") == [96, 96, 96, 96]
+      and restored.int_at("spare_kg") == 192
+  })
+}
+
 test "a plan that's refused adds no stop" {
   with_city(city => {
     (dispatcher, truck) = (city.dispatcher, city.crew.truck)

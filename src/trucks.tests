@@ -14,3 +14,17 @@ test "the admin adds trucks, each with its own name" {
     expect admin().get("/trucks").int_at("items.size") == 1
   })
 }
+
+test "a truck that doesn't exist gets a 404, unless the time that it leaves is wrong too" {
+  scenes.with_city(city => {
+    client = city.dispatcher
+    expect client.get("/trucks/99/offers?lat=45&lon=7").status() == 404
+    expect scenes.load_size(client, 99).status() == 404
+    expect client.get("/trucks/99/stops").status() == 404
+
+    yesterday = Clock.now() - 24h
+    for refused in [scenes.load_size(client, 99, yesterday), scenes.plan(client, [99], yesterday)] {
+      expect refused.status() == 400 and refused.text_at("field") == "leaves_at"
+    }
+  })
+}
