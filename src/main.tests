@@ -51,7 +51,7 @@ table Batch | mix_c: Int | air_c: Int | lasts_minutes: Int | minutes_late: Int {
   late      | 160        | 10         | 170                | 120
 }
 
-// ## The model
+// ## What the model remembers
 
 data Kilogram { expires_at: Moment, load: Int }
 
@@ -85,6 +85,18 @@ data Model {
   trucks: List<ModelTruck>,
   holes: List<ModelHole>,
   loads: List<ModelLoad> = [],
+}
+
+// Two empty trucks, and an open hole at each site.
+fn Model.new(now: Moment) -> Model {
+  Model {
+    now,
+    trucks: [
+      ModelTruck { spot: Spot { north: -1, east: 2 } },
+      ModelTruck { spot: Spot { north: 2, east: 1 } },
+    ],
+    holes: sites.map(site => ModelHole { site }),
+  }
 }
 
 fn size_of(kg: Int) -> Str {
@@ -212,12 +224,21 @@ fn Model.fresh(self, batch: Batch, kg: Int) -> List<Kilogram> {
 
 // ## Planning
 
-data Morning { listed: List<Int>, batch: Batch, reserve: Duration }
+// `listed` has the trucks that a plan is for, in order.
+data Morning { listed: List<Int>, batch: Batch, reserve_minutes: Int, leaves_at: Moment }
+
+fn Model.hot_aboard(self, t: Int) -> List<Kilogram> {
+  @trucks[t].aboard.filter(each => each.expires_at > @now)
+}
+
+// The truck leaves the plant now, with its hot mix and a fresh load of this weight.
+fn Model.drive_with_load(self, t: Int, batch: Batch, kg: Int) -> Drive {
+  @drive(t, plant, @hot_aboard(t) + @fresh(batch, kg))
+}
 
 // The drive that a load's size goes by.
 fn Model.filled_up(self, t: Int, batch: Batch) -> Drive {
-  hot = @trucks[t].aboard.filter(each => each.expires_at > @now)
-  @drive(t, plant, hot + @fresh(batch, capacity_kg - hot.size))
+  @drive_with_load(t, batch, capacity_kg - @hot_aboard(t).size)
 }
 
 fn Model.free_holes(self) -> List<Int> {
@@ -227,7 +248,7 @@ fn Model.free_holes(self) -> List<Int> {
 // The calls that a truck could make next, at those of the holes that fit it.
 fn Model.fitting(self, t: Int, holes: [Int], morning: Morning) -> List<Call> {
   drive = @filled_up(t, morning.batch)
-  last_moment = @fresh(morning.batch, 1)[0].expires_at - morning.reserve
+  last_moment = @fresh(morning.batch, 1)[0].expires_at - 1m * morning.reserve_minutes
   holes
     .filter_map(hole => @next_call(drive, hole))
     .filter(call => @is_urgent(call.hole) or call.done <= last_moment)
@@ -256,7 +277,7 @@ fn Model.play_rounds(edit self, morning: Morning) {
   }
 }
 
-// ## Acting on both
+// ## Actions, and their answers
 
 type Which = Int where 0 <= it <= 1
 type HoleId = Int where 1 <= it <= 9
@@ -287,115 +308,120 @@ type Action =
   | pass(Tens)
   | crash
 
-// Whatever the model says, a truck loses a stop only by its own crew, a dispatcher, or a patch
-// that's confirmed.
-fn Action.may_end_stop_of(self, truck: Int) -> Bool {
-  match self {
-    :patch(t, _, _, _) | :give_up(t, _) | :unassign(t, _) => t == truck
-    :confirm_patch(_, _, _, _) | :withdraw(_) => true
-    else => false
+// What the server should answer.
+type Answer =
+  | created
+  | changed
+  | removed
+  | not_found
+  | refused(code: Text)
+  | corrected(kg: Int)
+  | patched(cold_kg: Int)
+  | accepted(Call)
+  | planned(ModelPlan)
+
+// `added` has the new stops of each listed truck, and `leaving` is the city as they set out.
+data ModelPlan {
+  morning: Morning,
+  added: List<List<Int>>,
+  unserved_urgent: List<Int>,
+  leaving: Model,
+}
+
+// Returns none for an action that isn't a request.
+fn Model.apply(edit self, action: Action) -> Answer? {
+  match action {
+    :load(t, n, batch) => @load(t, n * 30, batch)
+    :correct(id, n) => @correct(id, n * 30)
+    :patch(t, hole, n, named) => @patch(t, hole, n * 30, named, is_finished: true)
+    :confirm_patch(t, hole, n, named) => {
+      @patch(t, hole, n * 30, named, is_finished: true, is_confirmed: true)
+    }
+    :patch_part(t, hole, n, named) => @patch(t, hole, n * 30, named, is_finished: false)
+    :hand_over(t, n, named) => @hand_over(t, n * 30, named)
+    :discard(t, n, named) => @discard(t, n * 30, named)
+    :assign(t, hole) => @assign(t, hole)
+    :plan(asked) => @plan(asked)
+    :accept(t, hole) => @accept(t, hole)
+    :unassign(t, hole) | :give_up(t, hole) => @free_stop(t, hole)
+    :withdraw(hole) => @withdraw(hole)
+    :set_urgency(hole, is_urgent) => @set_urgency(hole, is_urgent)
+    :drive_to(t, hole) => {
+      @trucks[t].spot = sites[hole - 1].spot
+      none
+    }
+    :pass(n) => {
+      @now += 10m * n
+      none
+    }
+    :crash => none
   }
 }
 
-// Requests take a little time, and the model's take none. So the server's clock is set before each.
-// All of the model's times are multiples of 200 ms, which is longer than a request takes.
-fn Model.set_clock(self) { move_clock(@now - Moment.from_ms(checkpoint().at)) }
+fn Model.lacks_room(self, t: Int, kg: Int) -> Bool { @trucks[t].aboard.size + kg > capacity_kg }
 
-// Expects the server to refuse something just when the model does, and returns whether it's done.
-fn agreed(reply: Reply, refusal: Str?, done_status: Int = 201) -> Bool {
-  if refusal is some(code) {
-    expect reply.status() == 409 and reply.text_at("code") == code
-  } else {
-    expect reply.status() == done_status
-  }
-
-  refusal is none
+fn Model.lacks_mix(self, t: Int, kg: Int, named: LoadId?) -> Bool {
+  @trucks[t].aboard.count(each => each.is_from(named)) < kg
 }
 
-fn Model.lacks_room(self, t: Int, kg: Int) -> Str? {
-  if @trucks[t].aboard.size + kg > capacity_kg { "no_room" } else { none }
-}
-
-fn Model.lacks_mix(self, t: Int, kg: Int, suits: fn(Kilogram) -> Bool) -> Str? {
-  if @trucks[t].aboard.count(suits) < kg { "not_enough_mix" } else { none }
-}
-
-fn Model.is_patched(self, hole: Int) -> Str? {
-  if @holes[hole - 1].status == :patched { "already_patched" } else { none }
-}
-
-fn Model.load(edit self, city: City, t: Int, crew: TestCrew, kg: Int, batch: Batch) {
-  loaded_at = @now - 1m * batch.minutes_late
-  reply = scenes.load(city.clerk, crew.truck, kg, loaded_at, batch.mix_c, batch.air_c)
-  if not agreed(reply, @lacks_room(t, kg)) { return }
+fn Model.load(edit self, t: Int, kg: Int, batch: Batch) -> Answer {
+  if @lacks_room(t, kg) { return :refused("no_room") }
 
   fresh = @fresh(batch, kg)
   @trucks[t].aboard.extend(fresh)
   @trucks[t].loaded += kg
   @loads.push(ModelLoad { t, expires_at: fresh[0].expires_at, weights: [kg] })
+  :created
 }
 
 // It makes the correction a kilogram at a time, and then looks for a broken rule.
-fn Model.correct(edit self, city: City, id: Int, kg: Int) {
-  reply = scenes.correct(city.clerk, id, kg)
-  if id > @loads.size {
-    expect reply.status() == 404
-    return
-  }
+fn Model.correct(edit self, id: Int, kg: Int) -> Answer {
+  if id > @loads.size { return :not_found }
 
   ModelLoad { t, expires_at, weights } = copy @loads[id - 1]
   was = weights[weights.size - 1]
-  var aboard = copy @trucks[t].aboard, refusal: Str? = none
+  var aboard = copy @trucks[t].aboard, ran_out = false
   for _ in was..kg { aboard.push(Kilogram { expires_at, load: id }) }
   for _ in kg..was {
     if aboard.find_where(each => each.load == id) is some(at) {
       _ = aboard.remove(at)
     } else {
-      refusal = "not_enough_mix"
+      ran_out = true
     }
   }
 
-  if aboard.size > capacity_kg or kg > capacity_kg { refusal = "no_room" }
-  if not agreed(reply, refusal, done_status: 200) { return }
+  if aboard.size > capacity_kg or kg > capacity_kg { return :refused("no_room") }
+  if ran_out { return :refused("not_enough_mix") }
 
-  expect reply.int_at("kg") == kg
   @trucks[t].aboard = aboard
   @trucks[t].loaded += kg - was
   if kg != was { @loads[id - 1].weights.push(kg) }
+  :corrected(kg)
 }
 
 fn Model.patch(
   edit self,
   t: Int,
-  crew: TestCrew,
   hole: Int,
   kg: Int,
   named: LoadId?,
   is_finished: Bool,
-  is_confirmed: Bool? = none,
-) {
-  reply = crew.patch(hole, kg, named, is_finished, is_confirmed)
-  now = @now
-  cold_mix: Str? = if named is none and hot_count(@trucks[t].aboard, now) < kg {
-    "cold_mix"
-  } else {
-    none
+  is_confirmed: Bool = false,
+) -> Answer {
+  if is_finished and @holes[hole - 1].status == :patched { return :refused("already_patched") }
+  if is_finished and @trucks[1 - t].stops.has(hole) and not is_confirmed {
+    return :refused("taken")
   }
 
-  finished_twice: Str? = if is_finished { @is_patched(hole) } else { none }
-  takes_a_stop = is_finished and @trucks[1 - t].stops.has(hole)
-  taken: Str? = if takes_a_stop and is_confirmed != true { "taken" } else { none }
-  refusal =
-    finished_twice else taken else @lacks_mix(t, kg, each => each.is_from(named)) else cold_mix
-  if not agreed(reply, refusal) { return }
+  if @lacks_mix(t, kg, named) { return :refused("not_enough_mix") }
+  if named is none and @hot_aboard(t).size < kg { return :refused("cold_mix") }
 
+  now = @now
   laid = take_off(edit @trucks[t].aboard, kg, each => if named is none {
     each.expires_at > now
   } else {
     each.is_from(named)
   })
-
-  expect reply.int_at("cold_kg") == kg - hot_count(laid, now)
 
   @trucks[t].laid += kg
   @holes[hole - 1].laid += kg
@@ -404,115 +430,179 @@ fn Model.patch(
     @holes[hole - 1].patched_at = now
     @drop_stop(hole)
   }
+
+  :patched(cold_kg: kg - hot_count(laid, now))
 }
 
-fn Model.hand_over(edit self, t: Int, crews: [TestCrew], kg: Int, named: LoadId?) {
-  has_cold = hot_count(@trucks[t].aboard, @now) < @trucks[t].aboard.size
-  cold_mix: Str? = if named is none and has_cold { "cold_mix" } else { none }
-  refusal = @lacks_room(1 - t, kg) else @lacks_mix(t, kg, each => each.is_from(named)) else cold_mix
-  if not agreed(crews[t].hand_over(crews[1 - t].truck, kg, named), refusal) { return }
+fn Model.hand_over(edit self, t: Int, kg: Int, named: LoadId?) -> Answer {
+  if @lacks_room(1 - t, kg) { return :refused("no_room") }
+  if @lacks_mix(t, kg, named) { return :refused("not_enough_mix") }
+  if named is none and @hot_aboard(t).size < @trucks[t].aboard.size { return :refused("cold_mix") }
 
   moved = take_off(edit @trucks[t].aboard, kg, each => each.is_from(named))
   @trucks[1 - t].aboard.extend(moved)
   @trucks[t].handed_over += kg
   @trucks[1 - t].received += kg
+  :created
 }
 
-fn Model.discard(edit self, t: Int, crew: TestCrew, kg: Int, named: LoadId?) {
-  reply = crew.discard(kg, named)
-  if not agreed(reply, @lacks_mix(t, kg, each => each.is_from(named))) { return }
+fn Model.discard(edit self, t: Int, kg: Int, named: LoadId?) -> Answer {
+  if @lacks_mix(t, kg, named) { return :refused("not_enough_mix") }
 
   _ = take_off(edit @trucks[t].aboard, kg, each => each.is_from(named))
   @trucks[t].discarded += kg
+  :created
 }
 
-fn Model.accept(edit self, t: Int, crew: TestCrew, hole: Int) {
-  reply = crew.accept(hole, @trucks[t].spot.north, @trucks[t].spot.east)
-  offer = @offers(t).filter(call => call.hole == hole)
-  not_offered: Str? = if offer.is_empty() { "not_offered" } else { none }
-  if not agreed(reply, @refusal_of(hole) else not_offered) { return }
+fn Model.assign(edit self, t: Int, hole: Int) -> Answer {
+  if @refusal_of(hole) is some(code) { return :refused(code) }
 
-  expect [call_at(reply, "")] == offer
   @trucks[t].stops.push(hole)
+  :created
 }
 
-// It's for ten minutes from now.
-fn Model.plan(edit self, city: City, crews: [TestCrew], asked: PlanRequest) {
-  // A load that's planned can't be late.
-  batch = if asked.batch == :late { Batch.usual } else { asked.batch }
-  listed: List<Int> = if asked.has_both { [asked.first, 1 - asked.first] } else { [asked.first] }
-  reserve_minutes = (asked.reserve else 0) * 10
-  var later = Model { ..copy self, now: @now + 10m }
-  reply = scenes.plan(
-    city.dispatcher,
-    listed.map(t => crews[t].truck),
-    later.now,
-    reserve_minutes,
-    asked.is_preview,
-    batch.mix_c,
-    batch.air_c,
-  )
-  expect reply.status() == 201
+fn Model.accept(edit self, t: Int, hole: Int) -> Answer {
+  if @refusal_of(hole) is some(code) { return :refused(code) }
+  offers = @offers(t)
+  offer = offers.first_where(call => call.hole == hole) else return :refused("not_offered")
 
-  later.play_rounds(Morning { listed, batch, reserve: 1m * reserve_minutes })
-  expect ints_in(reply, "trucks", "truck_id") == listed.map(t => crews[t].truck)
-  for at, t in listed {
-    added = later.trucks[t].stops[@trucks[t].stops.size..]
-    expect reply.json_at("trucks.{at}.added_hole_ids") == json.encode(added)
-    later.expect_load_size(reply, "trucks.{at}.", t, batch)
+  @trucks[t].stops.push(hole)
+  :accepted(offer)
+}
+
+// A plan is for ten minutes from now, so its load can't be a late one.
+fn Model.morning_for(self, asked: PlanRequest) -> Morning {
+  Morning {
+    listed: if asked.has_both { [asked.first, 1 - asked.first] } else { [asked.first] },
+    batch: if asked.batch == :late { :usual } else { asked.batch },
+    reserve_minutes: (asked.reserve else 0) * 10,
+    leaves_at: @now + 10m,
   }
-
-  unserved = later.free_holes() + listed.flat_map(t => later.filled_up(t, batch).skipped)
-  expect reply.json_at("unserved_urgent_hole_ids")
-    == json.encode(unserved.filter(hole => @is_urgent(hole)).sorted())
-  if not asked.is_preview { @trucks = later.trucks }
 }
 
-fn Model.free_stop(edit self, t: Int, hole: Int, reply: Reply) {
-  expect reply.status() == if @trucks[t].stops.has(hole) { 204 } else { 404 }
+fn Model.plan(edit self, asked: PlanRequest) -> Answer {
+  morning = @morning_for(asked)
+  var leaving = Model { ..copy self, now: morning.leaves_at }
+  leaving.play_rounds(morning)
+
+  added = morning.listed.map(t => copy leaving.trucks[t].stops[@trucks[t].stops.size..])
+  skipped = morning.listed.flat_map(t => leaving.filled_up(t, morning.batch).skipped)
+  unserved_urgent = (leaving.free_holes() + skipped).filter(hole => @is_urgent(hole)).sorted()
+  if not asked.is_preview { @trucks = leaving.trucks }
+  :planned(ModelPlan { morning, added, unserved_urgent, leaving })
+}
+
+fn Model.free_stop(edit self, t: Int, hole: Int) -> Answer {
+  if not @trucks[t].stops.has(hole) { return :not_found }
+
   @trucks[t].stops.retain(stop => stop != hole)
+  :removed
 }
 
-fn Model.act(edit self, action: Action, city: City, crews: [TestCrew]) {
-  @set_clock()
+fn Model.withdraw(edit self, hole: Int) -> Answer {
+  if @holes[hole - 1].status == :patched { return :refused("already_patched") }
+
+  @holes[hole - 1].status = :withdrawn
+  @holes[hole - 1].was_withdrawn = true
+  @drop_stop(hole)
+  :changed
+}
+
+fn Model.set_urgency(edit self, hole: Int, is_urgent: Bool) -> Answer {
+  if @holes[hole - 1].status != :open { return :refused("not_open") }
+
+  @holes[hole - 1].is_urgent = is_urgent
+  :changed
+}
+
+// ## Acting on both
+
+// Requests take a little time, and the model's take none. So the server's clock is set before each.
+// All of the model's times are multiples of 200 ms, which is longer than a request takes.
+fn set_clock(now: Moment) { move_clock(now - Moment.from_ms(checkpoint().at)) }
+
+// `crews` has the server's crew for each of the model's trucks.
+data Driver { city: City, crews: List<TestCrew>, model: Model }
+
+fn Driver.act(edit self, action: Action) {
+  reply = @send(action)
+  answer = @model.apply(action)
+  expect (reply is none) == (answer is none)
+  if reply is some(given) and answer is some(wanted) { @expect_answer(given, wanted) }
+}
+
+// Returns none for an action that isn't a request.
+fn Driver.send(self, action: Action) -> Reply? {
+  (clerk, dispatcher, crews) = (@city.clerk, @city.dispatcher, @crews)
+  set_clock(@model.now)
   match action {
-    :load(t, n, batch) => @load(city, t, crews[t], n * 30, batch)
-    :correct(id, n) => @correct(city, id, n * 30)
-    :patch(t, hole, n, named) => @patch(t, crews[t], hole, n * 30, named, is_finished: true)
+    :load(t, n, batch) => {
+      loaded_at = @model.now - 1m * batch.minutes_late
+      scenes.load(clerk, crews[t].truck, n * 30, loaded_at, batch.mix_c, batch.air_c)
+    }
+    :correct(id, n) => scenes.correct(clerk, id, n * 30)
+    :patch(t, hole, n, named) => crews[t].patch(hole, n * 30, named, is_finished: true)
     :confirm_patch(t, hole, n, named) => {
-      @patch(t, crews[t], hole, n * 30, named, is_finished: true, is_confirmed: true)
+      crews[t].patch(hole, n * 30, named, is_finished: true, is_confirmed: true)
     }
-    :patch_part(t, hole, n, named) => @patch(t, crews[t], hole, n * 30, named, is_finished: false)
-    :hand_over(t, n, named) => @hand_over(t, crews, n * 30, named)
-    :discard(t, n, named) => @discard(t, crews[t], n * 30, named)
-    :assign(t, hole) => {
-      reply = scenes.assign(city.dispatcher, crews[t].truck, hole)
-      if agreed(reply, @refusal_of(hole)) { @trucks[t].stops.push(hole) }
+    :patch_part(t, hole, n, named) => crews[t].patch(hole, n * 30, named, is_finished: false)
+    :hand_over(t, n, named) => crews[t].hand_over(crews[1 - t].truck, n * 30, named)
+    :discard(t, n, named) => crews[t].discard(n * 30, named)
+    :assign(t, hole) => scenes.assign(dispatcher, crews[t].truck, hole)
+    :plan(asked) => {
+      Morning { listed, batch, reserve_minutes, leaves_at } = @model.morning_for(asked)
+      ids = listed.map(t => crews[t].truck)
+      scenes.plan(
+        dispatcher, ids, leaves_at, reserve_minutes, asked.is_preview, batch.mix_c, batch.air_c,
+      )
     }
-    :plan(asked) => @plan(city, crews, asked)
-    :accept(t, hole) => @accept(t, crews[t], hole)
-    :unassign(t, hole) => {
-      @free_stop(t, hole, city.dispatcher.delete("/trucks/{crews[t].truck}/stops/{hole}"))
-    }
-    :give_up(t, hole) => @free_stop(t, hole, crews[t].post("stops/{hole}/give-up", ""))
-    :withdraw(hole) => {
-      reply = city.dispatcher.post("/holes/{hole}/withdraw", "")
-      if not agreed(reply, @is_patched(hole), done_status: 200) { return }
-      @holes[hole - 1].status = :withdrawn
-      @holes[hole - 1].was_withdrawn = true
-      @drop_stop(hole)
-    }
-    :set_urgency(hole, is_urgent) => {
-      reply = scenes.set_urgency(city.dispatcher, hole, is_urgent)
-      not_open: Str? = if @holes[hole - 1].status == :open { none } else { "not_open" }
-      if agreed(reply, not_open, done_status: 200) { @holes[hole - 1].is_urgent = is_urgent }
-    }
-    :drive_to(t, hole) => @trucks[t].spot = sites[hole - 1].spot
-    :pass(n) => @now += 10m * n
+    :accept(t, hole) =>
+      crews[t].accept(hole, @model.trucks[t].spot.north, @model.trucks[t].spot.east)
+    :unassign(t, hole) => dispatcher.delete("/trucks/{crews[t].truck}/stops/{hole}")
+    :give_up(t, hole) => crews[t].post("stops/{hole}/give-up", "")
+    :withdraw(hole) => dispatcher.post("/holes/{hole}/withdraw", "")
+    :set_urgency(hole, is_urgent) => scenes.set_urgency(dispatcher, hole, is_urgent)
+    :drive_to(_, _) | :pass(_) => none
     :crash => {
       kill()
       start([])
+      none
     }
+  }
+}
+
+fn Driver.expect_answer(self, reply: Reply, answer: Answer) {
+  match answer {
+    :created => expect reply.status() == 201
+    :changed => expect reply.status() == 200
+    :removed => expect reply.status() == 204
+    :not_found => expect reply.status() == 404
+    :refused(code) => expect reply.status() == 409 and reply.text_at("code") == code
+    :corrected(kg) => expect reply.status() == 200 and reply.int_at("kg") == kg
+    :patched(cold_kg) => expect reply.status() == 201 and reply.int_at("cold_kg") == cold_kg
+    :accepted(call) => expect reply.status() == 201 and call_at(reply, "") == call
+    :planned(plan) => @expect_plan(reply, plan)
+  }
+}
+
+fn Driver.expect_plan(self, reply: Reply, plan: ModelPlan) {
+  expect reply.status() == 201
+  expect ints_in(reply, "trucks", "truck_id") == plan.morning.listed.map(t => @crews[t].truck)
+  for at, t in plan.morning.listed {
+    expect reply.json_at("trucks.{at}.added_hole_ids") == json.encode(plan.added[at])
+    expect_load_size(reply, "trucks.{at}.", plan.leaving, t, plan.morning.batch)
+  }
+
+  expect reply.json_at("unserved_urgent_hole_ids") == json.encode(plan.unserved_urgent)
+}
+
+// Whatever the model says, a truck loses a stop only by its own crew, a dispatcher, or a patch
+// that's confirmed.
+fn Action.may_end_stop_of(self, truck: Int) -> Bool {
+  match self {
+    :patch(t, _, _, _) | :give_up(t, _) | :unassign(t, _) => t == truck
+    :confirm_patch(_, _, _, _) | :withdraw(_) => true
+    else => false
   }
 }
 
@@ -538,11 +628,11 @@ fn expect_drive(reply: Reply, prefix: Str, drive: Drive) {
   expect reply.json_at("{prefix}skipped_hole_ids") == json.encode(drive.skipped)
 }
 
-fn Model.compare_mix(self, t: Int, crew: TestCrew) {
-  truck = @trucks[t]
-  @set_clock()
+fn Driver.compare_mix(self, t: Int) {
+  (crew, truck) = (@crews[t], @model.trucks[t])
+  set_clock(@model.now)
   shown = admin().get("/trucks/{crew.truck}")
-  usable = hot_count(truck.aboard, @now)
+  usable = hot_count(truck.aboard, @model.now)
   expect (shown.int_at("usable_kg"), shown.int_at("cold_kg"))
     == (usable, truck.aboard.size - usable)
 
@@ -569,53 +659,53 @@ fn Model.compare_mix(self, t: Int, crew: TestCrew) {
   ]
 }
 
-fn Model.compare_plans(self, t: Int, crew: TestCrew) {
-  (here, drive) = (@trucks[t].spot, @schedule(t))
-  expect scenes.stop_ids(crew.truck) == @trucks[t].stops
+fn Driver.compare_schedule_and_offers(self, t: Int) {
+  (crew, here, drive) = (@crews[t], @model.trucks[t].spot, @model.schedule(t))
+  expect scenes.stop_ids(crew.truck) == @model.trucks[t].stops
 
-  @set_clock()
-  planned = crew.get_at("schedule", here.north, here.east)
-  expect_drive(planned, "", drive)
-  expect planned.int_at("spare_kg") == hot_count(drive.aboard, drive.time)
+  set_clock(@model.now)
+  schedule = crew.get_at("schedule", here.north, here.east)
+  expect_drive(schedule, "", drive)
+  expect schedule.int_at("spare_kg") == hot_count(drive.aboard, drive.time)
 
-  @set_clock()
+  set_clock(@model.now)
   offered = crew.get_at("offers", here.north, here.east)
-  expect calls_in(offered, "offers") == @offers(t)
+  expect calls_in(offered, "offers") == @model.offers(t)
   expect offered.int_at("spare_kg") == hot_count(drive.aboard, drive.time)
 }
 
-fn Model.compare_load_size(self, t: Int, crew: TestCrew, batch: Batch) {
-  @set_clock()
-  sized = scenes.load_size(admin(), crew.truck, mix_c: batch.mix_c, air_c: batch.air_c)
-  @expect_load_size(sized, "", t, batch)
+fn Driver.compare_load_size(self, t: Int, batch: Batch) {
+  set_clock(@model.now)
+  sized = scenes.load_size(admin(), @crews[t].truck, mix_c: batch.mix_c, air_c: batch.air_c)
+  expect_load_size(sized, "", @model, t, batch)
 }
 
 // The load is for the stops that a full truck would make, and a kilogram less wouldn't do.
-fn Model.expect_load_size(self, sized: Reply, prefix: Str, t: Int, batch: Batch) {
-  hot = @trucks[t].aboard.filter(each => each.expires_at > @now)
-  full = @filled_up(t, batch)
+fn expect_load_size(sized: Reply, prefix: Str, model: Model, t: Int, batch: Batch) {
+  full = model.filled_up(t, batch)
   expect_drive(sized, prefix, full)
-  expect sized.int_at("{prefix}discard_first_kg") == @trucks[t].aboard.size - hot.size
+  expect sized.int_at("{prefix}discard_first_kg")
+    == model.trucks[t].aboard.size - model.hot_aboard(t).size
 
   kg = sized.int_at("{prefix}load_kg")
-  expect @drive(t, plant, hot + @fresh(batch, kg)).calls == full.calls
-  expect kg == 0 or @drive(t, plant, hot + @fresh(batch, kg - 1)).calls != full.calls
+  expect model.drive_with_load(t, batch, kg).calls == full.calls
+  expect kg == 0 or model.drive_with_load(t, batch, kg - 1).calls != full.calls
 }
 
-fn Model.compare_loads(self, crews: [TestCrew]) {
-  for i, load in @loads {
+fn Driver.compare_loads(self) {
+  for i, load in @model.loads {
     shown = admin().get("/loads/{i + 1}")
-    expect shown.int_at("load.truck_id") == crews[load.t].truck
+    expect shown.int_at("load.truck_id") == @crews[load.t].truck
     expect moment_at(shown, "load.expires_at") == load.expires_at
     expect ints_in(shown, "corrections", "from_kg") + [shown.int_at("load.kg")] == load.weights
     expect ints_in(shown, "corrections", "to_kg") == load.weights[1..]
   }
 }
 
-fn Model.compare_holes(self) {
+fn Driver.compare_holes(self) {
   shown = admin().get("/holes")
-  expect ints_in(shown, "items", "laid_kg") == @holes.map(hole => hole.laid)
-  for i, hole in @holes {
+  expect ints_in(shown, "items", "laid_kg") == @model.holes.map(hole => hole.laid)
+  for i, hole in @model.holes {
     expect shown.text_at("items.{i}.status") == hole.status.name
     expect shown.json_at("items.{i}.is_urgent") == "{hole.is_urgent}"
     if hole.patched_at is some(at) {
@@ -625,8 +715,8 @@ fn Model.compare_holes(self) {
 
   learned = admin().get("/estimates")
   for size in ["small", "medium", "large"] {
-    expect learned.int_at("{size}.percent") == @percent(size)
-    expect learned.int_at("{size}.patches") == @samples(size).size
+    expect learned.int_at("{size}.percent") == @model.percent(size)
+    expect learned.int_at("{size}.patches") == @model.samples(size).size
   }
 }
 
@@ -650,31 +740,23 @@ fn play(actions: [Action]) {
       _ = city.add_hole(reported_kg(site.reported_kg), km(site.spot.north, site.spot.east))
     }
 
-    var model = Model {
-      now: Clock.now().round_up(1m),
-      trucks: [
-        ModelTruck { spot: Spot { north: -1, east: 2 } },
-        ModelTruck { spot: Spot { north: 2, east: 1 } },
-      ],
-      holes: sites.map(site => ModelHole { site }),
-    }
-
-    for action in opening { model.act(action, city, crews) }
+    var driver = Driver { city, crews, model: Model(now: Clock.now().round_up(1m)) }
+    for action in opening { driver.act(action) }
     for step, action in actions {
       stops = crews.map(crew => scenes.stop_ids(crew.truck))
-      model.act(action, city, crews)
+      driver.act(action)
       for t, crew in crews {
         if not action.may_end_stop_of(t) {
           expect scenes.stop_ids(crew.truck).starts_with(stops[t])
         }
       }
 
-      model.compare_loads(crews)
-      model.compare_holes()
-      for t, crew in crews {
-        model.compare_mix(t, crew)
-        model.compare_plans(t, crew)
-        model.compare_load_size(t, crew, if (step + t) % 2 == 0 { :usual } else { :wintry })
+      driver.compare_loads()
+      driver.compare_holes()
+      for t in 0..crews.size {
+        driver.compare_mix(t)
+        driver.compare_schedule_and_offers(t)
+        driver.compare_load_size(t, if (step + t) % 2 == 0 { :usual } else { :wintry })
       }
     }
   })
