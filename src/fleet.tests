@@ -86,7 +86,7 @@ test "the unserved urgent holes are the free and the skipped ones together, olde
   expect plan([Truck { ..empty(), stops }], free, morning(), 0m).unserved_urgent() == [1, 3, 4]
 }
 
-// ## Against the ticket's own words
+// ## Against a slow planner
 
 type Step = Int where -3 <= it <= 3
 type Tens = Int where 1 <= it <= 24
@@ -108,7 +108,8 @@ fn Van.truck(self) -> Truck {
   Truck { aboard, capacity_kg: mix.total_kg(aboard) + @room * 40, stops }
 }
 
-// A slow planner, which asks for a whole load's size each time that it tries a hole.
+// It follows the three rounds as they're written in README.md, and asks for a whole load's size
+// each time that it tries a hole. It must share no code with `plan`, or one slip would change both.
 data Slow { trucks: List<Truck>, free: List<Job>, departure: Departure, reserve: Duration }
 
 fn Slow.sized(self, t: Int, more: [Job]) -> LoadSize {
