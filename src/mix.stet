@@ -61,7 +61,7 @@ pub proof fn fresh_load_revives_nothing(older: [Lot], fresh: Lot, lots: [Lot], a
     every named: Int? {
       if are_cold(older, at)
           and (every lot in older { named != lot.load_id })
-          and draw(lots, kg, :handed_over, named, at) is some(parts) {
+          and draw(lots, kg, :handed_over, named, at) is :taken(parts) {
         kg <= fresh.kg and every part in parts { part.load_id == fresh.load_id }
       }
     }
@@ -74,48 +74,78 @@ pub type Fate = laid | handed_over | discarded
 pub Fate is Json
 pub Fate is Row
 
-// Returns how much to take from which lots, or none if they don't have enough or a handover has to
-// name its load. The oldest goes first. A crew that knows which load it used may name it, and then
-// no other is taken.
-pub fn draw(lots: [Lot], kg: Kg, fate: Fate, named: Int?, now: Moment) -> List<Lot>? {
+// Why a crew can't take that mix off its truck.
+pub type Refusal =
+  | too_little      // The truck has too little in all, or too little of the load that's named.
+  | too_little_hot  // A patch names no load, and would need some cold mix.
+  | load_in_doubt   // A handover names no load, and some of the truck's mix is cold.
+
+// A crew that names a load may take that one, hot or cold. Otherwise it depends on where it goes.
+fn refusal(lots: [Lot], kg: Kg, fate: Fate, named: Int?, now: Moment) -> Refusal? {
+  if named is some(load_id) {
+    return if kg > total_kg(lots.filter(lot => lot.load_id == load_id)) {
+      :too_little
+    } else {
+      none
+    }
+  }
+
+  if kg > total_kg(lots) { return :too_little }
+  match fate {
+    // A patch that would fall on cold mix may have been made with a load that isn't entered yet.
+    :laid => if kg > usable_kg(lots, now) { :too_little_hot } else { none }
+    // A handover may be recorded late, so it could have been of mix that has gone cold since.
+    :handed_over => if lots.any(lot => not lot.is_hot(now)) { :load_in_doubt } else { none }
+    :discarded => none
+  }
+}
+
+pub type Draw = taken(parts: List<Lot>) | refused(Refusal)
+
+// Says how much to take from which lots, or why none can be taken. The oldest goes first. A crew
+// that knows which load it used may name it, and then no other is taken.
+pub fn draw(lots: [Lot], kg: Kg, fate: Fate, named: Int?, now: Moment) -> Draw {
   spec is_in_doubt = fate == :handed_over
     and named is none
     and any lot in lots { lot.expires_at <= now }
-  claim (result is none)
+  claim (result is :refused(_))
     == (is_in_doubt
       or kg > lots.sum(lot => if may_take(lot, fate, named, now) { Int(lot.kg) } else { 0 }))
-  claim if result is some(parts) { parts.sum(part => Int(part.kg)) == kg }
-  claim if result is some(parts) {
+
+  // It's `too_little` exactly if cold mix wouldn't make it up. Each other reason is for one fate.
+  claim (result is :refused(:too_little))
+    == (kg > lots.sum(lot => if named is none or named == lot.load_id { Int(lot.kg) } else { 0 }))
+  claim if result is :refused(:too_little_hot) { fate == :laid and named is none }
+  claim if result is :refused(:load_in_doubt) { is_in_doubt }
+
+  claim if result is :taken(parts) { parts.sum(part => Int(part.kg)) == kg }
+  claim if result is :taken(parts) {
     every part in parts {
       may_take(part, fate, named, now) and any lot in lots { is_part_of(part, lot) }
     }
   }
 
   // Of the mix that expires by any given time, it takes all that it can before it takes any other.
-  claim if result is some(parts) {
+  claim if result is :taken(parts) {
     every by_time: Moment {
       due_kg(parts, fate, named, now, by_time) == min(kg, due_kg(lots, fate, named, now, by_time))
     }
   }
 
-  // A handover may be recorded late, so it could have been of mix that has gone cold since.
-  if fate == :handed_over and named is none and lots.any(lot => not lot.is_hot(now)) { return none }
+  if refusal(lots, kg, fate, named, now) is some(reason) { return :refused(reason) }
 
-  // A patch that would fall on cold mix may have been made with a load that isn't entered yet.
   takes_cold = named is not none or fate == :discarded
   in_order = lots
     .filter(lot => (named is none or named == lot.load_id) and (takes_cold or lot.is_hot(now)))
     .sorted_by(lot => lot.expires_at)
-  drawn = draw_in_order(in_order, kg)
-  if drawn is some(parts) {
-    prove every by_time: Moment {
-      due_kg(parts, fate, named, now, by_time) == min(kg, due_kg(lots, fate, named, now, by_time))
-    } by {
-      due_mix_goes_first(in_order, parts, fate, named, now, by_time)
-    }
+  parts = draw_in_order(in_order, kg)
+  prove every by_time: Moment {
+    due_kg(parts, fate, named, now, by_time) == min(kg, due_kg(lots, fate, named, now, by_time))
+  } by {
+    due_mix_goes_first(in_order, parts, fate, named, now, by_time)
   }
 
-  drawn
+  :taken(parts)
 }
 
 // Cold mix is laid or handed over only if its load is named.
@@ -146,10 +176,11 @@ spec fn is_part_of(part: Lot, lot: Lot) -> Bool {
   part.load_id == lot.load_id and part.expires_at == lot.expires_at and part.kg <= lot.kg
 }
 
-fn draw_in_order(lots: [Lot], kg: Kg) -> List<Lot>? {
-  claim (result is none) == (lots.sum(lot => Int(lot.kg)) < kg)
-  claim if result is some(parts) { parts.sum(part => Int(part.kg)) == kg }
-  claim if result is some(parts) { is_front_of(parts, lots) }
+fn draw_in_order(lots: [Lot], kg: Kg) -> List<Lot> {
+  proved require kg <= lots.sum(lot => Int(lot.kg))
+  claim result.sum(part => Int(part.kg)) == kg
+  claim is_front_of(result, lots)
+  claim never panics
 
   var parts = List<Lot>(), wanted = kg
   for lot in lots {
@@ -158,7 +189,7 @@ fn draw_in_order(lots: [Lot], kg: Kg) -> List<Lot>? {
     wanted -= lot.kg
   }
 
-  none
+  panic("the lots have enough")
 }
 
 // A patch that names no load is all hot. And the mix that it leaves for any later time is all that
@@ -166,13 +197,13 @@ fn draw_in_order(lots: [Lot], kg: Kg) -> List<Lot>? {
 pub proof fn patch_spares_the_freshest(lots: [Lot], kg: Kg, now: Moment, later: Moment) {
   require now <= later
 
-  claim if draw(lots, kg, :laid, none, now) is some(parts) {
+  claim if draw(lots, kg, :laid, none, now) is :taken(parts) {
     hot_kg(parts, now) == kg
       and hot_kg(lots, later) - hot_kg(parts, later)
         == min(hot_kg(lots, later), hot_kg(lots, now) - kg)
   }
 
-  if draw(lots, kg, :laid, none, now) is some(parts) {
+  if draw(lots, kg, :laid, none, now) is :taken(parts) {
     due_mix_cools(lots, :laid, now, later)
     due_mix_cools(parts, :laid, now, later)
   }
@@ -184,11 +215,11 @@ pub proof fn handover_gives_no_more_time(lots: [Lot], kg: Kg, now: Moment, later
   require now <= later
 
   spec cold_kg = lots.sum(lot => Int(lot.kg)) - hot_kg(lots, later)
-  claim if draw(lots, kg, :handed_over, none, now) is some(parts) {
+  claim if draw(lots, kg, :handed_over, none, now) is :taken(parts) {
     hot_kg(parts, later) == max(kg - cold_kg, 0)
   }
 
-  if draw(lots, kg, :handed_over, none, now) is some(parts) {
+  if draw(lots, kg, :handed_over, none, now) is :taken(parts) {
     due_mix_cools(lots, :handed_over, now, later)
     due_mix_cools(parts, :handed_over, now, later)
   }

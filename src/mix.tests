@@ -23,11 +23,11 @@ test "a lot is cold from the moment that it expires" {
 
 test "mix is drawn oldest first, in whatever order the lots are given" {
   lots = [lot(500, expires: 120, load_id: 2), lot(100, expires: 60, load_id: 1)]
-  expect draw(lots, 100, :discarded, none, minute(0)) == [lot(100, expires: 60, load_id: 1)]
+  expect draw(lots, 100, :discarded, none, minute(0)) == :taken([lot(100, expires: 60, load_id: 1)])
   expect draw(lots, 130, :discarded, none, minute(90))
-    == [lot(100, expires: 60, load_id: 1), lot(30, expires: 120, load_id: 2)]
-  expect draw(lots, 601, :discarded, none, minute(0)) is none
-  expect draw([], 1, :discarded, none, minute(0)) is none
+    == :taken([lot(100, expires: 60, load_id: 1), lot(30, expires: 120, load_id: 2)])
+  expect draw(lots, 601, :discarded, none, minute(0)) == :refused(:too_little)
+  expect draw([], 1, :discarded, none, minute(0)) == :refused(:too_little)
 }
 
 test "a patch takes cold mix only from a load that it names" {
@@ -36,9 +36,18 @@ test "a patch takes cold mix only from a load that it names" {
     lot(10, expires: 120, load_id: 3),
     lot(100, expires: 30, load_id: 1),
   ]
-  expect draw(lots, 10, :laid, none, minute(90)) == [lot(10, expires: 120, load_id: 3)]
-  expect draw(lots, 11, :laid, none, minute(90)) is none
-  expect draw(lots, 10, :laid, none, minute(120)) is none
-  expect draw(lots, 100, :laid, 2, minute(90)) == [lot(100, expires: 60, load_id: 2)]
-  expect draw(lots, 101, :laid, 2, minute(90)) is none
+  expect draw(lots, 10, :laid, none, minute(90)) == :taken([lot(10, expires: 120, load_id: 3)])
+  expect draw(lots, 11, :laid, none, minute(90)) == :refused(:too_little_hot)
+  expect draw(lots, 10, :laid, none, minute(120)) == :refused(:too_little_hot)
+  expect draw(lots, 100, :laid, 2, minute(90)) == :taken([lot(100, expires: 60, load_id: 2)])
+  expect draw(lots, 101, :laid, 2, minute(90)) == :refused(:too_little)
+}
+
+test "a handover has to name its load while any mix is cold, unless there's too little anyway" {
+  lots = [lot(100, expires: 60, load_id: 1), lot(10, expires: 120, load_id: 2)]
+  expect draw(lots, 10, :handed_over, none, minute(59))
+    == :taken([lot(10, expires: 60, load_id: 1)])
+  expect draw(lots, each(10, 110), :handed_over, none, minute(60)) == :refused(:load_in_doubt)
+  expect draw(lots, 111, :handed_over, none, minute(60)) == :refused(:too_little)
+  expect draw(lots, 11, :handed_over, 2, minute(60)) == :refused(:too_little)
 }

@@ -38,7 +38,10 @@ pub fn move(
   }
 
   lots = trucks.lots_aboard(edit tx, crew.truck)
-  parts = mix.draw(lots, kg, to.fate(), load_id, now) else fail shortage(lots, kg, to, load_id)
+  parts = match take mix.draw(lots, kg, to.fate(), load_id, now) {
+    :taken(drawn) => drawn
+    :refused(reason) => fail conflict_for(reason)
+  }
 
   hole: Int? = if to is :hole(id) { id } else { none }
   to_truck: Int? = if to is :truck(id) { id } else { none }
@@ -61,23 +64,19 @@ pub fn move(
   parts
 }
 
-// Why that mix couldn't be drawn.
-fn shortage(lots: [Lot], kg: Kg, to: Destination, load_id: Int?) -> error.Error {
-  if load_id is not none or kg > mix.total_kg(lots) {
-    return error.conflict("The truck doesn't have enough mix for that.", code: "not_enough_mix")
-  }
-
-  if to is :truck(_) {
-    return error.conflict(
+fn conflict_for(reason: mix.Refusal) -> error.Error {
+  match reason {
+    :too_little =>
+      error.conflict("The truck doesn't have enough mix for that.", code: "not_enough_mix")
+    :too_little_hot => error.conflict(
+      "The truck doesn't have enough hot mix on record. If you laid cold mix, name its load in load_id. Otherwise send the patch again once the clerk has entered your load.",
+      code: "cold_mix",
+    )
+    :load_in_doubt => error.conflict(
       "The truck has cold mix aboard. Name the load that you handed over in load_id, even if it has gone cold since.",
       code: "cold_mix",
     )
   }
-
-  error.conflict(
-    "The truck doesn't have enough hot mix on record. If you laid cold mix, name its load in load_id. Otherwise send the patch again once the clerk has entered your load.",
-    code: "cold_mix",
-  )
 }
 
 data Moved is Json { parts: List<Lot> }

@@ -257,7 +257,7 @@ pub proof fn patch_leaves_enough(planned: Schedule, kg: mix.Kg, i: Int) {
 
   spec now = planned.visits[0].finishes_at
   spec later = planned.visits[i].finishes_at
-  claim mix.draw(planned.lots, kg, :laid, none, now) is some(parts)
+  claim mix.draw(planned.lots, kg, :laid, none, now) is :taken(parts)
     and hot_kg(parts, now) == kg
     and (i == 0
       or needed_from(planned.visits, i) <= hot_kg(planned.lots, later) - hot_kg(parts, later))
