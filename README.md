@@ -171,7 +171,7 @@ and a retry after that is recorded again. A refusal has an `error`, and a 409 ha
   less than a third of the estimate, rounded up. That sets both its mix and its working time
   (src/needs.stet).
 - **Time.** A truck covers 18 km/h as the crow flies (src/travel.stet), and a patch takes 10 minutes
-  plus a minute for each 20 kg (src/schedule.stet).
+  plus a minute for each 20 kg (src/scheduling.stet).
 
 ## What's proved, checked and tested
 **Proved,** of the calculations, for whatever mix, holes, estimates and distances they're given:

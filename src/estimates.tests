@@ -109,10 +109,10 @@ fn load_as_planned(city: City) -> Int {
 
 // Finishes the first visit with just what it needs, and returns that. No stop may be skipped.
 fn finish_first_visit(city: City) -> Int {
-  planned = city.crew.get_at("schedule", 0)
-  expect planned.json_at("skipped_hole_ids") == "[]"
-  kg = planned.int_at("visits.0.need_kg")
-  expect city.crew.patch(planned.int_at("visits.0.hole_id"), kg).status() == 201
+  schedule = city.crew.get_at("schedule", 0)
+  expect schedule.json_at("skipped_hole_ids") == "[]"
+  kg = schedule.int_at("visits.0.need_kg")
+  expect city.crew.patch(schedule.int_at("visits.0.hole_id"), kg).status() == 201
   kg
 }
 

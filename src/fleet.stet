@@ -1,6 +1,6 @@
 // Which of the free holes a plan adds to each truck's stops.
 import ./mix { Kg, Lot, hot_kg }
-import ./schedule { Itinerary, Job, Schedule, Visit, itinerary }
+import ./scheduling { Itinerary, Job, Schedule, Visit, itinerary }
 import ./sizing { Departure, LoadSize, with_load }
 import ./travel { Meters, Point }
 

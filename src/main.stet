@@ -1,6 +1,6 @@
 // A service that follows hot asphalt from the plant into potholes. Any number of copies can share
 // the database. database.stet has the tables, and access.stet says who may do what. mix, needs,
-// travel, schedule, sizing and fleet are the pure rules, and the other modules have the routes.
+// travel, scheduling, sizing and fleet are the pure rules, and the other modules have the routes.
 //
 // ## What keeps the rules in NOTES.md
 //

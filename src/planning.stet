@@ -1,4 +1,4 @@
-// Looking ahead for a truck. This gives the stored facts to the rules in schedule.stet and
+// Looking ahead for a truck. This gives the stored facts to the rules in scheduling.stet and
 // sizing.stet.
 import error
 import format { Flat }
@@ -13,7 +13,7 @@ import ./estimates
 import ./holes { Hole }
 import ./mix { AirCelsius, MixCelsius }
 import ./needs { Estimator, ReportedKg }
-import ./schedule { Job, Offer, Schedule, Visit }
+import ./scheduling { Job, Offer, Schedule, Visit }
 import ./sizing { Departure, LoadSize }
 import ./stops
 import ./travel { Place }
@@ -48,18 +48,18 @@ fn schedule_from(edit tx: Tx, truck: Int, here: Place, estimator: Estimator) -> 
       and owner == truck
       and last Clock.now() returned now
       and result.lots == lots
-      and result.follows(schedule.itinerary(lots, here, now, jobs))
+      and result.follows(scheduling.itinerary(lots, here, now, jobs))
   }
 
   jobs = jobs_of(edit tx, truck, estimator)
   Schedule(trucks.lots_aboard(edit tx, truck), here, Clock.now(), jobs)
 }
 
-spec fn is_schedule_from(planned: Schedule, truck: Int, here: Place) -> Bool {
+spec fn is_schedule_from(schedule: Schedule, truck: Int, here: Place) -> Bool {
   last schedule_from(_, asked, from, _) returned made
     and asked == truck
     and identical(from, here)
-    and identical(made, planned)
+    and identical(made, schedule)
 }
 
 data ScheduleView is Json { visits: List<Visit>, skipped_hole_ids: List<Int>, spare_kg: Int }
@@ -67,11 +67,11 @@ data ScheduleView is Json { visits: List<Visit>, skipped_hole_ids: List<Int>, sp
 fn show_schedule(_: SignedIn<Identity>, edit tx: Tx, truck: Int, here: Position) -> ScheduleView {
   _ = trucks.find(edit tx, truck)
   estimator = estimates.current(edit tx)
-  planned = schedule_from(edit tx, truck, here.place(), estimator)
+  schedule = schedule_from(edit tx, truck, here.place(), estimator)
   ScheduleView {
-    visits: planned.visits,
-    skipped_hole_ids: planned.skipped,
-    spare_kg: planned.spare_kg,
+    visits: schedule.visits,
+    skipped_hole_ids: schedule.skipped,
+    spare_kg: schedule.spare_kg,
   }
 }
 
@@ -123,20 +123,20 @@ fn with_addresses(edit tx: Tx, offers: [Offer]) -> List<OfferView> {
 
 fn list_offers(_: SignedIn<Identity>, edit tx: Tx, truck: Int, here: Position) -> Offers {
   claim if succeeds {
-    last Schedule.offers(planned, _) returned offers
+    last Schedule.offers(schedule, _) returned offers
       and result.offers.map(shown => Offer { visit: shown.visit.value, is_urgent: shown.is_urgent })
         == offers
-      and is_schedule_from(planned, truck, Place { lat: here.lat, lon: here.lon })
+      and is_schedule_from(schedule, truck, Place { lat: here.lat, lon: here.lon })
   }
 
   _ = trucks.find(edit tx, truck)
   estimator = estimates.current(edit tx)
-  planned = schedule_from(edit tx, truck, here.place(), estimator)
+  schedule = schedule_from(edit tx, truck, here.place(), estimator)
 
   // The band of latitude only saves reading the holes that are far off.
-  (lat, span) = (planned.place.lat, travel.degrees_spanning(schedule.nearby_m))
+  (lat, span) = (schedule.place.lat, travel.degrees_spanning(scheduling.nearby_m))
   jobs = free_jobs_between(edit tx, lat - span, lat + span, estimator)
-  Offers { spare_kg: planned.spare_kg, offers: with_addresses(edit tx, planned.offers(jobs)) }
+  Offers { spare_kg: schedule.spare_kg, offers: with_addresses(edit tx, schedule.offers(jobs)) }
 }
 
 // An offer isn't stored or reserved. The mix has cooled since it was shown, so it's judged again.
@@ -146,8 +146,8 @@ fn accept_offer(crew: Crew, edit tx: Tx, hole: Int, here: Place) -> Created<Visi
   // The stop that's added is a hole that was just offered, by this truck's schedule from here.
   claim before stops.append(_, _, truck, added) {
     truck == crew.truck
-      and last Schedule.offer(planned, job) returned some(_)
-      and is_schedule_from(planned, truck, here)
+      and last Schedule.offer(schedule, job) returned some(_)
+      and is_schedule_from(schedule, truck, here)
       and job.hole_id == added.id.value
       and identical(job.place, added.place)
   }

@@ -252,8 +252,8 @@ test "each drive is measured from the plant, the truck or the stop before it" {
     expect ints_in(sized, "visits", "distance_m") == [5000, 12_999]
 
     city.load(500)
-    planned = crew.get_at("schedule", km_north: -5, km_east: -2)
-    expect ints_in(planned, "visits", "distance_m") == [10_001, 12_999]
+    schedule = crew.get_at("schedule", km_north: -5, km_east: -2)
+    expect ints_in(schedule, "visits", "distance_m") == [10_001, 12_999]
     offered = crew.get_at("offers", km_north: -5, km_east: -2)
     expect ints_in(offered, "offers", "distance_m") == [3606]
     expect crew.accept(extra, km_north: -5, km_east: -2).int_at("distance_m") == 3606

@@ -1,6 +1,6 @@
 // How much fresh mix a truck should take from the plant.
 import ./mix { Kg, Lot, hot_kg }
-import ./schedule { Job, Schedule, Visit, itinerary, needed_from }
+import ./scheduling { Job, Schedule, Visit, itinerary, needed_from }
 import ./travel { Place }
 
 pub data Departure { plant: Place, leaves_at: Moment, fresh_expires_at: Moment }
@@ -30,9 +30,9 @@ pub fn size_load(aboard: [Lot], capacity_kg: Kg, departure: Departure, jobs: [Jo
     == aboard.sum(lot => if lot.expires_at <= departure.leaves_at { Int(lot.kg) } else { 0 })
 
   full = filled_up(aboard, capacity_kg, departure)
-  planned = Schedule(full, departure.plant, departure.leaves_at, jobs)
-  load_kg = shortfall(aboard, planned.visits)
-  proof schedule.spare_mix_changes_nothing(
+  schedule = Schedule(full, departure.plant, departure.leaves_at, jobs)
+  load_kg = shortfall(aboard, schedule.visits)
+  proof scheduling.spare_mix_changes_nothing(
     full,
     with_load(aboard, load_kg, departure),
     departure.plant,
@@ -43,8 +43,8 @@ pub fn size_load(aboard: [Lot], capacity_kg: Kg, departure: Departure, jobs: [Jo
   LoadSize {
     load_kg,
     discard_first_kg: mix.total_kg(aboard) - mix.usable_kg(aboard, departure.leaves_at),
-    visits: planned.visits,
-    skipped: planned.skipped,
+    visits: schedule.visits,
+    skipped: schedule.skipped,
   }
 }
 

@@ -252,17 +252,17 @@ spec fn is_in_order(first: Offer, second: Offer) -> Bool {
 
 // What it means that the mix lasts: if the first patch is recorded as it ends and takes its
 // need, none of it is cold, and what's left lasts for the other visits.
-pub proof fn patch_leaves_enough(planned: Schedule, kg: mix.Kg, i: Int) {
-  require 0 <= i < planned.visits.size, kg == planned.visits[0].need_kg
+pub proof fn patch_leaves_enough(schedule: Schedule, kg: mix.Kg, i: Int) {
+  require 0 <= i < schedule.visits.size, kg == schedule.visits[0].need_kg
 
-  spec now = planned.visits[0].finishes_at
-  spec later = planned.visits[i].finishes_at
-  claim mix.draw(planned.lots, kg, :laid, none, now) is :taken(parts)
+  spec now = schedule.visits[0].finishes_at
+  spec later = schedule.visits[i].finishes_at
+  claim mix.draw(schedule.lots, kg, :laid, none, now) is :taken(parts)
     and hot_kg(parts, now) == kg
     and (i == 0
-      or needed_from(planned.visits, i) <= hot_kg(planned.lots, later) - hot_kg(parts, later))
+      or needed_from(schedule.visits, i) <= hot_kg(schedule.lots, later) - hot_kg(parts, later))
 
-  mix.patch_spares_the_freshest(planned.lots, kg, now, later)
+  mix.patch_spares_the_freshest(schedule.lots, kg, now, later)
 }
 
 // ## Fresh loads
@@ -271,22 +271,22 @@ pub proof fn patch_leaves_enough(planned: Schedule, kg: mix.Kg, i: Int) {
 pub proof fn fresh_load_buys_old_mix_no_time(
   older: [Lot],
   fresh: Lot,
-  planned: Schedule,
+  schedule: Schedule,
   job: Job,
 ) {
-  require is_permutation(planned.lots, older + [fresh])
+  require is_permutation(schedule.lots, older + [fresh])
 
-  claim every i, visit in planned.visits {
+  claim every i, visit in schedule.visits {
     if mix.are_cold(older, visit.finishes_at) {
-      needed_from(planned.visits, i) <= fresh.kg and visit.finishes_at < fresh.expires_at
+      needed_from(schedule.visits, i) <= fresh.kg and visit.finishes_at < fresh.expires_at
     }
   }
 
-  claim if planned.offer(job) is some(offer) and mix.are_cold(older, offer.finishes_at) {
+  claim if schedule.offer(job) is some(offer) and mix.are_cold(older, offer.finishes_at) {
     job.need_kg <= fresh.kg and offer.finishes_at < fresh.expires_at
   }
 
   prove every at: Moment {
-    if mix.are_cold(older, at) { hot_kg(planned.lots, at) == hot_kg([fresh], at) }
+    if mix.are_cold(older, at) { hot_kg(schedule.lots, at) == hot_kg([fresh], at) }
   }
 }
