@@ -1,11 +1,8 @@
 // Which of the free holes a plan adds to each truck's stops.
-import ./mix { Kg, Lot, hot_kg }
+import ./mix { Lot, hot_kg }
 import ./scheduling { Itinerary, Job, Schedule, Visit, itinerary }
-import ./sizing { Departure, LoadSize, with_load }
+import ./sizing { Departure, LoadSize, Truck, with_load }
 import ./travel { Meters, Point }
-
-// A truck as it is before the plan.
-pub data Truck { aboard: List<Lot>, capacity_kg: Kg, stops: List<Job> }
 
 // ## One truck
 

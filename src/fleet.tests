@@ -1,3 +1,4 @@
+import ./mix { Kg }
 import ./needs { NeedKg }
 import ./samples { lot, minute }
 import ./travel { Place }

@@ -4,16 +4,16 @@ import error
 import format { Flat }
 import json { Json }
 import settings
-import sql { Row }
 import server/db { Tx }
 import server/http { Created, SignedIn }
 import server/verbs { Verbs }
 import ./access { Crew, Identity }
 import ./estimates
+import ./facts
 import ./holes { Hole }
 import ./mix { AirCelsius, MixCelsius }
-import ./needs { Estimator, ReportedKg }
-import ./scheduling { Job, Offer, Schedule, Visit }
+import ./needs { Estimator }
+import ./scheduling { Offer, Schedule, Visit }
 import ./sizing { Departure, LoadSize }
 import ./stops
 import ./travel { Place }
@@ -26,32 +26,19 @@ pub fn add_routes(edit router: http.Router<Identity>) {
   router.query("GET /trucks/:truck/load-size", show_load_size)
 }
 
-fn job_for(hole: Hole, estimator: Estimator) -> Job {
-  Job {
-    hole_id: hole.id.value,
-    place: hole.place,
-    need_kg: estimator.need_kg(hole.reported_kg, hole.laid_kg),
-    is_urgent: hole.is_urgent,
-  }
-}
-
-pub fn jobs_of(edit tx: Tx, truck: Int, estimator: Estimator) -> List<Job> {
-  stops.of_truck(edit tx, truck).map(hole => job_for(hole, estimator))
-}
-
 // The truck's stops, if it sets out from `here` now.
 fn schedule_from(edit tx: Tx, truck: Int, here: Place, estimator: Estimator) -> Schedule {
   claim if succeeds {
     last trucks.lots_aboard(_, carrier) returned lots
       and carrier == truck
-      and last jobs_of(_, owner, _) returned jobs
+      and last facts.jobs_of(_, owner, _) returned jobs
       and owner == truck
       and last Clock.now() returned now
       and result.lots == lots
       and result.follows(scheduling.itinerary(lots, here, now, jobs))
   }
 
-  jobs = jobs_of(edit tx, truck, estimator)
+  jobs = facts.jobs_of(edit tx, truck, estimator)
   Schedule(trucks.lots_aboard(edit tx, truck), here, Clock.now(), jobs)
 }
 
@@ -79,28 +66,6 @@ fn show_schedule(_: SignedIn<Identity>, edit tx: Tx, truck: Int, here: Position)
 data Position is http.Query { lat: travel.Latitude, lon: travel.Longitude }
 
 fn Position.place(self) -> Place { Place { lat: @lat, lon: @lon } }
-
-data FreeHole is Row {
-  id: Int,
-  place: Place,
-  reported_kg: ReportedKg,
-  laid_kg: Int,
-  is_urgent: Bool,
-}
-
-// The open holes that no truck has, between two latitudes.
-pub fn free_jobs_between(edit tx: Tx, south: F64, north: F64, estimator: Estimator) -> List<Job> {
-  free = tx.all<FreeHole>("""
-    select id, lat, lon, reported_kg, laid_kg, is_urgent from {access.holes()}
-    where status = 'open' and truck_id is null and lat between {south} and {north}
-    """)
-  free.map(hole => Job {
-    hole_id: hole.id,
-    place: hole.place,
-    need_kg: estimator.need_kg(hole.reported_kg, hole.laid_kg),
-    is_urgent: hole.is_urgent,
-  })
-}
 
 data OfferView is Json { visit: Flat<Visit>, is_urgent: Bool, address: Text, place: Place }
 data Offers is Json { spare_kg: Int, offers: List<OfferView> }
@@ -132,10 +97,7 @@ fn list_offers(_: SignedIn<Identity>, edit tx: Tx, truck: Int, here: Position) -
   _ = trucks.find(edit tx, truck)
   estimator = estimates.current(edit tx)
   schedule = schedule_from(edit tx, truck, here.place(), estimator)
-
-  // The band of latitude only saves reading the holes that are far off.
-  (lat, span) = (schedule.place.lat, travel.degrees_spanning(scheduling.nearby_m))
-  jobs = free_jobs_between(edit tx, lat - span, lat + span, estimator)
+  jobs = facts.free_jobs_near(edit tx, schedule.place, scheduling.nearby_m, estimator)
   Offers { spare_kg: schedule.spare_kg, offers: with_addresses(edit tx, schedule.offers(jobs)) }
 }
 
@@ -155,7 +117,8 @@ fn accept_offer(crew: Crew, edit tx: Tx, hole: Int, here: Place) -> Created<Visi
   wanted = holes.find(edit tx, hole)
   stops.require_free(wanted)
   estimator = estimates.current(edit tx)
-  visit = schedule_from(edit tx, crew.truck, here, estimator).offer(job_for(wanted, estimator))
+  visit = schedule_from(edit tx, crew.truck, here, estimator)
+      .offer(facts.job_for(wanted, estimator))
     else fail error.conflict(
       "That hole is too far, or the mix won't last for it.",
       code: "not_offered",
@@ -208,9 +171,9 @@ fn show_load_size(
   loading: Loading,
 ) -> LoadSizeView {
   departure = departure_at(loading.leaves_at, loading.mix_c, loading.air_c)
-  capacity_kg = trucks.find(edit tx, truck).capacity_kg
+  found = trucks.find(edit tx, truck)
   estimator = estimates.current(edit tx)
-  jobs = jobs_of(edit tx, truck, estimator)
-  sized = sizing.size_load(trucks.lots_aboard(edit tx, truck), capacity_kg, departure, jobs)
+  before = facts.before_loading(edit tx, found, estimator)
+  sized = sizing.size_load(before.aboard, before.capacity_kg, departure, before.stops)
   LoadSizeView.of(sized, departure)
 }

@@ -7,9 +7,9 @@ import server/http { Created }
 import server/verbs { Verbs }
 import ./access { Dispatcher, Identity }
 import ./estimates
+import ./facts
 import ./fleet
 import ./mix { AirCelsius, MixCelsius }
-import ./needs { Estimator }
 import ./planning { LoadSizeView }
 import ./stops
 import ./trucks
@@ -48,8 +48,12 @@ fn make_plan(dispatcher: Dispatcher, edit tx: Tx, new: NewPlan) -> Created<PlanV
 
   departure = planning.departure_at(new.leaves_at, new.mix_c, new.air_c)
   estimator = estimates.current(edit tx)
-  before = new.truck_ids.map(truck => read_truck(edit tx, truck, estimator))
-  free = planning.free_jobs_between(edit tx, -90.0, 90.0, estimator)
+  before = new.truck_ids.map(truck => {
+    found = trucks.find(edit tx, truck)
+    facts.before_loading(edit tx, found, estimator)
+  })
+
+  free = facts.all_free_jobs(edit tx, estimator)
   plan = fleet.plan(before, free, departure, 1m * new.reserve_minutes)
 
   var shown = List<RouteView>()
@@ -64,12 +68,4 @@ fn make_plan(dispatcher: Dispatcher, edit tx: Tx, new: NewPlan) -> Created<PlanV
   }
 
   Created(PlanView { trucks: shown, unserved_urgent_hole_ids: plan.unserved_urgent() })
-}
-
-fn read_truck(edit tx: Tx, truck: Int, estimator: Estimator) -> fleet.Truck {
-  fleet.Truck {
-    capacity_kg: trucks.find(edit tx, truck).capacity_kg,
-    aboard: trucks.lots_aboard(edit tx, truck),
-    stops: planning.jobs_of(edit tx, truck, estimator),
-  }
 }

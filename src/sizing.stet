@@ -3,6 +3,9 @@ import ./mix { Kg, Lot, hot_kg }
 import ./scheduling { Job, Schedule, Visit, itinerary, needed_from }
 import ./travel { Place }
 
+// A truck as it is before it's loaded.
+pub data Truck { aboard: List<Lot>, capacity_kg: Kg, stops: List<Job> }
+
 pub data Departure { plant: Place, leaves_at: Moment, fresh_expires_at: Moment }
 
 pub data LoadSize {
