@@ -23,7 +23,7 @@
 //
 // Stops and offers (rules 8 and 9)
 // - A hole has one truck_id, which `stop_is_not_taken_over` guards.
-// - `Schedule.offer` claims that an offer has the mix and the time, and the routes in planning.stet
+// - `Schedule.offer` claims that an offer has the mix and the time, and the routes in offers.stet
 //   claim that they offer nothing else.
 //
 // Plans (rules 10 to 12)
@@ -53,18 +53,20 @@ import ./balances
 import ./database
 import ./estimates
 import ./holes
+import ./load_sizes
 import ./loads
 import ./movements
+import ./offers
 import ./patches
-import ./planning { Plant }
 import ./plans
+import ./plant { Plant }
+import ./schedules
 import ./stops
-import ./travel { Place }
 import ./trucks
 
 // A stop is appended only if a dispatcher assigns or plans it, or a crew accepts it as an offer.
 // This can't see a statement that sets a hole's truck_id by itself.
-claim never uses stops.append except [stops.assign_stop, planning.accept_offer]
+claim never uses stops.append except [stops.assign_stop, offers.accept_offer]
 claim never uses stops.append_all except [plans.make_plan]
 
 fn add_routes(edit router: http.Router<Identity>) {
@@ -77,17 +79,11 @@ fn add_routes(edit router: http.Router<Identity>) {
   balances.add_routes(edit router)
   estimates.add_routes(edit router)
   stops.add_routes(edit router)
-  planning.add_routes(edit router)
+  schedules.add_routes(edit router)
+  offers.add_routes(edit router)
+  load_sizes.add_routes(edit router)
   plans.add_routes(edit router)
   router.health("/healthz", () => true)
-}
-
-fn plant_from_settings() -> Plant {
-  lat = settings.float("PLANT_LAT", min: -90.0, max: 90.0)
-    else fail config.invalid("PLANT_LAT", "it isn't set")
-  lon = settings.float("PLANT_LON", min: -180.0, max: 180.0)
-    else fail config.invalid("PLANT_LON", "it isn't set")
-  Plant { place: Place { lat, lon } }
 }
 
 // HOSTS lists the names that the server answers to, and DATABASE_URL names the database.
@@ -100,7 +96,7 @@ pub fn main() {
     fail config.invalid("ADMIN_TOKEN", "it's under 16 bytes, so it could be guessed")
   }
 
-  plant = plant_from_settings()
+  plant = Plant.from_settings()
   http_config = http.Config { max_body: 65_536, staff_role: Int(Role.admin) }
 
   // Check the settings first, since a migration can't be undone.

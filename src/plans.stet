@@ -9,8 +9,9 @@ import ./access { Dispatcher, Identity }
 import ./estimates
 import ./facts
 import ./fleet
+import ./load_sizes { LoadSizeView }
 import ./mix { AirCelsius, MixCelsius }
-import ./planning { LoadSizeView }
+import ./plant
 import ./stops
 import ./trucks
 
@@ -46,7 +47,7 @@ fn make_plan(dispatcher: Dispatcher, edit tx: Tx, new: NewPlan) -> Created<PlanV
     }
   }
 
-  departure = planning.departure_at(new.leaves_at, new.mix_c, new.air_c)
+  departure = plant.departure_at(new.leaves_at, new.mix_c, new.air_c)
   estimator = estimates.current(edit tx)
   before = new.truck_ids.map(truck => {
     found = trucks.find(edit tx, truck)
