@@ -1,6 +1,19 @@
 // A service that follows hot asphalt from the plant into potholes. Any number of copies can share
-// the database. database.stet has the tables, and access.stet says who may do what. mix, needs,
-// travel, scheduling, sizing and fleet are the pure rules, and the other modules have the routes.
+// the database.
+//
+// ## Where things are
+//
+// database.stet has the tables and their rules, and access.stet says who may do what. The
+// calculations are pure functions, and most of the claims are about them. Routes read their inputs,
+// through facts.stet where several need the same ones.
+//
+//     Subject                       Calculations         Routes
+//     Cooling, and using up mix     mix                  loads, movements, patches, balances
+//     What a hole needs             needs                holes, estimates
+//     A truck's stops and offers    scheduling, travel   stops, schedules, offers
+//     How much to load              sizing               load_sizes
+//     A plan for several trucks     planning             plans
+//     Who and what takes part                            accounts, trucks
 //
 // ## What keeps the rules in NOTES.md
 //
@@ -27,10 +40,10 @@
 //   claim that they offer nothing else.
 //
 // Plans (rules 10 to 12)
-// - `fleet.plan` claims that it adds only the holes that it's given. They're read in the
+// - `planning.plan` claims that it adds only the holes that it's given. They're read in the
 //   transaction that saves it, and `stops.append_all` changes no hole that isn't free.
 // - It also claims that an urgent hole is left only if each truck turned it down before it had an
-//   ordinary one. fleet.tests checks that the hole doesn't come to fit later.
+//   ordinary one. planning.tests checks that the hole doesn't come to fit later.
 // - `Route.load_size` claims that the load lasts for the added stops, for given estimates.
 //
 // Access (rules 13 and 14)

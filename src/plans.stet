@@ -1,5 +1,5 @@
-// A dispatcher's plan for several trucks at once. This gives the stored facts to the rules in
-// fleet.stet, and saves the stops that they add.
+// A dispatcher's plan for several trucks at once. planning.stet works it out, and this saves the
+// stops that it adds.
 import format { Flat }
 import json { Json }
 import server/db { Tx }
@@ -8,7 +8,7 @@ import server/verbs { Verbs }
 import ./access { Dispatcher, Identity }
 import ./estimates
 import ./facts
-import ./fleet
+import ./planning
 import ./load_sizes { LoadSizeView }
 import ./mix { AirCelsius, MixCelsius }
 import ./plant
@@ -42,7 +42,7 @@ fn make_plan(dispatcher: Dispatcher, edit tx: Tx, new: NewPlan) -> Created<PlanV
 
   // A truck is given just the holes that the rounds added to its route.
   claim before stops.append_all(_, _, truck, ids) {
-    last fleet.plan(_, _, _, _) returned made and any at, route in made.routes {
+    last planning.plan(_, _, _, _) returned made and any at, route in made.routes {
       truck == new.truck_ids[at] and ids == route.added.map(job => job.hole_id)
     }
   }
@@ -55,7 +55,7 @@ fn make_plan(dispatcher: Dispatcher, edit tx: Tx, new: NewPlan) -> Created<PlanV
   })
 
   free = facts.all_free_jobs(edit tx, estimator)
-  plan = fleet.plan(before, free, departure, 1m * new.reserve_minutes)
+  plan = planning.plan(before, free, departure, 1m * new.reserve_minutes)
 
   var shown = List<RouteView>()
   for at, route in plan.routes {
