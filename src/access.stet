@@ -12,7 +12,7 @@ import server/row_ids
 import server/tables
 import server/verbs
 
-// ## Callers
+// ## Signing in
 
 // In order of rank, since the library knows a role by its number.
 pub type Role = crew | clerk | dispatcher | admin
@@ -53,49 +53,76 @@ fn find_owner(hash: [u8; 32]) -> auth.LookupResult<Identity> {
   :found(Identity { account: owner.id, token_hash: hash }, Int(owner.role))
 }
 
-data Duties is Row { role: Role, truck_id: Int? }
+// ## How a token ends
+//
+// Once the admin is told that a token has ended, nothing more may be saved by it (rule 14 in
+// NOTES.md). `sign_in` can't see to that, since it runs before a request's transaction. It takes
+// two locks.
+//
+// The first is an advisory lock for each account. A write shares it until it commits, and ending
+// the token takes it alone. So the end waits for the writes that are under way, and later writes
+// queue behind the end. A lock on the account's row has no such queue, so writes that overlap could
+// keep their token alive for as long as they went on.
+//
+// The second is for a write that had to queue. It reads from a snapshot that was taken before its
+// wait, in which the old token is still good. So it locks the account's row as it reads it.
+// Postgres refuses to lock a row that has changed since the snapshot, and the transaction is then
+// run again. That time it sees that the token has ended, and gets a 401.
 
-// A write keeps its token from ending until it's saved, by sharing its account's lock. That's a
-// queue, unlike a lock on the row, which writes that overlap could hold forever. But the snapshot
-// is from before any wait, so it locks the row too, which starts it again if the token has changed.
-fn admit_writer(edit tx: Tx, caller: Identity, role: Role) -> Duties {
-  _ = tx.one<Text>("select pg_advisory_xact_lock_shared({lock_key(caller.account)})")
-  require_role(edit tx, caller, role, "for share")
+// For a write. It fails if the caller's token has ended, and keeps it from ending until the commit.
+fn hold_token(edit tx: Tx, caller: Identity) -> Duties {
+  _ = tx.one<Text>("select pg_advisory_xact_lock_shared({account_lock(caller.account)})")
+  tx.one<Duties>("select role, truck_id from {Accounts.rows()} where {has_token(caller)} for share")
+    else fail token_ended()
+}
+
+// For a route that only reads, which can't take locks, and has nothing to save.
+fn check_token(edit tx: Tx, caller: Identity) -> Duties {
+  tx.one<Duties>("select role, truck_id from {Accounts.rows()} where {has_token(caller)}")
+    else fail token_ended()
 }
 
 // Waits for the account's writes that are under way. Any more wait until this transaction ends.
 pub fn Admin.wait_for_writes(self, edit tx: Tx, account: Int) {
-  _ = tx.one<Text>("select pg_advisory_xact_lock({lock_key(account)})")
+  _ = tx.one<Text>("select pg_advisory_xact_lock({account_lock(account)})")
 }
 
+// It also matches the first admin, who has no stored token.
+fn has_token(caller: Identity) -> sql.Fragment<Accounts> {
+  "id = {caller.account} and token_hash is not distinct from {caller.token_hash}"
+}
+
+fn token_ended() -> error.Error { error.new(401, "That token has ended.") }
+
+// This only labels the piece of SQL below, so that `stet test` tries it just where a key belongs.
 type LockKey {}
 
-fn lock_key(account: Int) -> sql.Fragment<LockKey> {
+// An advisory lock is known by a number, and all of a database's schemas share those. Hashing the
+// schema's name with the id keeps this lock apart from another program's, and from the same account
+// in another schema. Every running copy has to work out the same number, so don't change it.
+fn account_lock(account: Int) -> sql.Fragment<LockKey> {
   "hashtextextended(current_schema() || '.account', {account})"
 }
 
-type RowLock {}
+// ## Callers
+//
+// A handler's first parameter is one of these, or else `SignedIn` if anyone may read it.
 
-// The token may have ended since `sign_in` saw it, so it's looked up again in the transaction. The
-// roles are different jobs, so a higher rank doesn't include a lower one.
-fn require_role(edit tx: Tx, caller: Identity, role: Role, lock: sql.Fragment<RowLock>) -> Duties {
-  account = tx.one<Duties>("""
-    select role, truck_id from {Accounts.rows()}
-    where id = {caller.account} and token_hash is not distinct from {caller.token_hash} {lock}
-    """)
-    else fail error.new(401, "That token has ended.")
-  if account.role != role { fail error.forbidden("That's another role's job.") }
-  account
+data Duties is Row { role: Role, truck_id: Int? }
+
+// The roles are different jobs, so a higher rank doesn't include a lower one.
+fn Duties.require_role(self, role: Role) {
+  if @role != role { fail error.forbidden("That's another role's job.") }
 }
 
-// For a route that only reads, which can't take locks.
+// An admin on a route that only reads.
 pub check AdminReader {}
 
 pub AdminReader is verbs.Caller<Identity> {
   checks = ["admin"]
   may_write = false
   fn admit(take by: Staff<Identity>, _given: (), edit tx: Tx) -> AdminReader {
-    _ = require_role(edit tx, by.id, :admin, "")
+    check_token(edit tx, by.id).require_role(:admin)
     AdminReader {}
   }
 }
@@ -105,7 +132,7 @@ pub check Admin {}
 pub Admin is verbs.Caller<Identity> {
   checks = ["admin"]
   fn admit(take by: Staff<Identity>, _given: (), edit tx: Tx) -> Admin {
-    _ = admit_writer(edit tx, by.id, :admin)
+    hold_token(edit tx, by.id).require_role(:admin)
     Admin {}
   }
 }
@@ -115,7 +142,7 @@ pub check Dispatcher {}
 pub Dispatcher is verbs.Caller<Identity> {
   checks = ["dispatcher"]
   fn admit(take by: SignedIn<Identity>, _given: (), edit tx: Tx) -> Dispatcher {
-    _ = admit_writer(edit tx, by.id, :dispatcher)
+    hold_token(edit tx, by.id).require_role(:dispatcher)
     Dispatcher {}
   }
 }
@@ -125,7 +152,7 @@ pub check Clerk {}
 pub Clerk is verbs.Caller<Identity> {
   checks = ["clerk"]
   fn admit(take by: SignedIn<Identity>, _given: (), edit tx: Tx) -> Clerk {
-    _ = admit_writer(edit tx, by.id, :clerk)
+    hold_token(edit tx, by.id).require_role(:clerk)
     Clerk {}
   }
 }
@@ -138,9 +165,9 @@ data OfTruck { truck: Int }
 pub Crew is verbs.Caller<Identity> {
   checks = ["crew of the truck"]
   fn admit(take by: SignedIn<Identity>, given: OfTruck, edit tx: Tx) -> Crew {
-    if admit_writer(edit tx, by.id, :crew).truck_id != given.truck {
-      fail error.forbidden("That's another crew's truck.")
-    }
+    duties = hold_token(edit tx, by.id)
+    duties.require_role(:crew)
+    if duties.truck_id != given.truck { fail error.forbidden("That's another crew's truck.") }
 
     Crew { truck: given.truck }
   }

@@ -49,7 +49,7 @@
 // Access (rules 13 and 14)
 // - A table can only be written through a caller in access.stet, and access.tests tries each route
 //   as each role.
-// - Each caller that may write holds its token until the commit, by `admit_writer`, and
+// - Each caller that may write holds its token until the commit, by `hold_token`, and
 //   access.tests ends one at each step of each route. `first_admin_has_no_token` keeps account 1
 //   from having two.
 
