@@ -1,4 +1,35 @@
 // The tables, and the rules that the database keeps about them.
+//
+// The steps below are a history, in which a later one may drop an earlier one's rule. These are the
+// named rules that are in force today.
+//
+// account
+// - `crew_has_truck`: a crew has a truck, and nobody else does.
+// - `first_admin_has_no_token`: account 1 has no token but ADMIN_TOKEN.
+//
+// truck
+// - `truck_has_room`: it carries no more than its capacity.
+//
+// load, and lot, which is the part of a load that's on one truck
+// - `load_adds_up`, `lot_adds_up`: every kilogram is accounted for, in all and on each truck.
+// - `load_is_kept`, `load_only_changes_weight`: it's never deleted, and only its weight changes.
+// - `new_weight_fits_its_truck`: no weight is changed to more than the truck holds.
+// - `old_weight_stays_on_record`: each change of weight has its correction.
+//
+// correction
+// - `correction_follows_on`: it leads from the load's last weight to its new one.
+// - `correction_is_final`, `correction_is_kept`: it's never changed or deleted.
+//
+// movement, which is some of one load leaving one truck
+// - `movement_is_final`, `movement_is_kept`: it's never changed or deleted.
+//
+// hole
+// - `hole_adds_up`: its total is what came off trucks for it.
+// - `stop_is_open`, `stop_is_not_taken_over`: only an open hole is a stop, and it has to be freed
+//   before another truck can have it.
+// - `hole_is_not_reopened`, `patched_hole_only_gains_mix`, `closed_hole_keeps_its_urgency`: a
+//   closed hole stays closed and keeps its urgency, and a patched one changes only in its total.
+// - `withdrawal_is_remembered`: a withdrawal stays on record if the hole is then patched.
 import server/db
 import server/db_rules
 import server/idempotency_sql
@@ -6,7 +37,7 @@ import server/idempotency_sql
 pub type Migrations {}
 
 // At startup the server runs any of these that it hasn't run before. To change a table, add a step
-// at the end, and never edit one that has run.
+// at the end, and never edit one that has run. If it adds or drops a rule, mend the list above.
 pub Migrations is db.Schema {
   steps = [
     // Another app has another id, so neither starts on the other's database. Only change it if you
@@ -71,6 +102,7 @@ pub Migrations is db.Schema {
         create index lot_aboard on lot (truck_id) where kg > 0
         """,
     ),
+    // No longer in force. A later step drops it, for `load_only_changes_weight`.
     db_rules.on_update("load_is_final", "load", "false"),
     db_rules.on_delete("load_is_kept", "load", "false"),
     db.step(
@@ -173,6 +205,7 @@ pub Migrations is db.Schema {
       "truck",
       "capacity_kg >= (select coalesce(sum(kg), 0) from lot where truck_id = truck.id and kg > 0)",
     ),
+    // No longer in force. A later step drops it, for `patched_hole_only_gains_mix`.
     db_rules.on_update("patched_hole_is_final", "hole", "old.status <> 'patched'"),
     db_rules.on_update(
       "hole_is_not_reopened",

@@ -20,8 +20,8 @@
 // Mix (rules 1 to 4)
 // - The database has `load_adds_up`, `lot_adds_up` and `truck_has_room`. Handlers ask
 //   `trucks.require_room` first, so that the caller is told why.
-// - All mix leaves a truck by `movements.move`, which claims that cold mix is laid or handed over
-//   only by name. `mix.handover_gives_no_more_time` covers a handover that's recorded late.
+// - A crew's mix leaves its truck by `movements.move`, which claims that cold mix is laid or handed
+//   over only by name. `mix.handover_gives_no_more_time` covers a handover that's recorded late.
 // - An expiry is stored only on its load, where `load_only_changes_weight` guards it.
 // - A correction is held to `new_weight_fits_its_truck`, `old_weight_stays_on_record` and the
 //   `correction_…` rules. A clerk can't write movements or holes, and loads.tests checks that other
