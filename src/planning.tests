@@ -109,7 +109,7 @@ fn Van.truck(self) -> Truck {
   Truck { aboard, capacity_kg: mix.total_kg(aboard) + @room * 40, stops }
 }
 
-// It follows the three rounds as they're written in README.md, and asks for a whole load's size
+// It follows the three rounds as they're written in NOTES.md, and asks for a whole load's size
 // each time that it tries a hole. It must share no code with `plan`, or one slip would change both.
 data Slow { trucks: List<Truck>, free: List<Job>, departure: Departure, reserve: Duration }
 
