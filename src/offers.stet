@@ -70,12 +70,11 @@ fn accept_offer(crew: Crew, edit tx: Tx, hole: Int, here: Place) -> Created<Visi
   wanted = holes.find(edit tx, hole)
   stops.require_free(wanted)
   estimator = estimates.current(edit tx)
-  visit = schedule_from(edit tx, crew.truck, here, estimator)
-      .offer(facts.job_for(wanted, estimator))
-    else fail error.conflict(
-      "That hole is too far, or the mix won't last for it.",
-      code: "not_offered",
-    )
+  schedule = schedule_from(edit tx, crew.truck, here, estimator)
+  visit = schedule.offer(facts.job_for(wanted, estimator)) else fail error.conflict(
+    "That hole is too far, or the mix won't last for it.",
+    code: "not_offered",
+  )
   _ = stops.append(edit tx, crew.holes(), crew.truck, wanted)
   Created(visit)
 }
